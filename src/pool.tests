@@ -1,0 +1,68 @@
+fn faults_in(pool: Pool, address: Int) -> Inaccessible? {
+  if pool.touch(address) is :faults(fault) { fault.page } else { none }
+}
+
+fn Pool.place(edit self, size: Int, alignment: Alignment, edge: Edge) -> Block {
+  @allocate(size, alignment, edge) else panic("the test has left a slot available")
+}
+
+test "a block on the left has a guard just below it, and none above" {
+  var pool = Pool.new(4096, 1, 0)
+  block = pool.place(32, 16, :left)
+  expect block == Block { slot: 0, address: 4096 }
+  expect faults_in(pool, block.address - 1) == :guard
+  expect pool.touch(block.address + 32) is :live_slot(0)
+}
+
+test "alignment leaves a gap between a block on the right and its guard" {
+  var pool = Pool.new(4096, 2, 0)
+  aligned = pool.place(20, 16, :right)
+  expect pool.touch(aligned.address + 31) is :live_slot(0)
+  expect faults_in(pool, aligned.address + 32) == :guard
+
+  exact = pool.place(20, 1, :right)
+  expect faults_in(pool, exact.address + 20) == :guard
+}
+
+test "a block that fills its page touches both guards" {
+  page_bytes = each(4096, 16384)
+  var pool = Pool.new(page_bytes, 1, 0)
+  block = pool.place(page_bytes, 16, each(Edge.all))
+  expect faults_in(pool, block.address - 1) == :guard
+  expect faults_in(pool, block.address + page_bytes) == :guard
+}
+
+test "nothing traps outside the pool, or in a slot that was never used" {
+  pool = Pool.new(4096, 2, 0)
+  expect pool.touch(each(-1, 4096, 3 * 4096, 5 * 4096, 6 * 4096)) is :elsewhere
+  expect faults_in(pool, each(0, 4095, 2 * 4096, 5 * 4096 - 1)) == :guard
+}
+
+test "a freed slot is unavailable for its quarantine, and traps until it's reused" {
+  var pool = Pool.new(4096, 1, 100)
+  block = pool.place(8, 8, :left)
+  expect pool.allocate(8, 8, :left) is none
+
+  pool.advance(10)
+  pool.free(block.slot)
+  pool.advance(109)
+  expect pool.allocate(8, 8, :left) is none
+
+  pool.advance(110)
+  expect faults_in(pool, block.address) == :freed_slot
+  expect pool.allocate(8, 8, :left) == block
+  expect pool.touch(block.address) is :live_slot(0)
+}
+
+test "unused slots go first, and then the one that was freed longest ago" {
+  var pool = Pool.new(4096, 3, 0)
+  for _ in 0..2 { _ = pool.place(8, 8, :left) }
+  pool.free(1)
+  pool.free(0)
+  for slot in [2, 1, 0] { expect pool.place(8, 8, :left).slot == slot }
+}
+
+test "a budget of nothing guards nothing" {
+  var pool = Pool.new(4096, 0, 0)
+  expect pool.allocate(8, 8, :left) is none
+}
