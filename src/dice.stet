@@ -1,0 +1,36 @@
+// Random numbers that are looked up by a path, such as device, call site and allocation, and not
+// drawn in turn. So nothing that one part of the simulation asks for can change what another gets,
+// and the billionth allocation is as cheap to look at as the first.
+
+pub type Dice { bits: u64 }
+
+pub fn Dice.new(seed: Int) -> Dice { Dice { bits: 0 }.at(seed) }
+
+// Returns the dice one step further along the path. This is output n of SplitMix64.
+pub fn Dice.at(self, n: Int) -> Dice {
+  var bits = @bits +% (u64.wrap(n) +% 1) *% 0x9e37_79b9_7f4a_7c15
+  bits = (bits ^ (bits >> 30)) *% 0xbf58_476d_1ce4_e5b9
+  bits = (bits ^ (bits >> 27)) *% 0x94d0_49bb_1331_11eb
+  Dice { bits: bits ^ (bits >> 31) }
+}
+
+pub fn Dice.below(self, limit: Int) -> Int {
+  require limit > 0
+  claim 0 <= result < limit
+
+  Int(@bits.mul_high(u64(limit)))
+}
+
+// Returns a number that's above 0 and at most 1.
+pub fn Dice.fraction(self) -> F64 { F64(Int(@bits >> 11) + 1) / F64(1 << 53) }
+
+test "it gives SplitMix64's published outputs" {
+  expect Dice { bits: 1234567 }.at(0).bits == 6457827717110365317
+  expect Dice { bits: 1234567 }.at(1).bits == 3203168211198807973
+}
+
+test "the ends of the ranges" {
+  (lowest, highest) = (Dice { bits: 0 }, Dice { bits: u64.max_value() })
+  expect lowest.below(6) == 0 and highest.below(6) == 5
+  expect lowest.fraction() > 0.0 and highest.fraction() == 1.0
+}

@@ -1,0 +1,116 @@
+// What the program on a device does. Nothing here knows of any policy: an allocation depends only
+// on its workload, its dice and its index, which is why every policy gets the same ones.
+import ./dice { Dice }
+import ./pool { Alignment, Micros }
+import ./ranges { Amount, Amounts, Positive, Time, Times }
+
+pub type Count = Int where 1 <= it < 1 << 32, "must be 1 to 4294967295"
+pub type Bytes = Amounts where it.low >= 1, "must be at least 1"
+pub type Lifetimes = Times where it.low >= 1, "must be at least 1us"
+pub type RunTime = Time where it.micros >= 1, "must be at least 1us"
+
+// All of its devices start together, and run for the same time.
+pub data Workload { name: Text, devices: Count, duration: RunTime, sites: List<Site> }
+  where sites.all(site => site.is_within(duration)), "has a site that allocates after the run ends"
+
+// A call site, or with `copies`, several that are alike but which a policy can tell apart.
+pub data Site {
+  name: Text,
+  copies: Count = 1,
+  allocations: Amounts,  // on one device, by each copy
+  during: Times?,        // the whole run if it's none
+  size: Bytes,
+  alignment: Alignment = 16,
+  lifetime: Lifetimes,
+  bugs: List<Bug> = [],
+}
+
+// The bug occurs once, at a random place, in each run of `one_in` allocations at its site.
+pub data Bug { name: Text, one_in: Positive, access: Access }
+
+// An occurrence touches one byte. An overflow or underflow of 1 touches the byte next to the block,
+// as soon as the block is allocated. A use after free touches its first byte, after a delay.
+pub type Access = overflow(Bytes) | underflow(Bytes) | use_after_free(Times)
+
+// One occurrence's access. An offset is from the block's first byte.
+pub type Occurrence = stray(offset: Int) | late(delay: Micros)
+
+fn Site.is_within(self, duration: Time) -> Bool {
+  during = @during else return true
+  during.low < duration.micros and during.high <= duration.micros
+}
+
+// The allocations of one call site on one device, which are numbered from 0 in order of time. Each
+// is at a random moment in its own equal share of the site's time.
+pub type Stream {
+  pub readonly site: read Site,
+  pub readonly count: Amount,
+  start: Micros,
+  span: Micros,
+  share: Int,  // of 2^63
+  times: Dice,
+  sizes: Dice,
+  lifetimes: Dice,
+  bugs: Dice,
+}
+
+pub fn Stream.new(site: read Site, duration: Time, dice: Dice) -> Stream {
+  count = site.allocations.draw(dice.at(0))
+  during = site.during else Times { low: 0, high: duration.micros }
+  Stream {
+    site,
+    count,
+    start: during.low,
+    span: during.high - during.low,
+    share: Int.max_value() / max(count, 1),
+    times: dice.at(1),
+    sizes: dice.at(2),
+    lifetimes: dice.at(3),
+    bugs: dice.at(4),
+  }
+}
+
+pub fn Stream.time(self, index: Amount) -> Micros {
+  require index < @count
+
+  progress = index * @share + @times.at(index).below(@share)
+  @start + Int((2 * u64(progress)).mul_high(u64(@span)))
+}
+
+pub fn Stream.size(self, index: Amount) -> Positive { @site.size.draw(@sizes.at(index)) }
+
+pub fn Stream.lifetime(self, index: Amount) -> Positive {
+  @site.lifetime.draw(@lifetimes.at(index))
+}
+
+// Returns what one of the site's bugs does to this allocation, if it occurs there.
+pub fn Stream.occurrence(self, bug: Size, index: Amount) -> Occurrence? {
+  if @place_in_run(bug, index) != index % @site.bugs[bug].one_in { return none }
+  dice = @bugs.at(2 * bug + 1).at(index)
+  match @site.bugs[bug].access {
+    :overflow(bytes) => :stray(@size(index) - 1 + bytes.draw(dice))
+    :underflow(bytes) => :stray(-bytes.draw(dice))
+    :use_after_free(delay) => :late(delay.draw(dice))
+  }
+}
+
+// Counts a bug's occurrences in the allocations before this one, without visiting them.
+pub fn Stream.occurrences_before(self, bug: Size, index: Amount) -> Amount {
+  one_in = @site.bugs[bug].one_in
+  index / one_in + Int(@place_in_run(bug, index) < index % one_in)
+}
+
+// Returns where the bug occurs in the run of `one_in` allocations that this one belongs to.
+fn Stream.place_in_run(self, bug: Size, index: Amount) -> Int {
+  one_in = @site.bugs[bug].one_in
+  @bugs.at(2 * bug).at(index / one_in).below(one_in)
+}
+
+// So skipping from one allocation to another passes just the occurrences that lie between them.
+pub proof fn each_occurrence_is_counted_once(stream: Stream, bug: Size, index: Amount) {
+  require bug < stream.site.bugs.size, index < stream.count
+
+  claim stream.occurrences_before(bug, 0) == 0
+  claim stream.occurrences_before(bug, index + 1)
+    == stream.occurrences_before(bug, index) + Int(stream.occurrence(bug, index) is not none)
+}

@@ -1,0 +1,54 @@
+fn site_of(allocations: Amount, during: Times? = none, bugs: List<Bug> = []) -> Site {
+  Site {
+    name: "site",
+    allocations: Amounts { low: allocations, high: allocations },
+    during,
+    size: Amounts { low: 24, high: 24 },
+    lifetime: Times { low: 1, high: 9 },
+    bugs,
+  }
+}
+
+const second = Time { micros: 1_000_000 }
+
+test "allocations come in order, within their site's time" (count: u8, during: Times, seed: Int) {
+  site = site_of(count, during)
+  stream = Stream.new(site, Time { micros: 1 << 60 }, Dice.new(seed))
+  times = List.filled_by(count, index => stream.time(index))
+  expect times.is_sorted()
+  expect times.all(time => time == during.low or during.low < time < during.high)
+}
+
+test "allocations are spread over the whole run" {
+  count = each(1000, 1_000_000_000, 1 << 40)
+  site = site_of(count)
+  stream = Stream.new(site, second, Dice.new(1))
+  expect stream.time(0) < 1000 and 999_000 <= stream.time(count - 1) < 1_000_000
+  expect 499_999 <= stream.time(count / 2) < 501_000
+}
+
+test "a bug occurs once in each run of allocations" (seed: Int) {
+  bug = Bug { name: "bug", one_in: 7, access: :overflow(Amounts { low: 1, high: 1 }) }
+  site = site_of(70, bugs: [bug])
+  stream = Stream.new(site, second, Dice.new(seed))
+  var found = 0
+  for index in 0..70 {
+    expect stream.occurrences_before(0, index) == found
+    if stream.occurrence(0, index) is not none { found += 1 }
+    if index % 7 == 6 { expect found == index / 7 + 1 }
+  }
+}
+
+test "an access of 1 is to the byte next to the block" {
+  one = Amounts { low: 1, high: 1 }
+  accesses: List<Access> = [
+    :overflow(one),
+    :underflow(one),
+    :use_after_free(Times { low: 5, high: 5 }),
+  ]
+  site = site_of(1, bugs: accesses.map(access => Bug { name: "bug", one_in: 1, access }))
+  stream = Stream.new(site, second, Dice.new(1))
+  expect stream.occurrence(0, 0) == :stray(24)
+  expect stream.occurrence(1, 0) == :stray(-1)
+  expect stream.occurrence(2, 0) == :late(5)
+}
