@@ -1,0 +1,68 @@
+// A policy decides which allocations ask for a slot, and which guard each is put against.
+import ./dice { Dice }
+import ./pool { Budget, Edge }
+import ./ranges { Amount, Positive, Time }
+import ./workload { Site, Stream }
+
+pub data Policy {
+  name: Text,
+  slots: Budget,
+  quarantine: Time,
+  sampling: Sampling,
+  edge: EdgeChoice = :random,
+}
+
+// Each allocation is sampled independently, with a chance of 1/n, or of its size over n.
+pub type Sampling = one_in(Positive) | per_bytes(Positive)
+
+pub type EdgeChoice = left | right | random | alternate
+
+// `guarded` counts the blocks that this call site has had guarded before, on this device.
+pub fn EdgeChoice.pick(self, guarded: Int, dice: Dice) -> Edge {
+  match self {
+    :left => :left
+    :right => :right
+    :random => if dice.below(2) == 0 { :right } else { :left }
+    :alternate => if guarded % 2 == 0 { :right } else { :left }
+  }
+}
+
+// Finds one site's samples without visiting the allocations between them. It jumps to the next
+// candidate at the rate of the site's largest size, and if size matters, turns down a smaller block
+// often enough to give it its own chance.
+pub type Sampler { sampling: Sampling, top_chance: F64, gap_scale: F64 }
+
+pub fn Sampler.new(sampling: Sampling, site: Site) -> Sampler {
+  top_chance = sampling.chance(site.size.high)
+  gap_scale = if top_chance < 1.0 { 1.0 / (-top_chance).log1p() } else { 0.0 }
+  Sampler { sampling, top_chance, gap_scale }
+}
+
+fn Sampling.chance(self, size: Positive) -> F64 {
+  match self {
+    :one_in(n) => 1.0 / F64(n)
+    :per_bytes(n) => min(F64(size) / F64(n), 1.0)
+  }
+}
+
+// Returns the first sampled allocation at or after `start`, or the stream's count if there's none.
+pub fn Sampler.next(self, stream: Stream, start: Amount, dice: Dice) -> Amount {
+  require start <= stream.count
+  claim start <= result <= stream.count
+
+  var index = start
+  loop {
+    // The number of allocations to pass over has a geometric distribution.
+    gap = (dice.at(2 * index).fraction().ln() * @gap_scale).to_int_clamped(0, stream.count - index)
+    index += gap
+    if index == stream.count or @keeps(stream, index, dice.at(2 * index + 1)) { return index }
+    index += 1
+  }
+}
+
+fn Sampler.keeps(self, stream: Stream, index: Amount, dice: Dice) -> Bool {
+  match @sampling {
+    :one_in(_) => true
+    :per_bytes(_) => dice.fraction() * @top_chance <= @sampling.chance(stream.size(index))
+  }
+}
