@@ -16,20 +16,22 @@ pub table Miss   | heading: Str {
 
 // One device's verdicts so far.
 pub type Ledger {
-  pub readonly at_guard: Total = 0,
-  pub readonly in_freed_slot: Total = 0,
+  at_guard: Total = 0,
+  in_freed_slot: Total = 0,
   misses: [Total; 7] = [0; 7],
   first_catch: Micros? = none,
 }
 
 pub fn Ledger.new() -> Ledger {
-  claim result.at_guard == 0 and result.in_freed_slot == 0
+  claim result.caught() == 0
 
   Ledger {}
 }
 
+pub fn Ledger.caught(self) -> Int { @at_guard + @in_freed_slot }
+
 pub fn Ledger.record_catch(edit self, fault: Fault, time: Micros) {
-  claim @at_guard + @in_freed_slot == old @at_guard + old @in_freed_slot + 1
+  claim @caught() == (old self).caught() + 1
 
   match fault.page {
     :guard => @at_guard += 1
@@ -40,23 +42,22 @@ pub fn Ledger.record_catch(edit self, fault: Fault, time: Micros) {
 }
 
 pub fn Ledger.record_misses(edit self, reason: Miss, count: Total) {
-  claim @at_guard == old @at_guard and @in_freed_slot == old @in_freed_slot
+  claim @caught() == (old self).caught()
 
   @misses[Int(reason)] += count
 }
 
 // `planted` comes from the workload, and not from the simulation whose verdicts it checks.
 pub fn Ledger.close(self, planted: Total) -> Outcomes {
-  claim result.planted == planted and result.caught() == @at_guard + @in_freed_slot
+  claim result.planted == planted and result.caught() == @caught()
 
-  caught = @at_guard + @in_freed_slot
-  if caught + @misses.sum() != planted { panic("each occurrence gets exactly one verdict") }
+  if @caught() + @misses.sum() != planted { panic("each occurrence gets exactly one verdict") }
   Outcomes {
     planted,
     at_guard: @at_guard,
     in_freed_slot: @in_freed_slot,
     misses: @misses,
-    devices: Int(caught > 0),
+    devices: Int(@caught() > 0),
     first_catch: @first_catch,
   }
 }

@@ -164,11 +164,11 @@ spec fn Pool.is_in_page(self, address: Int, page: Int) -> Bool {
   page * @page_bytes <= address < (page + 1) * @page_bytes
 }
 
-spec fn Pool.is_in_guard(self, address: Int) -> Bool {
+pub spec fn Pool.is_in_guard(self, address: Int) -> Bool {
   any guard in 0..=@budget { @is_in_page(address, 2 * guard) }
 }
 
-spec fn Pool.is_in_freed_slot(self, address: Int) -> Bool {
+pub spec fn Pool.is_in_freed_slot(self, address: Int) -> Bool {
   any slot, state in @slots { state is :freed(_) and @is_in_page(address, 2 * slot + 1) }
 }
 

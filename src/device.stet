@@ -1,0 +1,194 @@
+// Runs one device's workload under a policy.
+//
+// Only sampled allocations can reach the pool, so the run jumps from one to the next, and counts
+// the bug occurrences in between by arithmetic. Its cost doesn't depend on how many allocations
+// there are. device.tests compares it with a plain run that visits each of them.
+//
+// Within one microsecond, frees come first, in order of slot, then uses after free, and then
+// allocations, in order of call site.
+import ./dice { Dice }
+import ./outcomes { Ledger, Miss }
+import ./policy { Policy, Sampler }
+import ./pool { Block, Micros, PageBytes, Pool }
+import ./ranges { Amount }
+import ./tally { SiteTally, Tally }
+import ./workload { Stream, Workload }
+
+// A device is drawn once, before any policy is known, and its runs can only read it.
+pub type Device { workload: read Workload, page_bytes: PageBytes, callers: List<Caller> }
+
+// One copy of a site. Every policy rolls the same dice, so luck differs between them only as far as
+// their settings make it.
+type Caller { site: Size, stream: Stream, sampling_dice: Dice, edge_dice: Dice }
+
+pub fn Device.new(workload: read Workload, page_bytes: PageBytes, dice: Dice) -> Device {
+  var callers = List<Caller>()
+  for site in 0..workload.sites.size {
+    for number in 0..workload.sites[site].copies {
+      own = dice.at(site).at(number)
+      stream = Stream.new(workload.sites[site], workload.duration, own.at(0))
+      callers.push(Caller { site, stream, sampling_dice: own.at(1), edge_dice: own.at(2) })
+    }
+  }
+
+  Device { workload, page_bytes, callers }
+}
+
+pub fn Device.run(self, policy: Policy) -> Tally {
+  var run = Run.new(self, policy)
+  for caller in 0..@callers.size {
+    if run.next_sample(caller, 0) is some(sample) { run.samples.push(sample, Sample.is_before) }
+  }
+
+  while run.samples.peek() is some(first) {
+    sample = copy first
+    run.advance(sample.time)
+    run.place(sample)
+    if run.next_sample(sample.caller, sample.index + 1) is some(next) {
+      run.samples.replace_first(next, Sample.is_before)
+    } else {
+      run.samples.pop(Sample.is_before)
+    }
+  }
+
+  run.advance(@workload.duration.micros)
+  run.finish()
+}
+
+// An allocation that the policy has sampled.
+type Sample { time: Micros, caller: Size, index: Amount }
+
+fn Sample.is_before(self, other: Sample) -> Bool { (@time, @caller) < (other.time, other.caller) }
+
+// Something that the program will do to a guarded block.
+type Event { time: Micros, block: Block, action: Action }
+type Action = free | use_after_free(site: Size, bug: Size)
+
+fn Event.is_before(self, other: Event) -> Bool {
+  (@time, @action is not :free, @block.slot)
+    < (other.time, other.action is not :free, other.block.slot)
+}
+
+type Run {
+  device: read Device,
+  policy: read Policy,
+  pool: Pool,
+  samples: Heap<Sample> = Heap(),  // the next one of each caller
+  events: Heap<Event> = Heap(),
+  guarded: List<Int>,  // for each caller
+  sites: List<SiteRun>,
+}
+
+type SiteRun { sampler: Sampler, tally: SiteTally = SiteTally {}, bugs: List<Ledger> }
+
+fn Run.new(device: read Device, policy: read Policy) -> Run {
+  Run {
+    device,
+    policy,
+    pool: Pool.new(device.page_bytes, policy.slots, policy.quarantine.micros),
+    guarded: List.filled(device.callers.size, 0),
+    sites: device.workload.sites.map(site => SiteRun {
+      sampler: Sampler.new(policy.sampling, site),
+      bugs: List.filled(site.bugs.size, Ledger.new()),
+    }),
+  }
+}
+
+// Finds a caller's first sample from `start` on. The occurrences that it passes over are missed.
+fn Run.next_sample(edit self, caller: Size, start: Amount) -> Sample? {
+  Caller { site, stream, sampling_dice, .. } = @device.callers[caller]
+  index = @sites[site].sampler.next(stream, start, sampling_dice)
+  for bug, edit ledger in @sites[site].bugs {
+    passed = stream.occurrences_before(bug, index) - stream.occurrences_before(bug, start)
+    ledger.record_misses(:not_sampled, passed)
+  }
+
+  if index < stream.count { Sample { time: stream.time(index), caller, index } } else { none }
+}
+
+// Does all that's due by this time.
+fn Run.advance(edit self, time: Micros) {
+  while @events.peek() is some(first) and first.time <= time {
+    event = copy first
+    @events.pop(Event.is_before)
+    @pool.advance(event.time)
+    match event.action {
+      :free => @pool.free(event.block.slot)
+      :use_after_free(site, bug) =>
+        judge(edit @sites[site].bugs[bug], @pool, event.block, 0, :slot_reused)
+    }
+  }
+
+  @pool.advance(time)
+}
+
+// Tries to guard a sampled allocation, and plays out its bugs.
+fn Run.place(edit self, sample: Sample) {
+  Caller { site, stream, edge_dice, .. } = @device.callers[sample.caller]
+  @sites[site].tally.sampled += 1
+  size = stream.size(sample.index)
+  if size > @pool.page_bytes { return @refuse(sample, :too_large) }
+
+  edge = @policy.edge.pick(@guarded[sample.caller], edge_dice.at(sample.index))
+  block = @pool.allocate(size, stream.site.alignment, edge) else return @refuse(sample, :no_slot)
+  @guarded[sample.caller] += 1
+  @sites[site].tally.guarded += 1
+
+  end = @device.workload.duration.micros
+  freed = sample.time + stream.lifetime(sample.index)
+  if freed < end {
+    @events.push(Event { time: freed, block, action: :free }, Event.is_before)
+  }
+
+  for bug, edit ledger in @sites[site].bugs {
+    match stream.occurrence(bug, sample.index) else continue {
+      :stray(offset) => judge(edit ledger, @pool, block, offset, :short_of_guard)
+      :late(delay) if freed + delay >= end => ledger.record_misses(:run_ended, 1)
+      :late(delay) => {
+        event = Event { time: freed + delay, block, action: :use_after_free(site, bug) }
+        @events.push(event, Event.is_before)
+      }
+    }
+  }
+}
+
+// The block goes to the ordinary heap, where no bug is noticed.
+fn Run.refuse(edit self, sample: Sample, reason: Miss) {
+  Caller { site, stream, .. } = @device.callers[sample.caller]
+  if reason is :no_slot { @sites[site].tally.no_slot += 1 }
+  for bug, edit ledger in @sites[site].bugs {
+    if stream.occurrence(bug, sample.index) is not none { ledger.record_misses(reason, 1) }
+  }
+}
+
+// Makes a bug's access, and gives its verdict. `in_own_slot` is the reason for a miss if the access
+// lands in the block's slot while that's live.
+fn judge(edit ledger: Ledger, pool: Pool, block: Block, offset: Int, in_own_slot: Miss) {
+  claim ledger.caught()
+    == (old ledger).caught() + Int(
+      pool.is_in_guard(block.address + offset) or pool.is_in_freed_slot(block.address + offset)
+    )
+
+  match pool.touch(block.address + offset) {
+    :faults(fault) => ledger.record_catch(fault, pool.now)
+    :live_slot(slot) if slot == block.slot => ledger.record_misses(in_own_slot, 1)
+    :live_slot(_) | :elsewhere => ledger.record_misses(:past_guard, 1)
+  }
+}
+
+fn Run.finish(self) -> Tally {
+  var planted = @sites.map(site => List.filled(site.bugs.size, 0))
+  for caller in @device.callers {
+    for bug, edit count in planted[caller.site] {
+      count += caller.stream.occurrences_before(bug, caller.stream.count)
+    }
+  }
+
+  var tally = Tally { most_slots_used: @pool.slots_used(), sites: [] }
+  for site, state in @sites {
+    bugs = List.filled_by(state.bugs.size, bug => state.bugs[bug].close(planted[site][bug]))
+    tally.sites.push(SiteTally { ..state.tally, bugs })
+  }
+
+  tally
+}
