@@ -1,4 +1,6 @@
+import random
 import ./outcomes { Outcomes }
+import ./policy { EdgeChoice }
 import ./ranges { Amounts, Time, Times }
 import ./workload { Access, Bug, Site }
 
@@ -96,4 +98,240 @@ test "the largest counts, times and distances don't overflow" {
 
   tally = Device.new(workload, 65536, Dice.new(1)).run(policy).sites[0]
   expect tally.guarded > 0 and tally.bugs.all(bug => bug.planted == most and bug.caught() == 0)
+}
+
+// The plain version. It visits every microsecond and every allocation, keeps a table of pages, and
+// gives each occurrence a verdict of its own. It shares only the workload and the policy's dice
+// rolls with the real one, and their own modules test those.
+
+type Page = guard | unused | live | freed(at: Int)
+type Verdict = at_guard | in_freed_slot | missed(Miss)
+
+data Allocation { caller: Int, index: Int, born: Int, freed: Int }
+data Judged { caller: Int, bug: Int, verdict: Verdict, time: Int }
+
+type Plain {
+  pages: List<Page>,
+  blocks: List<(Allocation, Int)> = [],  // each with its address
+  verdicts: List<Judged> = [],
+  sites: List<SiteTally>,
+  next_samples: List<Int>,
+}
+
+fn run_plainly(device: Device, policy: Policy) -> Plain {
+  var plain = Plain {
+    pages: List.filled_by(2 * policy.slots + 1, page => if page % 2 == 0 {
+      :guard
+    } else {
+      :unused
+    }),
+    sites: device.workload.sites.map(_ => SiteTally {}),
+    next_samples: device.callers.map(caller => draw_sample(caller, policy, 0)),
+  }
+
+  var trace = List<Allocation>()
+  for number, caller in device.callers {
+    for index in 0..caller.stream.count {
+      born = caller.stream.time(index)
+      trace.push(Allocation {
+        caller: number,
+        index,
+        born,
+        freed: born + caller.stream.lifetime(index),
+      })
+    }
+  }
+
+  end = device.workload.duration.micros
+  for now in 0..end {
+    for (allocation, address) in plain.blocks {
+      if allocation.freed == now { plain.pages[address / 4096] = :freed(now) }
+    }
+
+    plain.use_after_free(device, now, end)
+    for allocation in trace {
+      if allocation.born == now { plain.allocate(device, policy, allocation) }
+    }
+  }
+
+  plain.use_after_free(device, end, end)
+  plain
+}
+
+fn draw_sample(caller: Caller, policy: Policy, start: Int) -> Int {
+  Sampler.new(policy.sampling, caller.stream.site).next(caller.stream, start, caller.sampling_dice)
+}
+
+fn Plain.allocate(edit self, device: Device, policy: Policy, allocation: Allocation) {
+  caller = device.callers[allocation.caller]
+  size = caller.stream.size(allocation.index)
+  guarded = @blocks.count(((other, _)) => other.caller == allocation.caller)
+  is_sampled = @next_samples[allocation.caller] == allocation.index
+  available = @available_pages(policy, allocation.born)
+  refusal: Miss? = if not is_sampled {
+    :not_sampled
+  } else if size > 4096 {
+    :too_large
+  } else if available.is_empty() {
+    :no_slot
+  } else {
+    none
+  }
+
+  var address = 0
+  if refusal is none {
+    address = available[0] * 4096
+    if policy.edge.pick(guarded, caller.edge_dice.at(allocation.index)) is :right {
+      address += 4096 - size
+      while address % caller.stream.site.alignment != 0 { address -= 1 }
+    }
+
+    @pages[available[0]] = :live
+    @blocks.push((allocation, address))
+  }
+
+  if is_sampled {
+    @next_samples[allocation.caller] = draw_sample(caller, policy, allocation.index + 1)
+    @sites[caller.site].sampled += 1
+    if refusal is none { @sites[caller.site].guarded += 1 }
+    if refusal == :no_slot { @sites[caller.site].no_slot += 1 }
+  }
+
+  for bug in 0..caller.stream.site.bugs.size {
+    occurrence = caller.stream.occurrence(bug, allocation.index) else continue
+    verdict: Verdict = if refusal is some(reason) {
+      :missed(reason)
+    } else {
+      :stray(offset) = occurrence else continue
+      is_in_own_page = 0 <= address % 4096 + offset < 4096
+      @access(address + offset, if is_in_own_page { :short_of_guard } else { :past_guard })
+    }
+
+    @verdicts.push(Judged { caller: allocation.caller, bug, verdict, time: allocation.born })
+  }
+}
+
+// Lists the pages that may take a block, in the order that they're used.
+fn Plain.available_pages(self, policy: Policy, now: Int) -> List<Int> {
+  var found = List<(Int, Int)>()
+  for number, page in @pages {
+    if page is :unused { found.push((-1, number)) }
+    if page is :freed(time) and time + policy.quarantine.micros <= now {
+      found.push((time, number))
+    }
+  }
+
+  found.sorted().map(((_, number)) => number)
+}
+
+fn Plain.use_after_free(edit self, device: Device, now: Int, end: Int) {
+  for (allocation, address) in @blocks {
+    stream = device.callers[allocation.caller].stream
+    for bug in 0..stream.site.bugs.size {
+      some(:late(delay)) = stream.occurrence(bug, allocation.index) else continue
+      if min(allocation.freed + delay, end) != now { continue }
+      verdict: Verdict = if now == end {
+        :missed(:run_ended)
+      } else {
+        @access(address, :slot_reused)
+      }
+
+      @verdicts.push(Judged { caller: allocation.caller, bug, verdict, time: now })
+    }
+  }
+}
+
+fn Plain.access(self, address: Int, otherwise: Miss) -> Verdict {
+  match @pages.get(address.floor_div(4096)) {
+    some(:guard) => :at_guard
+    some(:freed(_)) => :in_freed_slot
+    else => :missed(otherwise)
+  }
+}
+
+// A small, crowded world that's drawn from a seed, so that times often tie and slots run out.
+fn random_workload(edit rng: random.Rng) -> Workload {
+  duration = rng.between(1, 60)
+  sites = List.filled_by(rng.between(1, 4), _ => {
+    start = rng.below(duration)
+    Site {
+      name: "site",
+      copies: rng.between(1, 3),
+      allocations: Amounts { low: 0, high: rng.below(25) },
+      during: if rng.chance(0.5) {
+        Times { low: start, high: rng.between(start, duration) }
+      } else {
+        none
+      },
+      size: [
+        exactly(20),
+        Amounts { low: 1, high: 64 },
+        Amounts { low: 4094, high: 4098 },
+      ][rng.below(3)],
+      alignment: [1, 16, 4096][rng.below(3)],
+      lifetime: Times { low: 1, high: [2, 10, 80][rng.below(3)] },
+      bugs: List.filled_by(rng.below(4), _ => random_bug(edit rng)),
+    }
+  })
+
+  Workload { name: "app", devices: 1, duration: Time { micros: duration }, sites }
+}
+
+fn random_bug(edit rng: random.Rng) -> Bug {
+  bytes = Amounts { low: 1, high: [1, 30, 20_000][rng.below(3)] }
+  accesses: List<Access> = [
+    :overflow(bytes),
+    :underflow(bytes),
+    :use_after_free(Times { low: 0, high: 12 }),
+  ]
+  Bug { name: "bug", one_in: rng.between(1, 4), access: accesses[rng.below(3)] }
+}
+
+fn random_policy(edit rng: random.Rng) -> Policy {
+  Policy {
+    name: "policy",
+    slots: rng.below(6),
+    quarantine: Time { micros: rng.below(8) },
+    sampling: if rng.chance(0.7) {
+      :one_in(rng.between(1, 4))
+    } else {
+      :per_bytes(rng.between(1, 150))
+    },
+    edge: EdgeChoice.all[rng.below(4)],
+  }
+}
+
+test "a run agrees with the plain version" {
+  var verdicts_seen = Set<Verdict>()
+  for seed in 0..1000 {
+    var rng = random.new(seed)
+    workload = random_workload(edit rng)
+    policy = random_policy(edit rng)
+    device = Device.new(workload, 4096, Dice.new(seed))
+    plain = run_plainly(device, policy)
+    expect_agreement(device, device.run(policy), plain)
+    verdicts_seen.extend(plain.verdicts.map(judged => judged.verdict))
+  }
+
+  expect verdicts_seen.size == Miss.all.size + 2
+}
+
+fn expect_agreement(device: Device, tally: Tally, plain: Plain) {
+  expect tally.most_slots_used == plain.pages.count(page => page is :live | :freed(_))
+  for site, counts in tally.sites {
+    expect SiteTally { ..counts, bugs: [] } == plain.sites[site]
+    for bug, found in counts.bugs {
+      own = plain.verdicts.filter(
+        judged => device.callers[judged.caller].site == site and judged.bug == bug
+      )
+      expect found.planted == own.size
+      expect found.at_guard == own.count(judged => judged.verdict is :at_guard)
+      expect found.in_freed_slot == own.count(judged => judged.verdict is :in_freed_slot)
+      expect found.first_catch
+        == own.filter(judged => judged.verdict is not :missed(_)).first()?.time
+      for reason in Miss.all {
+        expect found.missed_as(reason) == own.count(judged => judged.verdict == :missed(reason))
+      }
+    }
+  }
 }
