@@ -1,5 +1,6 @@
 // What one policy did with one workload, on one device or on many.
 import ./outcomes { Outcomes, Total }
+import ./workload { Workload }
 
 pub data Tally {
   most_slots_used: Size,   // on any one device
@@ -12,4 +13,29 @@ pub data SiteTally {
   guarded: Total = 0,
   no_slot: Total = 0,
   bugs: List<Outcomes> = [],
+}
+
+// Returns the tally of no devices.
+pub fn Tally.new(workload: Workload) -> Tally {
+  sites =
+    workload.sites.map(site => SiteTally { bugs: List.filled(site.bugs.size, Outcomes.new()) })
+  Tally { most_slots_used: 0, sites }
+}
+
+// Adds other devices that ran the same workload.
+pub fn Tally.add(edit self, other: Tally) {
+  require other.sites.size == @sites.size
+  claim @most_slots_used == max(old @most_slots_used, other.most_slots_used)
+
+  @most_slots_used = max(@most_slots_used, other.most_slots_used)
+  for index, edit site in @sites { site.add(other.sites[index]) }
+}
+
+fn SiteTally.add(edit self, other: SiteTally) {
+  require other.bugs.size == @bugs.size
+
+  @sampled += other.sampled
+  @guarded += other.guarded
+  @no_slot += other.no_slot
+  for index, edit bug in @bugs { bug.add(other.bugs[index]) }
 }

@@ -1,0 +1,76 @@
+import ./outcomes { Outcomes }
+import ./policy { Policy }
+import ./ranges { Amounts, Time, Times }
+import ./workload { Bug, Site, Workload }
+
+const site = Site {
+  name: "site",
+  allocations: Amounts { low: 500, high: 1500 },
+  during: none,
+  size: Amounts { low: 1, high: 64 },
+  lifetime: Times { low: 1, high: 1000 },
+  bugs: [Bug { name: "bug", one_in: 10, access: :overflow(Amounts { low: 1, high: 1 }) }],
+}
+
+const roomy = Policy {
+  name: "roomy",
+  slots: 1000,
+  quarantine: Time { micros: 0 },
+  sampling: :one_in(20),
+}
+
+const tight = Policy { ..roomy, name: "tight", slots: 2, quarantine: Time { micros: 50_000 } }
+
+fn plan_of(policies: List<Policy>, seed: Int = 1) -> Plan {
+  workload = Workload {
+    name: "app",
+    devices: 600,
+    duration: Time { micros: 1_000_000 },
+    sites: [site],
+  }
+
+  Plan { seed, workloads: [workload], policies }
+}
+
+fn Tally.bug(self) -> Outcomes { @sites[0].bugs[0] }
+
+test "a policy's results don't depend on the other policies, their order or its name" {
+  together = simulate(plan_of([roomy, tight, Policy { ..tight, name: "twin" }]), 0)
+  expect together[1] == together[2]
+  expect simulate(plan_of([tight, roomy]), 0) == [together[1], together[0]]
+  expect simulate(plan_of([tight]), 0) == [together[1]]
+}
+
+test "every policy gets the same occurrences, and keeps to its budget" {
+  rare = Policy { ..tight, name: "rare", sampling: :per_bytes(9000), edge: :left }
+  tallies = simulate(plan_of([roomy, tight, rare]), 0)
+  expect tallies.all(tally => tally.bug().planted == tallies[0].bug().planted)
+  expect tallies[1].most_slots_used == 2 and tallies[1].sites[0].no_slot > 0
+}
+
+test "the fleet's tally is the sum of its devices'" {
+  plan = plan_of([tight])
+  devices = List.filled_by(
+    600,
+    number => Device.new(plan.workloads[0], 4096, Dice.new(1).at(0).at(number)).run(tight),
+  )
+  fleet = simulate(plan, 0)[0]
+  expect fleet.sites[0].sampled == devices.sum(tally => tally.sites[0].sampled)
+  expect fleet.sites[0].guarded == devices.sum(tally => tally.sites[0].guarded)
+  expect fleet.sites[0].no_slot == devices.sum(tally => tally.sites[0].no_slot)
+  expect fleet.bug().planted == devices.sum(tally => tally.bug().planted)
+  expect fleet.bug().devices == devices.count(tally => tally.bug().caught() > 0)
+}
+
+test "another seed gives another fleet" {
+  expect simulate(plan_of([roomy], seed: 2), 0) != simulate(plan_of([roomy]), 0)
+}
+
+// This would notice dice that are tied to each other, which the plain version would share. A catch
+// needs a sample (1 in 20), the right edge (1 in 2) and a size with no gap after it (1 in 16).
+test "with slots to spare, catches are as common as probability says" {
+  bug = simulate(plan_of([roomy], seed: each(1..4)), 0)[0].bug()
+  expect 58_000 < bug.planted < 62_000
+  expected = F64(bug.planted) / 640.0
+  expect (F64(bug.caught()) - expected).abs() < 4.0 * expected.sqrt()
+}
