@@ -6,11 +6,13 @@ import io
 import system
 import ./plan
 import ./report { Report }
+import ./tables
 
 // Simulates a fleet that puts sampled allocations against guard pages, and compares how quickly
 // each policy exposes the bugs that are planted in it.
 data Options {
   plan: cli.FileOrDash,  // a JSON file of workloads and policies, or - for standard input
+  json: Bool,            // print JSON in place of tables
 }
 
 Options is cli.Cli { plan as "PLAN" }
@@ -19,7 +21,8 @@ fn main() -> u8 {
   options = cli.read<Options>("guardplan") catch e { return cli.report(e) }
   text = io.reader_or_stdin(options.plan.path()).read_all() catch e { return refuse("{e}") }
   chosen = plan.read(text) catch e { return refuse("{options.plan.text()}: {e}") }
-  output = Report.of(chosen).json()
+  results = Report.of(chosen)
+  output = if options.json { results.json() } else { tables.render(results) }
   io.write_stdout(output) catch e {
     return io.report(1, "guardplan: the output is incomplete: {e}")
   }

@@ -5,12 +5,15 @@ import server/scenarios { CommandResult, run_command }
 // This plan leaves nothing to chance, so its results can be worked out by hand. On each device, one
 // block holds a slot for good, and another has two bugs.
 const small: [u8] = embed "../test/small.json"
+const small_tables: [u8] = embed "../test/small.out"
 
 fn with_tool(scene: fn()) {
   scenarios.run(main, autostart: false, files: [("small.json", small.utf8_lossy())], scene)
 }
 
-fn report_from(arguments: Str) -> Report { json.decode<Report>(run_command(arguments).stdout) }
+fn report_from(arguments: Str) -> Report {
+  json.decode<Report>(run_command("--json {arguments}").stdout)
+}
 
 test "each policy's catches and misses are reported" with scenarios {
   with_tool(() => {
@@ -21,6 +24,20 @@ test "each policy's catches and misses are reported" with scenarios {
     expect left.bugs[0].misses.get("short_of_guard") == 3 and left.bugs[1].in_freed_slot == 3
     expect tight.bugs.all(bug => bug.missed == 3 and bug.first_catch_us is none)
     expect (tight.most_slots_used, tight.sampled, tight.guarded, tight.no_slot) == (1, 6, 3, 3)
+  })
+}
+
+test "the report is printed as tables" with scenarios {
+  with_tool(() => {
+    expect run_command("small.json") == CommandResult { stdout: small_tables.utf8_lossy() }
+  })
+}
+
+test "a name can't send control characters to the terminal" with scenarios {
+  with_tool(() => {
+    name = each("app", "config", "parser", "off by one", "tight")
+    result = run_command("-", input: small.utf8_lossy().replace(name, `\u001b[2J`))
+    expect result.exit_code == 0 and not result.stdout.bytes.has(0x1b)
   })
 }
 

@@ -3,7 +3,6 @@ import json { Json }
 import ./fleet
 import ./outcomes { Miss, Outcomes }
 import ./plan { Plan }
-import ./policy { Policy }
 import ./pool { Micros }
 import ./tally { Tally }
 import ./workload { Workload }
@@ -85,6 +84,10 @@ fn BugReport.new(workload: Workload, site: Str, name: Str, outcomes: Outcomes) -
     first_catch_us: outcomes.first_catch,
     device_hours_per_catch: if caught > 0 { device_hours / F64(caught) } else { none },
   }
+}
+
+pub fn BugReport.missed_as(self, reason: Miss) -> Int {
+  @misses.get(reason.name) else panic("a report lists every reason")
 }
 
 pub fn Report.json(self) -> Text { json.pretty(json.encode(self)) + "\n" }

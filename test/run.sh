@@ -4,6 +4,9 @@ set -e
 here=$(dirname "$0")
 
 "$PROGRAM" "$here/small.json" > out
+diff "$here/small.out" out
+
+"$PROGRAM" --json "$here/small.json" > out
 grep -q '"first_catch_us": 90000000' out
 
 code=0

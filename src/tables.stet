@@ -1,0 +1,118 @@
+// Prints a report for people to read.
+import printf
+import unicode { Align }
+import ./outcomes { Miss }
+import ./pool { Micros }
+import ./report { PolicyReport, Report }
+
+pub fn render(report: Report) -> Text {
+  var sections: List<Text> = [
+    "{counted(report.devices, "device")}, seed {report.seed}\n",
+    summary(report),
+  ]
+  for bug in 0..report.policies[0].bugs.size { sections.push(bug_section(report, bug)) }
+  sections.join("\n")
+}
+
+fn summary(report: Report) -> Text {
+  var rows: List<List<Text>> = [
+    [
+      "policy", "slots used", "bugs found", "all found by", "caught", "missed", "sampled",
+      "no slot",
+    ],
+  ]
+
+  for policy in report.policies {
+    rows.push([
+      policy.name,
+      "{policy.most_slots_used}/{policy.slots}",
+      "{policy.bugs.count(bug => bug.caught > 0)}/{policy.bugs.size}",
+      moment(all_found_by(policy)),
+      policy.bugs.sum(bug => bug.caught).with_commas(),
+      policy.bugs.sum(bug => bug.missed).with_commas(),
+      policy.sampled.with_commas(),
+      percent(F64(policy.no_slot), F64(policy.sampled)),
+    ])
+  }
+
+  aligned(rows)
+}
+
+// Returns none unless there are bugs, and each of them was caught.
+fn all_found_by(policy: PolicyReport) -> Micros? {
+  if policy.bugs.any(bug => bug.caught == 0) { return none }
+  policy.bugs.filter_map(bug => bug.first_catch_us).max()
+}
+
+// A reason for missing the bug gets a column only if it applied under some policy.
+fn bug_section(report: Report, index: Size) -> Text {
+  reasons = Miss.all.filter(
+    reason => report.policies.any(policy => policy.bugs[index].missed_as(reason) > 0)
+  )
+  var heading: List<Text> = [
+    "policy", "caught", "devices", "first catch", "device-h/catch", "missed",
+  ]
+  for reason in reasons { heading.push(reason.heading) }
+
+  var rows: List<List<Text>> = [heading]
+  for policy in report.policies {
+    bug = policy.bugs[index]
+    var row: List<Text> = [
+      policy.name,
+      bug.caught.with_commas(),
+      bug.devices_that_caught.with_commas(),
+      moment(bug.first_catch_us),
+      bug.device_hours_per_catch.map(hours => three_digits(hours)) else "-",
+      bug.missed.with_commas(),
+    ]
+
+    for reason in reasons { row.push(bug.missed_as(reason).with_commas()) }
+    rows.push(row)
+  }
+
+  bug = report.policies[0].bugs[index]
+  title = "Bug: {bug.name}, at {bug.workload}/{bug.site}, {counted(bug.planted, "occurrence")}"
+  "{printf.replace_control_chars(title)}\n{aligned(rows)}"
+}
+
+// The first column has names, and the rest have numbers.
+fn aligned(rows: [List<Text>]) -> Text {
+  alignments =
+    List.filled_by(rows[0].size, column => if column == 0 { Align.left } else { Align.right })
+  unicode.format_table(rows, alignments)
+}
+
+fn counted(count: Int, noun: Str) -> Text {
+  "{count.with_commas()} {noun}{if count == 1 { "" } else { "s" }}"
+}
+
+fn percent(part: F64, whole: F64) -> Text {
+  if whole == 0.0 { "-" } else { "{(100.0 * part / whole).to_fixed(1)}%" }
+}
+
+// Shows at least three significant digits, and no exponent.
+fn three_digits(number: F64) -> Text {
+  var places = 0
+  while number > 0.0 and number * F64(10).powi(places) < 100.0 { places += 1 }
+  number.to_fixed(places)
+}
+
+// Shows a time since the fleet started, rounded down.
+fn moment(time: Micros?) -> Text {
+  micros = time else return "-"
+  seconds = micros / 1_000_000
+  if micros < 1000 { return "{micros}us" }
+  if seconds < 1 { return "{micros / 1000}ms" }
+  if seconds < 60 { return "{seconds}.{micros / 100_000 % 10}s" }
+  if seconds < 3600 { return "{seconds / 60}m{(seconds % 60).zero_pad(2)}s" }
+  "{seconds / 3600}h{(seconds / 60 % 60).zero_pad(2)}m"
+}
+
+test "a time is shown in units that suit it" {
+  times: List<Micros?> = [none, 999, 1000, 59_999_999, 60_000_000, 3_599_999_999, 90_060_000_000]
+  expect times.map(time => moment(time))
+    == ["-", "999us", "1ms", "59.9s", "1m00s", "59m59s", "25h01m"]
+}
+
+expect [0.000_123_4, 1.0, 12.34, 12_345.6].map(n => three_digits(n))
+  == ["0.000123", "1.00", "12.3", "12346"]
