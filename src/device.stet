@@ -34,8 +34,8 @@ pub fn Device.new(workload: read Workload, page_bytes: PageBytes, dice: Dice) ->
   Device { workload, page_bytes, callers }
 }
 
-pub fn Device.run(self, policy: Policy) -> Tally {
-  var run = Run.new(self, policy)
+pub fn Device.run(self, policy: Policy, hog_after: Micros) -> Tally {
+  var run = Run.new(self, policy, hog_after)
   for caller in 0..@callers.size {
     if run.next_sample(caller, 0) is some(sample) { run.samples.push(sample, Sample.is_before) }
   }
@@ -72,6 +72,7 @@ fn Event.is_before(self, other: Event) -> Bool {
 type Run {
   device: read Device,
   policy: read Policy,
+  hog_after: Micros,
   pool: Pool,
   samples: Heap<Sample> = Heap(),  // the next one of each caller
   events: Heap<Event> = Heap(),
@@ -81,10 +82,11 @@ type Run {
 
 type SiteRun { sampler: Sampler, tally: SiteTally = SiteTally {}, bugs: List<Ledger> }
 
-fn Run.new(device: read Device, policy: read Policy) -> Run {
+fn Run.new(device: read Device, policy: read Policy, hog_after: Micros) -> Run {
   Run {
     device,
     policy,
+    hog_after,
     pool: Pool.new(device.page_bytes, policy.slots, policy.quarantine.micros),
     guarded: List.filled(device.callers.size, 0),
     sites: device.workload.sites.map(site => SiteRun {
@@ -138,6 +140,14 @@ fn Run.place(edit self, sample: Sample) {
   freed = sample.time + stream.lifetime(sample.index)
   if freed < end {
     @events.push(Event { time: freed, block, action: :free }, Event.is_before)
+  }
+
+  held = min(freed, end) - sample.time
+  if held >= @hog_after {
+    edit hogs = @sites[site].tally.hogs
+    hogs.blocks += 1
+    hogs.live_at_end += Int(freed >= end)
+    hogs.slot_micros += held
   }
 
   for bug, edit ledger in @sites[site].bugs {

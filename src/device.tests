@@ -2,6 +2,7 @@ import random
 import ./outcomes { Outcomes }
 import ./policy { EdgeChoice }
 import ./ranges { Amounts, Time, Times }
+import ./tally { Hogs }
 import ./workload { Access, Bug, Site }
 
 fn exactly(n: Amount) -> Amounts { Amounts { low: n, high: n } }
@@ -20,6 +21,8 @@ fn block_at(time: Micros, lifetime: Micros, bugs: [Access] = []) -> Site {
   }
 }
 
+const hog_after = 20
+
 const eager = Policy {
   name: "eager",
   slots: 1,
@@ -30,7 +33,7 @@ const eager = Policy {
 
 fn run_for_100us(sites: List<Site>, policy: Policy = eager) -> Tally {
   workload = Workload { name: "app", devices: 1, duration: Time { micros: 100 }, sites }
-  Device.new(workload, 4096, Dice.new(1)).run(policy)
+  Device.new(workload, 4096, Dice.new(1)).run(policy, hog_after)
 }
 
 // The outcomes of the last site's first bug.
@@ -80,6 +83,16 @@ test "a block that isn't guarded hides its bug" {
     == 1
 }
 
+test "a block is a hog once it has held its slot long enough, within the run" {
+  expect run_for_100us([block_at(5, 19)]).sites[0].hogs == Hogs {}
+  expect run_for_100us([block_at(81, 500)]).sites[0].hogs == Hogs {}
+  expect run_for_100us([block_at(5, 20)]).sites[0].hogs == Hogs { blocks: 1, slot_micros: 20 }
+
+  tally = run_for_100us([block_at(5, 500), block_at(6, 500)])
+  expect tally.sites[0].hogs == Hogs { blocks: 1, live_at_end: 1, slot_micros: 95 }
+  expect tally.sites[1].hogs == Hogs {}
+}
+
 test "the largest counts, times and distances don't overflow" {
   most = 1 << 60
   accesses: List<Access> = [
@@ -96,7 +109,7 @@ test "the largest counts, times and distances don't overflow" {
     sampling: :one_in(1 << 54),
   }
 
-  tally = Device.new(workload, 65536, Dice.new(1)).run(policy).sites[0]
+  tally = Device.new(workload, 65536, Dice.new(1)).run(policy, hog_after).sites[0]
   expect tally.guarded > 0 and tally.bugs.all(bug => bug.planted == most and bug.caught() == 0)
 }
 
@@ -155,6 +168,15 @@ fn run_plainly(device: Device, policy: Policy) -> Plain {
   }
 
   plain.use_after_free(device, end, end)
+  for (allocation, _) in plain.blocks {
+    held = List.filled_by(end, now => Int(allocation.born <= now < allocation.freed)).sum()
+    if held < hog_after { continue }
+    edit hogs = plain.sites[device.callers[allocation.caller].site].hogs
+    hogs.blocks += 1
+    hogs.slot_micros += held
+    if allocation.freed >= end { hogs.live_at_end += 1 }
+  }
+
   plain
 }
 
@@ -309,7 +331,7 @@ test "a run agrees with the plain version" {
     policy = random_policy(edit rng)
     device = Device.new(workload, 4096, Dice.new(seed))
     plain = run_plainly(device, policy)
-    expect_agreement(device, device.run(policy), plain)
+    expect_agreement(device, device.run(policy, hog_after), plain)
     verdicts_seen.extend(plain.verdicts.map(judged => judged.verdict))
   }
 

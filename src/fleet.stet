@@ -18,7 +18,9 @@ pub fn simulate(plan: Plan, workload: Size) -> List<Tally> {
     List.filled(plan.policies.size, Tally.new(own)),
     (edit tallies, number) => {
       device = Device.new(own, plan.page_bytes, dice.at(number))
-      for policy, edit tally in tallies { tally.add(device.run(plan.policies[policy])) }
+      for policy, edit tally in tallies {
+        tally.add(device.run(plan.policies[policy], plan.hog_after.micros))
+      }
     },
     (edit tallies, take batch) => {
       for policy, edit tally in tallies { tally.add(batch[policy]) }

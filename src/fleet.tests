@@ -29,7 +29,7 @@ fn plan_of(policies: List<Policy>, seed: Int = 1) -> Plan {
     sites: [site],
   }
 
-  Plan { seed, workloads: [workload], policies }
+  Plan { seed, hog_after: Time { micros: 500 }, workloads: [workload], policies }
 }
 
 fn Tally.bug(self) -> Outcomes { @sites[0].bugs[0] }
@@ -52,12 +52,13 @@ test "the fleet's tally is the sum of its devices'" {
   plan = plan_of([tight])
   devices = List.filled_by(
     600,
-    number => Device.new(plan.workloads[0], 4096, Dice.new(1).at(0).at(number)).run(tight),
+    number => Device.new(plan.workloads[0], 4096, Dice.new(1).at(0).at(number)).run(tight, 500),
   )
   fleet = simulate(plan, 0)[0]
   expect fleet.sites[0].sampled == devices.sum(tally => tally.sites[0].sampled)
   expect fleet.sites[0].guarded == devices.sum(tally => tally.sites[0].guarded)
   expect fleet.sites[0].no_slot == devices.sum(tally => tally.sites[0].no_slot)
+  expect fleet.sites[0].hogs.blocks == devices.sum(tally => tally.sites[0].hogs.blocks)
   expect fleet.bug().planted == devices.sum(tally => tally.bug().planted)
   expect fleet.bug().devices == devices.count(tally => tally.bug().caught() > 0)
 }

@@ -27,6 +27,20 @@ test "each policy's catches and misses are reported" with scenarios {
   })
 }
 
+test "long-lived blocks are reported, worst first" with scenarios {
+  with_tool(() => {
+    [right, _, tight] = report_from("small.json").policies else panic("there are three")
+    expect right.hogged_share == 0.5 and tight.hogged_share == 1.0
+    expect tight.hogs.map(hog => (hog.blocks, hog.mean_slots, hog.mean_slots_at_end))
+      == [(3, 1.0, 1.0)]
+
+    longer = small.utf8_lossy().replace(`"0s"`, `"45m"`).replace(`"1s"`, `"30m"`)
+    hogs = json.decode<Report>(run_command("--json -", input: longer).stdout).policies[0].hogs
+    expect hogs.map(hog => hog.site) == ["parser", "config"]
+    expect hogs.map(hog => (hog.mean_slots, hog.mean_slots_at_end)) == [(0.5, 0.0), (0.25, 1.0)]
+  })
+}
+
 test "the report is printed as tables" with scenarios {
   with_tool(() => {
     expect run_command("small.json") == CommandResult { stdout: small_tables.utf8_lossy() }

@@ -2,11 +2,13 @@
 import json { Json }
 import ./policy { Policy }
 import ./pool { PageBytes }
+import ./ranges { Time }
 import ./workload { Workload }
 
 pub data Plan {
   seed: Int = 1,
   page_bytes: PageBytes = 4096,
+  hog_after: Time = Time { micros: 1m.micros() },
   workloads: Workloads,
   policies: Policies,
 }

@@ -7,7 +7,7 @@ import ./pool { Micros }
 import ./tally { Tally }
 import ./workload { Workload }
 
-pub data Report { seed: Int, devices: Int, policies: List<PolicyReport> }
+pub data Report { seed: Int, devices: Int, hog_after_us: Micros, policies: List<PolicyReport> }
 
 pub data PolicyReport {
   name: Text,
@@ -16,7 +16,19 @@ pub data PolicyReport {
   sampled: Int = 0,
   guarded: Int = 0,
   no_slot: Int = 0,
+  hogged_share: F64 = 0.0,     // of the time of all the slots in the fleet's budget
+  hogs: List<HogReport> = [],  // worst first
   bugs: List<BugReport> = [],  // in the same order for every policy
+}
+
+// One site's long-lived blocks. The means are over the devices that run its workload.
+pub data HogReport {
+  workload: Text,
+  site: Text,
+  blocks: Int,
+  hogged_share: F64,
+  mean_slots: F64,
+  mean_slots_at_end: F64,
 }
 
 pub data BugReport {
@@ -40,24 +52,48 @@ pub BugReport is Json { writes_null = true }
 pub fn Report.of(plan: Plan) -> Report {
   var policies =
     plan.policies.map(policy => PolicyReport { name: policy.name, slots: policy.slots })
+  fleet_micros = plan.workloads.sum(workload => device_micros(workload))
   for index, workload in plan.workloads {
-    for policy, tally in fleet.simulate(plan, index) { policies[policy].add(workload, tally) }
+    for policy, tally in fleet.simulate(plan, index) {
+      policies[policy].add(workload, tally, fleet_micros)
+    }
   }
+
+  for edit policy in policies { policy.hogs.sort_by(hog => -hog.hogged_share) }
 
   Report {
     seed: plan.seed,
+    hog_after_us: plan.hog_after.micros,
     devices: plan.workloads.sum(workload => Int(workload.devices)),
     policies,
   }
 }
 
-fn PolicyReport.add(edit self, workload: Workload, tally: Tally) {
+// Returns how long a workload's devices run for, all added together.
+fn device_micros(workload: Workload) -> F64 {
+  F64(workload.devices) * F64(workload.duration.micros)
+}
+
+fn PolicyReport.add(edit self, workload: Workload, tally: Tally, fleet_micros: F64) {
   @most_slots_used = max(@most_slots_used, tally.most_slots_used)
   for index, counts in tally.sites {
     site = workload.sites[index]
     @sampled += counts.sampled
     @guarded += counts.guarded
     @no_slot += counts.no_slot
+    if counts.hogs.blocks > 0 {
+      hogged_share = F64(counts.hogs.slot_micros) / (fleet_micros * F64(@slots))
+      @hogged_share += hogged_share
+      @hogs.push(HogReport {
+        workload: workload.name,
+        site: site.name,
+        blocks: counts.hogs.blocks,
+        hogged_share,
+        mean_slots: F64(counts.hogs.slot_micros) / device_micros(workload),
+        mean_slots_at_end: F64(counts.hogs.live_at_end) / F64(workload.devices),
+      })
+    }
+
     for bug, outcomes in counts.bugs {
       @bugs.push(BugReport.new(workload, site.name, site.bugs[bug].name, outcomes))
     }
@@ -68,7 +104,7 @@ fn BugReport.new(workload: Workload, site: Str, name: Str, outcomes: Outcomes) -
   claim result.planted == outcomes.planted and result.caught == outcomes.caught()
   claim result.caught + result.missed == result.planted
 
-  device_hours = F64(workload.devices) * F64(workload.duration.micros) / F64(1h.micros())
+  device_hours = device_micros(workload) / F64(1h.micros())
   caught = outcomes.caught()
   BugReport {
     workload: workload.name,

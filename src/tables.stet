@@ -3,7 +3,11 @@ import printf
 import unicode { Align }
 import ./outcomes { Miss }
 import ./pool { Micros }
+import ./ranges { Time }
 import ./report { PolicyReport, Report }
+
+// For each policy. The JSON has them all.
+const hogs_shown = 3
 
 pub fn render(report: Report) -> Text {
   var sections: List<Text> = [
@@ -11,6 +15,7 @@ pub fn render(report: Report) -> Text {
     summary(report),
   ]
   for bug in 0..report.policies[0].bugs.size { sections.push(bug_section(report, bug)) }
+  sections.push(hog_section(report))
   sections.join("\n")
 }
 
@@ -18,7 +23,7 @@ fn summary(report: Report) -> Text {
   var rows: List<List<Text>> = [
     [
       "policy", "slots used", "bugs found", "all found by", "caught", "missed", "sampled",
-      "no slot",
+      "no slot", "hogged",
     ],
   ]
 
@@ -31,7 +36,8 @@ fn summary(report: Report) -> Text {
       policy.bugs.sum(bug => bug.caught).with_commas(),
       policy.bugs.sum(bug => bug.missed).with_commas(),
       policy.sampled.with_commas(),
-      percent(F64(policy.no_slot), F64(policy.sampled)),
+      if policy.sampled > 0 { percent(F64(policy.no_slot) / F64(policy.sampled)) } else { "-" },
+      percent(policy.hogged_share),
     ])
   }
 
@@ -75,10 +81,30 @@ fn bug_section(report: Report, index: Size) -> Text {
   "{printf.replace_control_chars(title)}\n{aligned(rows)}"
 }
 
-// The first column has names, and the rest have numbers.
-fn aligned(rows: [List<Text>]) -> Text {
+fn hog_section(report: Report) -> Text {
+  var rows: List<List<Text>> = [["policy", "site", "blocks", "hogged", "mean slots", "at the end"]]
+  for policy in report.policies {
+    for hog in policy.hogs.first_items(hogs_shown) {
+      rows.push([
+        policy.name,
+        "{hog.workload}/{hog.site}",
+        hog.blocks.with_commas(),
+        percent(hog.hogged_share),
+        hog.mean_slots.to_fixed(2),
+        hog.mean_slots_at_end.to_fixed(2),
+      ])
+    }
+  }
+
+  threshold = Time { micros: report.hog_after_us }
+  if rows.size == 1 { return "No block held a slot for {threshold} or more.\n" }
+  "Worst hogs: blocks that held a slot for {threshold} or more\n{aligned(rows, names: 2)}"
+}
+
+// The first columns have names, and the rest have numbers.
+fn aligned(rows: [List<Text>], names: Size = 1) -> Text {
   alignments =
-    List.filled_by(rows[0].size, column => if column == 0 { Align.left } else { Align.right })
+    List.filled_by(rows[0].size, column => if column < names { Align.left } else { Align.right })
   unicode.format_table(rows, alignments)
 }
 
@@ -86,9 +112,7 @@ fn counted(count: Int, noun: Str) -> Text {
   "{count.with_commas()} {noun}{if count == 1 { "" } else { "s" }}"
 }
 
-fn percent(part: F64, whole: F64) -> Text {
-  if whole == 0.0 { "-" } else { "{(100.0 * part / whole).to_fixed(1)}%" }
-}
+fn percent(share: F64) -> Text { "{(100.0 * share).to_fixed(1)}%" }
 
 // Shows at least three significant digits, and no exponent.
 fn three_digits(number: F64) -> Text {

@@ -12,7 +12,15 @@ pub data SiteTally {
   sampled: Total = 0,
   guarded: Total = 0,
   no_slot: Total = 0,
+  hogs: Hogs = Hogs {},
   bugs: List<Outcomes> = [],
+}
+
+// The blocks that were live in a slot for at least the plan's `hog_after`, before the run ended.
+pub data Hogs {
+  blocks: Total = 0,
+  live_at_end: Total = 0,
+  slot_micros: i128 = 0,  // all of their time in slots, which leaves out the quarantine
 }
 
 // Returns the tally of no devices.
@@ -37,5 +45,8 @@ fn SiteTally.add(edit self, other: SiteTally) {
   @sampled += other.sampled
   @guarded += other.guarded
   @no_slot += other.no_slot
+  @hogs.blocks += other.hogs.blocks
+  @hogs.live_at_end += other.hogs.live_at_end
+  @hogs.slot_micros += other.hogs.slot_micros
   for index, edit bug in @bugs { bug.add(other.bugs[index]) }
 }
