@@ -80,7 +80,12 @@ type Run {
   sites: List<SiteRun>,
 }
 
-type SiteRun { sampler: Sampler, tally: SiteTally = SiteTally {}, bugs: List<Ledger> }
+type SiteRun {
+  seen_sampler: Sampler,
+  unseen_sampler: Sampler,
+  tally: SiteTally = SiteTally {},
+  bugs: List<Ledger>,
+}
 
 fn Run.new(device: read Device, policy: read Policy, hog_after: Micros) -> Run {
   Run {
@@ -90,16 +95,21 @@ fn Run.new(device: read Device, policy: read Policy, hog_after: Micros) -> Run {
     pool: Pool.new(device.page_bytes, policy.slots, policy.quarantine.micros),
     guarded: List.filled(device.callers.size, 0),
     sites: device.workload.sites.map(site => SiteRun {
-      sampler: Sampler.new(policy.sampling, site),
+      seen_sampler: Sampler.new(policy.sampling, 1, site),
+      unseen_sampler: Sampler.new(policy.sampling, policy.unseen_boost, site),
       bugs: List.filled(site.bugs.size, Ledger.new()),
     }),
   }
 }
 
+// This changes only at one of the caller's own samples, so its next one can be drawn in advance.
+fn Run.is_seen(self, caller: Size) -> Bool { @guarded[caller] > 0 }
+
 // Finds a caller's first sample from `start` on. The occurrences that it passes over are missed.
 fn Run.next_sample(edit self, caller: Size, start: Amount) -> Sample? {
   Caller { site, stream, sampling_dice, .. } = @device.callers[caller]
-  index = @sites[site].sampler.next(stream, start, sampling_dice)
+  sampler = if @is_seen(caller) { @sites[site].seen_sampler } else { @sites[site].unseen_sampler }
+  index = sampler.next(stream, start, sampling_dice)
   for bug, edit ledger in @sites[site].bugs {
     passed = stream.occurrences_before(bug, index) - stream.occurrences_before(bug, start)
     ledger.record_misses(:not_sampled, passed)
@@ -131,8 +141,11 @@ fn Run.place(edit self, sample: Sample) {
   size = stream.size(sample.index)
   if size > @pool.page_bytes { return @refuse(sample, :too_large) }
 
+  spare = if @is_seen(sample.caller) { @policy.unseen_reserve } else { 0 }
+  if not @pool.has_room(spare) { return @refuse(sample, :no_slot) }
+
   edge = @policy.edge.pick(@guarded[sample.caller], edge_dice.at(sample.index))
-  block = @pool.allocate(size, stream.site.alignment, edge) else return @refuse(sample, :no_slot)
+  block = @pool.allocate(size, stream.site.alignment, edge) else panic("the pool has room")
   @guarded[sample.caller] += 1
   @sites[site].tally.guarded += 1
 

@@ -93,6 +93,25 @@ test "a block is a hog once it has held its slot long enough, within the run" {
   expect tally.sites[1].hogs == Hogs {}
 }
 
+test "a boost lasts until each copy of a site has had a block guarded" {
+  site = Site { ..block_at(0, 1), copies: 3, allocations: exactly(50), during: none }
+  policy = Policy { ..eager, slots: 9, sampling: :one_in(1 << 50), unseen_boost: 1 << 50 }
+  expect run_for_100us([site], policy).sites[0].guarded == 3
+
+  // The only slot is taken for the first half of the run, and the site keeps asking.
+  late = run_for_100us([block_at(0, 50), Site { ..site, copies: 1 }], Policy { ..policy, slots: 1 })
+  expect late.sites[1].no_slot == 25 and late.sites[1].guarded == 1
+}
+
+test "a reserve keeps a slot from a busy site, for one that's unseen" {
+  sites: List<Site> = [
+    Site { ..block_at(0, 500), allocations: exactly(9) },
+    block_at(50, 9, [:overflow(exactly(13))]),
+  ]
+  expect outcomes(sites, Policy { ..eager, slots: 4 }).missed_as(:no_slot) == 1
+  expect outcomes(sites, Policy { ..eager, slots: 4, unseen_reserve: 1 }).at_guard == 1
+}
+
 test "the largest counts, times and distances don't overflow" {
   most = 1 << 60
   accesses: List<Access> = [
@@ -139,7 +158,7 @@ fn run_plainly(device: Device, policy: Policy) -> Plain {
       :unused
     }),
     sites: device.workload.sites.map(_ => SiteTally {}),
-    next_samples: device.callers.map(caller => draw_sample(caller, policy, 0)),
+    next_samples: device.callers.map(caller => draw_sample(caller, policy, 0, false)),
   }
 
   var trace = List<Allocation>()
@@ -180,8 +199,10 @@ fn run_plainly(device: Device, policy: Policy) -> Plain {
   plain
 }
 
-fn draw_sample(caller: Caller, policy: Policy, start: Int) -> Int {
-  Sampler.new(policy.sampling, caller.stream.site).next(caller.stream, start, caller.sampling_dice)
+fn draw_sample(caller: Caller, policy: Policy, start: Int, is_seen: Bool) -> Int {
+  boost = if is_seen { 1 } else { policy.unseen_boost }
+  sampler = Sampler.new(policy.sampling, boost, caller.stream.site)
+  sampler.next(caller.stream, start, caller.sampling_dice)
 }
 
 fn Plain.allocate(edit self, device: Device, policy: Policy, allocation: Allocation) {
@@ -194,7 +215,7 @@ fn Plain.allocate(edit self, device: Device, policy: Policy, allocation: Allocat
     :not_sampled
   } else if size > 4096 {
     :too_large
-  } else if available.is_empty() {
+  } else if available.is_empty() or (guarded > 0 and available.size <= policy.unseen_reserve) {
     :no_slot
   } else {
     none
@@ -213,7 +234,8 @@ fn Plain.allocate(edit self, device: Device, policy: Policy, allocation: Allocat
   }
 
   if is_sampled {
-    @next_samples[allocation.caller] = draw_sample(caller, policy, allocation.index + 1)
+    is_seen = guarded > 0 or refusal is none
+    @next_samples[allocation.caller] = draw_sample(caller, policy, allocation.index + 1, is_seen)
     @sites[caller.site].sampled += 1
     if refusal is none { @sites[caller.site].guarded += 1 }
     if refusal == :no_slot { @sites[caller.site].no_slot += 1 }
@@ -320,6 +342,8 @@ fn random_policy(edit rng: random.Rng) -> Policy {
       :per_bytes(rng.between(1, 150))
     },
     edge: EdgeChoice.all[rng.below(4)],
+    unseen_boost: rng.between(1, 4),
+    unseen_reserve: [0, 0, 1, 3][rng.below(4)],
   }
 }
 

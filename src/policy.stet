@@ -4,12 +4,15 @@ import ./pool { Budget, Edge }
 import ./ranges { Amount, Positive, Time }
 import ./workload { Site, Stream }
 
+// A call site is unseen on a device until one of its blocks has been guarded there.
 pub data Policy {
   name: Text,
   slots: Budget,
   quarantine: Time,
   sampling: Sampling,
   edge: EdgeChoice = :random,
+  unseen_boost: Positive = 1,  // multiplies an unseen site's chance of being sampled
+  unseen_reserve: Budget = 0,  // the last available slots, which only an unseen site may take
 }
 
 // Each allocation is sampled independently, with a chance of 1/n, or of its size over n.
@@ -30,18 +33,18 @@ pub fn EdgeChoice.pick(self, guarded: Int, dice: Dice) -> Edge {
 // Finds one site's samples without visiting the allocations between them. It jumps to the next
 // candidate at the rate of the site's largest size, and if size matters, turns down a smaller block
 // often enough to give it its own chance.
-pub type Sampler { sampling: Sampling, top_chance: F64, gap_scale: F64 }
+pub type Sampler { sampling: Sampling, boost: Positive, top_chance: F64, gap_scale: F64 }
 
-pub fn Sampler.new(sampling: Sampling, site: Site) -> Sampler {
-  top_chance = sampling.chance(site.size.high)
+pub fn Sampler.new(sampling: Sampling, boost: Positive, site: Site) -> Sampler {
+  top_chance = sampling.chance(boost, site.size.high)
   gap_scale = if top_chance < 1.0 { 1.0 / (-top_chance).log1p() } else { 0.0 }
-  Sampler { sampling, top_chance, gap_scale }
+  Sampler { sampling, boost, top_chance, gap_scale }
 }
 
-fn Sampling.chance(self, size: Positive) -> F64 {
+fn Sampling.chance(self, boost: Positive, size: Positive) -> F64 {
   match self {
-    :one_in(n) => 1.0 / F64(n)
-    :per_bytes(n) => min(F64(size) / F64(n), 1.0)
+    :one_in(n) => min(F64(boost) / F64(n), 1.0)
+    :per_bytes(n) => min(F64(boost) * F64(size) / F64(n), 1.0)
   }
 }
 
@@ -63,6 +66,6 @@ pub fn Sampler.next(self, stream: Stream, start: Amount, dice: Dice) -> Amount {
 fn Sampler.keeps(self, stream: Stream, index: Amount, dice: Dice) -> Bool {
   match @sampling {
     :one_in(_) => true
-    :per_bytes(_) => dice.fraction() * @top_chance <= @sampling.chance(stream.size(index))
+    :per_bytes(_) => dice.fraction() * @top_chance <= @sampling.chance(@boost, stream.size(index))
   }
 }

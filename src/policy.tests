@@ -12,9 +12,9 @@ fn site_of(allocations: Amount, size: Amounts) -> Site {
 
 fn stream_of(site: read Site) -> Stream { Stream.new(site, Time { micros: 1000 }, Dice.new(1)) }
 
-fn samples(sampling: Sampling, site: Site) -> List<Int> {
+fn samples(sampling: Sampling, site: Site, boost: Positive = 1) -> List<Int> {
   stream = stream_of(site)
-  sampler = Sampler.new(sampling, site)
+  sampler = Sampler.new(sampling, boost, site)
   var found = List<Int>(), index = sampler.next(stream, 0, Dice.new(2))
   while index < stream.count {
     found.push(index)
@@ -53,6 +53,12 @@ test "by bytes, each block's chance is in proportion to its size" {
   for size in 1..=4 {
     expect is_about(found.count(index => stream.size(index) == size), 1000.0 * F64(size))
   }
+}
+
+test "a boost multiplies the chance, up to certainty" {
+  sampling = each(Sampling.one_in(1000), Sampling.per_bytes(8000))
+  expect is_about(samples(sampling, site_of(100_000, small), boost: 50).size, 5000.0)
+  expect samples(sampling, site_of(100, small), boost: each(1000, 1 << 60)).size == 100
 }
 
 test "the rarest sampling, and a site that never allocates, give no samples" {

@@ -73,6 +73,12 @@ pub fn Pool.slots_used(self) -> Size {
   @slots.size
 }
 
+// Whether a block could have a slot now, and leave `spare` others available.
+pub fn Pool.has_room(self, spare: Budget) -> Bool {
+  unused = @budget - @slots.size
+  spare < unused or (@freed.get(spare - unused) is some(slot) and @has_served_quarantine(slot))
+}
+
 // Puts a block in a slot, or returns none if each is live or still in quarantine.
 pub fn Pool.allocate(edit self, size: Int, alignment: Alignment, edge: Edge) -> Block? {
   require 1 <= size <= @page_bytes

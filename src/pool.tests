@@ -62,6 +62,19 @@ test "unused slots go first, and then the one that was freed longest ago" {
   for slot in [2, 1, 0] { expect pool.place(8, 8, :left).slot == slot }
 }
 
+test "a spare slot has to be unused, or out of quarantine" {
+  var pool = Pool.new(4096, 3, 10)
+  expect pool.has_room(2) and not pool.has_room(3)
+
+  for _ in 0..2 { _ = pool.place(8, 8, :left) }
+  pool.free(0)
+  expect pool.has_room(0) and not pool.has_room(1)
+
+  pool.advance(10)
+  pool.free(1)
+  expect pool.has_room(1) and not pool.has_room(2)
+}
+
 test "a budget of nothing guards nothing" {
   var pool = Pool.new(4096, 0, 0)
   expect pool.allocate(8, 8, :left) is none
