@@ -55,6 +55,41 @@ test "a name can't send control characters to the terminal" with scenarios {
   })
 }
 
+test "--slots runs each policy once for each budget" with scenarios {
+  with_tool(() => {
+    policies = report_from("small.json --slots 0 --slots 3 --slots 0").policies
+    expect policies.map(policy => policy.name)
+      == ["right@0", "right@3", "left@0", "left@3", "tight@0", "tight@3"]
+    expect policies.map(policy => policy.most_slots_used) == [0, 2, 0, 2, 0, 2]
+    expect policies.map(policy => policy.bugs[0].caught) == [0, 3, 0, 0, 0, 3]
+    expect run_command("small.json --slots 0").stdout
+      .ends_with("No block held a slot for 1m0s or more.\n")
+  })
+}
+
+test "--seed and --devices replace the plan's" with scenarios {
+  with_tool(() => {
+    results = report_from("small.json --seed -7 --devices 10")
+    expect results.seed == -7
+      and results.devices == 10
+      and results.policies[0].bugs[0].planted == 10
+  })
+}
+
+test "an option that's out of range is refused with 2" with scenarios {
+  with_tool(() => {
+    expect run_command(
+      "small.json {each("--devices 0", "--slots -1", "--slots 4294967296")}"
+    ).exit_code == 2
+
+    huge = small.utf8_lossy().replace(`"allocations": "1"`, `"allocations": "1000000000000"`)
+    expect run_command("- --devices 4000000000", input: huge) == CommandResult {
+      exit_code: 2,
+      stderr: "guardplan: --devices: too many allocations to count\n",
+    }
+  })
+}
+
 test "a plan can come from standard input" with scenarios {
   with_tool(() => {
     expect run_command("-", input: small.utf8_lossy()) == run_command("small.json")

@@ -1,9 +1,9 @@
 // The command's input: a fleet, and the policies to compare on it.
 import json { Json }
 import ./policy { Policy }
-import ./pool { PageBytes }
+import ./pool { Budget, PageBytes }
 import ./ranges { Time }
-import ./workload { Workload }
+import ./workload { Count, Workload }
 
 pub data Plan {
   seed: Int = 1,
@@ -26,6 +26,28 @@ pub Plan is Json
 
 // An unknown field is an error, so that a misspelled setting doesn't silently get its default.
 pub fn read(text: [u8]) -> Plan { json.decode_strict<Plan>(text) }
+
+pub data TooLarge {}
+
+// Gives each workload this many devices.
+pub fn Plan.set_devices(edit self, devices: Count) {
+  resized = @workloads.map(workload => Workload { ..workload, devices })
+  @workloads = Workloads.of(resized) else fail TooLarge {}
+}
+
+// Replaces each policy with a version for each budget, named as in "eager@16".
+pub fn Plan.sweep(edit self, budgets: Set<Budget>) {
+  require budgets.size > 0
+
+  var swept = List<Policy>()
+  for policy in @policies {
+    for slots in budgets {
+      swept.push(Policy { ..policy, name: "{policy.name}@{slots}", slots })
+    }
+  }
+
+  @policies = swept
+}
 
 fn has_no_repeats(names: [Text]) -> Bool { Set.of(names).size == names.size }
 
