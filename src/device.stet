@@ -35,6 +35,8 @@ pub fn Device.new(workload: read Workload, page_bytes: PageBytes, dice: Dice) ->
 }
 
 pub fn Device.run(self, policy: Policy, hog_after: Micros) -> Tally {
+  claim result.most_slots_used <= policy.slots
+
   var run = Run.new(self, policy, hog_after)
   for caller in 0..@callers.size {
     if run.next_sample(caller, 0) is some(sample) { run.samples.push(sample, Sample.is_before) }

@@ -117,7 +117,12 @@ fn Pool.take_slot(edit self) -> Size? {
   }
 
   oldest = try @freed.first()
-  if not @has_served_quarantine(oldest) { return none }
+  if not @has_served_quarantine(oldest) {
+    // Every other freed slot was freed later, so it's still in quarantine too.
+    prove every i in 0..@freed.size { not @is_available(@freed[i]) }
+    return none
+  }
+
   @freed.pop_front()
   prove every i in 0..@freed.size { @freed[i] == (old @freed)[i + 1] }
   @slots[oldest] = :live
