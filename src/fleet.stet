@@ -5,8 +5,9 @@ import ./dice { Dice }
 import ./plan { Plan }
 import ./tally { Tally }
 
-// Tallies hold only sums, minimums and maximums of integers, so this doesn't change the results.
-const batches = 256
+// Each batch has its own tallies, so more would cost memory when there are many sites. They hold
+// only sums, minimums and maximums of integers, so this number doesn't change the results.
+const batches = 64
 
 // Returns a tally for each policy, in the plan's order.
 pub fn simulate(plan: Plan, workload: Size) -> List<Tally> {
