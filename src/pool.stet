@@ -152,10 +152,7 @@ pub fn Pool.touch(self, address: Int) -> Touch {
   slot = page / 2
   prove @is_in_page(address, 2 * slot + page % 2)
   if page > 2 * @budget { return :elsewhere }
-  if page % 2 == 0 {
-    prove @is_in_page(address, 2 * slot)
-    return :faults(Fault { page: :guard })
-  }
+  if page % 2 == 0 { return :faults(Fault { page: :guard }) }
 
   match @slots.get(slot) else return :elsewhere {
     :live => :live_slot(slot)
