@@ -12,3 +12,19 @@
 4. Every policy receives identical workloads.
 5. Each planted bug occurrence is counted as caught or missed exactly once.
 6. The same plan and seed give the same report, on any number of cores.
+
+## Other rules
+- A bug occurs exactly once, at a random place, in each run of `one_in` allocations at its site. A last, shorter run has it in proportion.
+- A site's allocations are spread evenly over its time, each at a random moment in its own share. For a burst, add a site with a short `during`.
+- An overflow or underflow happens as soon as its block is allocated. A use after free touches the block's first byte.
+- A block that isn't guarded is far from the slots, so its bugs never touch a guard by luck.
+- Unused slots are handed out first, and then the one that was freed longest ago.
+- A freed slot still traps after its quarantine, until it's reused. It also traps once the next block in it is freed, so a very late use can be caught there.
+- Within one microsecond, frees come first, then uses after free, and then allocations in the plan's order of sites.
+- A free or an access that's due at the very end of a run, or later, doesn't happen.
+- A hog's time counts from its allocation to its free or the end of the run, and leaves out the quarantine. The tables show each policy's three worst sites, and the JSON has them all.
+- `alternate` starts on the right.
+- Policies roll the same dice, so two with the same settings get the same results, whatever else is in the plan. Moving a workload, a site or a bug within its list redraws it.
+- `--slots` leaves `unseen_reserve` as it is. If that's the whole budget or more, only unseen sites get slots.
+- Workloads need different names, and so do policies. An unknown field in a plan is an error.
+- Limits come from the sizes of numbers: devices, copies and slots are below 2^32, other numbers and times in microseconds are at most 2^60, and a fleet's allocations, counted once for each of their site's bugs, are below 2^62.
