@@ -81,6 +81,8 @@ type Run {
   guarded: List<Int>,  // for each caller
   sites: List<SiteRun>,
 }
+  // The pool's own claims then hold a run to its policy's budget, and not just to some budget.
+  claim @pool.budget == @policy.slots
 
 type SiteRun {
   seen_sampler: Sampler,
