@@ -32,7 +32,7 @@ fn plan_of(policies: List<Policy>, seed: Int = 1) -> Plan {
   Plan { seed, hog_after: Time { micros: 500 }, workloads: [workload], policies }
 }
 
-fn Tally.bug(self) -> Outcomes { @sites[0].bugs[0] }
+fn Totals.bug(self) -> Outcomes { @bugs[0] }
 
 test "a policy's results don't depend on the other policies, their order or its name" {
   together = simulate(plan_of([roomy, tight, Policy { ..tight, name: "twin" }]), 0)
@@ -45,22 +45,22 @@ test "every policy gets the same occurrences, and keeps to its budget" {
   rare = Policy { ..tight, name: "rare", sampling: :per_bytes(9000), edge: :left }
   tallies = simulate(plan_of([roomy, tight, rare]), 0)
   expect tallies.all(tally => tally.bug().planted == tallies[0].bug().planted)
-  expect tallies[1].most_slots_used == 2 and tallies[1].sites[0].no_slot > 0
+  expect tallies[1].most_slots_used == 2 and tallies[1].no_slot > 0
 }
 
-test "the fleet's tally is the sum of its devices'" {
+test "the fleet's totals are the sum of its devices'" {
   plan = plan_of([tight])
   devices = List.filled_by(
     600,
     number => Device.new(plan.workloads[0], 4096, Dice.new(1).at(0).at(number)).run(tight, 500),
   )
   fleet = simulate(plan, 0)[0]
-  expect fleet.sites[0].sampled == devices.sum(tally => tally.sites[0].sampled)
-  expect fleet.sites[0].guarded == devices.sum(tally => tally.sites[0].guarded)
-  expect fleet.sites[0].no_slot == devices.sum(tally => tally.sites[0].no_slot)
-  expect fleet.sites[0].hogs.blocks == devices.sum(tally => tally.sites[0].hogs.blocks)
-  expect fleet.bug().planted == devices.sum(tally => tally.bug().planted)
-  expect fleet.bug().devices == devices.count(tally => tally.bug().caught() > 0)
+  expect fleet.sampled == devices.sum(tally => tally.sites[0].sampled)
+  expect fleet.guarded == devices.sum(tally => tally.sites[0].guarded)
+  expect fleet.no_slot == devices.sum(tally => tally.sites[0].no_slot)
+  expect fleet.hogs.get(0)?.blocks == devices.sum(tally => tally.sites[0].hogs.blocks)
+  expect fleet.bug().planted == devices.sum(tally => tally.sites[0].bugs[0].planted)
+  expect fleet.bug().devices == devices.count(tally => tally.sites[0].bugs[0].caught() > 0)
 }
 
 test "another seed gives another fleet" {

@@ -4,7 +4,7 @@ import ./fleet
 import ./outcomes { Miss, Outcomes }
 import ./plan { Plan }
 import ./pool { Micros }
-import ./tally { Tally }
+import ./totals { Totals }
 import ./workload { Workload }
 
 pub data Report { seed: Int, devices: Int, hog_after_us: Micros, policies: List<PolicyReport> }
@@ -54,8 +54,8 @@ pub fn Report.of(plan: Plan) -> Report {
     plan.policies.map(policy => PolicyReport { name: policy.name, slots: policy.slots })
   fleet_micros = plan.workloads.sum(workload => device_micros(workload))
   for index, workload in plan.workloads {
-    for policy, tally in fleet.simulate(plan, index) {
-      policies[policy].add(workload, tally, fleet_micros)
+    for policy, totals in fleet.simulate(plan, index) {
+      policies[policy].add(workload, totals, fleet_micros)
     }
   }
 
@@ -74,28 +74,30 @@ fn device_micros(workload: Workload) -> F64 {
   F64(workload.devices) * F64(workload.duration.micros)
 }
 
-fn PolicyReport.add(edit self, workload: Workload, tally: Tally, fleet_micros: F64) {
-  @most_slots_used = max(@most_slots_used, tally.most_slots_used)
-  for index, counts in tally.sites {
-    site = workload.sites[index]
-    @sampled += counts.sampled
-    @guarded += counts.guarded
-    @no_slot += counts.no_slot
-    if counts.hogs.blocks > 0 {
-      hogged_share = F64(counts.hogs.slot_micros) / (fleet_micros * F64(@slots))
+fn PolicyReport.add(edit self, workload: Workload, totals: Totals, fleet_micros: F64) {
+  @most_slots_used = max(@most_slots_used, totals.most_slots_used)
+  @sampled += totals.sampled
+  @guarded += totals.guarded
+  @no_slot += totals.no_slot
+
+  var next_bug = 0
+  for index, site in workload.sites {
+    if totals.hogs.get(index) is some(hogs) {
+      hogged_share = F64(hogs.slot_micros) / (fleet_micros * F64(@slots))
       @hogged_share += hogged_share
       @hogs.push(HogReport {
         workload: workload.name,
         site: site.name,
-        blocks: counts.hogs.blocks,
+        blocks: hogs.blocks,
         hogged_share,
-        mean_slots: F64(counts.hogs.slot_micros) / device_micros(workload),
-        mean_slots_at_end: F64(counts.hogs.live_at_end) / F64(workload.devices),
+        mean_slots: F64(hogs.slot_micros) / device_micros(workload),
+        mean_slots_at_end: F64(hogs.live_at_end) / F64(workload.devices),
       })
     }
 
-    for bug, outcomes in counts.bugs {
-      @bugs.push(BugReport.new(workload, site.name, site.bugs[bug].name, outcomes))
+    for bug in site.bugs {
+      @bugs.push(BugReport.new(workload, site.name, bug.name, totals.bugs[next_bug]))
+      next_bug += 1
     }
   }
 }

@@ -1,9 +1,8 @@
-// What one policy did with one workload, on one device or on many.
+// What one policy did with one workload, on one device.
 import ./outcomes { Outcomes, Total }
-import ./workload { Workload }
 
 pub data Tally {
-  most_slots_used: Size,   // on any one device
+  most_slots_used: Size,
   sites: List<SiteTally>,  // in the workload's order
 }
 
@@ -23,30 +22,8 @@ pub data Hogs {
   slot_micros: i128 = 0,  // all of their time in slots, which leaves out the quarantine
 }
 
-// Returns the tally of no devices.
-pub fn Tally.new(workload: Workload) -> Tally {
-  sites =
-    workload.sites.map(site => SiteTally { bugs: List.filled(site.bugs.size, Outcomes.new()) })
-  Tally { most_slots_used: 0, sites }
-}
-
-// Adds other devices that ran the same workload.
-pub fn Tally.add(edit self, other: Tally) {
-  require other.sites.size == @sites.size
-  claim @most_slots_used == max(old @most_slots_used, other.most_slots_used)
-
-  @most_slots_used = max(@most_slots_used, other.most_slots_used)
-  for index, edit site in @sites { site.add(other.sites[index]) }
-}
-
-fn SiteTally.add(edit self, other: SiteTally) {
-  require other.bugs.size == @bugs.size
-
-  @sampled += other.sampled
-  @guarded += other.guarded
-  @no_slot += other.no_slot
-  @hogs.blocks += other.hogs.blocks
-  @hogs.live_at_end += other.hogs.live_at_end
-  @hogs.slot_micros += other.hogs.slot_micros
-  for index, edit bug in @bugs { bug.add(other.bugs[index]) }
+pub fn Hogs.add(edit self, other: Hogs) {
+  @blocks += other.blocks
+  @live_at_end += other.live_at_end
+  @slot_micros += other.slot_micros
 }
