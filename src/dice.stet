@@ -7,7 +7,7 @@ pub type Dice { bits: u64 }
 pub fn Dice.new(seed: Int) -> Dice { Dice { bits: 0 }.at(seed) }
 
 // Returns the dice one step further along the path. This is output n of SplitMix64.
-pub fn Dice.at(self, n: Int) -> Dice {
+pub inline fn Dice.at(self, n: Int) -> Dice {
   var bits = @bits +% (u64.wrap(n) +% 1) *% 0x9e37_79b9_7f4a_7c15
   bits = (bits ^ (bits >> 30)) *% 0xbf58_476d_1ce4_e5b9
   bits = (bits ^ (bits >> 27)) *% 0x94d0_49bb_1331_11eb
@@ -22,7 +22,10 @@ pub fn Dice.below(self, limit: Int) -> Int {
 }
 
 // Returns a number that's above 0 and at most 1.
-pub fn Dice.fraction(self) -> F64 { F64(Int(@bits >> 11) + 1) / F64(1 << 53) }
+pub inline fn Dice.fraction(self) -> F64 { F64(Int(@bits >> 11) + 1) / F64(1 << 53) }
+
+// Returns 1 plus the fraction of its limit that `below` picks, to within 2^-52.
+pub inline fn Dice.one_to_two(self) -> F64 { F64.from_bits((@bits >> 12) | F64(1).bits()) }
 
 test "it gives SplitMix64's published outputs" {
   expect Dice { bits: 1234567 }.at(0).bits == 6457827717110365317
@@ -33,4 +36,5 @@ test "the ends of the ranges" {
   (lowest, highest) = (Dice { bits: 0 }, Dice { bits: u64.max_value() })
   expect lowest.below(6) == 0 and highest.below(6) == 5
   expect lowest.fraction() > 0.0 and highest.fraction() == 1.0
+  expect lowest.one_to_two() == 1.0 and highest.one_to_two() == 2.0 - F64.epsilon()
 }

@@ -1,0 +1,142 @@
+// The allocations of one call site on eight devices. Each lane gives exactly what a Stream does.
+import ./dice { Dice }
+import ./ranges { Amount, Time, Times }
+import ./rows { Estimate, Lane, Mask, Row, Small, for_each_lane, lanes, lanes_where }
+import ./workload { Site, Stream, Workload }
+
+// Whether floats are precise enough for a workload's times and counts. It may run for eight years.
+pub fn fits_in_rows(workload: Workload) -> Bool {
+  workload.duration.micros < 1 << 48 and workload.sites.all(site => site.allocations.high < 1 << 48)
+}
+
+// As a share of a number, more than the few roundings in any formula here can add up to.
+const rounding = 1.0 / F64(1 << 49)
+
+// A site, with its ranges worked out as floats.
+pub type Shape {
+  pub readonly site: read Site,
+  pub readonly end: Small,  // of the run
+  pub readonly start: Small,
+  pub readonly span: F64,
+  size: Spread,
+  lifetime: Spread,
+}
+
+pub fn Shape.new(site: read Site, duration: Time) -> Shape {
+  during = site.during else Times { low: 0, high: duration.micros }
+  Shape {
+    site,
+    end: duration.micros,
+    start: during.low,
+    span: F64(during.high - during.low),
+    size: Spread.new(site.size.low, site.size.high),
+    lifetime: Spread.new(site.lifetime.low, site.lifetime.high),
+  }
+}
+
+type Spread { low: Amount, values: F64, error: F64 }
+
+fn Spread.new(low: Amount, high: Amount) -> Spread {
+  values = F64(high - low + 1)
+  Spread { low, values, error: values * rounding }
+}
+
+// A size or a lifetime. This is twice a plan's limit, since an estimate may be past it.
+pub type Drawn = Int where 0 <= it <= 1 << 61
+
+inline fn Spread.draw(
+  self,
+  dice: [Dice; lanes],
+  indexes: Row,
+  wanted: Mask,
+  exactly: fn(Lane) -> Amount,
+) -> [Drawn; lanes] {
+  var drawn: [Drawn; lanes] = [0; lanes], doubts = [false; lanes]
+  for lane in 0..lanes {
+    above_low = dice[lane].at(indexes[lane]).one_to_two().mul_add(@values, -@values)
+    estimate = Estimate.floor(above_low, @error)
+    drawn[lane] = @low + estimate.whole
+    doubts[lane] = estimate.is_doubtful
+  }
+
+  for_each_lane(wanted & lanes_where(lane => doubts[lane]), lane => { drawn[lane] = exactly(lane) })
+  drawn
+}
+
+// In each method, only the `wanted` lanes of the result mean anything.
+pub type Streams {
+  pub readonly count: Row,
+  pub readonly share: [F64; lanes],  // of the site's time for each allocation, in microseconds
+  times: [Dice; lanes],
+  sizes: [Dice; lanes],
+  lifetimes: [Dice; lanes],
+  dice: [Dice; lanes],
+}
+
+// The lanes from `devices` on have no device, and so no allocations.
+pub inline fn Streams.new(shape: Shape, dice: [Dice; lanes], devices: Size) -> Streams {
+  var times = dice, sizes = dice, lifetimes = dice, counts = dice
+  for lane in 0..lanes {
+    counts[lane] = dice[lane].at(0)
+    times[lane] = dice[lane].at(1)
+    sizes[lane] = dice[lane].at(2)
+    lifetimes[lane] = dice[lane].at(3)
+  }
+
+  var count: Row = [0; lanes], share = [0.0; lanes]
+  for lane in 0..devices {
+    count[lane] = shape.site.allocations.draw(counts[lane])
+    share[lane] = F64(Int.max_value() / max(count[lane], 1)) * (shape.span * F64(2).powi(-63))
+  }
+
+  Streams { count, share, times, sizes, lifetimes, dice }
+}
+
+pub fn Streams.lane(self, shape: Shape, lane: Lane) -> Stream {
+  Stream.new(shape.site, Time { micros: shape.end }, @dice[lane])
+}
+
+// An index that's past the last allocation gets the end of the run.
+pub inline fn Streams.times(self, shape: Shape, indexes: Row, wanted: Mask) -> Row {
+  var times: Row = [0; lanes], doubts = [false; lanes]
+  for lane in 0..lanes {
+    shares = F64(indexes[lane]) + @times[lane].at(indexes[lane]).one_to_two()
+    estimate = Estimate.floor(shares.mul_add(@share[lane], -@share[lane]), shape.span * rounding)
+    exists = indexes[lane] < @count[lane]
+    times[lane] = if exists { min(shape.start + estimate.whole, shape.end) } else { shape.end }
+    doubts[lane] = exists & estimate.is_doubtful
+  }
+
+  for_each_lane(wanted & lanes_where(lane => doubts[lane]), lane => {
+    times[lane] = @lane(shape, lane).time(indexes[lane])
+  })
+
+  times
+}
+
+pub inline fn Streams.sizes(self, shape: Shape, indexes: Row, wanted: Mask) -> [Drawn; lanes] {
+  shape.size.draw(@sizes, indexes, wanted, lane => @lane(shape, lane).size(indexes[lane]))
+}
+
+pub inline fn Streams.lifetimes(self, shape: Shape, indexes: Row, wanted: Mask) -> [Drawn; lanes] {
+  shape.lifetime.draw(@lifetimes, indexes, wanted, lane => {
+    @lane(shape, lane).lifetime(indexes[lane])
+  })
+}
+
+// Returns every lane in which one of the site's bugs occurs, and now and then one in which none
+// does. Stream.occurrence has the last word.
+pub inline fn Streams.suspects(self, shape: Shape, indexes: Row) -> Mask {
+  var found: Mask = 0
+  for number, bug in shape.site.bugs {
+    one_in = F64(bug.one_in)
+    found |= lanes_where(lane => {
+      index = F64(indexes[lane])
+      run = Estimate.floor(index / one_in, 0.0).whole
+      place = @dice[lane].at(4).at(2 * number).at(run).one_to_two().mul_add(one_in, -one_in)
+      (place - (index - F64(run) * one_in) - 0.5).abs() <= 0.5 + one_in * rounding
+    })
+  }
+
+  found
+}

@@ -1,0 +1,55 @@
+import random
+import ./ranges { Amounts }
+import ./rows { has_lane }
+import ./workload { Bug }
+
+const every_lane: Mask = (1 << lanes) - 1
+
+// Small numbers are as likely as large ones, which make estimates doubtful.
+fn up_to_bits(edit rng: random.Rng, bits: Int) -> Int { rng.below(1 << rng.between(0, bits)) }
+
+fn random_range(edit rng: random.Rng, bits: Int) -> (Int, Int) {
+  low = 1 + up_to_bits(edit rng, bits - 1)
+  (low, low + up_to_bits(edit rng, bits - 1))
+}
+
+test "each lane gives what a stream does, for numbers of any size" {
+  for seed in 0..2000 {
+    var rng = random.new(seed)
+    (fewest, most) = random_range(edit rng, 48)
+    (start, stop) = random_range(edit rng, 47)
+    (smallest, largest) = random_range(edit rng, 60)
+    (shortest, longest) = random_range(edit rng, 60)
+    one_in = 1 + up_to_bits(edit rng, if seed % 2 == 0 { 4 } else { 59 })
+    site = Site {
+      name: "site",
+      allocations: Amounts { low: fewest, high: most },
+      during: Times { low: start, high: stop },
+      size: Amounts { low: smallest, high: largest },
+      lifetime: Times { low: shortest, high: longest },
+      bugs: [Bug { name: "bug", one_in, access: :use_after_free(Times { low: 0, high: 0 }) }],
+    }
+
+    shape = Shape.new(site, Time { micros: stop + 1 })
+    var dice = [Dice.new(seed); lanes], indexes: Row = [0; lanes]
+    for lane in 0..lanes { dice[lane] = dice[lane].at(lane) }
+    streams = Streams.new(shape, dice, lanes)
+    for lane in 0..lanes { indexes[lane] = rng.below(streams.count[lane]) }
+
+    times = streams.times(shape, indexes, every_lane)
+    sizes = streams.sizes(shape, indexes, every_lane)
+    lifetimes = streams.lifetimes(shape, indexes, every_lane)
+    suspects = streams.suspects(shape, indexes)
+    for lane, index in indexes {
+      stream = Stream.new(site, Time { micros: stop + 1 }, dice[lane])
+      expect streams.count[lane] == stream.count
+      expect times[lane] == stream.time(index)
+      expect sizes[lane] == stream.size(index)
+      expect lifetimes[lane] == stream.lifetime(index)
+      occurs = stream.occurrence(0, index) is not none
+      expect has_lane(suspects, lane) == occurs or (not occurs and one_in > 1 << 40)
+    }
+
+    expect streams.times(shape, streams.count, every_lane) == [stop + 1; lanes]
+  }
+}
