@@ -24,6 +24,13 @@ pub fn Dice.below(self, limit: Int) -> Int {
 // Returns a number that's above 0 and at most 1.
 pub inline fn Dice.fraction(self) -> F64 { F64(Int(@bits >> 11) + 1) / F64(1 << 53) }
 
+// Returns `fraction()` as a number from 1 to 2, and how many times to halve that.
+pub inline fn Dice.split_fraction(self) -> (F64, Int) {
+  numerator = (@bits >> 11) + 1
+  zeros = numerator.leading_zeros()
+  (F64.from_bits(((numerator <<% zeros) >> 11) | F64(1).bits()), zeros - 10)
+}
+
 // Returns 1 plus the fraction of its limit that `below` picks, to within 2^-52.
 pub inline fn Dice.one_to_two(self) -> F64 { F64.from_bits((@bits >> 12) | F64(1).bits()) }
 
@@ -37,4 +44,10 @@ test "the ends of the ranges" {
   expect lowest.below(6) == 0 and highest.below(6) == 5
   expect lowest.fraction() > 0.0 and highest.fraction() == 1.0
   expect lowest.one_to_two() == 1.0 and highest.one_to_two() == 2.0 - F64.epsilon()
+}
+
+test "a split fraction is the same number, however small" {
+  dice = Dice { bits: each(u64.max_value(), 0x9e37_79b9_7f4a_7c15) >> each(0..64) }
+  (number, halvings) = dice.split_fraction()
+  expect 1.0 <= number < 2.0 and number.ldexp(-halvings) == dice.fraction()
 }

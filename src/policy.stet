@@ -33,7 +33,12 @@ pub fn EdgeChoice.pick(self, guarded: Int, dice: Dice) -> Edge {
 // Finds one site's samples without visiting the allocations between them. It jumps to the next
 // candidate at the rate of the site's largest size, and if size matters, turns down a smaller block
 // often enough to give it its own chance.
-pub type Sampler { sampling: Sampling, boost: Positive, top_chance: F64, gap_scale: F64 }
+pub type Sampler {
+  pub readonly sampling: Sampling,
+  pub readonly boost: Positive,
+  pub readonly top_chance: F64,
+  pub readonly gap_scale: F64,
+}
 
 pub fn Sampler.new(sampling: Sampling, boost: Positive, site: Site) -> Sampler {
   top_chance = sampling.chance(boost, site.size.high)
@@ -55,12 +60,19 @@ pub fn Sampler.next(self, stream: Stream, start: Amount, dice: Dice) -> Amount {
 
   var index = start
   loop {
-    // The number of allocations to pass over has a geometric distribution.
-    gap = (dice.at(2 * index).fraction().ln() * @gap_scale).to_int_clamped(0, stream.count - index)
-    index += gap
+    index = @candidate(index, stream.count, dice)
     if index == stream.count or @keeps(stream, index, dice.at(2 * index + 1)) { return index }
     index += 1
   }
+}
+
+// Returns the first candidate at or after `start`, or `count` if there's none.
+pub fn Sampler.candidate(self, start: Amount, count: Amount, dice: Dice) -> Amount {
+  require start <= count
+  claim start <= result <= count
+
+  // The number of allocations to pass over has a geometric distribution.
+  start + (dice.at(2 * start).fraction().ln() * @gap_scale).to_int_clamped(0, count - start)
 }
 
 fn Sampler.keeps(self, stream: Stream, index: Amount, dice: Dice) -> Bool {

@@ -1,0 +1,82 @@
+// Finds a call site's samples on eight devices. Each lane gives exactly what a Sampler does.
+import ./dice { Dice }
+import ./policy { Sampler, Sampling }
+import ./ranges { Positive }
+import ./rows { Estimate, Mask, Row, for_each_lane, has_lane, lanes, lanes_where }
+import ./streams { Drawn }
+import ./workload { Site }
+
+// In each method, `boosted` has the lanes whose device hasn't seen the site yet.
+pub type Samplers { pub readonly seen: Sampler, pub readonly unseen: Sampler }
+
+pub fn Samplers.new(sampling: Sampling, boost: Positive, site: Site) -> Samplers {
+  Samplers { seen: Sampler.new(sampling, 1, site), unseen: Sampler.new(sampling, boost, site) }
+}
+
+// Returns each wanted lane's first candidate from its start on, or its count if there's none.
+pub inline fn Samplers.candidates(
+  self,
+  dice: [Dice; lanes],
+  starts: Row,
+  count: Row,
+  boosted: Mask,
+  wanted: Mask,
+) -> Row {
+  var found: Row = [0; lanes], doubts = [false; lanes]
+  for lane in 0..lanes {
+    scale = if has_lane(boosted, lane) { -@unseen.gap_scale } else { -@seen.gap_scale }
+    gap = Estimate.floor(minus_ln(dice[lane].at(2 * starts[lane])) * scale, ln_error * scale)
+    found[lane] = min(starts[lane] + gap.whole, count[lane])
+    doubts[lane] = gap.is_doubtful
+  }
+
+  for_each_lane(wanted & lanes_where(lane => doubts[lane]), lane => {
+    sampler = if has_lane(boosted, lane) { @unseen } else { @seen }
+    found[lane] = sampler.candidate(starts[lane], count[lane], dice[lane])
+  })
+
+  found
+}
+
+// Whether a candidate may be turned down for its size. If not, each of them is a sample.
+pub fn Samplers.go_by_size(self) -> Bool { @seen.sampling is :per_bytes(_) }
+
+// Returns the lanes whose candidates are samples.
+pub inline fn Samplers.keep(
+  self,
+  dice: [Dice; lanes],
+  indexes: Row,
+  sizes: [Drawn; lanes],
+  boosted: Mask,
+) -> Mask {
+  :per_bytes(bytes) = @seen.sampling else return (1 << lanes) - 1
+  lanes_where(lane => {
+    boost = if has_lane(boosted, lane) { F64(@unseen.boost) } else { 1.0 }
+    top_chance = if has_lane(boosted, lane) { @unseen.top_chance } else { @seen.top_chance }
+
+    // The left side is at most 1, so it makes no difference that the chance isn't capped.
+    dice[lane].at(2 * indexes[lane] + 1).fraction() * top_chance
+      <= boost * F64(sizes[lane]) / F64(bytes)
+  })
+}
+
+const ln_error = 1e-8
+
+// The polynomial that meets -ln(x) at ten Chebyshev nodes between 1 and 2, lowest power first.
+const terms = [
+  2.4796443198843527, -6.325065295627551, 8.830541778322312, -9.524661703197628, 7.380484559697811,
+  -4.040102470315928, 1.5258331601582702, -0.37860029933196293, 0.05558818652065729,
+  -0.0036622421681798746,
+]
+
+// Returns `-dice.fraction().ln()`, to within `ln_error`. The terms are paired, and not nested,
+// since each gap has to wait for the one before it.
+inline fn minus_ln(dice: Dice) -> F64 {
+  (x, halvings) = dice.split_fraction()
+  x2 = x * x
+  x4 = x2 * x2
+  low = x.mul_add(terms[3], terms[2]).mul_add(x2, x.mul_add(terms[1], terms[0]))
+  middle = x.mul_add(terms[7], terms[6]).mul_add(x2, x.mul_add(terms[5], terms[4]))
+  high = x.mul_add(terms[9], terms[8]).mul_add(x4 * x4, F64(halvings) * F64(2).ln())
+  middle.mul_add(x4, low) + high
+}
