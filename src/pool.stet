@@ -5,6 +5,9 @@
 //
 // Addresses count from the start of the first guard. A freed slot stays inaccessible until it's
 // reused, and the one that was freed longest ago is reused first.
+part pools
+
+import ./rows { Lane, Mask, Row, Small, has_lane, lanes, lanes_where }
 
 // A time since the device started, or a length of time. The limit is that of a Duration.
 pub type Micros = Int where 0 <= it <= 1 << 60
@@ -22,10 +25,44 @@ pub type Edge = left | right
 
 pub data Block { slot: Size, address: Int }
 
+pub fn Block.new(
+  page_bytes: PageBytes,
+  slot: Budget,
+  size: Int,
+  alignment: Alignment,
+  edge: Edge,
+) -> Block {
+  require 1 <= size <= page_bytes
+  claim result.is_placed(page_bytes, size, alignment, edge) and result.slot == slot
+
+  offset = match edge {
+    :left => 0
+    :right => (page_bytes - size) & ~(alignment - 1)
+  }
+
+  Block { slot, address: (2 * slot + 1) * page_bytes + offset }
+}
+
+// The block is aligned and inside its slot, and as near to its guard as that allows.
+spec fn Block.is_placed(
+  self,
+  page_bytes: Int,
+  size: Int,
+  alignment: Alignment,
+  edge: Edge,
+) -> Bool {
+  below = @address - (2 * @slot + 1) * page_bytes
+  above = page_bytes - below - size
+  below >= 0
+    and above >= 0
+    and below % alignment == 0
+    and if edge is :left { below == 0 } else { above < alignment }
+}
+
 // What an access to an address does.
 pub type Touch = faults(Fault) | live_slot(Size) | elsewhere
 
-// An access trapped. Only Pool.touch makes one, and nothing is counted as caught without one.
+// An access trapped. Only a touch makes one, and nothing is counted as caught without one.
 pub check Fault { pub page: Inaccessible }
 pub type Inaccessible = guard | freed_slot
 
@@ -90,24 +127,9 @@ pub fn Pool.allocate(edit self, size: Int, alignment: Alignment, edge: Edge) -> 
 
   claim every slot, state in old @slots { result?.slot == slot or @slots[slot] == state }
   claim @budget == old @budget and @quarantine == old @quarantine
+  claim if result is some(block) { block.is_placed(@page_bytes, size, alignment, edge) }
 
-  // The block is aligned and inside its slot, and as near to its guard as that allows.
-  claim if result is some(block) {
-    spec below = block.address - (2 * block.slot + 1) * @page_bytes
-    spec above = @page_bytes - below - size
-    below >= 0
-      and above >= 0
-      and below % alignment == 0
-      and if edge is :left { below == 0 } else { above < alignment }
-  }
-
-  slot = try @take_slot()
-  offset = match edge {
-    :left => 0
-    :right => (@page_bytes - size) & ~(alignment - 1)
-  }
-
-  Block { slot, address: (2 * slot + 1) * @page_bytes + offset }
+  Block.new(@page_bytes, try @take_slot(), size, alignment, edge)
 }
 
 fn Pool.take_slot(edit self) -> Size? {
@@ -147,14 +169,24 @@ pub fn Pool.free(edit self, slot: Size) {
 pub fn Pool.touch(self, address: Int) -> Touch {
   claim (result is :faults(_)) == (@is_in_guard(address) or @is_in_freed_slot(address))
 
+  touch_pages(@page_bytes, @budget, address, slot => @slots.get(slot))
+}
+
+// `state_of` returns none for a slot that has never been used.
+inline fn touch_pages(
+  page_bytes: PageBytes,
+  budget: Budget,
+  address: Int,
+  state_of: fn(Size) -> Slot?,
+) -> Touch {
   if address < 0 { return :elsewhere }
-  page = address / @page_bytes
+  page = address / page_bytes
   slot = page / 2
-  prove @is_in_page(address, 2 * slot + page % 2)
-  if page > 2 * @budget { return :elsewhere }
+  prove (2 * slot + page % 2) * page_bytes <= address < (2 * slot + page % 2 + 1) * page_bytes
+  if page > 2 * budget { return :elsewhere }
   if page % 2 == 0 { return :faults(Fault { page: :guard }) }
 
-  match @slots.get(slot) else return :elsewhere {
+  match state_of(slot) else return :elsewhere {
     :live => :live_slot(slot)
     :freed(_) => :faults(Fault { page: :freed_slot })
   }

@@ -1,3 +1,5 @@
+import random
+
 fn faults_in(pool: Pool, address: Int) -> Inaccessible? {
   if pool.touch(address) is :faults(fault) { fault.page } else { none }
 }
@@ -78,4 +80,61 @@ test "a spare slot has to be unused, or out of quarantine" {
 test "a budget of nothing guards nothing" {
   var pool = Pool.new(4096, 0, 0)
   expect pool.allocate(8, 8, :left) is none
+}
+
+// A Pool, with the frees that it's due, as times and slots.
+type Device { pool: Pool, frees: List<(Micros, Size)> = [] }
+
+fn Device.advance(edit self, now: Micros) {
+  for (time, slot) in @frees.sorted() {
+    if time > now { break }
+    @pool.advance(time)
+    @pool.free(slot)
+  }
+
+  @frees.retain(((time, _)) => time > now)
+  @pool.advance(now)
+}
+
+fn describe(touch: Touch) -> Text {
+  match touch {
+    :faults(fault) => "fault in {fault.page}"
+    :live_slot(slot) => "live slot {slot}"
+    :elsewhere => "elsewhere"
+  }
+}
+
+test "each lane of a row of pools does what a pool does" {
+  for seed in 0..200 {
+    var rng = random.new(seed)
+    budget = if seed == 0 { most_slots_in_rows } else { rng.below(7) }
+    (quarantine, reserve) = (rng.below(6), rng.below(4))
+    var pools = Pools.new(4096, budget, quarantine, reserve)
+    var devices = List.filled_by(lanes, _ => Device { pool: Pool.new(4096, budget, quarantine) })
+    var now: Row = [0; lanes], freed: Row = [0; lanes]
+    for _ in 0..20 + 4 * budget {
+      for lane in 0..lanes {
+        now[lane] += rng.below(3)
+        freed[lane] = now[lane] + rng.between(1, 12)
+      }
+
+      (wanted, sparing) = (u64(rng.below(1 << lanes)), u64(rng.below(1 << lanes)))
+      grants = pools.allocate(now, freed, wanted, sparing)
+      for lane, edit device in devices {
+        device.advance(now[lane])
+        spare = if has_lane(sparing, lane) { reserve } else { 0 }
+        is_granted = has_lane(wanted, lane) and device.pool.has_room(spare)
+        expect has_lane(grants.granted, lane) == is_granted
+        if is_granted {
+          expect grants.slots[lane] == device.pool.place(8, 8, :left).slot
+          device.frees.push((freed[lane], grants.slots[lane]))
+        }
+
+        address = rng.between(-4096, (2 * budget + 2) * 4096)
+        expect describe(pools.touch(lane, address, now[lane]))
+          == describe(device.pool.touch(address))
+        expect pools.slots_used(lane) == device.pool.slots_used()
+      }
+    }
+  }
 }

@@ -1,0 +1,99 @@
+// The slot allocators of eight devices, side by side. Each lane hands out the slots that a Pool
+// would. It's told when a block will be freed as the block is allocated, so a free takes no work.
+part of pool
+
+const slot_bits = 8
+
+// Each allocation moves every slot in the queue, so a Pool is quicker for a larger budget.
+pub const most_slots_in_rows = 1 << slot_bits
+
+// When a slot will next be available, above the slot's number. That's at time 0 only if it has
+// never been used. So in rising order, entries are in the order that their slots are handed out.
+type Entry = Int where 0 <= it <= end_of_queue
+
+const end_of_queue = 1 << 62
+
+inline fn entry_time(entry: Entry) -> Int { entry >> slot_bits }
+
+inline fn entry_slot(entry: Entry) -> Small { entry & (most_slots_in_rows - 1) }
+
+pub type Pools {
+  pub readonly page_bytes: PageBytes,
+  pub readonly budget: Budget,
+  quarantine: Small,
+  reserve: Size,
+  queue: List<[Entry; lanes]>,  // each slot's entry in rising order, and then `end_of_queue`
+} where queue.size == budget + 1, reserve <= budget
+
+// `reserve` is how many of the available slots are kept from the blocks that have to spare them.
+pub fn Pools.new(
+  page_bytes: PageBytes,
+  budget: Budget,
+  quarantine: Small,
+  reserve: Budget,
+) -> Pools {
+  require budget <= most_slots_in_rows
+  claim result.budget == budget
+
+  var queue = List<[Entry; lanes]>.filled(budget + 1, [end_of_queue; lanes])
+  for slot in 0..budget { queue[slot] = [slot; lanes] }
+  Pools { page_bytes, budget, quarantine, reserve: min(reserve, budget), queue }
+}
+
+// Returns the time from which a block could have a slot. No allocation can make that earlier.
+pub inline fn Pools.opens_at(self, lane: Lane, spares_reserve: Bool) -> Int {
+  entry_time(if spares_reserve { @queue[@reserve][lane] } else { @queue[0][lane] })
+}
+
+// The lanes whose blocks got slots, and those slots.
+pub data Grants { granted: Mask, slots: Row }
+
+// Offers a block in each `wanted` lane. It's allocated at `now`, and `freed` must be later.
+pub inline fn Pools.allocate(
+  edit self,
+  now: Row,
+  freed: Row,
+  wanted: Mask,
+  sparing: Mask,
+) -> Grants {
+  granted = wanted & lanes_where(lane => @opens_at(lane, has_lane(sparing, lane)) <= now[lane])
+
+  // A lane that's refused gets the lowest entry, which leaves its queue as it is.
+  var here: [Entry; lanes] = [0; lanes], added: [Entry; lanes] = [0; lanes]
+  var slots: Row = [0; lanes]
+  for lane in 0..lanes { here[lane] = @queue[0][lane] }
+  for lane in 0..lanes {
+    slots[lane] = entry_slot(here[lane])
+    entry = ((freed[lane] + @quarantine) << slot_bits) + slots[lane]
+    added[lane] = if has_lane(granted, lane) { entry } else { 0 }
+  }
+
+  // This drops the first entry and sorts in the new one, with no branch.
+  for place in 0..@budget {
+    var next: [Entry; lanes] = [0; lanes], moved: [Entry; lanes] = [0; lanes]
+    for lane in 0..lanes { next[lane] = @queue[place + 1][lane] }
+    for lane in 0..lanes { moved[lane] = min(next[lane], max(here[lane], added[lane])) }
+    for lane in 0..lanes { @queue[place][lane] = moved[lane] }
+    for lane in 0..lanes { here[lane] = next[lane] }
+  }
+
+  Grants { granted, slots }
+}
+
+// Returns how many of a device's slots have ever held a block.
+pub fn Pools.slots_used(self, lane: Lane) -> Size {
+  claim result <= @budget
+
+  @queue[..@budget].count(row => entry_time(row[lane]) > 0)
+}
+
+// Says what happens when a device's program touches this address at `now`, which mustn't be before
+// its latest allocation.
+pub fn Pools.touch(self, lane: Lane, address: Int, now: Micros) -> Touch {
+  touch_pages(@page_bytes, @budget, address, slot => {
+    row = @queue.first_where(row => entry_slot(row[lane]) == slot) else panic("slots stay queued")
+    available = entry_time(row[lane])
+    freed = available - @quarantine
+    if available == 0 { none } else if freed <= now { :freed(freed) } else { :live }
+  })
+}
