@@ -21,13 +21,20 @@ pub type Device { workload: read Workload, page_bytes: PageBytes, callers: List<
 // their settings make it.
 type Caller { site: Size, stream: Stream, sampling_dice: Dice, edge_dice: Dice }
 
+pub data CallerDice { stream: Dice, sampling: Dice, edge: Dice }
+
+pub inline fn caller_dice(device: Dice, site: Size, number: Size) -> CallerDice {
+  own = device.at(site).at(number)
+  CallerDice { stream: own.at(0), sampling: own.at(1), edge: own.at(2) }
+}
+
 pub fn Device.new(workload: read Workload, page_bytes: PageBytes, dice: Dice) -> Device {
   var callers = List<Caller>()
   for site in 0..workload.sites.size {
     for number in 0..workload.sites[site].copies {
-      own = dice.at(site).at(number)
-      stream = Stream.new(workload.sites[site], workload.duration, own.at(0))
-      callers.push(Caller { site, stream, sampling_dice: own.at(1), edge_dice: own.at(2) })
+      own = caller_dice(dice, site, number)
+      stream = Stream.new(workload.sites[site], workload.duration, own.stream)
+      callers.push(Caller { site, stream, sampling_dice: own.sampling, edge_dice: own.edge })
     }
   }
 

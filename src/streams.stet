@@ -17,7 +17,8 @@ pub type Shape {
   pub readonly site: read Site,
   pub readonly end: Small,  // of the run
   pub readonly start: Small,
-  pub readonly span: F64,
+  pub readonly span: Small,
+  time_error: F64,
   size: Spread,
   lifetime: Spread,
 }
@@ -28,7 +29,8 @@ pub fn Shape.new(site: read Site, duration: Time) -> Shape {
     site,
     end: duration.micros,
     start: during.low,
-    span: F64(during.high - during.low),
+    span: during.high - during.low,
+    time_error: F64(during.high - during.low) * rounding,
     size: Spread.new(site.size.low, site.size.high),
     lifetime: Spread.new(site.lifetime.low, site.lifetime.high),
   }
@@ -86,7 +88,7 @@ pub inline fn Streams.new(shape: Shape, dice: [Dice; lanes], devices: Size) -> S
   var count: Row = [0; lanes], share = [0.0; lanes]
   for lane in 0..devices {
     count[lane] = shape.site.allocations.draw(counts[lane])
-    share[lane] = F64(Int.max_value() / max(count[lane], 1)) * (shape.span * F64(2).powi(-63))
+    share[lane] = F64(Int.max_value() / max(count[lane], 1)) * (F64(shape.span) * F64(2).powi(-63))
   }
 
   Streams { count, share, times, sizes, lifetimes, dice }
@@ -101,7 +103,7 @@ pub inline fn Streams.times(self, shape: Shape, indexes: Row, wanted: Mask) -> R
   var times: Row = [0; lanes], doubts = [false; lanes]
   for lane in 0..lanes {
     shares = F64(indexes[lane]) + @times[lane].at(indexes[lane]).one_to_two()
-    estimate = Estimate.floor(shares.mul_add(@share[lane], -@share[lane]), shape.span * rounding)
+    estimate = Estimate.floor(shares.mul_add(@share[lane], -@share[lane]), shape.time_error)
     exists = indexes[lane] < @count[lane]
     times[lane] = if exists { min(shape.start + estimate.whole, shape.end) } else { shape.end }
     doubts[lane] = exists & estimate.is_doubtful

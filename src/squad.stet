@@ -1,0 +1,93 @@
+// A squad is up to eight devices that run the same workload, and are simulated side by side.
+import ./device { caller_dice }
+import ./dice { Dice }
+import ./outcomes { Total }
+import ./pool { PageBytes }
+import ./rows { Lane, Small, lanes }
+import ./streams { Shape, Streams, fits_in_rows }
+import ./workload { Workload }
+
+// What a workload's squads have in common.
+pub type Model {
+  pub readonly workload: read Workload,
+  pub readonly page_bytes: PageBytes,
+  pub readonly end: Small,
+  pub readonly sites: List<SiteModel>,
+  pub readonly periods: List<Period>,  // in which sites allocate, without repeats
+  pub readonly bugs: Size,
+}
+
+// `first_bug` is the place of the site's first bug among all of the workload's.
+pub data SiteModel { shape: Shape, period: Size, first_bug: Size }
+
+pub data Period { start: Small, span: Small }
+
+pub fn Model.new(workload: read Workload, page_bytes: PageBytes) -> Model {
+  require fits_in_rows(workload)
+
+  var sites = List<SiteModel>(), periods = Map<Period, Size>(), bugs = 0
+  for index in 0..workload.sites.size {
+    shape = Shape.new(workload.sites[index], workload.duration)
+    next_period = periods.size
+    period = periods.get_or_insert(Period { start: shape.start, span: shape.span }, next_period)
+    sites.push(SiteModel { shape, period, first_bug: bugs })
+    bugs += shape.site.bugs.size
+  }
+
+  Model {
+    workload,
+    page_bytes,
+    end: workload.duration.micros,
+    sites,
+    periods: periods.keys(),
+    bugs,
+  }
+}
+
+// A squad is drawn once, before any policy is known, and its runs can only read it.
+pub type Squad {
+  pub readonly model: read Model,
+  pub readonly devices: Size where it <= lanes,
+  pub readonly callers: List<Callers>,
+  pub readonly planted: List<[Total; lanes]>,  // for each of the workload's bugs
+  dice: [Dice; lanes],
+}
+
+// One copy of a site, on each of the devices.
+pub data Callers { site: Size, number: Size, streams: Streams, sampling_dice: [Dice; lanes] }
+
+// Draws the devices from number `first` on, as far as the workload has any. `dice` are its own.
+pub simd fn Squad.new(model: read Model, dice: Dice, first: Size) -> Squad {
+  devices = min(lanes, model.workload.devices - first)
+  var device_dice = [dice; lanes]
+  for lane in 0..lanes { device_dice[lane] = dice.at(first + lane) }
+
+  var callers = List<Callers>(), planted = List<[Total; lanes]>.filled(model.bugs, [0; lanes])
+  callers.reserve(model.workload.sites.sum(site => Int(site.copies)))
+  for site, SiteModel { shape, first_bug, .. } in model.sites {
+    for number in 0..shape.site.copies {
+      var stream_dice = [dice; lanes], sampling_dice = [dice; lanes]
+      for lane in 0..lanes {
+        own = caller_dice(device_dice[lane], site, number)
+        stream_dice[lane] = own.stream
+        sampling_dice[lane] = own.sampling
+      }
+
+      streams = Streams.new(shape, stream_dice, devices)
+      callers.push(Callers { site, number, streams, sampling_dice })
+      if shape.site.bugs.is_empty() { continue }
+      for lane in 0..devices {
+        stream = streams.lane(shape, lane)
+        for bug in 0..shape.site.bugs.size {
+          planted[first_bug + bug][lane] += stream.occurrences_before(bug, stream.count)
+        }
+      }
+    }
+  }
+
+  Squad { model, devices, callers, planted, dice: device_dice }
+}
+
+pub fn Squad.edge_dice(self, caller: Size, lane: Lane) -> Dice {
+  caller_dice(@dice[lane], @callers[caller].site, @callers[caller].number).edge
+}
