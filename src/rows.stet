@@ -13,6 +13,8 @@ pub type Row = [Small; lanes]
 // A set of lanes, with a bit for each.
 pub type Mask = u64
 
+pub const every_lane: Mask = (1 << lanes) - 1
+
 pub inline fn lanes_where(holds: fn(Lane) -> Bool) -> Mask {
   var mask: Mask = 0
   for lane in 0..lanes {

@@ -2,7 +2,7 @@
 import ./dice { Dice }
 import ./policy { Sampler, Sampling }
 import ./ranges { Positive }
-import ./rows { Estimate, Mask, Row, for_each_lane, has_lane, lanes, lanes_where }
+import ./rows { Estimate, Mask, Row, every_lane, for_each_lane, has_lane, lanes, lanes_where }
 import ./streams { Drawn }
 import ./workload { Site }
 
@@ -49,7 +49,7 @@ pub inline fn Samplers.keep(
   sizes: [Drawn; lanes],
   boosted: Mask,
 ) -> Mask {
-  :per_bytes(bytes) = @seen.sampling else return (1 << lanes) - 1
+  :per_bytes(bytes) = @seen.sampling else return every_lane
   lanes_where(lane => {
     boost = if has_lane(boosted, lane) { F64(@unseen.boost) } else { 1.0 }
     top_chance = if has_lane(boosted, lane) { @unseen.top_chance } else { @seen.top_chance }

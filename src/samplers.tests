@@ -32,7 +32,7 @@ test "each lane finds the samples that a sampler does, at any rate" {
       starts[lane] = rng.between(0, count)
     }
 
-    found = samplers.candidates(dice, starts, [count; lanes], boosted, (1 << lanes) - 1)
+    found = samplers.candidates(dice, starts, [count; lanes], boosted, every_lane)
     for lane in 0..lanes { sizes[lane] = stream.size(found[lane]) }
     kept = samplers.keep(dice, found, sizes, boosted)
     for lane in 0..lanes {

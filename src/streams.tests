@@ -1,9 +1,7 @@
 import random
 import ./ranges { Amounts }
-import ./rows { has_lane }
+import ./rows { every_lane, has_lane }
 import ./workload { Bug }
-
-const every_lane: Mask = (1 << lanes) - 1
 
 // Small numbers are as likely as large ones, which make estimates doubtful.
 fn up_to_bits(edit rng: random.Rng, bits: Int) -> Int { rng.below(1 << rng.between(0, bits)) }
