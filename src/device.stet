@@ -195,19 +195,14 @@ fn Run.refuse(edit self, sample: Sample, reason: Miss) {
   }
 }
 
-// Makes a bug's access, and gives its verdict. `in_own_slot` is the reason for a miss if the access
-// lands in the block's slot while that's live.
+// Makes a bug's access, and gives its verdict.
 fn judge(edit ledger: Ledger, pool: Pool, block: Block, offset: Int, in_own_slot: Miss) {
   claim ledger.caught()
     == (old ledger).caught() + Int(
       pool.is_in_guard(block.address + offset) or pool.is_in_freed_slot(block.address + offset)
     )
 
-  match pool.touch(block.address + offset) {
-    :faults(fault) => ledger.record_catch(fault, pool.now)
-    :live_slot(slot) if slot == block.slot => ledger.record_misses(in_own_slot, 1)
-    :live_slot(_) | :elsewhere => ledger.record_misses(:past_guard, 1)
-  }
+  ledger.record_touch(pool.touch(block.address + offset), block.slot, in_own_slot, pool.now)
 }
 
 fn Run.finish(self) -> Tally {

@@ -1,5 +1,5 @@
 // What became of one bug's occurrences under one policy.
-import ./pool { Fault, Micros }
+import ./pool { Fault, Micros, Touch }
 
 pub type Total = Int where it >= 0
 
@@ -45,6 +45,24 @@ pub fn Ledger.record_misses(edit self, reason: Miss, count: Total) {
   claim @caught() == (old self).caught()
 
   @misses[Int(reason)] += count
+}
+
+// Gives an access its verdict. `in_own_slot` is the reason for a miss if it lands in its block's
+// slot while that's live.
+pub fn Ledger.record_touch(
+  edit self,
+  touch: Touch,
+  own_slot: Size,
+  in_own_slot: Miss,
+  time: Micros,
+) {
+  claim @caught() == (old self).caught() + Int(touch is :faults(_))
+
+  match touch {
+    :faults(fault) => @record_catch(fault, time)
+    :live_slot(slot) if slot == own_slot => @record_misses(in_own_slot, 1)
+    :live_slot(_) | :elsewhere => @record_misses(:past_guard, 1)
+  }
 }
 
 // `planted` comes from the workload, and not from the simulation whose verdicts it checks.

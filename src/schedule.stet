@@ -7,7 +7,7 @@ import sorted/numbers
 import ./forecast { Forecast, Openings }
 import ./outcomes { Total }
 import ./ranges { Amount }
-import ./rows { Lane, Mask, Row, every_lane, for_each_lane, has_lane, lanes, lanes_where }
+import ./rows { Lane, Mask, Row, Small, every_lane, for_each_lane, has_lane, lanes, lanes_where }
 import ./samplers { Samplers }
 import ./squad { Squad }
 
@@ -259,6 +259,6 @@ pub inline fn Schedule.caller(self, step: Size, lane: Lane) -> Size {
   @layout.caller_in(@steps[step].keys[lane])
 }
 
-pub fn Schedule.index(self, step: Size, lane: Lane) -> Amount {
+pub fn Schedule.index(self, step: Size, lane: Lane) -> Small {
   @finds[@layout.finds_in(@steps[step].keys[lane])].indexes[lane]
 }

@@ -1,0 +1,74 @@
+import random
+import ./device { Device }
+import ./dice { Dice }
+import ./outcomes { Miss, Outcomes }
+import ./squad { Model }
+import ./worlds { random_policy, random_workload }
+
+// Some are new, and some are an earlier one with another edge or budget.
+fn random_policies(edit rng: random.Rng) -> List<Policy> {
+  var policies = List<Policy>()
+  for _ in 0..rng.between(1, 4) {
+    fresh = Policy { ..random_policy(edit rng), unseen_boost: 1 }
+    earlier = policies.last() else fresh
+    choices = [
+      fresh,
+      Policy { ..earlier, edge: fresh.edge },
+      Policy { ..earlier, slots: fresh.slots },
+    ]
+    policies.push(choices[rng.below(3)])
+  }
+
+  policies
+}
+
+// Returns the totals that both ways agree on.
+fn compare(workload: Workload, policies: [Policy], dice: Dice, window: Size) -> List<Totals> {
+  model = Model.new(workload, 4096)
+  squad = Squad.new(model, dice, 0)
+  var agreed = List<Totals>()
+  for group in groups_of(policies, workload) {
+    for place, totals in group.run(squad, 20, window) {
+      var expected = Totals.new(workload)
+      for number in 0..workload.devices {
+        device = Device.new(workload, 4096, dice.at(number))
+        expected.add(Totals.of(device.run(policies[group.policies()[place]], 20)))
+      }
+
+      expect totals == expected
+      agreed.push(totals)
+    }
+  }
+
+  expect agreed.size == policies.size
+  agreed
+}
+
+test "a squad gets the totals of its devices, run one at a time" {
+  var bugs = List<Outcomes>()
+  for seed in 0..400 {
+    var rng = random.new(seed)
+    workload = Workload { ..random_workload(edit rng), devices: rng.between(1, lanes) }
+    policies = random_policies(edit rng)
+    for totals in compare(workload, policies, Dice.new(seed), rng.between(1, 60)) {
+      bugs.extend(totals.bugs)
+    }
+  }
+
+  expect Miss.all.all(reason => bugs.any(bug => bug.missed_as(reason) > 0))
+  expect bugs.any(bug => bug.at_guard > 0) and bugs.any(bug => bug.in_freed_slot > 0)
+}
+
+test "policies share samples if they sample alike, and a trial if only their edges differ" {
+  var rng = random.new(1)
+  first = Policy { ..random_policy(edit rng), sampling: :one_in(5), unseen_boost: 1 }
+  policies = [
+    first,
+    Policy { ..first, sampling: :per_bytes(5) },
+    Policy { ..first, slots: first.slots + 1 },
+    Policy { ..first, edge: :alternate },
+    Policy { ..first, slots: most_slots_in_rows + 1 },
+  ]
+  groups = groups_of(policies, random_workload(edit rng))
+  expect groups.map(group => group.setups.map(setup => setup.numbers)) == [[[0, 3], [2]], [[1]]]
+}
