@@ -75,3 +75,31 @@ test "with slots to spare, catches are as common as probability says" {
   expected = F64(bug.planted) / 640.0
   expect (F64(bug.caught()) - expected).abs() < 4.0 * expected.sqrt()
 }
+
+// Checks the results against those of one device at a time, and says which policies ran in squads.
+fn ran_in_squads(workload: Workload, policies: List<Policy>) -> List<Bool> {
+  plan = Plan { ..plan_of(policies), workloads: [workload] }
+  numbers = List.filled_by(policies.size, number => Size(number))
+  expect simulate(plan, 0) == simulate_devices(plan, 0, numbers)
+  simulate_squads(plan, 0).map(totals => totals is not none)
+}
+
+test "what squads can't run is run a device at a time" {
+  app = Workload { ..plan_of([tight]).workloads[0], devices: 19 }
+  expect ran_in_squads(app, [tight, roomy]) == [true, false]
+  expect ran_in_squads(Workload { ..app, duration: Time { micros: 1 << 48 } }, [tight]) == [false]
+
+  busy = Site { ..site, allocations: Amounts { low: 1 << 48, high: 1 << 48 } }
+  rare = Policy { ..tight, name: "rare", sampling: :one_in(1 << 40) }
+  expect ran_in_squads(Workload { ..app, sites: [busy] }, [rare]) == [false]
+
+  burst = Site {
+    ..site,
+    allocations: Amounts { low: 300_000, high: 300_000 },
+    during: Times { low: 7, high: 7 },
+  }
+
+  eager = Policy { ..tight, name: "eager", sampling: :one_in(1) }
+  expect ran_in_squads(Workload { ..app, devices: 1, sites: [burst] }, [eager, tight])
+    == [false, true]
+}
