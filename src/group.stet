@@ -1,8 +1,8 @@
 // Sorts a plan's policies into groups that get the same samples, so that those are found once.
 import ./forecast { Openings }
-import ./policy { EdgeChoice, Policy }
+import ./policy { EdgeChoice, Policy, Sampling }
 import ./pool { Micros, most_slots_in_rows }
-import ./rows { Row, lanes }
+import ./rows { Small, lanes }
 import ./samplers { Samplers }
 import ./schedule { Schedule }
 import ./squad { Squad }
@@ -15,16 +15,14 @@ pub type Group { samplers: List<Samplers>, setups: List<Setup> }
 // Policies that differ at most in their edge, as the first of them, and each one's number and edge.
 type Setup { first: Policy, numbers: List<Size>, edges: List<EdgeChoice> }
 
-pub fn can_run_in_squads(policy: Policy) -> Bool {
-  policy.slots <= most_slots_in_rows and policy.unseen_boost == 1
-}
+pub fn can_run_in_squads(policy: Policy) -> Bool { policy.slots <= most_slots_in_rows }
 
 // Leaves out the policies that squads can't run.
 pub fn groups_of(policies: [Policy], workload: Workload) -> List<Group> {
   numbers = List
     .filled_by(policies.size, number => Size(number))
     .filter(number => can_run_in_squads(policies[number]))
-  numbers.group_by(number => policies[number].sampling).map((_, members) => {
+  numbers.group_by(number => sample_settings(policies[number])).map((_, members) => {
     first = policies[members[0]]
     Group {
       samplers: workload.sites.map(site => Samplers.new(first.sampling, first.unseen_boost, site)),
@@ -35,6 +33,12 @@ pub fn groups_of(policies: [Policy], workload: Workload) -> List<Group> {
       }),
     }
   })
+}
+
+// A boost ends when a block is guarded, so the samples then depend on the pool too.
+fn sample_settings(policy: Policy) -> (Sampling, Int, (Int, Int, Int)?) {
+  pool = if policy.unseen_boost > 1 { pool_settings(policy) } else { none }
+  (policy.sampling, policy.unseen_boost, pool)
 }
 
 fn pool_settings(policy: Policy) -> (Int, Int, Int) {
@@ -53,8 +57,8 @@ pub fn Group.run(self, squad: Squad, hog_after: Micros, window: Size) -> List<To
     trials.push(Trial.new(squad, setup.first, setup.edges, hog_after))
   }
 
-  while schedule.next_window(openings(trials, squad)) {
-    for edit trial in trials { trial.play(schedule) }
+  while schedule.next_window(@openings(trials, squad.model.end)) {
+    for edit trial in trials { trial.play(edit schedule) }
   }
 
   var totals = List<Totals>()
@@ -62,12 +66,17 @@ pub fn Group.run(self, squad: Squad, hog_after: Micros, window: Size) -> List<To
   totals
 }
 
-// A sample is needed if any trial might give it a slot.
-fn openings(trials: [Trial], squad: Squad) -> Openings {
-  var earliest: Row = [squad.model.end; lanes]
+// A sample is needed if any trial might give it a slot. Without a boost, the schedule isn't told
+// which callers have been seen, so it can't count on a reserve to refuse any.
+fn Group.openings(self, trials: [Trial], end: Small) -> Openings {
+  is_boosted = @setups[0].first.unseen_boost > 1
+  var openings = Openings { seen: [end; lanes], unseen: [end; lanes] }
   for trial in trials {
-    for lane, edit time in earliest { time = min(time, trial.pools.opens_at(lane, false)) }
+    for lane in 0..lanes {
+      openings.seen[lane] = min(openings.seen[lane], trial.pools.opens_at(lane, is_boosted))
+      openings.unseen[lane] = min(openings.unseen[lane], trial.pools.opens_at(lane, false))
+    }
   }
 
-  Openings { seen: earliest, unseen: earliest }
+  openings
 }

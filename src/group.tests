@@ -9,7 +9,7 @@ import ./worlds { random_policy, random_workload }
 fn random_policies(edit rng: random.Rng) -> List<Policy> {
   var policies = List<Policy>()
   for _ in 0..rng.between(1, 4) {
-    fresh = Policy { ..random_policy(edit rng), unseen_boost: 1 }
+    fresh = Policy { ..random_policy(edit rng), unseen_boost: [1, 1, 2, 100][rng.below(4)] }
     earlier = policies.last() else fresh
     choices = [
       fresh,
@@ -68,7 +68,11 @@ test "policies share samples if they sample alike, and a trial if only their edg
     Policy { ..first, slots: first.slots + 1 },
     Policy { ..first, edge: :alternate },
     Policy { ..first, slots: most_slots_in_rows + 1 },
+    Policy { ..first, unseen_boost: 2 },
+    Policy { ..first, unseen_boost: 2, slots: first.slots + 1 },
+    Policy { ..first, unseen_boost: 2, edge: :alternate },
   ]
   groups = groups_of(policies, random_workload(edit rng))
-  expect groups.map(group => group.setups.map(setup => setup.numbers)) == [[[0, 3], [2]], [[1]]]
+  expect groups.map(group => group.setups.map(setup => setup.numbers))
+    == [[[0, 3], [2]], [[1]], [[5, 7]], [[6]]]
 }

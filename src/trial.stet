@@ -3,8 +3,8 @@
 import ./outcomes { Ledger, Miss, Outcomes, Total }
 import ./policy { EdgeChoice, Policy }
 import ./pool { Block, Micros, Pools }
-import ./rows { Lane, Mask, Row, Small, for_each_lane, has_lane, lanes, lanes_where }
-import ./schedule { Refusals, Schedule }
+import ./rows { Lane, Mask, Row, Small, every_lane, for_each_lane, has_lane, lanes, lanes_where }
+import ./schedule { Refusals, Samples, Schedule }
 import ./squad { Squad }
 import ./tally { Hogs }
 import ./totals { Totals }
@@ -13,8 +13,8 @@ pub type Trial {
   squad: read Squad,
   edges: [EdgeChoice],
   hog_after: Micros,
-  has_reserve: Bool,
-  counts_blocks: Bool,  // Only a reserve and an alternating edge need `blocks`.
+  has_reserve_alone: Bool,  // with no boost
+  counts_blocks: Bool,      // A boost, a reserve and alternation need `blocks`.
   pub readonly pools: Pools,
   blocks: List<[Total; lanes]>,    // how many each caller has had guarded
   totals: Totals = Totals {},      // without the bugs, or the schedule's refusals
@@ -39,8 +39,7 @@ pub fn Trial.new(
   hog_after: Micros,
 ) -> Trial {
   model = squad.model
-  has_reserve = policy.unseen_reserve > 0
-  counts_blocks = has_reserve or edges.has(:alternate)
+  counts_blocks = policy.unseen_boost > 1 or policy.unseen_reserve > 0 or edges.has(:alternate)
 
   // A quarantine that's longer than the run is the same as one that's just as long.
   quarantine = min(policy.quarantine.micros, model.end)
@@ -48,7 +47,7 @@ pub fn Trial.new(
     squad,
     edges,
     hog_after,
-    has_reserve,
+    has_reserve_alone: policy.unseen_reserve > 0 and policy.unseen_boost == 1,
     counts_blocks,
     pools: Pools.new(model.page_bytes, policy.slots, quarantine, policy.unseen_reserve),
     blocks: List.filled(if counts_blocks { squad.callers.size } else { 0 }, [0; lanes]),
@@ -61,32 +60,41 @@ pub fn Trial.new(
 }
 
 // Offers the pools each sample in the schedule's window.
-pub simd fn Trial.play(edit self, schedule: Schedule) {
-  for step in 0..schedule.step_count() {
-    samples = schedule.samples(step)
-    (present, time, freed) = (samples.present, samples.time, samples.freed)
+pub simd fn Trial.play(edit self, edit schedule: Schedule) {
+  var step = 0
+  while step < schedule.step_count() {
+    Samples { present, suspects, boosted, too_large, time, freed } = schedule.samples(step)
     for_each_lane(present & lanes_where(lane => @next_late_use[lane] <= time[lane]), lane => {
       @use_after_free(lane, time[lane])
     })
 
-    var seen: Mask = 0
-    if @has_reserve {
+    // Under a boost, only a boosted sample's caller can be unseen.
+    var seen = every_lane
+    if boosted != 0 or @has_reserve_alone {
+      seen = 0
       for lane in 0..lanes {
         seen |= u64(Int(@blocks[schedule.caller(step, lane)][lane] > 0)) << lane
       }
     }
 
-    grants = @pools.allocate(time, freed, present, seen)
-    @totals.sampled += present.count_ones()
+    sampled = present & ~(boosted & seen)
+    grants = @pools.allocate(time, freed, sampled & ~too_large, seen)
+    @totals.sampled += sampled.count_ones()
     @totals.guarded += grants.granted.count_ones()
-    @totals.no_slot += (present & ~grants.granted).count_ones()
+    @totals.no_slot += (sampled & ~too_large & ~grants.granted).count_ones()
 
     hogs = grants.granted & lanes_where(lane => freed[lane] - time[lane] >= @hog_after)
     for_each_lane(hogs, lane => @add_hog(schedule.caller(step, lane), time[lane], freed[lane]))
-    for_each_lane(samples.suspects, lane => {
-      slot = if has_lane(grants.granted, lane) { grants.slots[lane] } else { none }
+    for_each_lane(sampled & suspects, lane => {
+      refusal: Miss = if has_lane(too_large, lane) { :too_large } else { :no_slot }
+      fate: Fate = if has_lane(grants.granted, lane) {
+        :guarded(grants.slots[lane])
+      } else {
+        :refused(refusal)
+      }
+
       (caller, index) = (schedule.caller(step, lane), schedule.index(step, lane))
-      @play_bugs(lane, Allocation { caller, index, time: time[lane], freed: freed[lane] }, slot)
+      @play_bugs(lane, Allocation { caller, index, time: time[lane], freed: freed[lane] }, fate)
     })
 
     if @counts_blocks {
@@ -94,19 +102,24 @@ pub simd fn Trial.play(edit self, schedule: Schedule) {
         @blocks[schedule.caller(step, lane)][lane] += Int(has_lane(grants.granted, lane))
       }
     }
+
+    for_each_lane(grants.granted & boosted, lane => schedule.see(step, lane))
+    step += 1
   }
 }
 
 // A block that outlives the run is `freed` at its end.
 data Allocation { caller: Size, index: Small, time: Small, freed: Small }
 
+type Fate = guarded(slot: Small) | refused(Miss)
+
 fn Trial.add_hog(edit self, caller: Size, time: Small, freed: Small) {
   hog = Hogs { blocks: 1, live_at_end: Int(freed == @squad.model.end), slot_micros: freed - time }
   @totals.hogs.get_or_insert(@squad.callers[caller].site, Hogs {}).add(hog)
 }
 
-// Plays out the bugs of a sample that has just been given this slot, or refused one.
-fn Trial.play_bugs(edit self, lane: Lane, allocation: Allocation, slot: Small?) {
+// Plays out the bugs of a sample that has just been given a slot, or refused one.
+fn Trial.play_bugs(edit self, lane: Lane, allocation: Allocation, fate: Fate) {
   Allocation { caller, index, time, freed } = allocation
   site = @squad.model.sites[@squad.callers[caller].site]
   stream = @squad.callers[caller].streams.lane(site.shape, lane)
@@ -114,10 +127,8 @@ fn Trial.play_bugs(edit self, lane: Lane, allocation: Allocation, slot: Small?) 
     occurrence = stream.occurrence(number, index) else continue
     bug = (site.first_bug + number) * lanes + lane
     @bugs[bug].sampled += 1
-    own_slot = slot else {
-      @bugs[bug].miss(:no_slot)
-      continue
-    }
+    if fate is :refused(reason) { @bugs[bug].miss(reason) }
+    :guarded(own_slot) = fate else continue
 
     (page_bytes, size, alignment) = (@pools.page_bytes, stream.size(index), stream.site.alignment)
     match occurrence {
