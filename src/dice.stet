@@ -1,6 +1,7 @@
 // Random numbers that are looked up by a path, such as device, call site and allocation, and not
 // drawn in turn. So nothing that one part of the simulation asks for can change what another gets,
 // and the billionth allocation is as cheap to look at as the first.
+import ./rows { Lane, lanes }
 
 pub type Dice { bits: u64 }
 
@@ -33,6 +34,19 @@ pub inline fn Dice.split_fraction(self) -> (F64, Int) {
 
 // Returns 1 plus the fraction of its limit that `below` picks, to within 2^-52.
 pub inline fn Dice.one_to_two(self) -> F64 { F64.from_bits((@bits >> 12) | F64(1).bits()) }
+
+// Dice for each lane. The compiler loads these as one vector, which it doesn't for `[Dice; lanes]`.
+pub type DiceRow { bits: [u64; lanes] }
+
+pub inline fn DiceRow.by(dice_for: fn(Lane) -> Dice) -> DiceRow {
+  var bits = [u64(0); lanes]
+  for lane in 0..lanes { bits[lane] = dice_for(lane).bits }
+  DiceRow { bits }
+}
+
+pub inline fn DiceRow.lane(self, lane: Lane) -> Dice { Dice { bits: @bits[lane] } }
+
+pub inline fn DiceRow.at(self, n: Int) -> DiceRow { DiceRow.by(lane => @lane(lane).at(n)) }
 
 test "it gives SplitMix64's published outputs" {
   expect Dice { bits: 1234567 }.at(0).bits == 6457827717110365317

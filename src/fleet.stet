@@ -5,10 +5,11 @@ import ./dice { Dice }
 import ./group { groups_of }
 import ./plan { Plan }
 import ./rows { lanes }
-import ./schedule { Unsuited, usual_window }
+import ./schedule { usual_window }
 import ./squad { Model, Squad }
 import ./streams { fits_in_rows }
 import ./totals { Totals }
+import ./window { Unsuited }
 
 // Each batch has its own totals. They hold only sums, minimums and maximums of integers, so this
 // number doesn't change the results.

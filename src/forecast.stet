@@ -1,68 +1,87 @@
 // Predicts how many samples a stretch of time will have, so that a run can be cut into windows
 // that fit in the cache. A wrong prediction costs time or memory, and never changes a result.
-import ./rows { Lane, Row, lanes, lanes_where }
+import ./rows { Lane, Row, Small, lanes, lanes_where }
 import ./squad { Period }
+import ./window { Openings }
 
-// For each period, how many samples are expected from the callers that a device has seen, and from
-// those that it hasn't.
 pub type Forecast { periods: [Period], expected: List<Expected> }
 
-data Expected { seen: [F64; lanes] = [0.0; lanes], unseen: [F64; lanes] = [0.0; lanes] }
-
-// The earliest times at which the two kinds of caller could be given a slot. Samples before these
-// are refused without going into a window.
-pub data Openings { seen: Row, unseen: Row }
+// A period's samples, from the callers that are still as they began, and those whose boost is over.
+data Expected { first: [F64; lanes] = [0.0; lanes], later: [F64; lanes] = [0.0; lanes] }
 
 pub fn Forecast.new(periods: [Period]) -> Forecast {
   Forecast { periods, expected: List.filled(periods.size, Expected {}) }
 }
 
-// Adds samples to a period, or with negative numbers takes them away.
-pub inline fn Forecast.add(edit self, period: Size, lane: Lane, seen: F64, unseen: F64) {
-  @expected[period].seen[lane] += seen
-  @expected[period].unseen[lane] += unseen
-}
-
-// Chooses where each lane's window ends, so that it has about `target` samples. It's no later than
-// its limit, and if there's room, it's after its start, however crowded that microsecond is.
-pub simd fn Forecast.ends(self, starts: Row, limits: Row, openings: Openings, target: F64) -> Row {
-  var seen_from = copy starts, unseen_from = copy starts, low = copy starts, high = copy limits
+// Adds a caller, which makes this many allocations on each device.
+pub inline fn Forecast.add(edit self, period: Size, count: Row, chance: F64) {
+  var sums = [0.0; lanes]
   for lane in 0..lanes {
-    seen_from[lane] = max(starts[lane], openings.seen[lane])
-    unseen_from[lane] = max(starts[lane], openings.unseen[lane])
-    low[lane] = min(unseen_from[lane] + 1, limits[lane])
+    sums[lane] = @expected[period].first[lane] + F64(count[lane]) * chance
   }
 
-  // This is a binary search, which tries the limit first, and stops when it's within 3%.
-  var tried = copy limits
-  loop {
-    samples = @between(seen_from, unseen_from, tried)
-    for lane in 0..lanes {
-      low[lane] = if samples[lane] <= target { tried[lane] } else { low[lane] }
-      high[lane] = if samples[lane] <= target { high[lane] } else { tried[lane] }
-      tried[lane] = (low[lane] + high[lane]) >> 1
-    }
-
-    if lanes_where(lane => high[lane] - low[lane] > 1 + ((low[lane] - unseen_from[lane]) >> 5))
-        == 0 {
-      return low
-    }
-  }
+  @expected[period].first = sums
 }
 
-inline fn Forecast.between(self, seen_from: Row, unseen_from: Row, to: Row) -> [F64; lanes] {
+pub inline fn Forecast.end_boost(
+  edit self,
+  period: Size,
+  lane: Lane,
+  count: Small,
+  from: F64,
+  to: F64,
+) {
+  edit expected = @expected[period]
+  expected.first[lane] -= F64(count) * from
+  expected.later[lane] += F64(count) * to
+}
+
+// Chooses where a window ends, so that its busiest lane has about `target` samples that could get a
+// slot. That's no later than `limit`, and after `start`, however crowded that microsecond is.
+pub simd fn Forecast.end(
+  self,
+  start: Small,
+  limit: Small,
+  openings: Openings,
+  target: F64,
+) -> Small {
+  require start < limit
+  claim start < result <= limit
+
+  if not @is_crowded(start, limit, openings, target) { return limit }
+
+  // This is a binary search, which stops when it's within 3%.
+  opening = max(start, openings.boosted.min() else 0)
+  var low = min(opening + 1, limit), high = limit
+  while high - low > 1 + (low - opening) / 32 {
+    invariant start < low <= high <= limit
+
+    middle = (low + high) / 2
+    if @is_crowded(start, middle, openings, target) { high = middle } else { low = middle }
+  }
+
+  low
+}
+
+inline fn Forecast.is_crowded(
+  self,
+  start: Small,
+  end: Small,
+  openings: Openings,
+  target: F64,
+) -> Bool {
   var samples = [0.0; lanes]
   for index, period in @periods {
     expected = @expected[index]
     span = max(period.span, 1)
+    (from, to) = (max(start, period.start), min(end, period.start + span))
     per_micro = 1.0 / F64(span)
     for lane in 0..lanes {
-      last = min(to[lane], period.start + span)
-      seen = F64(max(last - max(seen_from[lane], period.start), 0))
-      unseen = F64(max(last - max(unseen_from[lane], period.start), 0))
-      samples[lane] += (seen * expected.seen[lane] + unseen * expected.unseen[lane]) * per_micro
+      first = F64(max(to - max(from, openings.boosted[lane]), 0))
+      later = F64(max(to - max(from, openings.others[lane]), 0))
+      samples[lane] += (first * expected.first[lane] + later * expected.later[lane]) * per_micro
     }
   }
 
-  samples
+  lanes_where(lane => samples[lane] > target) != 0
 }

@@ -1,5 +1,4 @@
 // Sorts a plan's policies into groups that get the same samples, so that those are found once.
-import ./forecast { Openings }
 import ./policy { EdgeChoice, Policy, Sampling }
 import ./pool { Micros, most_slots_in_rows }
 import ./rows { Small, lanes }
@@ -8,6 +7,7 @@ import ./schedule { Schedule }
 import ./squad { Squad }
 import ./totals { Totals }
 import ./trial { Trial }
+import ./window { Openings }
 import ./workload { Workload }
 
 pub type Group { samplers: List<Samplers>, setups: List<Setup> }
@@ -62,7 +62,7 @@ pub fn Group.run(self, squad: Squad, hog_after: Micros, window: Size) -> List<To
   }
 
   var totals = List<Totals>()
-  for edit trial in trials { totals.append(trial.finish(schedule.refusals)) }
+  for edit trial in trials { totals.append(trial.finish(schedule.refusals())) }
   totals
 }
 
@@ -70,11 +70,11 @@ pub fn Group.run(self, squad: Squad, hog_after: Micros, window: Size) -> List<To
 // which callers have been seen, so it can't count on a reserve to refuse any.
 fn Group.openings(self, trials: [Trial], end: Small) -> Openings {
   is_boosted = @setups[0].first.unseen_boost > 1
-  var openings = Openings { seen: [end; lanes], unseen: [end; lanes] }
+  var openings = Openings { boosted: [end; lanes], others: [end; lanes] }
   for trial in trials {
     for lane in 0..lanes {
-      openings.seen[lane] = min(openings.seen[lane], trial.pools.opens_at(lane, is_boosted))
-      openings.unseen[lane] = min(openings.unseen[lane], trial.pools.opens_at(lane, false))
+      openings.others[lane] = min(openings.others[lane], trial.pools.opens_at(lane, is_boosted))
+      openings.boosted[lane] = min(openings.boosted[lane], trial.pools.opens_at(lane, false))
     }
   }
 

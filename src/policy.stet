@@ -61,7 +61,7 @@ pub fn Sampler.next(self, stream: Stream, start: Amount, dice: Dice) -> Amount {
   var index = start
   loop {
     index = @candidate(index, stream.count, dice)
-    if index == stream.count or @keeps(stream, index, dice.at(2 * index + 1)) { return index }
+    if index == stream.count or @keeps(stream, index, dice) { return index }
     index += 1
   }
 }
@@ -75,9 +75,17 @@ pub fn Sampler.candidate(self, start: Amount, count: Amount, dice: Dice) -> Amou
   start + (dice.at(2 * start).fraction().ln() * @gap_scale).to_int_clamped(0, count - start)
 }
 
-fn Sampler.keeps(self, stream: Stream, index: Amount, dice: Dice) -> Bool {
+// A quick test, which is true only if `candidate` would return `count`. For any fraction, -ln is at
+// least 1 minus the fraction, and the margin is far more than rounding needs.
+pub inline fn Sampler.surely_has_none(self, start: Amount, count: Amount, dice: Dice) -> Bool {
+  (dice.at(2 * start).fraction() - 1.0) * @gap_scale * 0.999 >= F64(count - start)
+}
+
+// Whether a candidate is a sample.
+pub fn Sampler.keeps(self, stream: Stream, index: Amount, dice: Dice) -> Bool {
   match @sampling {
     :one_in(_) => true
-    :per_bytes(_) => dice.fraction() * @top_chance <= @sampling.chance(@boost, stream.size(index))
+    :per_bytes(_) => dice.at(2 * index + 1).fraction() * @top_chance
+      <= @sampling.chance(@boost, stream.size(index))
   }
 }

@@ -75,3 +75,16 @@ test "each choice of edge" {
     expect EdgeChoice.right.pick(guarded, Dice.new(guarded)) == :right
   }
 }
+
+test "the quick test for no more candidates is never wrong, and usually knows" {
+  sampler = Sampler.new(:one_in(each(1, 2, 1000, 1 << 60)), 1, site_of(0, small))
+  var known = 0
+  for seed in 0..2000 {
+    (count, dice) = (seed % 50, Dice.new(seed))
+    if not sampler.surely_has_none(0, count, dice) { continue }
+    expect sampler.candidate(0, count, dice) == count
+    known += 1
+  }
+
+  expect known > 1900 or sampler.top_chance >= 0.5
+}

@@ -45,7 +45,7 @@ pub inline fn Estimate.floor(number: F64, error: F64) -> Estimate {
   floor = number.floor()
   Estimate {
     whole: Int((floor + F64(1 << 52)).bits() & ((1 << 52) - 1)),
-    is_doubtful: (number - floor - 0.5).abs() > 0.5 - error,
+    is_doubtful: (number - floor - 0.5).abs() + error > 0.5,
   }
 }
 

@@ -1,8 +1,9 @@
-// Finds a call site's samples on eight devices. Each lane gives exactly what a Sampler does.
-import ./dice { Dice }
+// Finds a call site's samples on eight devices. A lane that isn't doubtful gives exactly what a
+// Sampler does.
+import ./dice { Dice, DiceRow }
 import ./policy { Sampler, Sampling }
 import ./ranges { Positive }
-import ./rows { Estimate, Mask, Row, every_lane, for_each_lane, has_lane, lanes, lanes_where }
+import ./rows { Estimate, Mask, Row, every_lane, has_lane, lanes, lanes_where }
 import ./streams { Drawn }
 import ./workload { Site }
 
@@ -13,29 +14,43 @@ pub fn Samplers.new(sampling: Sampling, boost: Positive, site: Site) -> Samplers
   Samplers { seen: Sampler.new(sampling, 1, site), unseen: Sampler.new(sampling, boost, site) }
 }
 
-// Returns each wanted lane's first candidate from its start on, or its count if there's none.
+pub inline fn Samplers.pick(self, is_boosted: Bool) -> read Sampler {
+  if is_boosted { @unseen } else { @seen }
+}
+
+// Returns each lane's first candidate from its start on, or its count if there's none, and the
+// lanes in which that's doubtful.
 pub inline fn Samplers.candidates(
   self,
-  dice: [Dice; lanes],
+  dice: DiceRow,
   starts: Row,
   count: Row,
   boosted: Mask,
-  wanted: Mask,
-) -> Row {
+) -> (Row, Mask) {
   var found: Row = [0; lanes], doubts = [false; lanes]
   for lane in 0..lanes {
-    scale = if has_lane(boosted, lane) { -@unseen.gap_scale } else { -@seen.gap_scale }
-    gap = Estimate.floor(minus_ln(dice[lane].at(2 * starts[lane])) * scale, ln_error * scale)
+    scale = -(if has_lane(boosted, lane) { @unseen.gap_scale } else { @seen.gap_scale })
+    gap = Estimate.floor(minus_ln(dice.lane(lane).at(2 * starts[lane])) * scale, ln_error * scale)
     found[lane] = min(starts[lane] + gap.whole, count[lane])
     doubts[lane] = gap.is_doubtful
   }
 
-  for_each_lane(wanted & lanes_where(lane => doubts[lane]), lane => {
-    sampler = if has_lane(boosted, lane) { @unseen } else { @seen }
-    found[lane] = sampler.candidate(starts[lane], count[lane], dice[lane])
-  })
+  (found, lanes_where(lane => doubts[lane]))
+}
 
-  found
+// The same, for the candidates after these. Only the `wanted` lanes mean anything.
+pub inline fn Samplers.following(
+  self,
+  dice: DiceRow,
+  indexes: Row,
+  count: Row,
+  boosted: Mask,
+  wanted: Mask,
+) -> (Row, Mask) {
+  var starts: Row = [0; lanes]
+  for lane in 0..lanes { starts[lane] = min(indexes[lane] + 1, count[lane]) }
+  if @unseen.top_chance == 1.0 and wanted & ~boosted == 0 { return (starts, 0) }
+  @candidates(dice, starts, count, boosted)
 }
 
 // Whether a candidate may be turned down for its size. If not, each of them is a sample.
@@ -44,7 +59,7 @@ pub fn Samplers.go_by_size(self) -> Bool { @seen.sampling is :per_bytes(_) }
 // Returns the lanes whose candidates are samples.
 pub inline fn Samplers.keep(
   self,
-  dice: [Dice; lanes],
+  dice: DiceRow,
   indexes: Row,
   sizes: [Drawn; lanes],
   boosted: Mask,
@@ -55,7 +70,7 @@ pub inline fn Samplers.keep(
     top_chance = if has_lane(boosted, lane) { @unseen.top_chance } else { @seen.top_chance }
 
     // The left side is at most 1, so it makes no difference that the chance isn't capped.
-    dice[lane].at(2 * indexes[lane] + 1).fraction() * top_chance
+    dice.lane(lane).at(2 * indexes[lane] + 1).fraction() * top_chance
       <= boost * F64(sizes[lane]) / F64(bytes)
   })
 }

@@ -1,5 +1,6 @@
 import random
 import ./ranges { Amounts, Time, Times }
+import ./rows { for_each_lane }
 import ./workload { Stream }
 
 test "the quick logarithm is well within its error" {
@@ -26,22 +27,27 @@ test "each lane finds the samples that a sampler does, at any rate" {
     stream = Stream.new(site, Time { micros: 1000 }, Dice.new(seed))
     samplers = Samplers.new(sampling, rng.between(1, 2000), site)
     boosted = u64(rng.below(1 << lanes))
-    var dice = [Dice.new(seed); lanes], starts: Row = [0; lanes], sizes: [Drawn; lanes] = [0; lanes]
-    for lane in 0..lanes {
-      dice[lane] = dice[lane].at(lane)
-      starts[lane] = rng.between(0, count)
-    }
+    dice = DiceRow.by(lane => Dice.new(seed).at(lane))
+    var starts: Row = [0; lanes], sizes: [Drawn; lanes] = [0; lanes]
+    for lane in 0..lanes { starts[lane] = rng.between(0, count) }
 
-    found = samplers.candidates(dice, starts, [count; lanes], boosted, every_lane)
+    var (found, doubts) = samplers.candidates(dice, starts, [count; lanes], boosted)
+    for_each_lane(doubts, lane => {
+      sampler = samplers.pick(has_lane(boosted, lane))
+      expect sampler.top_chance < 1e-4
+      found[lane] = sampler.candidate(starts[lane], count, dice.lane(lane))
+    })
+
     for lane in 0..lanes { sizes[lane] = stream.size(found[lane]) }
     kept = samplers.keep(dice, found, sizes, boosted)
     for lane in 0..lanes {
       sampler = if has_lane(boosted, lane) { samplers.unseen } else { samplers.seen }
-      sample = sampler.next(stream, starts[lane], dice[lane])
+      sample = sampler.next(stream, starts[lane], dice.lane(lane))
       if has_lane(kept, lane) or found[lane] == count {
         expect sample == found[lane]
       } else {
-        expect sample > found[lane] and sample == sampler.next(stream, found[lane] + 1, dice[lane])
+        expect sample > found[lane]
+          and sample == sampler.next(stream, found[lane] + 1, dice.lane(lane))
       }
     }
   }

@@ -1,7 +1,9 @@
 import random
 import ./dice { Dice }
 import ./ranges { Amounts, Time, Times }
+import ./rows { for_each_lane }
 import ./squad { Model }
+import ./window { Unsuited }
 import ./workload { Site, Workload }
 import ./worlds { random_policy, random_workload }
 
@@ -19,8 +21,8 @@ test "the windows have every sample that could get a slot, in order, and the res
 
     var schedule = Schedule.new(squad, samplers, rng.between(1, 20))
     var listed = List.filled(lanes, List<Listed>())
-    while schedule.next_window(Openings { seen: [opening; lanes], unseen: [opening; lanes] }) {
-      for step in 0..schedule.step_count() {
+    while schedule.next_window(Openings { boosted: [opening; lanes], others: [opening; lanes] }) {
+      for step in 0..schedule.step_count {
         Samples { present, time, freed, .. } = schedule.samples(step)
         for_each_lane(present, lane => {
           (caller, index) = (schedule.caller(step, lane), schedule.index(step, lane))
@@ -34,7 +36,7 @@ test "the windows have every sample that could get a slot, in order, and the res
       var expected = List<Listed>()
       for caller, callers in squad.callers {
         stream = callers.streams.lane(model.sites[callers.site].shape, lane)
-        (sampler, dice) = (samplers[callers.site].seen, callers.sampling_dice[lane])
+        (sampler, dice) = (samplers[callers.site].seen, callers.sampling_dice.lane(lane))
         var index = sampler.next(stream, 0, dice)
         while index < stream.count {
           time = stream.time(index)
@@ -54,7 +56,7 @@ test "the windows have every sample that could get a slot, in order, and the res
     }
 
     expect listed[squad.devices..].all(samples => samples.is_empty())
-    expect schedule.refusals.sampled == refused and schedule.refusals.too_large == too_large
+    expect schedule.refusals().sampled == refused and schedule.refusals().too_large == too_large
   }
 }
 
@@ -72,5 +74,8 @@ test "a burst that's too large for a window is refused" {
   squad = Squad.new(model, Dice.new(1), 0)
   samplers = [Samplers.new(:one_in(1), 1, site)]
   var schedule = Schedule.new(squad, samplers, 1)
-  expect schedule.next_window(Openings { seen: [0; lanes], unseen: [0; lanes] }) fails Unsuited {}
+  expect schedule.next_window(Openings {
+    boosted: [0; lanes],
+    others: [0; lanes],
+  }) fails Unsuited {}
 }

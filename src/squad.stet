@@ -1,11 +1,11 @@
 // A squad is up to eight devices that run the same workload, and are simulated side by side.
 import ./device { caller_dice }
-import ./dice { Dice }
+import ./dice { Dice, DiceRow }
 import ./outcomes { Total }
 import ./pool { PageBytes }
 import ./rows { Lane, Small, lanes }
 import ./streams { Shape, Streams, fits_in_rows }
-import ./workload { Workload }
+import ./workload { Stream, Workload }
 
 // What a workload's squads have in common.
 pub type Model {
@@ -18,7 +18,13 @@ pub type Model {
 }
 
 // `first_bug` is the place of the site's first bug among all of the workload's.
-pub data SiteModel { shape: Shape, period: Size, first_bug: Size }
+pub data SiteModel {
+  shape: Shape,
+  period: Size,
+  first_bug: Size,
+  has_bugs: Bool,
+  may_be_too_large: Bool,
+}
 
 pub data Period { start: Small, span: Small }
 
@@ -30,7 +36,14 @@ pub fn Model.new(workload: read Workload, page_bytes: PageBytes) -> Model {
     shape = Shape.new(workload.sites[index], workload.duration)
     next_period = periods.size
     period = periods.get_or_insert(Period { start: shape.start, span: shape.span }, next_period)
-    sites.push(SiteModel { shape, period, first_bug: bugs })
+    sites.push(SiteModel {
+      shape,
+      period,
+      first_bug: bugs,
+      has_bugs: not shape.site.bugs.is_empty(),
+      may_be_too_large: shape.site.size.high > page_bytes,
+    })
+
     bugs += shape.site.bugs.size
   }
 
@@ -50,29 +63,23 @@ pub type Squad {
   pub readonly devices: Size where it <= lanes,
   pub readonly callers: List<Callers>,
   pub readonly planted: List<[Total; lanes]>,  // for each of the workload's bugs
-  dice: [Dice; lanes],
+  dice: DiceRow,
 }
 
 // One copy of a site, on each of the devices.
-pub data Callers { site: Size, number: Size, streams: Streams, sampling_dice: [Dice; lanes] }
+pub data Callers { site: Size, number: Size, streams: Streams, sampling_dice: DiceRow }
 
 // Draws the devices from number `first` on, as far as the workload has any. `dice` are its own.
 pub simd fn Squad.new(model: read Model, dice: Dice, first: Size) -> Squad {
   devices = min(lanes, model.workload.devices - first)
-  var device_dice = [dice; lanes]
-  for lane in 0..lanes { device_dice[lane] = dice.at(first + lane) }
+  device_dice = DiceRow.by(lane => dice.at(first + lane))
 
   var callers = List<Callers>(), planted = List<[Total; lanes]>.filled(model.bugs, [0; lanes])
   callers.reserve(model.workload.sites.sum(site => Int(site.copies)))
   for site, SiteModel { shape, first_bug, .. } in model.sites {
     for number in 0..shape.site.copies {
-      var stream_dice = [dice; lanes], sampling_dice = [dice; lanes]
-      for lane in 0..lanes {
-        own = caller_dice(device_dice[lane], site, number)
-        stream_dice[lane] = own.stream
-        sampling_dice[lane] = own.sampling
-      }
-
+      stream_dice = DiceRow.by(lane => caller_dice(device_dice.lane(lane), site, number).stream)
+      sampling_dice = DiceRow.by(lane => caller_dice(device_dice.lane(lane), site, number).sampling)
       streams = Streams.new(shape, stream_dice, devices)
       callers.push(Callers { site, number, streams, sampling_dice })
       if shape.site.bugs.is_empty() { continue }
@@ -88,6 +95,10 @@ pub simd fn Squad.new(model: read Model, dice: Dice, first: Size) -> Squad {
   Squad { model, devices, callers, planted, dice: device_dice }
 }
 
+pub fn Squad.stream(self, caller: Size, lane: Lane) -> Stream {
+  @callers[caller].streams.lane(@model.sites[@callers[caller].site].shape, lane)
+}
+
 pub fn Squad.edge_dice(self, caller: Size, lane: Lane) -> Dice {
-  caller_dice(@dice[lane], @callers[caller].site, @callers[caller].number).edge
+  caller_dice(@dice.lane(lane), @callers[caller].site, @callers[caller].number).edge
 }

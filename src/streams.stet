@@ -1,7 +1,8 @@
-// The allocations of one call site on eight devices. Each lane gives exactly what a Stream does.
-import ./dice { Dice }
+// The allocations of one call site on eight devices. A lane that isn't doubtful gives exactly what
+// a Stream does.
+import ./dice { Dice, DiceRow }
 import ./ranges { Amount, Time, Times }
-import ./rows { Estimate, Lane, Mask, Row, Small, for_each_lane, lanes, lanes_where }
+import ./rows { Estimate, Lane, Mask, Row, Small, lanes, lanes_where }
 import ./workload { Site, Stream, Workload }
 
 // Whether floats are precise enough for a workload's times and counts. It may run for eight years.
@@ -46,84 +47,64 @@ fn Spread.new(low: Amount, high: Amount) -> Spread {
 // A size or a lifetime. This is twice a plan's limit, since an estimate may be past it.
 pub type Drawn = Int where 0 <= it <= 1 << 61
 
-inline fn Spread.draw(
-  self,
-  dice: [Dice; lanes],
-  indexes: Row,
-  wanted: Mask,
-  exactly: fn(Lane) -> Amount,
-) -> [Drawn; lanes] {
+inline fn Spread.draw(self, dice: DiceRow, indexes: Row) -> ([Drawn; lanes], Mask) {
   var drawn: [Drawn; lanes] = [0; lanes], doubts = [false; lanes]
   for lane in 0..lanes {
-    above_low = dice[lane].at(indexes[lane]).one_to_two().mul_add(@values, -@values)
+    above_low = (dice.lane(lane).at(indexes[lane]).one_to_two() - 1.0) * @values
     estimate = Estimate.floor(above_low, @error)
     drawn[lane] = @low + estimate.whole
     doubts[lane] = estimate.is_doubtful
   }
 
-  for_each_lane(wanted & lanes_where(lane => doubts[lane]), lane => { drawn[lane] = exactly(lane) })
-  drawn
+  (drawn, lanes_where(lane => doubts[lane]))
 }
 
-// In each method, only the `wanted` lanes of the result mean anything.
+// A method that returns a row also returns its doubtful lanes, for which a Stream has to be asked.
 pub type Streams {
   pub readonly count: Row,
   pub readonly share: [F64; lanes],  // of the site's time for each allocation, in microseconds
-  times: [Dice; lanes],
-  sizes: [Dice; lanes],
-  lifetimes: [Dice; lanes],
-  dice: [Dice; lanes],
+  times: DiceRow,
+  sizes: DiceRow,
+  lifetimes: DiceRow,
+  dice: DiceRow,
 }
 
 // The lanes from `devices` on have no device, and so no allocations.
-pub inline fn Streams.new(shape: Shape, dice: [Dice; lanes], devices: Size) -> Streams {
-  var times = dice, sizes = dice, lifetimes = dice, counts = dice
-  for lane in 0..lanes {
-    counts[lane] = dice[lane].at(0)
-    times[lane] = dice[lane].at(1)
-    sizes[lane] = dice[lane].at(2)
-    lifetimes[lane] = dice[lane].at(3)
-  }
-
+pub inline fn Streams.new(shape: Shape, dice: DiceRow, devices: Size) -> Streams {
+  counts = dice.at(0)
   var count: Row = [0; lanes], share = [0.0; lanes]
   for lane in 0..devices {
-    count[lane] = shape.site.allocations.draw(counts[lane])
+    count[lane] = shape.site.allocations.draw(counts.lane(lane))
     share[lane] = F64(Int.max_value() / max(count[lane], 1)) * (F64(shape.span) * F64(2).powi(-63))
   }
 
-  Streams { count, share, times, sizes, lifetimes, dice }
+  Streams { count, share, times: dice.at(1), sizes: dice.at(2), lifetimes: dice.at(3), dice }
 }
 
 pub fn Streams.lane(self, shape: Shape, lane: Lane) -> Stream {
-  Stream.new(shape.site, Time { micros: shape.end }, @dice[lane])
+  Stream.new(shape.site, Time { micros: shape.end }, @dice.lane(lane))
 }
 
 // An index that's past the last allocation gets the end of the run.
-pub inline fn Streams.times(self, shape: Shape, indexes: Row, wanted: Mask) -> Row {
+pub inline fn Streams.times(self, shape: Shape, indexes: Row) -> (Row, Mask) {
   var times: Row = [0; lanes], doubts = [false; lanes]
   for lane in 0..lanes {
-    shares = F64(indexes[lane]) + @times[lane].at(indexes[lane]).one_to_two()
+    shares = F64(indexes[lane]) + @times.lane(lane).at(indexes[lane]).one_to_two()
     estimate = Estimate.floor(shares.mul_add(@share[lane], -@share[lane]), shape.time_error)
     exists = indexes[lane] < @count[lane]
     times[lane] = if exists { min(shape.start + estimate.whole, shape.end) } else { shape.end }
     doubts[lane] = exists & estimate.is_doubtful
   }
 
-  for_each_lane(wanted & lanes_where(lane => doubts[lane]), lane => {
-    times[lane] = @lane(shape, lane).time(indexes[lane])
-  })
-
-  times
+  (times, lanes_where(lane => doubts[lane]))
 }
 
-pub inline fn Streams.sizes(self, shape: Shape, indexes: Row, wanted: Mask) -> [Drawn; lanes] {
-  shape.size.draw(@sizes, indexes, wanted, lane => @lane(shape, lane).size(indexes[lane]))
+pub inline fn Streams.sizes(self, shape: Shape, indexes: Row) -> ([Drawn; lanes], Mask) {
+  shape.size.draw(@sizes, indexes)
 }
 
-pub inline fn Streams.lifetimes(self, shape: Shape, indexes: Row, wanted: Mask) -> [Drawn; lanes] {
-  shape.lifetime.draw(@lifetimes, indexes, wanted, lane => {
-    @lane(shape, lane).lifetime(indexes[lane])
-  })
+pub inline fn Streams.lifetimes(self, shape: Shape, indexes: Row) -> ([Drawn; lanes], Mask) {
+  shape.lifetime.draw(@lifetimes, indexes)
 }
 
 // Returns every lane in which one of the site's bugs occurs, and now and then one in which none
@@ -135,7 +116,7 @@ pub inline fn Streams.suspects(self, shape: Shape, indexes: Row) -> Mask {
     found |= lanes_where(lane => {
       index = F64(indexes[lane])
       run = Estimate.floor(index / one_in, 0.0).whole
-      place = @dice[lane].at(4).at(2 * number).at(run).one_to_two().mul_add(one_in, -one_in)
+      place = @dice.lane(lane).at(4).at(2 * number).at(run).one_to_two().mul_add(one_in, -one_in)
       (place - (index - F64(run) * one_in) - 0.5).abs() <= 0.5 + one_in * rounding
     })
   }

@@ -1,6 +1,6 @@
 import random
 import ./ranges { Amounts }
-import ./rows { every_lane, has_lane }
+import ./rows { has_lane }
 import ./workload { Bug }
 
 // Small numbers are as likely as large ones, which make estimates doubtful.
@@ -11,7 +11,7 @@ fn random_range(edit rng: random.Rng, bits: Int) -> (Int, Int) {
   (low, low + up_to_bits(edit rng, bits - 1))
 }
 
-test "each lane gives what a stream does, for numbers of any size" {
+test "each sure lane gives what a stream does, for numbers of any size" {
   for seed in 0..2000 {
     var rng = random.new(seed)
     (fewest, most) = random_range(edit rng, 48)
@@ -29,25 +29,30 @@ test "each lane gives what a stream does, for numbers of any size" {
     }
 
     shape = Shape.new(site, Time { micros: stop + 1 })
-    var dice = [Dice.new(seed); lanes], indexes: Row = [0; lanes]
-    for lane in 0..lanes { dice[lane] = dice[lane].at(lane) }
+    dice = DiceRow.by(lane => Dice.new(seed).at(lane))
+    var indexes: Row = [0; lanes]
     streams = Streams.new(shape, dice, lanes)
     for lane in 0..lanes { indexes[lane] = rng.below(streams.count[lane]) }
 
-    times = streams.times(shape, indexes, every_lane)
-    sizes = streams.sizes(shape, indexes, every_lane)
-    lifetimes = streams.lifetimes(shape, indexes, every_lane)
+    (times, time_doubts) = streams.times(shape, indexes)
+    (sizes, size_doubts) = streams.sizes(shape, indexes)
+    (lifetimes, lifetime_doubts) = streams.lifetimes(shape, indexes)
     suspects = streams.suspects(shape, indexes)
     for lane, index in indexes {
-      stream = Stream.new(site, Time { micros: stop + 1 }, dice[lane])
+      stream = Stream.new(site, Time { micros: stop + 1 }, dice.lane(lane))
       expect streams.count[lane] == stream.count
-      expect times[lane] == stream.time(index)
-      expect sizes[lane] == stream.size(index)
-      expect lifetimes[lane] == stream.lifetime(index)
+      expect times[lane] == stream.time(index) or has_lane(time_doubts, lane)
+      expect sizes[lane] == stream.size(index) or has_lane(size_doubts, lane)
+      expect lifetimes[lane] == stream.lifetime(index) or has_lane(lifetime_doubts, lane)
       occurs = stream.occurrence(0, index) is not none
       expect has_lane(suspects, lane) == occurs or (not occurs and one_in > 1 << 40)
     }
 
-    expect streams.times(shape, streams.count, every_lane) == [stop + 1; lanes]
+    expect streams.times(shape, streams.count) == ([stop + 1; lanes], 0)
+
+    // Doubts are for numbers near the limits of a float.
+    expect time_doubts == 0 or stop - start > 1 << 32
+    expect size_doubts == 0 or largest - smallest > 1 << 32
+    expect lifetime_doubts == 0 or longest - shortest > 1 << 32
   }
 }

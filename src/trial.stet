@@ -1,10 +1,11 @@
 // Runs a squad's samples through the slot allocator, for policies that differ at most in their
 // edge. That decides where a block goes in its slot, and not which slot it gets.
+import ./chains { Refusals }
 import ./outcomes { Ledger, Miss, Outcomes, Total }
 import ./policy { EdgeChoice, Policy }
 import ./pool { Block, Micros, Pools }
 import ./rows { Lane, Mask, Row, Small, every_lane, for_each_lane, has_lane, lanes, lanes_where }
-import ./schedule { Refusals, Samples, Schedule }
+import ./schedule { Samples, Schedule }
 import ./squad { Squad }
 import ./tally { Hogs }
 import ./totals { Totals }
@@ -62,8 +63,8 @@ pub fn Trial.new(
 // Offers the pools each sample in the schedule's window.
 pub simd fn Trial.play(edit self, edit schedule: Schedule) {
   var step = 0
-  while step < schedule.step_count() {
-    Samples { present, suspects, boosted, too_large, time, freed } = schedule.samples(step)
+  while step < schedule.step_count {
+    Samples { present, suspects, boosted, too_large, callers, time, freed } = schedule.samples(step)
     for_each_lane(present & lanes_where(lane => @next_late_use[lane] <= time[lane]), lane => {
       @use_after_free(lane, time[lane])
     })
@@ -72,9 +73,7 @@ pub simd fn Trial.play(edit self, edit schedule: Schedule) {
     var seen = every_lane
     if boosted != 0 or @has_reserve_alone {
       seen = 0
-      for lane in 0..lanes {
-        seen |= u64(Int(@blocks[schedule.caller(step, lane)][lane] > 0)) << lane
-      }
+      for lane in 0..lanes { seen |= u64(Int(@blocks[callers[lane]][lane] > 0)) << lane }
     }
 
     sampled = present & ~(boosted & seen)
@@ -99,11 +98,11 @@ pub simd fn Trial.play(edit self, edit schedule: Schedule) {
 
     if @counts_blocks {
       for lane in 0..lanes {
-        @blocks[schedule.caller(step, lane)][lane] += Int(has_lane(grants.granted, lane))
+        @blocks[callers[lane]][lane] += Int(has_lane(grants.granted, lane))
       }
     }
 
-    for_each_lane(grants.granted & boosted, lane => schedule.see(step, lane))
+    for_each_lane(grants.granted & boosted, lane => schedule.end_boost(step, lane))
     step += 1
   }
 }
@@ -122,7 +121,7 @@ fn Trial.add_hog(edit self, caller: Size, time: Small, freed: Small) {
 fn Trial.play_bugs(edit self, lane: Lane, allocation: Allocation, fate: Fate) {
   Allocation { caller, index, time, freed } = allocation
   site = @squad.model.sites[@squad.callers[caller].site]
-  stream = @squad.callers[caller].streams.lane(site.shape, lane)
+  stream = @squad.stream(caller, lane)
   for number in 0..stream.site.bugs.size {
     occurrence = stream.occurrence(number, index) else continue
     bug = (site.first_bug + number) * lanes + lane

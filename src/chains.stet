@@ -1,0 +1,276 @@
+// Finds a squad's samples in a window of time, in no particular order.
+//
+// A caller's candidates are a chain, in which each is drawn from the one before. Every chain takes
+// one step, again and again, until all have left the window. A sample that can't get a slot,
+// whatever happens in the window, is only counted.
+import hint
+import ./outcomes { Total }
+import ./rows { Lane, Mask, Row, Small, every_lane, for_each_lane, has_lane, lanes, lanes_where }
+import ./samplers { Samplers }
+import ./squad { Squad }
+import ./window { Unsuited, Window, no_key, note }
+import ./workload { Stream }
+
+// The samples that were refused without going into a window.
+pub data Refusals { sampled: Total = 0, too_large: Total = 0, bugs: List<[Refused; lanes]> }
+pub data Refused { too_large: Total = 0, no_slot: Total = 0 }
+
+// The samples that one caller's chains found in one step. A lane that has none has `no_key`.
+pub data Finds { keys: [u64; lanes], notes: [u64; lanes], indexes: Row }
+
+const no_finds = Finds { keys: [no_key; lanes], notes: [0; lanes], indexes: [0; lanes] }
+
+pub type Chains {
+  squad: read Squad,
+  samplers: [Samplers],     // for each site
+  cursors: List<Cursor>,    // for each caller
+  boosted: List<Mask>,      // for each caller
+  walking: List<Size>,      // starts with the callers that have candidates in the window
+  unsure: List<Unsure>,     // starts with those that the last loop left to the exact code
+  finds: List<Finds> = [],  // starts with the window's `found`
+  found: Size = 0,
+  pub readonly refusals: Refusals,
+} where boosted.size == cursors.size, walking.size == cursors.size, unsure.size == cursors.size
+
+// A caller's next candidates. If a lane has none, its time is the end of the run.
+data Cursor { index: Row, time: Row }
+
+data Unsure { caller: Size, mask: Mask }
+
+pub simd fn Chains.new(squad: read Squad, samplers: [Samplers]) -> Chains {
+  callers = squad.callers.size
+  var chains = Chains {
+    squad,
+    samplers,
+    cursors: List.filled(callers, Cursor { index: [0; lanes], time: [0; lanes] }),
+    boosted: List.filled(
+      callers,
+      if samplers.any(own => own.unseen.boost > 1) { every_lane } else { 0 },
+    ),
+    walking: List.filled_by(callers, caller => caller),
+    unsure: List.filled(callers, Unsure { caller: 0, mask: 0 }),
+    refusals: Refusals { bugs: List.filled(squad.model.bugs, [Refused {}; lanes]) },
+  }
+
+  for caller, own in squad.callers {
+    (index, doubts) = samplers[own.site].candidates(
+      own.sampling_dice,
+      [0; lanes],
+      own.streams.count,
+      chains.boosted[caller],
+    )
+    chains.cursors[caller].index = index
+    for_each_lane(doubts, lane => chains.draw_exactly(caller, lane, 0))
+  }
+
+  _ = chains.update_times(callers, 0)
+  chains
+}
+
+pub fn Chains.finds(self) -> [Finds] { @finds[..@found] }
+
+// Replaces the finds with this window's.
+pub simd fn Chains.walk(edit self, window: Window) {
+  var count = 0
+  for caller, cursor in @cursors {
+    @walking[count] = caller
+    count += Int(lanes_where(lane => cursor.time[lane] < window.end) != 0)
+  }
+
+  @found = 0
+  while count > 0 {
+    @step(count, window)
+
+    // Behind a branch, the next step needn't wait to learn which callers it has.
+    if not @update_times(count, window.end) { count = @drop_finished(count, window.end) }
+  }
+}
+
+// Records the candidates of the first `count` walking callers, and draws their next ones. The loop
+// makes no calls, so that its constants stay in registers.
+inline fn Chains.step(edit self, count: Size, window: Window) {
+  @make_room(count, window)
+  (callers, sites, page_bytes) = (@squad.callers, @squad.model.sites, @squad.model.page_bytes)
+  var found = @found, unsure = 0, refused_count = 0, too_large_count = 0
+  for place in 0..count {
+    caller = @walking[place]
+    (own, boosted) = (callers[caller], @boosted[caller])
+    (site, samplers) = (sites[own.site], @samplers[own.site])
+    Cursor { index, time } = @cursors[caller]
+
+    due = lanes_where(lane => time[lane] < window.end)
+    (next, gap_doubts) =
+      samplers.following(own.sampling_dice, index, own.streams.count, boosted, due)
+    (lifetimes, lifetime_doubts) = own.streams.lifetimes(site.shape, index)
+    var doubts = gap_doubts | lifetime_doubts, kept = every_lane, too_large: Mask = 0
+    if samplers.go_by_size() or site.may_be_too_large {
+      (sizes, size_doubts) = own.streams.sizes(site.shape, index)
+      doubts |= size_doubts
+      kept = samplers.keep(own.sampling_dice, index, sizes, boosted)
+      too_large = lanes_where(lane => sizes[lane] > page_bytes)
+    }
+
+    if site.has_bugs { doubts |= own.streams.suspects(site.shape, index) }
+    if due & doubts != 0 {
+      hint.cold_path()
+      @unsure[unsure] = Unsure { caller, mask: due & doubts }
+      unsure += 1
+    }
+
+    moving = due & ~doubts
+    too_early = lanes_where(lane => time[lane] < window.opening(lane, has_lane(boosted, lane)))
+    refused = moving & kept & (too_early | (too_large & ~boosted))
+    listed = moving & kept & ~refused
+    refused_count += refused.count_ones()
+    too_large_count += (refused & too_large).count_ones()
+
+    var keys = [no_key; lanes], notes = [u64(0); lanes], moved: Row = [0; lanes]
+    for lane in 0..lanes {
+      key = window.key(time[lane], caller, found)
+      keys[lane] = if has_lane(listed, lane) { key } else { no_key }
+      freed = min(time[lane] + lifetimes[lane], site.shape.end)
+      notes[lane] = note(freed, has_lane(boosted, lane), has_lane(too_large, lane), false)
+      moved[lane] = if has_lane(moving, lane) { next[lane] } else { index[lane] }
+    }
+
+    @finds[found] = Finds { keys, notes, indexes: index }
+    found += Int(listed != 0)
+    @cursors[caller].index = moved
+  }
+
+  @found = found
+  @refusals.sampled += refused_count
+  @refusals.too_large += too_large_count
+  for place in 0..unsure {
+    Unsure { caller, mask } = copy @unsure[place]
+    for_each_lane(mask, lane => @step_exactly(caller, lane, window))
+  }
+}
+
+// Gives the first `count` walking callers the times of their candidates. Returns whether each of
+// them has one before `end`.
+inline fn Chains.update_times(edit self, count: Size, end: Small) -> Bool {
+  (callers, sites) = (@squad.callers, @squad.model.sites)
+  var unsure = 0, finished = 0
+  for place in 0..count {
+    caller = @walking[place]
+    own = callers[caller]
+    (time, doubts) = own.streams.times(sites[own.site].shape, @cursors[caller].index)
+    @cursors[caller].time = time
+    finished += Int(lanes_where(lane => time[lane] < end) == 0)
+    if doubts != 0 {
+      hint.cold_path()
+      @unsure[unsure] = Unsure { caller, mask: doubts }
+      unsure += 1
+    }
+  }
+
+  for place in 0..unsure {
+    Unsure { caller, mask } = copy @unsure[place]
+    for_each_lane(mask, lane => @time_exactly(caller, lane))
+  }
+
+  finished == 0 and unsure == 0
+}
+
+inline fn Chains.drop_finished(edit self, count: Size, end: Small) -> Size {
+  var kept = 0
+  for place in 0..count {
+    caller = @walking[place]
+    @walking[kept] = caller
+    kept += Int(lanes_where(lane => @cursors[caller].time[lane] < end) != 0)
+  }
+
+  kept
+}
+
+inline fn Chains.make_room(edit self, more: Size, window: Window) {
+  if @found + more <= @finds.size { return }
+  if @found + more > window.most_finds() { fail Unsuited {} }
+  @finds.grow_to(@found + more, no_finds)
+}
+
+// Ends a caller's boost, now that its allocation at `index` has been guarded. Its new chain's
+// samples in the rest of the window are added to the finds.
+pub inline fn Chains.end_boost(edit self, caller: Size, lane: Lane, index: Small, window: Window) {
+  own = @squad.callers[caller]
+  @boosted[caller] &= ~(u64(1) << lane)
+  count = own.streams.count[lane]
+  if @samplers[own.site].seen.surely_has_none(index + 1, count, own.sampling_dice.lane(lane)) {
+    @cursors[caller].index[lane] = count
+    @cursors[caller].time[lane] = @squad.model.end
+  } else {
+    @walk_exactly(caller, lane, index + 1, window)
+  }
+}
+
+// The rest of this file works on one lane, with the exact code.
+
+fn Chains.walk_exactly(edit self, caller: Size, lane: Lane, start: Small, window: Window) {
+  hint.no_inline()
+  @draw_exactly(caller, lane, start)
+  loop {
+    @time_exactly(caller, lane)
+    if @cursors[caller].time[lane] >= window.end { return }
+    @step_exactly(caller, lane, window)
+  }
+}
+
+fn Chains.draw_exactly(edit self, caller: Size, lane: Lane, start: Small) {
+  hint.no_inline()
+  own = @squad.callers[caller]
+  sampler = @samplers[own.site].pick(has_lane(@boosted[caller], lane))
+  @cursors[caller].index[lane] =
+    sampler.candidate(start, own.streams.count[lane], own.sampling_dice.lane(lane))
+}
+
+fn Chains.time_exactly(edit self, caller: Size, lane: Lane) {
+  hint.no_inline()
+  index = @cursors[caller].index[lane]
+  exists = index < @squad.callers[caller].streams.count[lane]
+  @cursors[caller].time[lane] = if exists {
+    @squad.stream(caller, lane).time(index)
+  } else {
+    @squad.model.end
+  }
+}
+
+fn Chains.step_exactly(edit self, caller: Size, lane: Lane, window: Window) {
+  hint.no_inline()
+  (own, stream) = (@squad.callers[caller], @squad.stream(caller, lane))
+  (index, time) = (@cursors[caller].index[lane], @cursors[caller].time[lane])
+  is_boosted = has_lane(@boosted[caller], lane)
+  @draw_exactly(caller, lane, index + 1)
+  sampler = @samplers[own.site].pick(is_boosted)
+  if not sampler.keeps(stream, index, own.sampling_dice.lane(lane)) { return }
+
+  // A boosted sample that's too large could yet be void, so it has to wait its turn.
+  is_too_large = stream.size(index) > @squad.model.page_bytes
+  if time < window.opening(lane, is_boosted) or (is_too_large and not is_boosted) {
+    @refusals.sampled += 1
+    @refusals.too_large += Int(is_too_large)
+    return @refuse_bugs(caller, lane, stream, index)
+  }
+
+  @make_room(1, window)
+  freed = min(time + stream.lifetime(index), @squad.model.end)
+  var finds = no_finds
+  finds.keys[lane] = window.key(time, caller, @found)
+  finds.notes[lane] = note(freed, is_boosted, is_too_large, not stream.site.bugs.is_empty())
+  finds.indexes[lane] = index
+  @finds[@found] = finds
+  @found += 1
+}
+
+fn Chains.refuse_bugs(edit self, caller: Size, lane: Lane, stream: Stream, index: Small) {
+  first_bug = @squad.model.sites[@squad.callers[caller].site].first_bug
+  for bug in 0..stream.site.bugs.size {
+    if stream.occurrence(bug, index) is none { continue }
+    edit refused = @refusals.bugs[first_bug + bug][lane]
+    if stream.size(index) > @squad.model.page_bytes {
+      refused.too_large += 1
+    } else {
+      refused.no_slot += 1
+    }
+  }
+}
