@@ -13,9 +13,16 @@ type Entry = Int where 0 <= it <= end_of_queue
 
 const end_of_queue = 1 << 62
 
-inline fn entry_time(entry: Entry) -> Int { entry >> slot_bits }
+const last_slot = most_slots_in_rows - 1
 
-inline fn entry_slot(entry: Entry) -> Small { entry & (most_slots_in_rows - 1) }
+// How many entries are moved in each pass of a loop.
+const stride = 4
+
+inline fn entry(time: Int, slot: Small) -> Entry { (time << slot_bits) + slot }
+
+inline fn entry_time(of: Entry) -> Int { of >> slot_bits }
+
+inline fn entry_slot(of: Entry) -> Small { of & last_slot }
 
 pub type Pools {
   pub readonly page_bytes: PageBytes,
@@ -23,7 +30,7 @@ pub type Pools {
   quarantine: Small,
   reserve: Size,
   queue: List<[Entry; lanes]>,  // each slot's entry in rising order, and then `end_of_queue`
-} where queue.size == budget + 1, reserve <= budget
+} where reserve <= budget < queue.size
 
 // `reserve` is how many of the available slots are kept from the blocks that have to spare them.
 pub fn Pools.new(
@@ -35,7 +42,7 @@ pub fn Pools.new(
   require budget <= most_slots_in_rows
   claim result.budget == budget
 
-  var queue = List<[Entry; lanes]>.filled(budget + 1, [end_of_queue; lanes])
+  var queue = List<[Entry; lanes]>.filled(budget.round_up(stride) + 1, [end_of_queue; lanes])
   for slot in 0..budget { queue[slot] = [slot; lanes] }
   Pools { page_bytes, budget, quarantine, reserve: min(reserve, budget), queue }
 }
@@ -56,25 +63,36 @@ pub inline fn Pools.allocate(
   wanted: Mask,
   sparing: Mask,
 ) -> Grants {
-  granted = wanted & lanes_where(lane => @opens_at(lane, has_lane(sparing, lane)) <= now[lane])
+  // Each step waits for the first entry of the last, so as little as possible depends on it.
+  var latest = [-1; lanes], here: [Entry; lanes] = [0; lanes], deciding = [0; lanes]
+  for lane in 0..lanes {
+    latest[lane] = if has_lane(wanted, lane) { entry(now[lane], last_slot) } else { -1 }
+    here[lane] = @queue[0][lane]
+    deciding[lane] = if has_lane(sparing, lane) { @queue[@reserve][lane] } else { here[lane] }
+  }
 
   // A lane that's refused gets the lowest entry, which leaves its queue as it is.
-  var here: [Entry; lanes] = [0; lanes], added: [Entry; lanes] = [0; lanes]
-  var slots: Row = [0; lanes]
-  for lane in 0..lanes { here[lane] = @queue[0][lane] }
+  granted = lanes_where(lane => deciding[lane] <= latest[lane])
+  var added: [Entry; lanes] = [0; lanes], slots: Row = [0; lanes]
   for lane in 0..lanes {
     slots[lane] = entry_slot(here[lane])
-    entry = ((freed[lane] + @quarantine) << slot_bits) + slots[lane]
-    added[lane] = if has_lane(granted, lane) { entry } else { 0 }
+    next_turn = entry(freed[lane] + @quarantine, slots[lane])
+    added[lane] = if deciding[lane] <= latest[lane] { next_turn } else { 0 }
   }
 
   // This drops the first entry and sorts in the new one, with no branch.
-  for place in 0..@budget {
-    var next: [Entry; lanes] = [0; lanes], moved: [Entry; lanes] = [0; lanes]
-    for lane in 0..lanes { next[lane] = @queue[place + 1][lane] }
-    for lane in 0..lanes { moved[lane] = min(next[lane], max(here[lane], added[lane])) }
-    for lane in 0..lanes { @queue[place][lane] = moved[lane] }
-    for lane in 0..lanes { here[lane] = next[lane] }
+  var first = 0
+  while first + stride < @queue.size {
+    edit rows = @queue[first..first + stride + 1]
+    for place in 0..stride {
+      var next: [Entry; lanes] = [0; lanes], moved: [Entry; lanes] = [0; lanes]
+      for lane in 0..lanes { next[lane] = rows[place + 1][lane] }
+      for lane in 0..lanes { moved[lane] = min(next[lane], max(here[lane], added[lane])) }
+      for lane in 0..lanes { rows[place][lane] = moved[lane] }
+      for lane in 0..lanes { here[lane] = next[lane] }
+    }
+
+    first += stride
   }
 
   Grants { granted, slots }

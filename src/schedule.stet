@@ -30,7 +30,7 @@ pub type Schedule {
 }
 
 // Each lane's nth sample in the window.
-data Step { keys: [u64; lanes], notes: [u64; lanes] }
+data Step { keys: [u64; lanes], notes: [u64; lanes], callers: [Size; lanes] }
 
 pub simd fn Schedule.new(
   squad: read Squad,
@@ -101,10 +101,11 @@ fn Schedule.set_steps(edit self, lane: Lane, first: Size, from: Size, to: Size) 
   count = first + keys.size
   @counts[lane] = count
   @step_count = max(@step_count, count)
-  @steps.grow_to(count, Step { keys: [0; lanes], notes: [0; lanes] })
+  @steps.grow_to(count, Step { keys: [0; lanes], notes: [0; lanes], callers: [0; lanes] })
   finds = @chains.finds()
   for offset, edit step in @steps[first..count] {
     step.keys[lane] = keys[offset]
+    step.callers[lane] = @window.caller_in(keys[offset])
     step.notes[lane] = finds[@window.finds_in(keys[offset])].notes[lane]
   }
 }
@@ -143,19 +144,16 @@ pub data Samples {
   suspects: Mask,
   boosted: Mask,
   too_large: Mask,
-  callers: [Size; lanes],
   time: Row,
   freed: Row,
 }
 
 pub inline fn Schedule.samples(self, step: Size) -> Samples {
-  Step { keys, notes } = @steps[step]
+  Step { keys, notes, .. } = @steps[step]
   present = lanes_where(lane => step < @counts[lane])
-  var callers: [Size; lanes] = [0; lanes], time: Row = [0; lanes], freed: Row = [0; lanes]
+  var time: Row = [0; lanes], freed: Row = [0; lanes]
   for lane in 0..lanes {
-    key = if step < @counts[lane] { keys[lane] } else { 0 }
-    callers[lane] = @window.caller_in(key)
-    time[lane] = @window.time_in(key)
+    time[lane] = @window.time_in(keys[lane])
     freed[lane] = freed_in(notes[lane])
   }
 
@@ -164,15 +162,13 @@ pub inline fn Schedule.samples(self, step: Size) -> Samples {
     suspects: present & lanes_where(lane => notes[lane] & suspect_flag != 0),
     boosted: present & lanes_where(lane => notes[lane] & boosted_flag != 0),
     too_large: present & lanes_where(lane => notes[lane] & too_large_flag != 0),
-    callers,
     time,
     freed,
   }
 }
 
-pub inline fn Schedule.caller(self, step: Size, lane: Lane) -> Size {
-  @window.caller_in(@steps[step].keys[lane])
-}
+// If the lane has no sample at this step, it's any caller.
+pub inline fn Schedule.caller(self, step: Size, lane: Lane) -> Size { @steps[step].callers[lane] }
 
 pub inline fn Schedule.index(self, step: Size, lane: Lane) -> Small {
   @chains.finds()[@window.finds_in(@steps[step].keys[lane])].indexes[lane]

@@ -15,11 +15,12 @@ pub type Trial {
   edges: [EdgeChoice],
   hog_after: Micros,
   has_reserve_alone: Bool,  // with no boost
-  counts_blocks: Bool,      // A boost, a reserve and alternation need `blocks`.
+  alternates: Bool,
   pub readonly pools: Pools,
-  blocks: List<[Total; lanes]>,    // how many each caller has had guarded
-  totals: Totals = Totals {},      // without the bugs, or the schedule's refusals
-  bugs: List<BugTrial>,            // for each of the workload's bugs, in each lane
+  unseen: List<u8>,  // for each caller, the lanes in which it has had no block guarded
+  odd: List<[u8; lanes]>,  // if an edge alternates, 1 if the caller has had an odd number guarded
+  totals: Totals = Totals {},  // without the bugs, or the schedule's refusals
+  bugs: List<BugTrial>,  // for each of the workload's bugs, in each lane
   late_uses: List<Heap<LateUse>>,  // for each lane
   next_late_use: Row,
 }
@@ -40,7 +41,7 @@ pub fn Trial.new(
   hog_after: Micros,
 ) -> Trial {
   model = squad.model
-  counts_blocks = policy.unseen_boost > 1 or policy.unseen_reserve > 0 or edges.has(:alternate)
+  alternates = edges.has(:alternate) and model.bugs > 0
 
   // A quarantine that's longer than the run is the same as one that's just as long.
   quarantine = min(policy.quarantine.micros, model.end)
@@ -49,9 +50,10 @@ pub fn Trial.new(
     edges,
     hog_after,
     has_reserve_alone: policy.unseen_reserve > 0 and policy.unseen_boost == 1,
-    counts_blocks,
+    alternates,
     pools: Pools.new(model.page_bytes, policy.slots, quarantine, policy.unseen_reserve),
-    blocks: List.filled(if counts_blocks { squad.callers.size } else { 0 }, [0; lanes]),
+    unseen: List.filled(squad.callers.size, u8(every_lane)),
+    odd: List.filled(if alternates { squad.callers.size } else { 0 }, [0; lanes]),
     bugs: List.filled(model.bugs * lanes, BugTrial {
       ledgers: List.filled(edges.size, Ledger.new()),
     }),
@@ -64,20 +66,21 @@ pub fn Trial.new(
 pub simd fn Trial.play(edit self, edit schedule: Schedule) {
   var step = 0
   while step < schedule.step_count {
-    Samples { present, suspects, boosted, too_large, callers, time, freed } = schedule.samples(step)
+    Samples { present, suspects, boosted, too_large, time, freed } = schedule.samples(step)
     for_each_lane(present & lanes_where(lane => @next_late_use[lane] <= time[lane]), lane => {
       @use_after_free(lane, time[lane])
     })
 
     // Under a boost, only a boosted sample's caller can be unseen.
-    var seen = every_lane
+    var unseen: Mask = 0
     if boosted != 0 or @has_reserve_alone {
-      seen = 0
-      for lane in 0..lanes { seen |= u64(Int(@blocks[callers[lane]][lane] > 0)) << lane }
+      for lane in 0..lanes {
+        unseen |= u64(@unseen[schedule.caller(step, lane)]) & (u64(1) << lane)
+      }
     }
 
-    sampled = present & ~(boosted & seen)
-    grants = @pools.allocate(time, freed, sampled & ~too_large, seen)
+    sampled = present & (unseen | ~boosted)
+    grants = @pools.allocate(time, freed, sampled & ~too_large, ~unseen)
     @totals.sampled += sampled.count_ones()
     @totals.guarded += grants.granted.count_ones()
     @totals.no_slot += (sampled & ~too_large & ~grants.granted).count_ones()
@@ -96,13 +99,17 @@ pub simd fn Trial.play(edit self, edit schedule: Schedule) {
       @play_bugs(lane, Allocation { caller, index, time: time[lane], freed: freed[lane] }, fate)
     })
 
-    if @counts_blocks {
+    if @alternates {
       for lane in 0..lanes {
-        @blocks[callers[lane]][lane] += Int(has_lane(grants.granted, lane))
+        @odd[schedule.caller(step, lane)][lane] ^= u8((grants.granted >> lane) & 1)
       }
     }
 
-    for_each_lane(grants.granted & boosted, lane => schedule.end_boost(step, lane))
+    for_each_lane(grants.granted & unseen, lane => {
+      @unseen[schedule.caller(step, lane)] &= ~(u8(1) << lane)
+      if not @has_reserve_alone { schedule.end_boost(step, lane) }
+    })
+
     step += 1
   }
 }
@@ -132,7 +139,7 @@ fn Trial.play_bugs(edit self, lane: Lane, allocation: Allocation, fate: Fate) {
     (page_bytes, size, alignment) = (@pools.page_bytes, stream.size(index), stream.site.alignment)
     match occurrence {
       :stray(offset) => for choice, edit ledger in @bugs[bug].ledgers {
-        earlier = if @counts_blocks { @blocks[caller][lane] } else { 0 }
+        earlier = if @alternates { Int(@odd[caller][lane]) } else { 0 }
         edge = @edges[choice].pick(earlier, @squad.edge_dice(caller, lane).at(index))
         block = Block.new(page_bytes, own_slot, size, alignment, edge)
         touch = @pools.touch(lane, block.address + offset, time)

@@ -7,7 +7,12 @@ pub data Unsuited {}
 // The earliest times at which a boosted sample, and any other, could be given a slot.
 pub data Openings { boosted: Row, others: Row }
 
-pub data Window { start: Small, end: Small, openings: Openings, layout: KeyLayout }
+pub data Window {
+  start: Small where it < 1 << 48,
+  end: Small,
+  openings: Openings,
+  layout: KeyLayout,
+}
 
 pub inline fn Window.opening(self, lane: Lane, is_boosted: Bool) -> Small {
   if is_boosted { @openings.boosted[lane] } else { @openings.others[lane] }
