@@ -4,6 +4,7 @@
 // one step, again and again, until all have left the window. A sample that can't get a slot,
 // whatever happens in the window, is only counted.
 import hint
+import ./leap { Chain, shortest_leap }
 import ./outcomes { Total }
 import ./rows { Lane, Mask, Row, Small, every_lane, for_each_lane, has_lane, lanes, lanes_where }
 import ./samplers { Samplers }
@@ -27,6 +28,7 @@ pub type Chains {
   boosted: List<Mask>,      // for each caller
   walking: List<Size>,      // starts with the callers that have candidates in the window
   unsure: List<Unsure>,     // starts with those that the last loop left to the exact code
+  dense: List<Size>,        // the callers that may be worth a leap
   finds: List<Finds> = [],  // starts with the window's `found`
   found: Size = 0,
   pub readonly refusals: Refusals,
@@ -49,6 +51,7 @@ pub simd fn Chains.new(squad: read Squad, samplers: [Samplers]) -> Chains {
     ),
     walking: List.filled_by(callers, caller => caller),
     unsure: List.filled(callers, Unsure { caller: 0, mask: 0 }),
+    dense: [],
     refusals: Refusals { bugs: List.filled(squad.model.bugs, [Refused {}; lanes]) },
   }
 
@@ -61,6 +64,9 @@ pub simd fn Chains.new(squad: read Squad, samplers: [Samplers]) -> Chains {
     )
     chains.cursors[caller].index = index
     for_each_lane(doubts, lane => chains.draw_exactly(caller, lane, 0))
+    if (own.streams.count.max() else 0) >= shortest_leap(samplers[own.site].unseen) {
+      chains.dense.push(caller)
+    }
   }
 
   _ = chains.update_times(callers, 0)
@@ -71,6 +77,15 @@ pub fn Chains.finds(self) -> [Finds] { @finds[..@found] }
 
 // Replaces the finds with this window's.
 pub simd fn Chains.walk(edit self, window: Window) {
+  for place in 0..@dense.size {
+    caller = @dense[place]
+    (time, boosted) = (@cursors[caller].time, @boosted[caller])
+    stalled = lanes_where(
+      lane => time[lane] < min(window.opening(lane, has_lane(boosted, lane)), window.end)
+    )
+    for_each_lane(stalled, lane => @leap(caller, lane, window))
+  }
+
   var count = 0
   for caller, cursor in @cursors {
     @walking[count] = caller
@@ -204,6 +219,32 @@ pub inline fn Chains.end_boost(edit self, caller: Size, lane: Lane, index: Small
   }
 }
 
+// Passes all of a lane's candidates that come before a slot could, if there are enough of them.
+fn Chains.leap(edit self, caller: Size, lane: Lane, window: Window) {
+  hint.no_inline()
+  own = @squad.callers[caller]
+  (site, samplers) = (@squad.model.sites[own.site], @samplers[own.site])
+  is_boosted = has_lane(@boosted[caller], lane)
+  first = @cursors[caller].index[lane]
+  limit = own.streams.surely_before(site.shape, lane, window.opening(lane, is_boosted))
+  if limit - first < shortest_leap(samplers.pick(is_boosted)) { return }
+
+  (streams, dice) = (own.streams.repeat(lane), own.sampling_dice.repeat(lane))
+  chain = Chain { site, samplers, is_boosted, streams, dice, page_bytes: @squad.model.page_bytes }
+  leap = chain.leap(first, limit) else return
+  @refusals.sampled += leap.sampled
+  @refusals.too_large += leap.too_large
+  stream = @squad.stream(caller, lane)
+  for index in leap.unsure {
+    if samplers.pick(is_boosted).keeps(stream, index, dice.lane(lane)) {
+      @refuse(caller, lane, stream, index)
+    }
+  }
+
+  @cursors[caller].index[lane] = leap.next
+  @time_exactly(caller, lane)
+}
+
 // The rest of this file works on one lane, with the exact code.
 
 fn Chains.walk_exactly(edit self, caller: Size, lane: Lane, start: Small, window: Window) {
@@ -247,9 +288,7 @@ fn Chains.step_exactly(edit self, caller: Size, lane: Lane, window: Window) {
   // A boosted sample that's too large could yet be void, so it has to wait its turn.
   is_too_large = stream.size(index) > @squad.model.page_bytes
   if time < window.opening(lane, is_boosted) or (is_too_large and not is_boosted) {
-    @refusals.sampled += 1
-    @refusals.too_large += Int(is_too_large)
-    return @refuse_bugs(caller, lane, stream, index)
+    return @refuse(caller, lane, stream, index)
   }
 
   @make_room(1, window)
@@ -262,15 +301,14 @@ fn Chains.step_exactly(edit self, caller: Size, lane: Lane, window: Window) {
   @found += 1
 }
 
-fn Chains.refuse_bugs(edit self, caller: Size, lane: Lane, stream: Stream, index: Small) {
+fn Chains.refuse(edit self, caller: Size, lane: Lane, stream: Stream, index: Small) {
+  is_too_large = stream.size(index) > @squad.model.page_bytes
+  @refusals.sampled += 1
+  @refusals.too_large += Int(is_too_large)
   first_bug = @squad.model.sites[@squad.callers[caller].site].first_bug
   for bug in 0..stream.site.bugs.size {
     if stream.occurrence(bug, index) is none { continue }
     edit refused = @refusals.bugs[first_bug + bug][lane]
-    if stream.size(index) > @squad.model.page_bytes {
-      refused.too_large += 1
-    } else {
-      refused.no_slot += 1
-    }
+    if is_too_large { refused.too_large += 1 } else { refused.no_slot += 1 }
   }
 }

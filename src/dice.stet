@@ -46,6 +46,8 @@ pub inline fn DiceRow.by(dice_for: fn(Lane) -> Dice) -> DiceRow {
 
 pub inline fn DiceRow.lane(self, lane: Lane) -> Dice { Dice { bits: @bits[lane] } }
 
+pub inline fn DiceRow.repeat(self, lane: Lane) -> DiceRow { DiceRow.by(_ => @lane(lane)) }
+
 pub inline fn DiceRow.at(self, n: Int) -> DiceRow { DiceRow.by(lane => @lane(lane).at(n)) }
 
 test "it gives SplitMix64's published outputs" {

@@ -2,7 +2,9 @@ import random
 import ./device { Device }
 import ./dice { Dice }
 import ./outcomes { Miss, Outcomes }
+import ./ranges { Amounts, Time, Times }
 import ./squad { Model }
+import ./workload { Site }
 import ./worlds { random_policy, random_workload }
 
 // Some are new, and some are an earlier one with another edge or budget.
@@ -57,6 +59,37 @@ test "a squad gets the totals of its devices, run one at a time" {
 
   expect Miss.all.all(reason => bugs.any(bug => bug.missed_as(reason) > 0))
   expect bugs.any(bug => bug.at_guard > 0) and bugs.any(bug => bug.in_freed_slot > 0)
+}
+
+// Stretches a workload's times, so that estimates are often doubtful, and has its first site make
+// enough allocations for leaps.
+fn enlarge(workload: Workload, factor: Int) -> Workload {
+  var sites = workload.sites.map(site => Site {
+    ..site,
+    during: site.during.map(during => stretch(during, factor)),
+    lifetime: stretch(site.lifetime, factor),
+  })
+
+  sites[0].allocations = Amounts { low: 1000, high: 4000 }
+  Workload { ..workload, duration: Time { micros: workload.duration.micros * factor }, sites }
+}
+
+fn stretch(times: Times, factor: Int) -> Times {
+  Times { low: times.low * factor, high: times.high * factor }
+}
+
+test "so does a squad whose runs are long and busy" {
+  for seed in 0..40 {
+    var rng = random.new(seed)
+    factor = [1, 1000, 1 << 41][rng.below(3)]
+    workload = Workload { ..enlarge(random_workload(edit rng), factor), devices: rng.between(1, 3) }
+    policies = random_policies(edit rng).map(policy => Policy {
+      ..policy,
+      quarantine: Time { micros: policy.quarantine.micros * factor },
+    })
+
+    _ = compare(workload, policies, Dice.new(seed), rng.between(1, 60))
+  }
 }
 
 test "policies share samples if they sample alike, and a trial if only their edges differ" {

@@ -20,6 +20,7 @@ pub type Shape {
   pub readonly start: Small,
   pub readonly span: Small,
   time_error: F64,
+  per_micro: F64,  // as a share of the span
   size: Spread,
   lifetime: Spread,
 }
@@ -32,6 +33,7 @@ pub fn Shape.new(site: read Site, duration: Time) -> Shape {
     start: during.low,
     span: during.high - during.low,
     time_error: F64(during.high - during.low) * rounding,
+    per_micro: 1.0 / F64(max(during.high - during.low, 1)),
     size: Spread.new(site.size.low, site.size.high),
     lifetime: Spread.new(site.lifetime.low, site.lifetime.high),
   }
@@ -83,6 +85,25 @@ pub inline fn Streams.new(shape: Shape, dice: DiceRow, devices: Size) -> Streams
 
 pub fn Streams.lane(self, shape: Shape, lane: Lane) -> Stream {
   Stream.new(shape.site, Time { micros: shape.end }, @dice.lane(lane))
+}
+
+// Returns one device's stream in every lane.
+pub fn Streams.repeat(self, lane: Lane) -> Streams {
+  Streams {
+    count: [@count[lane]; lanes],
+    share: [@share[lane]; lanes],
+    times: @times.repeat(lane),
+    sizes: @sizes.repeat(lane),
+    lifetimes: @lifetimes.repeat(lane),
+    dice: @dice.repeat(lane),
+  }
+}
+
+// Returns how many allocations surely come before this time, which is nearly all that do. The
+// microsecond that's taken off is more than rounding can add.
+pub inline fn Streams.surely_before(self, shape: Shape, lane: Lane, time: Small) -> Small {
+  progress = F64(min(max(time - shape.start - 1, 0), shape.span + 1)) * shape.per_micro
+  min(Estimate.floor(progress * F64(@count[lane]), 0.0).whole, @count[lane])
 }
 
 // An index that's past the last allocation gets the end of the run.
