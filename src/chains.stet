@@ -126,13 +126,16 @@ inline fn Chains.step(edit self, count: Size, window: Window) {
     }
 
     if site.has_bugs { doubts |= own.streams.suspects(site.shape, index) }
+
+    // Behind a branch, the rest needn't wait for the doubts.
+    var moving = due
     if due & doubts != 0 {
       hint.cold_path()
+      moving &= ~doubts
       @unsure[unsure] = Unsure { caller, mask: due & doubts }
       unsure += 1
     }
 
-    moving = due & ~doubts
     too_early = lanes_where(lane => time[lane] < window.opening(lane, has_lane(boosted, lane)))
     refused = moving & kept & (too_early | (too_large & ~boosted))
     listed = moving & kept & ~refused

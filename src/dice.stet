@@ -32,8 +32,8 @@ pub inline fn Dice.split_fraction(self) -> (F64, Int) {
   (F64.from_bits(((numerator <<% zeros) >> 11) | F64(1).bits()), zeros - 10)
 }
 
-// Returns 1 plus the fraction of its limit that `below` picks, to within 2^-52.
-pub inline fn Dice.one_to_two(self) -> F64 { F64.from_bits((@bits >> 12) | F64(1).bits()) }
+// Returns the share of its limit that `below` picks, to within 2^-52.
+pub inline fn Dice.below_one(self) -> F64 { F64.from_bits((@bits >> 12) | F64(1).bits()) - 1.0 }
 
 // Dice for each lane. The compiler loads these as one vector, which it doesn't for `[Dice; lanes]`.
 pub type DiceRow { bits: [u64; lanes] }
@@ -59,7 +59,7 @@ test "the ends of the ranges" {
   (lowest, highest) = (Dice { bits: 0 }, Dice { bits: u64.max_value() })
   expect lowest.below(6) == 0 and highest.below(6) == 5
   expect lowest.fraction() > 0.0 and highest.fraction() == 1.0
-  expect lowest.one_to_two() == 1.0 and highest.one_to_two() == 2.0 - F64.epsilon()
+  expect lowest.below_one() == 0.0 and highest.below_one() == 1.0 - F64.epsilon()
 }
 
 test "a split fraction is the same number, however small" {

@@ -34,19 +34,9 @@ pub inline fn for_each_lane<E>(mask: Mask, visit: fn(Lane) fails E) {
   }
 }
 
-// Vectors have no logarithm and no 128-bit product, so a row works in floats, with a bound on their
-// error. That nearly always settles which whole number the exact code would get. In a lane where it
-// doesn't, the exact code is asked.
-pub data Estimate { whole: Small, is_doubtful: Bool }
-
-// Rounds down a number that's within `error` of this one. From 2^52 up, the error must be at least
-// a half, and so the estimate is doubtful.
-pub inline fn Estimate.floor(number: F64, error: F64) -> Estimate {
-  floor = number.floor()
-  Estimate {
-    whole: Int((floor + F64(1 << 52)).bits() & ((1 << 52) - 1)),
-    is_doubtful: (number - floor - 0.5).abs() + error > 0.5,
-  }
+// Rounds down a number from 0 to 2^52, in a way that vectors can.
+pub inline fn whole_part(number: F64) -> Small {
+  Int((number.floor() + F64(1 << 52)).bits() & ((1 << 52) - 1))
 }
 
 test "a mask's lanes are visited in order" {
@@ -55,9 +45,5 @@ test "a mask's lanes are visited in order" {
   expect visited == [1, 4, 7]
 }
 
-test "an estimate is doubtful if its error could cross a whole number" {
-  expect Estimate.floor(each(7.01, 7.5, 7.99), 0.001) == Estimate { whole: 7, is_doubtful: false }
-  expect Estimate.floor(each(7.0, 7.0005, 7.9995, -0.0005), 0.001).is_doubtful
-  expect Estimate.floor(each(7.5, 1e18), 0.6).is_doubtful
-  expect Estimate.floor(each(0.0, -0.0), 0.0) == Estimate { whole: 0, is_doubtful: false }
-}
+expect [0.0, 0.99, 7.0, 4e15 + 0.5].map(number => whole_part(number))
+  == [0, 0, 7, 4_000_000_000_000_000]

@@ -6,7 +6,7 @@ import ./workload { Stream }
 test "the quick logarithm is well within its error" {
   for seed in 0..100_000 {
     dice = Dice.new(seed)
-    expect (minus_ln(dice) + dice.fraction().ln()).abs() < 0.7 * ln_error
+    expect (quick_ln(dice) - dice.fraction().ln()).abs() < 0.7 * ln_error
   }
 }
 
@@ -28,7 +28,7 @@ test "each lane finds the samples that a sampler does, at any rate" {
     samplers = Samplers.new(sampling, rng.between(1, 2000), site)
     boosted = u64(rng.below(1 << lanes))
     dice = DiceRow.by(lane => Dice.new(seed).at(lane))
-    var starts: Row = [0; lanes], sizes: [Drawn; lanes] = [0; lanes]
+    var starts: Row = [0; lanes], sizes: Row = [0; lanes]
     for lane in 0..lanes { starts[lane] = rng.between(0, count) }
 
     var (found, doubts) = samplers.candidates(dice, starts, [count; lanes], boosted)

@@ -114,7 +114,7 @@ fn Schedule.set_steps(edit self, lane: Lane, first: Size, from: Size, to: Size) 
 pub inline fn Schedule.end_boost(edit self, step: Size, lane: Lane) {
   caller = @caller(step, lane)
   own = @squad.callers[caller]
-  Samplers { seen, unseen } = @samplers[own.site]
+  Samplers { seen, unseen, .. } = @samplers[own.site]
   @forecast.end_boost(
     @squad.model.sites[own.site].period,
     lane,

@@ -1,8 +1,9 @@
 // The allocations of one call site on eight devices. A lane that isn't doubtful gives exactly what
 // a Stream does.
 import ./dice { Dice, DiceRow }
+import ./estimate { Rounder }
 import ./ranges { Amount, Time, Times }
-import ./rows { Estimate, Lane, Mask, Row, Small, lanes, lanes_where }
+import ./rows { Lane, Mask, Row, Small, lanes, lanes_where, whole_part }
 import ./workload { Site, Stream, Workload }
 
 // Whether floats are precise enough for a workload's times and counts. It may run for eight years.
@@ -19,7 +20,7 @@ pub type Shape {
   pub readonly end: Small,  // of the run
   pub readonly start: Small,
   pub readonly span: Small,
-  time_error: F64,
+  time: Rounder,
   per_micro: F64,  // as a share of the span
   size: Spread,
   lifetime: Spread,
@@ -27,34 +28,31 @@ pub type Shape {
 
 pub fn Shape.new(site: read Site, duration: Time) -> Shape {
   during = site.during else Times { low: 0, high: duration.micros }
+  span = during.high - during.low
   Shape {
     site,
     end: duration.micros,
     start: during.low,
-    span: during.high - during.low,
-    time_error: F64(during.high - during.low) * rounding,
-    per_micro: 1.0 / F64(max(during.high - during.low, 1)),
+    span,
+    time: Rounder.new(during.low, F64(span), F64(span) * rounding),
+    per_micro: 1.0 / F64(max(span, 1)),
     size: Spread.new(site.size.low, site.size.high),
     lifetime: Spread.new(site.lifetime.low, site.lifetime.high),
   }
 }
 
-type Spread { low: Amount, values: F64, error: F64 }
+type Spread { values: F64, rounder: Rounder }
 
 fn Spread.new(low: Amount, high: Amount) -> Spread {
   values = F64(high - low + 1)
-  Spread { low, values, error: values * rounding }
+  Spread { values, rounder: Rounder.new(low, values, values * rounding) }
 }
 
-// A size or a lifetime. This is twice a plan's limit, since an estimate may be past it.
-pub type Drawn = Int where 0 <= it <= 1 << 61
-
-inline fn Spread.draw(self, dice: DiceRow, indexes: Row) -> ([Drawn; lanes], Mask) {
-  var drawn: [Drawn; lanes] = [0; lanes], doubts = [false; lanes]
+inline fn Spread.draw(self, dice: DiceRow, indexes: Row) -> (Row, Mask) {
+  var drawn: Row = [0; lanes], doubts = [false; lanes]
   for lane in 0..lanes {
-    above_low = (dice.lane(lane).at(indexes[lane]).one_to_two() - 1.0) * @values
-    estimate = Estimate.floor(above_low, @error)
-    drawn[lane] = @low + estimate.whole
+    estimate = @rounder.product(dice.lane(lane).at(indexes[lane]).below_one(), @values)
+    drawn[lane] = estimate.whole
     doubts[lane] = estimate.is_doubtful
   }
 
@@ -103,28 +101,28 @@ pub fn Streams.repeat(self, lane: Lane) -> Streams {
 // microsecond that's taken off is more than rounding can add.
 pub inline fn Streams.surely_before(self, shape: Shape, lane: Lane, time: Small) -> Small {
   progress = F64(min(max(time - shape.start - 1, 0), shape.span + 1)) * shape.per_micro
-  min(Estimate.floor(progress * F64(@count[lane]), 0.0).whole, @count[lane])
+  min(whole_part(progress * F64(@count[lane])), @count[lane])
 }
 
 // An index that's past the last allocation gets the end of the run.
 pub inline fn Streams.times(self, shape: Shape, indexes: Row) -> (Row, Mask) {
   var times: Row = [0; lanes], doubts = [false; lanes]
   for lane in 0..lanes {
-    shares = F64(indexes[lane]) + @times.lane(lane).at(indexes[lane]).one_to_two()
-    estimate = Estimate.floor(shares.mul_add(@share[lane], -@share[lane]), shape.time_error)
+    shares = F64(indexes[lane]) + @times.lane(lane).at(indexes[lane]).below_one()
+    estimate = shape.time.product(shares, @share[lane])
     exists = indexes[lane] < @count[lane]
-    times[lane] = if exists { min(shape.start + estimate.whole, shape.end) } else { shape.end }
+    times[lane] = if exists { estimate.whole } else { shape.end }
     doubts[lane] = exists & estimate.is_doubtful
   }
 
   (times, lanes_where(lane => doubts[lane]))
 }
 
-pub inline fn Streams.sizes(self, shape: Shape, indexes: Row) -> ([Drawn; lanes], Mask) {
+pub inline fn Streams.sizes(self, shape: Shape, indexes: Row) -> (Row, Mask) {
   shape.size.draw(@sizes, indexes)
 }
 
-pub inline fn Streams.lifetimes(self, shape: Shape, indexes: Row) -> ([Drawn; lanes], Mask) {
+pub inline fn Streams.lifetimes(self, shape: Shape, indexes: Row) -> (Row, Mask) {
   shape.lifetime.draw(@lifetimes, indexes)
 }
 
@@ -136,8 +134,8 @@ pub inline fn Streams.suspects(self, shape: Shape, indexes: Row) -> Mask {
     one_in = F64(bug.one_in)
     found |= lanes_where(lane => {
       index = F64(indexes[lane])
-      run = Estimate.floor(index / one_in, 0.0).whole
-      place = @dice.lane(lane).at(4).at(2 * number).at(run).one_to_two().mul_add(one_in, -one_in)
+      run = whole_part(index / one_in)
+      place = @dice.lane(lane).at(4).at(2 * number).at(run).below_one() * one_in
       (place - (index - F64(run) * one_in) - 0.5).abs() <= 0.5 + one_in * rounding
     })
   }

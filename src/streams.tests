@@ -51,8 +51,8 @@ test "each sure lane gives what a stream does, for numbers of any size" {
     expect streams.times(shape, streams.count) == ([stop + 1; lanes], 0)
 
     // Doubts are for numbers near the limits of a float.
-    expect time_doubts == 0 or stop - start > 1 << 32
-    expect size_doubts == 0 or largest - smallest > 1 << 32
-    expect lifetime_doubts == 0 or longest - shortest > 1 << 32
+    expect time_doubts == 0 or stop > 1 << 32
+    expect size_doubts == 0 or largest > 1 << 32
+    expect lifetime_doubts == 0 or longest > 1 << 32
   }
 }
