@@ -4,6 +4,7 @@
 // one step, again and again, until all have left the window. A sample that can't get a slot,
 // whatever happens in the window, is only counted.
 import hint
+import ./candidates { Examined, examine }
 import ./leap { Chain, shortest_leap }
 import ./outcomes { Total }
 import ./rows { Lane, Mask, Row, Small, every_lane, for_each_lane, has_lane, lanes, lanes_where }
@@ -41,14 +42,12 @@ data Unsure { caller: Size, mask: Mask }
 
 pub simd fn Chains.new(squad: read Squad, samplers: [Samplers]) -> Chains {
   callers = squad.callers.size
+  has_boost = samplers.any(own => own.unseen.boost > 1)
   var chains = Chains {
     squad,
     samplers,
     cursors: List.filled(callers, Cursor { index: [0; lanes], time: [0; lanes] }),
-    boosted: List.filled(
-      callers,
-      if samplers.any(own => own.unseen.boost > 1) { every_lane } else { 0 },
-    ),
+    boosted: List.filled(callers, if has_boost { every_lane } else { 0 }),
     walking: List.filled_by(callers, caller => caller),
     unsure: List.filled(callers, Unsure { caller: 0, mask: 0 }),
     dense: [],
@@ -105,7 +104,7 @@ pub simd fn Chains.walk(edit self, window: Window) {
 // makes no calls, so that its constants stay in registers.
 inline fn Chains.step(edit self, count: Size, window: Window) {
   @make_room(count, window)
-  (callers, sites, page_bytes) = (@squad.callers, @squad.model.sites, @squad.model.page_bytes)
+  (callers, sites) = (@squad.callers, @squad.model.sites)
   var found = @found, unsure = 0, refused_count = 0, too_large_count = 0
   for place in 0..count {
     caller = @walking[place]
@@ -114,18 +113,10 @@ inline fn Chains.step(edit self, count: Size, window: Window) {
     Cursor { index, time } = @cursors[caller]
 
     due = lanes_where(lane => time[lane] < window.end)
-    (next, gap_doubts) =
-      samplers.following(own.sampling_dice, index, own.streams.count, boosted, due)
+    Examined { next, kept, too_large, doubts: chain_doubts } =
+      examine(own, site, samplers, index, boosted, due)
     (lifetimes, lifetime_doubts) = own.streams.lifetimes(site.shape, index)
-    var doubts = gap_doubts | lifetime_doubts, kept = every_lane, too_large: Mask = 0
-    if samplers.go_by_size() or site.may_be_too_large {
-      (sizes, size_doubts) = own.streams.sizes(site.shape, index)
-      doubts |= size_doubts
-      kept = samplers.keep(own.sampling_dice, index, sizes, boosted)
-      too_large = lanes_where(lane => sizes[lane] > page_bytes)
-    }
-
-    if site.has_bugs { doubts |= own.streams.suspects(site.shape, index) }
+    doubts = chain_doubts | lifetime_doubts
 
     // Behind a branch, the rest needn't wait for the doubts.
     var moving = due
@@ -232,18 +223,11 @@ fn Chains.leap(edit self, caller: Size, lane: Lane, window: Window) {
   limit = own.streams.surely_before(site.shape, lane, window.opening(lane, is_boosted))
   if limit - first < shortest_leap(samplers.pick(is_boosted)) { return }
 
-  (streams, dice) = (own.streams.repeat(lane), own.sampling_dice.repeat(lane))
-  chain = Chain { site, samplers, is_boosted, streams, dice, page_bytes: @squad.model.page_bytes }
-  leap = chain.leap(first, limit) else return
+  leap =
+    Chain { site, samplers, is_boosted, callers: own.repeat(lane) }.leap(first, limit) else return
   @refusals.sampled += leap.sampled
   @refusals.too_large += leap.too_large
-  stream = @squad.stream(caller, lane)
-  for index in leap.unsure {
-    if samplers.pick(is_boosted).keeps(stream, index, dice.lane(lane)) {
-      @refuse(caller, lane, stream, index)
-    }
-  }
-
+  for index in leap.unsure { @refuse_exactly(caller, lane, index) }
   @cursors[caller].index[lane] = leap.next
   @time_exactly(caller, lane)
 }
@@ -302,6 +286,15 @@ fn Chains.step_exactly(edit self, caller: Size, lane: Lane, window: Window) {
   finds.indexes[lane] = index
   @finds[@found] = finds
   @found += 1
+}
+
+fn Chains.refuse_exactly(edit self, caller: Size, lane: Lane, index: Small) {
+  hint.no_inline()
+  (own, stream) = (@squad.callers[caller], @squad.stream(caller, lane))
+  sampler = @samplers[own.site].pick(has_lane(@boosted[caller], lane))
+  if sampler.keeps(stream, index, own.sampling_dice.lane(lane)) {
+    @refuse(caller, lane, stream, index)
+  }
 }
 
 fn Chains.refuse(edit self, caller: Size, lane: Lane, stream: Stream, index: Small) {

@@ -5,13 +5,12 @@
 // pieces, and each piece's chain starts from a guess a little before it. If each piece then begins
 // where the one before it ends, the guesses were right.
 import hint
-import ./dice { DiceRow }
+import ./candidates { Examined, examine }
 import ./outcomes { Total }
 import ./policy { Sampler }
 import ./rows { Mask, Row, Small, every_lane, for_each_lane, lanes, lanes_where }
 import ./samplers { Samplers }
-import ./squad { SiteModel }
-import ./streams { Streams }
+import ./squad { Callers, SiteModel }
 
 // Enough to keep the processor busy while each row waits for its last step.
 const most_rows = 6
@@ -25,14 +24,7 @@ fn run_up(sampler: Sampler) -> Small {
 pub fn shortest_leap(sampler: Sampler) -> Int { 4 * lanes * run_up(sampler) }
 
 // One device's caller, which is repeated in every lane.
-pub data Chain {
-  site: read SiteModel,
-  samplers: read Samplers,
-  is_boosted: Bool,
-  streams: Streams,
-  dice: DiceRow,
-  page_bytes: Size,
-}
+pub data Chain { site: read SiteModel, samplers: read Samplers, is_boosted: Bool, callers: Callers }
 
 // The counts leave out the `unsure` candidates, which are for the exact code.
 pub data Leap { next: Small, sampled: Total = 0, too_large: Total = 0, unsure: List<Small> = [] }
@@ -72,7 +64,6 @@ pub simd fn Chain.leap(self, first: Small, limit: Small) -> Leap? {
 // Takes each piece to its first candidate at or after its end, and counts those that it passes.
 simd fn Chain.walk(self, edit rows: [Pieces]) -> Leap {
   boosted = if @is_boosted { every_lane } else { 0 }
-  needs_sizes = @samplers.go_by_size() or @site.may_be_too_large
   var leap = Leap { next: 0 }, goes_on = true
   while goes_on {
     goes_on = false
@@ -80,18 +71,10 @@ simd fn Chain.walk(self, edit rows: [Pieces]) -> Leap {
       index = pieces.index
       due = lanes_where(lane => index[lane] < pieces.end[lane])
       goes_on |= due != 0
-      (next, gap_doubts) = @samplers.following(@dice, index, @streams.count, boosted, every_lane)
-      var doubts = gap_doubts, kept = due, too_large: Mask = 0
-      if needs_sizes {
-        (sizes, size_doubts) = @streams.sizes(@site.shape, index)
-        doubts |= size_doubts
-        kept &= @samplers.keep(@dice, index, sizes, boosted)
-        too_large = lanes_where(lane => sizes[lane] > @page_bytes)
-      }
-
-      if @site.has_bugs { doubts |= @streams.suspects(@site.shape, index) }
-      leap.sampled += (kept & ~doubts).count_ones()
-      leap.too_large += (kept & ~doubts & too_large).count_ones()
+      Examined { next, kept, too_large, doubts } =
+        examine(@callers, @site, @samplers, index, boosted, due)
+      leap.sampled += (due & kept & ~doubts).count_ones()
+      leap.too_large += (due & kept & ~doubts & too_large).count_ones()
 
       var moved: Row = [0; lanes]
       for lane in 0..lanes {
@@ -113,6 +96,10 @@ fn Chain.step_exactly(self, edit pieces: Pieces, from: Row, mask: Mask, edit uns
   sampler = @samplers.pick(@is_boosted)
   for_each_lane(mask, lane => {
     unsure.push(from[lane])
-    pieces.index[lane] = sampler.candidate(from[lane] + 1, @streams.count[lane], @dice.lane(lane))
+    pieces.index[lane] = sampler.candidate(
+      from[lane] + 1,
+      @callers.streams.count[lane],
+      @callers.sampling_dice.lane(lane),
+    )
   })
 }

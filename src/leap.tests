@@ -29,8 +29,13 @@ test "a leap counts what a sampler finds, and leaves every bug to the exact code
     }
 
     (samplers, is_boosted) = (Samplers.new(sampling, 2, site), rng.chance(0.5))
-    (streams, dice) = (squad.callers[0].streams.repeat(0), squad.callers[0].sampling_dice.repeat(0))
-    chain = Chain { site: model.sites[0], samplers, is_boosted, streams, dice, page_bytes: 4096 }
+    dice = squad.callers[0].sampling_dice
+    chain = Chain {
+      site: model.sites[0],
+      samplers,
+      is_boosted,
+      callers: squad.callers[0].repeat(0),
+    }
 
     (sampler, stream) = (samplers.pick(is_boosted), squad.stream(0, 0))
     first = sampler.candidate(rng.below(100), stream.count, dice.lane(0))

@@ -22,6 +22,7 @@ pub data SiteModel {
   shape: Shape,
   period: Size,
   first_bug: Size,
+  page_bytes: PageBytes,
   has_bugs: Bool,
   may_be_too_large: Bool,
 }
@@ -40,6 +41,7 @@ pub fn Model.new(workload: read Workload, page_bytes: PageBytes) -> Model {
       shape,
       period,
       first_bug: bugs,
+      page_bytes,
       has_bugs: not shape.site.bugs.is_empty(),
       may_be_too_large: shape.site.size.high > page_bytes,
     })
@@ -68,6 +70,11 @@ pub type Squad {
 
 // One copy of a site, on each of the devices.
 pub data Callers { site: Size, number: Size, streams: Streams, sampling_dice: DiceRow }
+
+// Returns one device's caller in every lane.
+pub fn Callers.repeat(self, lane: Lane) -> Callers {
+  Callers { ..self, streams: @streams.repeat(lane), sampling_dice: @sampling_dice.repeat(lane) }
+}
 
 // Draws the devices from number `first` on, as far as the workload has any. `dice` are its own.
 pub simd fn Squad.new(model: read Model, dice: Dice, first: Size) -> Squad {
