@@ -14,7 +14,7 @@ import ./window {
 }
 
 // Returns how many samples a window should have. Each one costs a look at every caller.
-pub fn usual_window(callers: Size) -> Size { max(256, callers / 4) }
+pub fn usual_window(callers: Size) -> Size { max(224, callers / 4) }
 
 pub type Schedule {
   squad: read Squad,
@@ -31,6 +31,8 @@ pub type Schedule {
 
 // Each lane's nth sample in the window.
 data Step { keys: [u64; lanes], notes: [u64; lanes], callers: [Size; lanes] }
+
+const empty_step = Step { keys: [0; lanes], notes: [0; lanes], callers: [0; lanes] }
 
 pub simd fn Schedule.new(
   squad: read Squad,
@@ -90,23 +92,23 @@ simd fn Schedule.sort(edit self) {
     }
   }
 
-  @step_count = 0
-  for lane in 0..lanes { @set_steps(lane, 0, lane * height, ends[lane]) }
-}
+  for lane in 0..lanes { @counts[lane] = ends[lane] - lane * height }
+  @step_count = @counts.max() else 0
+  for lane in 0..lanes {
+    numbers.sort_u64s(edit @columns[lane * height..ends[lane]])
+    @columns[ends[lane]..lane * height + @step_count].fill(0)
+  }
 
-// Sorts the keys between these places in `columns`, and makes them a lane's steps from `first` on.
-fn Schedule.set_steps(edit self, lane: Lane, first: Size, from: Size, to: Size) {
-  edit keys = @columns[from..to]
-  numbers.sort_u64s(edit keys)
-  count = first + keys.size
-  @counts[lane] = count
-  @step_count = max(@step_count, count)
-  @steps.grow_to(count, Step { keys: [0; lanes], notes: [0; lanes], callers: [0; lanes] })
-  finds = @chains.finds()
-  for offset, edit step in @steps[first..count] {
-    step.keys[lane] = keys[offset]
-    step.callers[lane] = @window.caller_in(keys[offset])
-    step.notes[lane] = finds[@window.finds_in(keys[offset])].notes[lane]
+  // Lanes that are at the same step tend to read the same finds, so this goes step by step.
+  @steps.grow_to(@step_count, empty_step)
+  for number, edit step in @steps[..@step_count] {
+    for lane in 0..lanes {
+      key = @columns[lane * height + number]
+      step.keys[lane] = key
+      step.notes[lane] = finds[@window.finds_in(key)].notes[lane]
+    }
+
+    for lane in 0..lanes { step.callers[lane] = @window.caller_in(step.keys[lane]) }
   }
 }
 
@@ -134,7 +136,16 @@ fn Schedule.add_finds(edit self, first: Size, lane: Lane, number: Size) {
   @columns.clear()
   for row in @chains.finds()[number..] { @columns.push(row.keys[lane]) }
   for step in @steps[first..@counts[lane]] { @columns.push(step.keys[lane]) }
-  @set_steps(lane, first, 0, @columns.size)
+  numbers.sort_u64s(edit @columns)
+  @counts[lane] = first + @columns.size
+  @step_count = max(@step_count, @counts[lane])
+  @steps.grow_to(@step_count, empty_step)
+  for offset, key in @columns {
+    edit step = @steps[first + offset]
+    step.keys[lane] = key
+    step.notes[lane] = @chains.finds()[@window.finds_in(key)].notes[lane]
+    step.callers[lane] = @window.caller_in(key)
+  }
 }
 
 // A sample in each of the `present` lanes. Only the `suspects` can have a bug. One that's `boosted`
