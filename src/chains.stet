@@ -40,7 +40,7 @@ data Cursor { index: Row, time: Row }
 
 data Unsure { caller: Size, mask: Mask }
 
-pub simd fn Chains.new(squad: read Squad, samplers: [Samplers]) -> Chains {
+pub simd fn Chains.new(squad: read Squad, samplers: [Samplers], usual_finds: Size) -> Chains {
   callers = squad.callers.size
   has_boost = samplers.any(own => own.unseen.boost > 1)
   var chains = Chains {
@@ -54,6 +54,7 @@ pub simd fn Chains.new(squad: read Squad, samplers: [Samplers]) -> Chains {
     refusals: Refusals { bugs: List.filled(squad.model.bugs, [Refused {}; lanes]) },
   }
 
+  chains.finds.reserve(usual_finds)
   for caller, own in squad.callers {
     (index, doubts) = samplers[own.site].candidates(
       own.sampling_dice,

@@ -23,8 +23,8 @@ pub type Schedule {
   forecast: Forecast,
   chains: Chains,
   window: Window,
-  columns: List<u64> = [],  // where each lane's keys are sorted
-  steps: List<Step> = [],
+  columns: List<u64>,  // where each lane's keys are sorted
+  steps: List<Step>,
   counts: [Size; lanes] = [0; lanes],  // of the steps in which each lane has a sample
   pub readonly step_count: Size = 0,
 }
@@ -49,12 +49,19 @@ pub simd fn Schedule.new(
     )
   }
 
+  // Lists that grew a little at a time would leave the heap full of holes.
+  usual_finds = squad.callers.size + 6 * window_samples
+  var columns = List<u64>(), steps = List<Step>()
+  columns.reserve(lanes * usual_finds)
+  steps.reserve(2 * window_samples)
   Schedule {
     squad,
     samplers,
     window_samples,
     forecast,
-    chains: Chains.new(squad, samplers),
+    chains: Chains.new(squad, samplers, usual_finds),
+    columns,
+    steps,
     window: Window {
       start: 0,
       end: 0,
