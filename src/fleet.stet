@@ -27,13 +27,15 @@ pub fn simulate(plan: Plan, workload: Size) -> List<Totals> {
 fn simulate_squads(plan: Plan, workload: Size) -> List<Totals?> {
   own = plan.workloads[workload]
   var empty = List<Totals?>.filled(plan.policies.size, none)
-  groups = groups_of(plan.policies, own)
-  if groups.is_empty() or not fits_in_rows(own) { return empty }
+  if not fits_in_rows(own) { return empty }
+  model = Model.new(own, plan.page_bytes)
+  var groups = groups_of(plan.policies, own)
+  groups.retain(group => group.suits(model))
+  if groups.is_empty() { return empty }
   for group in groups {
     for number in group.policies() { empty[number] = Totals.new(own) }
   }
 
-  model = Model.new(own, plan.page_bytes)
   dice = Dice.new(plan.seed).at(workload)
   parallel.fold(
     own.devices.ceil_div(lanes),

@@ -103,3 +103,20 @@ test "what squads can't run is run a device at a time" {
   expect ran_in_squads(Workload { ..app, devices: 1, sites: [burst] }, [eager, tight])
     == [false, true]
 }
+
+test "so is what they'd run slowly" {
+  app = Workload { ..plan_of([tight]).workloads[0], devices: 2 }
+  rare = Policy { ..tight, sampling: :one_in(5000) }
+  crowd = Workload {
+    ..app,
+    duration: Time { micros: 1 << 47 },
+    sites: [Site { ..site, copies: 500 }],
+  }
+
+  expect ran_in_squads(crowd, [rare]) == [false]
+
+  sites = List.filled_by(200, start => Site { ..site, during: Times { low: start, high: 900 } })
+  boosted = Policy { ..rare, name: "boosted", unseen_boost: 1000 }
+  expect ran_in_squads(Workload { ..app, sites }, [rare, boosted]) == [true, false]
+  expect ran_in_squads(app, [rare, boosted]) == [true, true]
+}

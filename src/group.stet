@@ -3,8 +3,8 @@ import ./policy { EdgeChoice, Policy, Sampling }
 import ./pool { Micros, most_slots_in_rows }
 import ./rows { Small, lanes }
 import ./samplers { Samplers }
-import ./schedule { Schedule }
-import ./squad { Squad }
+import ./schedule { Schedule, suits_squads }
+import ./squad { Model, Squad }
 import ./totals { Totals }
 import ./trial { Trial }
 import ./window { Openings }
@@ -44,6 +44,8 @@ fn sample_settings(policy: Policy) -> (Sampling, Int, (Int, Int, Int)?) {
 fn pool_settings(policy: Policy) -> (Int, Int, Int) {
   (policy.slots, policy.quarantine.micros, policy.unseen_reserve)
 }
+
+pub fn Group.suits(self, model: Model) -> Bool { suits_squads(model, @samplers) }
 
 // Returns the numbers of the group's policies.
 pub fn Group.policies(self) -> List<Size> { @setups.flat_map(setup => copy setup.numbers) }

@@ -3,7 +3,6 @@ import ./device { Device }
 import ./dice { Dice }
 import ./outcomes { Miss, Outcomes }
 import ./ranges { Amounts, Time, Times }
-import ./squad { Model }
 import ./workload { Site }
 import ./worlds { random_policy, random_workload }
 

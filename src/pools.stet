@@ -109,7 +109,9 @@ pub fn Pools.slots_used(self, lane: Lane) -> Size {
 // its latest allocation.
 pub fn Pools.touch(self, lane: Lane, address: Int, now: Micros) -> Touch {
   touch_pages(@page_bytes, @budget, address, slot => {
-    row = @queue.first_where(row => entry_slot(row[lane]) == slot) else panic("slots stay queued")
+    // Bugs mostly touch slots that were handed out lately, which are near the back.
+    row = @queue[..@budget].last_where(row => entry_slot(row[lane]) == slot)
+      else panic("slots stay queued")
     available = entry_time(row[lane])
     freed = available - @quarantine
     if available == 0 { none } else if freed <= now { :freed(freed) } else { :live }

@@ -8,13 +8,31 @@ import ./chains { Chains, Refusals }
 import ./forecast { Forecast }
 import ./rows { Lane, Mask, Row, Small, lanes, lanes_where }
 import ./samplers { Samplers }
-import ./squad { Squad }
+import ./squad { Model, Squad }
 import ./window {
   KeyLayout, Openings, Window, boosted_flag, freed_in, no_key, suspect_flag, too_large_flag,
 }
 
 // Returns how many samples a window should have. Each one costs a look at every caller.
 pub fn usual_window(callers: Size) -> Size { max(224, callers / 4) }
+
+// Whether a schedule can be expected to beat running one device at a time.
+pub fn suits_squads(model: Model, samplers: [Samplers]) -> Bool {
+  window = usual_window(model.callers)
+  if KeyLayout.new(model.callers, window, model.end) is none { return false }
+  if samplers.all(own => own.unseen.boost == 1) { return true }
+
+  // Each time that boosted sites start up, a whole window may turn out to be void. These costs are
+  // in steps along a row of chains, as measured.
+  periods = F64(model.periods.size)
+  waste = periods * (F64(window) + F64(model.callers) / 16.0 + periods)
+  var samples = 0.0
+  for index, site in model.workload.sites {
+    samples += F64(site.copies) * F64(site.allocations.high) * samplers[index].seen.top_chance
+  }
+
+  waste < 4096.0 + 16.0 * (F64(model.callers) + samples)
+}
 
 pub type Schedule {
   squad: read Squad,
@@ -40,6 +58,7 @@ pub simd fn Schedule.new(
   window_samples: Size,
 ) -> Schedule {
   layout = KeyLayout.new(squad.callers.size, window_samples, squad.model.end)
+    else panic("a model without a layout isn't run in squads")
   var forecast = Forecast.new(squad.model.periods)
   for callers in squad.callers {
     forecast.add(

@@ -2,7 +2,6 @@ import random
 import ./dice { Dice }
 import ./ranges { Amounts, Time, Times }
 import ./rows { for_each_lane }
-import ./squad { Model }
 import ./window { Unsuited }
 import ./workload { Site, Workload }
 import ./worlds { random_policy, random_workload }

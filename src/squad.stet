@@ -14,6 +14,7 @@ pub type Model {
   pub readonly end: Small,
   pub readonly sites: List<SiteModel>,
   pub readonly periods: List<Period>,  // in which sites allocate, without repeats
+  pub readonly callers: Size,
   pub readonly bugs: Size,
 }
 
@@ -55,6 +56,7 @@ pub fn Model.new(workload: read Workload, page_bytes: PageBytes) -> Model {
     end: workload.duration.micros,
     sites,
     periods: periods.keys(),
+    callers: workload.sites.sum(site => Int(site.copies)),
     bugs,
   }
 }
@@ -82,7 +84,7 @@ pub simd fn Squad.new(model: read Model, dice: Dice, first: Size) -> Squad {
   device_dice = DiceRow.by(lane => dice.at(first + lane))
 
   var callers = List<Callers>(), planted = List<[Total; lanes]>.filled(model.bugs, [0; lanes])
-  callers.reserve(model.workload.sites.sum(site => Int(site.copies)))
+  callers.reserve(model.callers)
   for site, SiteModel { shape, first_bug, .. } in model.sites {
     for number in 0..shape.site.copies {
       stream_dice = DiceRow.by(lane => caller_dice(device_dice.lane(lane), site, number).stream)

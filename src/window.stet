@@ -1,7 +1,7 @@
 // A run is cut into windows of time. In a window, a sample is two words: a key and a note.
 import ./rows { Lane, Row, Small }
 
-// A window has too many samples to sort, or a run would need too many windows.
+// A window has too many samples to sort.
 pub data Unsuited {}
 
 // The earliest times at which a boosted sample, and any other, could be given a slot.
@@ -26,14 +26,14 @@ type Shift = Int where 16 <= it <= 50
 
 pub const no_key = u64.max_value()
 
-// `samples` is how many a lane should have in a window.
-pub fn KeyLayout.new(callers: Size, samples: Size, end: Small) -> KeyLayout {
+// `samples` is how many a lane should have in a window. Returns none if so few bits are left for
+// the time that a run would need hundreds of windows for that reason alone.
+pub fn KeyLayout.new(callers: Size, samples: Size, end: Small) -> KeyLayout? {
   // This leaves room for bursts, and for lanes that never find a sample in the same step.
   caller_shift = max((512 * samples + 4 * callers).bit_width(), 16)
-  time_shift = Shift.of(caller_shift + callers.bit_width()) else fail Unsuited {}
+  time_shift = try Shift.of(caller_shift + callers.bit_width())
   layout = KeyLayout { caller_shift, time_shift }
-  if end / layout.longest_window() > 256 { fail Unsuited {} }
-  layout
+  if end / layout.longest_window() > 256 { none } else { layout }
 }
 
 pub fn KeyLayout.longest_window(self) -> Int { 1 << (63 - @time_shift) }
