@@ -108,3 +108,10 @@ test "policies share samples if they sample alike, and a trial if only their edg
   expect groups.map(group => group.setups.map(setup => setup.numbers))
     == [[[0, 3], [2]], [[1]], [[5, 7]], [[6]]]
 }
+
+// `stet test --for 2m` tries many more of these.
+test "a squad agrees with its devices in any small world" (seed: Int) {
+  var rng = random.new(seed)
+  workload = Workload { ..random_workload(edit rng), devices: rng.between(1, lanes) }
+  _ = compare(workload, random_policies(edit rng), Dice.new(seed), rng.between(1, 60))
+}

@@ -41,6 +41,7 @@ pub fn Pools.new(
 ) -> Pools {
   require budget <= most_slots_in_rows
   claim result.budget == budget
+  tested claim result.is_sound()
 
   var queue = List<[Entry; lanes]>.filled(budget.round_up(stride) + 1, [end_of_queue; lanes])
   for slot in 0..budget { queue[slot] = [slot; lanes] }
@@ -63,6 +64,22 @@ pub inline fn Pools.allocate(
   wanted: Mask,
   sparing: Mask,
 ) -> Grants {
+  // No slot is lost, doubled or added, and one that's handed out was available.
+  claim @budget == old @budget
+  tested claim if (old self).is_sound()
+      and every lane in 0..lanes { freed[lane] > now[lane] or not has_lane(wanted, lane) } {
+    @is_sound() and every lane in 0..lanes {
+      if has_lane(result.granted, lane) {
+        (old self).is_available(lane, result.slots[lane], now[lane])
+          and not @is_available(lane, result.slots[lane], freed[lane] + @quarantine - 1)
+      } else if has_lane(wanted & ~sparing, lane) {
+        every slot in 0..@budget { not @is_available(lane, slot, now[lane]) }
+      } else {
+        true
+      }
+    }
+  }
+
   // Each step waits for the first entry of the last, so as little as possible depends on it.
   var latest = [-1; lanes], here: [Entry; lanes] = [0; lanes], deciding = [0; lanes]
   for lane in 0..lanes {
@@ -108,6 +125,10 @@ pub fn Pools.slots_used(self, lane: Lane) -> Size {
 // Says what happens when a device's program touches this address at `now`, which mustn't be before
 // its latest allocation.
 pub fn Pools.touch(self, lane: Lane, address: Int, now: Micros) -> Touch {
+  tested claim if @is_sound() {
+    (result is :faults(_)) == (@is_in_guard(address) or @is_in_freed_slot(lane, address, now))
+  }
+
   touch_pages(@page_bytes, @budget, address, slot => {
     // Bugs mostly touch slots that were handed out lately, which are near the back.
     row = @queue[..@budget].last_where(row => entry_slot(row[lane]) == slot)
@@ -116,4 +137,36 @@ pub fn Pools.touch(self, lane: Lane, address: Int, now: Micros) -> Touch {
     freed = available - @quarantine
     if available == 0 { none } else if freed <= now { :freed(freed) } else { :live }
   })
+}
+
+// Each lane's queue is in order, and has each slot of the budget once.
+spec fn Pools.is_sound(self) -> Bool {
+  @budget <= most_slots_in_rows
+    and @queue.size == @budget.round_up(stride) + 1
+    and every lane in 0..lanes {
+      spec entries = @queue.map(row => row[lane])
+      entries.is_sorted()
+        and entries[@budget] == end_of_queue
+        and entries[..@budget].map(of => Int(entry_slot(of))).sorted()
+          == List.filled_by(@budget, slot => slot)
+    }
+}
+
+spec fn Pools.is_available(self, lane: Lane, slot: Int, now: Int) -> Bool {
+  any row in @queue[..@budget] {
+    entry_slot(row[lane]) == slot and entry_time(row[lane]) <= now
+  }
+}
+
+spec fn Pools.is_in_guard(self, address: Int) -> Bool {
+  any guard in 0..=@budget {
+    2 * guard * @page_bytes <= address < (2 * guard + 1) * @page_bytes
+  }
+}
+
+spec fn Pools.is_in_freed_slot(self, lane: Lane, address: Int, now: Int) -> Bool {
+  any row in @queue[..@budget] {
+    spec start = (2 * entry_slot(row[lane]) + 1) * @page_bytes
+    0 < entry_time(row[lane]) <= now + @quarantine and start <= address < start + @page_bytes
+  }
 }
