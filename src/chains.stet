@@ -3,7 +3,6 @@
 // A caller's candidates are a chain, in which each is drawn from the one before. Every chain takes
 // one step, again and again, until all have left the window. A sample that can't get a slot,
 // whatever happens in the window, is only counted.
-import hint
 import ./candidates { Examined, examine }
 import ./leap { Chain, shortest_leap }
 import ./outcomes { Total }
@@ -122,7 +121,6 @@ inline fn Chains.step(edit self, count: Size, window: Window) {
     // Behind a branch, the rest needn't wait for the doubts.
     var moving = due
     if due & doubts != 0 {
-      hint.cold_path()
       moving &= ~doubts
       @unsure[unsure] = Unsure { caller, mask: due & doubts }
       unsure += 1
@@ -169,7 +167,6 @@ inline fn Chains.update_times(edit self, count: Size, end: Small) -> Bool {
     @cursors[caller].time = time
     finished += Int(lanes_where(lane => time[lane] < end) == 0)
     if doubts != 0 {
-      hint.cold_path()
       @unsure[unsure] = Unsure { caller, mask: doubts }
       unsure += 1
     }
@@ -216,7 +213,6 @@ pub inline fn Chains.end_boost(edit self, caller: Size, lane: Lane, index: Small
 
 // Passes all of a lane's candidates that come before a slot could, if there are enough of them.
 fn Chains.leap(edit self, caller: Size, lane: Lane, window: Window) {
-  hint.no_inline()
   own = @squad.callers[caller]
   (site, samplers) = (@squad.model.sites[own.site], @samplers[own.site])
   is_boosted = has_lane(@boosted[caller], lane)
@@ -236,7 +232,6 @@ fn Chains.leap(edit self, caller: Size, lane: Lane, window: Window) {
 // The rest of this file works on one lane, with the exact code.
 
 fn Chains.walk_exactly(edit self, caller: Size, lane: Lane, start: Small, window: Window) {
-  hint.no_inline()
   @draw_exactly(caller, lane, start)
   loop {
     @time_exactly(caller, lane)
@@ -246,7 +241,6 @@ fn Chains.walk_exactly(edit self, caller: Size, lane: Lane, start: Small, window
 }
 
 fn Chains.draw_exactly(edit self, caller: Size, lane: Lane, start: Small) {
-  hint.no_inline()
   own = @squad.callers[caller]
   sampler = @samplers[own.site].pick(has_lane(@boosted[caller], lane))
   @cursors[caller].index[lane] =
@@ -254,7 +248,6 @@ fn Chains.draw_exactly(edit self, caller: Size, lane: Lane, start: Small) {
 }
 
 fn Chains.time_exactly(edit self, caller: Size, lane: Lane) {
-  hint.no_inline()
   index = @cursors[caller].index[lane]
   exists = index < @squad.callers[caller].streams.count[lane]
   @cursors[caller].time[lane] = if exists {
@@ -265,7 +258,6 @@ fn Chains.time_exactly(edit self, caller: Size, lane: Lane) {
 }
 
 fn Chains.step_exactly(edit self, caller: Size, lane: Lane, window: Window) {
-  hint.no_inline()
   (own, stream) = (@squad.callers[caller], @squad.stream(caller, lane))
   (index, time) = (@cursors[caller].index[lane], @cursors[caller].time[lane])
   is_boosted = has_lane(@boosted[caller], lane)
@@ -290,7 +282,6 @@ fn Chains.step_exactly(edit self, caller: Size, lane: Lane, window: Window) {
 }
 
 fn Chains.refuse_exactly(edit self, caller: Size, lane: Lane, index: Small) {
-  hint.no_inline()
   (own, stream) = (@squad.callers[caller], @squad.stream(caller, lane))
   sampler = @samplers[own.site].pick(has_lane(@boosted[caller], lane))
   if sampler.keeps(stream, index, own.sampling_dice.lane(lane)) {

@@ -4,7 +4,6 @@
 // are the same from there on, and where samples are dense, any two soon do. So the run is cut into
 // pieces, and each piece's chain starts from a guess a little before it. If each piece then begins
 // where the one before it ends, the guesses were right.
-import hint
 import ./candidates { Examined, examine }
 import ./outcomes { Total }
 import ./policy { Sampler }
@@ -92,7 +91,6 @@ simd fn Chain.walk(self, edit rows: [Pieces]) -> Leap {
 }
 
 fn Chain.step_exactly(self, edit pieces: Pieces, from: Row, mask: Mask, edit unsure: List<Small>) {
-  hint.no_inline()
   sampler = @samplers.pick(@is_boosted)
   for_each_lane(mask, lane => {
     unsure.push(from[lane])

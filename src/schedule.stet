@@ -2,7 +2,6 @@
 //
 // A boosted caller's chain is walked as if it stayed unseen. If one of its blocks is then guarded,
 // its later samples in the window are void, and `end_boost` adds those of its new chain.
-import hint
 import sorted/numbers
 import ./chains { Chains, Refusals }
 import ./forecast { Forecast }
@@ -158,7 +157,6 @@ pub inline fn Schedule.end_boost(edit self, step: Size, lane: Lane) {
 
 // Sorts a lane's finds from this number on into its steps from `first` on.
 fn Schedule.add_finds(edit self, first: Size, lane: Lane, number: Size) {
-  hint.no_inline()
   @columns.clear()
   for row in @chains.finds()[number..] { @columns.push(row.keys[lane]) }
   for step in @steps[first..@counts[lane]] { @columns.push(step.keys[lane]) }
