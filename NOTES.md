@@ -11,7 +11,7 @@
 3. A slot holds one block at a time, against a guard, and stays unavailable for its whole quarantine after it's freed.
 4. Every policy receives identical workloads.
 5. Each planted bug occurrence is counted as caught or missed exactly once.
-6. The same plan and seed give the same report, on any number of cores.
+6. The same plan and seed give the same report, on any number of cores, and whether devices are run in squads or one at a time.
 
 ## Other rules
 - A bug occurs exactly once, at a random place, in each run of `one_in` allocations at its site. A last, shorter run has it in proportion.

@@ -24,8 +24,7 @@ A table for each bug follows, and then the worst hogs. In this fleet, sampling f
 `unseen-first` finds the bug at a call site that's seldom used.
 
 That's 5,000 devices and about 17 billion allocations under each of six policies, and takes under a
-second on four cores. The time goes by the number of samples and call sites, since allocations that
-aren't sampled are never visited. So a policy that samples nearly everything is slow.
+tenth of a second on four cores.
 
     ./guardplan examples/phones.json --slots 4 --slots 16 --slots 64   # compare budgets
     ./guardplan examples/phones.json --devices 100 --seed 2 --json     # 100 for each workload
@@ -89,22 +88,52 @@ Each miss has the first of these reasons that applies:
 | run ended | `run_ended` | The use after free was still to come. |
 | reused | `slot_reused` | By then, another block was live in the slot. |
 
+## Speed
+The time goes by the number of samples and call sites, since allocations that aren't sampled are
+never visited. So a policy that samples nearly everything is slow.
+
+Devices are run in **squads** of eight, one in each lane of the processor's vectors. Policies that
+sample alike share that work, unless they have a boost and different pools. On four cores:
+
+| Plan | With AVX-512 | With AVX2 | Memory |
+|-|-|-|-|
+| `examples/many_sites.py`: 20,000 devices, 880 call sites each, 12 policies | 2.4 s | 5.7 s | 9.5 MB |
+| `examples/phones.json --devices 20000 --slots 4 --slots 16 --slots 64` | 1.5 s | 4.7 s | 6 MB |
+
+In these cases a policy is run **one device at a time** instead, which gives the same report and can
+be ten times slower:
+- It has more than 256 slots.
+- A run lasts 2^48 microseconds (nearly nine years) or more, or a site makes 2^48 allocations.
+- The workload has too many call sites for the length of its run. That's about 60,000 for an hour,
+  or 1,000 for three months.
+- Over 100,000 samples fall in one microsecond, or fewer if the devices' bursts don't line up.
+- It has a boost, and many seldom-sampled sites each have a `during` of their own.
+
 ## What's proved
+For every plan:
+- A block is aligned, inside its slot, and as near to the chosen guard as its alignment allows.
+- An access is counted as a catch exactly when the allocator says that it faults.
+- Counting a bug's occurrences by arithmetic gives what visiting each allocation would.
+
+For a policy that's run one device at a time, **and only tested for squads, which run most plans:**
 - An access is counted as a catch exactly when its address is in a guard or a freed slot. Working
   out a bug's address and time is only tested.
 - No device's run uses more slots than its policy's budget, counting those in quarantine.
 - The allocator never hands out a slot that's live or in quarantine, and only refuses when every
   slot is. The check for a policy's reserve, which comes first, is only tested.
-- A block is aligned, inside its slot, and as near to the chosen guard as its alignment allows.
-- Counting a bug's occurrences by arithmetic gives what visiting each allocation would.
 
 **Checked on every device's run:** each bug's catches and misses add up to the occurrences that
-were planted, or the program stops. It's proved that the fleet's totals then add up too.
+were planted, or the program stops. It's proved that the fleet's totals then add up too. In a squad,
+"not sampled" is what's left of the planted occurrences, so there the check only shows that each one
+that was found among the samples got one verdict.
 
 **Only tested:**
 - Each occurrence gets the right verdict, and hogs are measured correctly. A thousand small, crowded
   devices are compared with a plain version that visits every microsecond and every allocation.
-- Every policy gets identical workloads. A device is drawn once, and all the policies read it.
+- A squad gets exactly the totals of its devices, run one at a time. Hundreds of random fleets are
+  compared, and the two plans above have to give the reports that they did before there were squads.
+- Every policy gets identical workloads. A device's allocations depend only on the workload and the
+  seed, and policies can only read them.
 - Samples are as frequent as their policy says.
 - The report is the same on one core as on several.
 - Reading plans and printing reports.

@@ -1,4 +1,5 @@
-// Runs one device's workload under a policy.
+// Runs one device's workload under a policy. This way takes any plan. Most are run by the much
+// quicker squads instead, which group.tests compares with it.
 //
 // Only sampled allocations can reach the pool, so the run jumps from one to the next, and counts
 // the bug occurrences in between by arithmetic. Its cost doesn't depend on how many allocations
