@@ -3,7 +3,9 @@ import ./outcomes { Outcomes }
 import ./ranges { Amounts, Time, Times }
 import ./tally { Hogs }
 import ./workload { Access, Bug, Site }
-import ./worlds { random_policy, random_workload }
+import ./worlds {
+  larger_budgets, random_page_bytes, random_policy, random_workload, workload_to_fill,
+}
 
 fn exactly(n: Amount) -> Amounts { Amounts { low: n, high: n } }
 
@@ -143,6 +145,7 @@ data Allocation { caller: Int, index: Int, born: Int, freed: Int }
 data Judged { caller: Int, bug: Int, verdict: Verdict, time: Int }
 
 type Plain {
+  page_bytes: Int,
   pages: List<Page>,
   blocks: List<(Allocation, Int)> = [],  // each with its address
   verdicts: List<Judged> = [],
@@ -150,8 +153,9 @@ type Plain {
   next_samples: List<Int>,
 }
 
-fn run_plainly(device: Device, policy: Policy) -> Plain {
+fn run_plainly(device: Device, page_bytes: PageBytes, policy: Policy) -> Plain {
   var plain = Plain {
+    page_bytes,
     pages: List.filled_by(2 * policy.slots + 1, page => if page % 2 == 0 {
       :guard
     } else {
@@ -177,7 +181,7 @@ fn run_plainly(device: Device, policy: Policy) -> Plain {
   end = device.workload.duration.micros
   for now in 0..end {
     for (allocation, address) in plain.blocks {
-      if allocation.freed == now { plain.pages[address / 4096] = :freed(now) }
+      if allocation.freed == now { plain.pages[address / page_bytes] = :freed(now) }
     }
 
     plain.use_after_free(device, now, end)
@@ -213,7 +217,7 @@ fn Plain.allocate(edit self, device: Device, policy: Policy, allocation: Allocat
   available = @available_pages(policy, allocation.born)
   refusal: Miss? = if not is_sampled {
     :not_sampled
-  } else if size > 4096 {
+  } else if size > @page_bytes {
     :too_large
   } else if available.is_empty() or (guarded > 0 and available.size <= policy.unseen_reserve) {
     :no_slot
@@ -223,9 +227,9 @@ fn Plain.allocate(edit self, device: Device, policy: Policy, allocation: Allocat
 
   var address = 0
   if refusal is none {
-    address = available[0] * 4096
+    address = available[0] * @page_bytes
     if policy.edge.pick(guarded, caller.edge_dice.at(allocation.index)) is :right {
-      address += 4096 - size
+      address += @page_bytes - size
       while address % caller.stream.site.alignment != 0 { address -= 1 }
     }
 
@@ -247,7 +251,7 @@ fn Plain.allocate(edit self, device: Device, policy: Policy, allocation: Allocat
       :missed(reason)
     } else {
       :stray(offset) = occurrence else continue
-      is_in_own_page = 0 <= address % 4096 + offset < 4096
+      is_in_own_page = 0 <= address % @page_bytes + offset < @page_bytes
       @access(address + offset, if is_in_own_page { :short_of_guard } else { :past_guard })
     }
 
@@ -286,7 +290,7 @@ fn Plain.use_after_free(edit self, device: Device, now: Int, end: Int) {
 }
 
 fn Plain.access(self, address: Int, otherwise: Miss) -> Verdict {
-  match @pages.get(address.floor_div(4096)) {
+  match @pages.get(address.floor_div(@page_bytes)) {
     some(:guard) => :at_guard
     some(:freed(_)) => :in_freed_slot
     else => :missed(otherwise)
@@ -297,15 +301,33 @@ test "a run agrees with the plain version" {
   var verdicts_seen = Set<Verdict>()
   for seed in 0..1000 {
     var rng = random.new(seed)
-    workload = random_workload(edit rng)
+    page_bytes = random_page_bytes(edit rng)
+    workload = random_workload(edit rng, page_bytes)
     policy = random_policy(edit rng)
-    device = Device.new(workload, 4096, Dice.new(seed))
-    plain = run_plainly(device, policy)
+    device = Device.new(workload, page_bytes, Dice.new(seed))
+    plain = run_plainly(device, page_bytes, policy)
     expect_agreement(device, device.run(policy, hog_after), plain)
     verdicts_seen.extend(plain.verdicts.map(judged => judged.verdict))
   }
 
   expect verdicts_seen.size == Miss.all.size + 2
+}
+
+test "so does a run that uses up a larger budget" {
+  slots = each(larger_budgets)
+  var refused = 0
+  for seed in 0..4 {
+    var rng = random.new(seed + 10 * slots)
+    page_bytes = random_page_bytes(edit rng)
+    workload = workload_to_fill(edit rng, page_bytes, slots)
+    policy = Policy { ..random_policy(edit rng), slots, unseen_reserve: rng.below(slots / 2) }
+    device = Device.new(workload, page_bytes, Dice.new(seed))
+    tally = device.run(policy, hog_after)
+    expect_agreement(device, tally, run_plainly(device, page_bytes, policy))
+    refused += tally.sites.sum(site => site.no_slot)
+  }
+
+  expect refused > 0
 }
 
 fn expect_agreement(device: Device, tally: Tally, plain: Plain) {

@@ -120,3 +120,18 @@ test "so is what they'd run slowly" {
   expect ran_in_squads(Workload { ..app, sites }, [rare, boosted]) == [true, false]
   expect ran_in_squads(app, [rare, boosted]) == [true, true]
 }
+
+test "either way, a block fits in a slot if it fits in the plan's page" {
+  page_bytes = each(4096, 16384, 65536)
+  sites = [page_bytes, page_bytes + 1].map(bytes => Site {
+    ..site,
+    size: Amounts { low: bytes, high: bytes },
+  })
+
+  app = Workload { ..plan_of([tight]).workloads[0], devices: 9, sites }
+  for totals in simulate(Plan { ..plan_of([tight, roomy]), page_bytes, workloads: [app] }, 0) {
+    [fits, too_large] = totals.bugs else panic("each site has a bug")
+    expect fits.at_guard > 0 and fits.missed_as(:too_large) == 0
+    expect too_large.caught() == 0 and too_large.missed_as(:too_large) > 0
+  }
+}

@@ -2,9 +2,12 @@ import random
 import ./device { Device }
 import ./dice { Dice }
 import ./outcomes { Miss, Outcomes }
+import ./pool { PageBytes }
 import ./ranges { Amounts, Time, Times }
 import ./workload { Site }
-import ./worlds { random_policy, random_workload }
+import ./worlds {
+  larger_budgets, random_page_bytes, random_policy, random_workload, workload_to_fill,
+}
 
 // Some are new, and some are an earlier one with another edge or budget.
 fn random_policies(edit rng: random.Rng) -> List<Policy> {
@@ -24,15 +27,21 @@ fn random_policies(edit rng: random.Rng) -> List<Policy> {
 }
 
 // Returns the totals that both ways agree on.
-fn compare(workload: Workload, policies: [Policy], dice: Dice, window: Size) -> List<Totals> {
-  model = Model.new(workload, 4096)
+fn compare(
+  workload: Workload,
+  page_bytes: PageBytes,
+  policies: [Policy],
+  dice: Dice,
+  window: Size,
+) -> List<Totals> {
+  model = Model.new(workload, page_bytes)
   squad = Squad.new(model, dice, 0)
   var agreed = List<Totals>()
   for group in groups_of(policies, workload) {
     for place, totals in group.run(squad, 20, window) {
       var expected = Totals.new(workload)
       for number in 0..workload.devices {
-        device = Device.new(workload, 4096, dice.at(number))
+        device = Device.new(workload, page_bytes, dice.at(number))
         expected.add(Totals.of(device.run(policies[group.policies()[place]], 20)))
       }
 
@@ -49,9 +58,10 @@ test "a squad gets the totals of its devices, run one at a time" {
   var bugs = List<Outcomes>()
   for seed in 0..400 {
     var rng = random.new(seed)
-    workload = Workload { ..random_workload(edit rng), devices: rng.between(1, lanes) }
+    page_bytes = random_page_bytes(edit rng)
+    workload = Workload { ..random_workload(edit rng, page_bytes), devices: rng.between(1, lanes) }
     policies = random_policies(edit rng)
-    for totals in compare(workload, policies, Dice.new(seed), rng.between(1, 60)) {
+    for totals in compare(workload, page_bytes, policies, Dice.new(seed), rng.between(1, 60)) {
       bugs.extend(totals.bugs)
     }
   }
@@ -81,14 +91,36 @@ test "so does a squad whose runs are long and busy" {
   for seed in 0..40 {
     var rng = random.new(seed)
     factor = [1, 1000, 1 << 41][rng.below(3)]
-    workload = Workload { ..enlarge(random_workload(edit rng), factor), devices: rng.between(1, 3) }
+    page_bytes = random_page_bytes(edit rng)
+    workload = Workload {
+      ..enlarge(random_workload(edit rng, page_bytes), factor),
+      devices: rng.between(1, 3),
+    }
+
     policies = random_policies(edit rng).map(policy => Policy {
       ..policy,
       quarantine: Time { micros: policy.quarantine.micros * factor },
     })
 
-    _ = compare(workload, policies, Dice.new(seed), rng.between(1, 60))
+    _ = compare(workload, page_bytes, policies, Dice.new(seed), rng.between(1, 60))
   }
+}
+
+test "so does a squad that uses up a larger budget, and reuses it" {
+  slots = each(larger_budgets)
+  var found = List<Totals>()
+  for seed in 0..6 {
+    var rng = random.new(seed + 10 * slots)
+    page_bytes = random_page_bytes(edit rng)
+    workload = Workload { ..workload_to_fill(edit rng, page_bytes, slots), devices: lanes }
+    unseen_reserve = [0, 1, slots / 2][seed % 3]
+    policies = random_policies(edit rng).map(policy => Policy { ..policy, slots, unseen_reserve })
+    found.append(compare(workload, page_bytes, policies, Dice.new(seed), rng.between(1, 300)))
+  }
+
+  expect found.any(totals => {
+    totals.most_slots_used == slots and totals.no_slot > 0 and totals.guarded > 2 * lanes * slots
+  })
 }
 
 test "policies share samples if they sample alike, and a trial if only their edges differ" {
@@ -112,6 +144,7 @@ test "policies share samples if they sample alike, and a trial if only their edg
 // `stet test --for 2m` tries many more of these.
 test "a squad agrees with its devices in any small world" (seed: Int) {
   var rng = random.new(seed)
-  workload = Workload { ..random_workload(edit rng), devices: rng.between(1, lanes) }
-  _ = compare(workload, random_policies(edit rng), Dice.new(seed), rng.between(1, 60))
+  page_bytes = random_page_bytes(edit rng)
+  workload = Workload { ..random_workload(edit rng, page_bytes), devices: rng.between(1, lanes) }
+  _ = compare(workload, page_bytes, random_policies(edit rng), Dice.new(seed), rng.between(1, 60))
 }

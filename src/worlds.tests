@@ -1,11 +1,14 @@
 // Random workloads and policies, for the tests that compare one version of the code with another.
 import random
 import ./policy { EdgeChoice, Policy }
+import ./pool { Budget, PageBytes }
 import ./ranges { Amounts, Time, Times }
 import ./workload { Access, Bug, Site, Workload }
 
+pub fn random_page_bytes(edit rng: random.Rng) -> PageBytes { 4096 << rng.below(5) }
+
 // A small, crowded world that's drawn from a seed, so that times often tie and slots run out.
-pub fn random_workload(edit rng: random.Rng) -> Workload {
+pub fn random_workload(edit rng: random.Rng, page_bytes: PageBytes = 4096) -> Workload {
   duration = rng.between(1, 60)
   sites = List.filled_by(rng.between(1, 4), _ => {
     start = rng.below(duration)
@@ -21,19 +24,19 @@ pub fn random_workload(edit rng: random.Rng) -> Workload {
       size: [
         Amounts { low: 20, high: 20 },
         Amounts { low: 1, high: 64 },
-        Amounts { low: 4094, high: 4098 },
+        Amounts { low: page_bytes - 2, high: page_bytes + 2 },
       ][rng.below(3)],
       alignment: [1, 16, 4096][rng.below(3)],
       lifetime: Times { low: 1, high: [2, 10, 80][rng.below(3)] },
-      bugs: List.filled_by(rng.below(4), _ => random_bug(edit rng)),
+      bugs: List.filled_by(rng.below(4), _ => random_bug(edit rng, page_bytes)),
     }
   })
 
   Workload { name: "app", devices: 1, duration: Time { micros: duration }, sites }
 }
 
-fn random_bug(edit rng: random.Rng) -> Bug {
-  bytes = Amounts { low: 1, high: [1, 30, 20_000][rng.below(3)] }
+fn random_bug(edit rng: random.Rng, page_bytes: PageBytes) -> Bug {
+  bytes = Amounts { low: 1, high: [1, 30, 5 * page_bytes][rng.below(3)] }
   accesses: List<Access> = [
     :overflow(bytes),
     :underflow(bytes),
@@ -56,4 +59,23 @@ pub fn random_policy(edit rng: random.Rng) -> Policy {
     unseen_boost: rng.between(1, 4),
     unseen_reserve: [0, 0, 1, 3][rng.below(4)],
   }
+}
+
+// Budgets that a team might really have, and those at the ends of the row allocator's strides.
+pub const larger_budgets: List<Budget> = [8, 15, 16, 17, 64, 255, 256]
+
+// A workload that's busy enough to use up this many slots, and to go round them a few times.
+pub fn workload_to_fill(edit rng: random.Rng, page_bytes: PageBytes, slots: Budget) -> Workload {
+  small = random_workload(edit rng, page_bytes)
+  busy = Site {
+    name: "busy",
+    copies: 2,
+    allocations: Amounts { low: 3 * slots, high: 5 * slots },
+    during: none,
+    size: Amounts { low: 1, high: 200 },
+    lifetime: Times { low: 1, high: 50 },
+    bugs: List.filled_by(2, _ => random_bug(edit rng, page_bytes)),
+  }
+
+  Workload { ..small, duration: Time { micros: 60 }, sites: small.sites + [busy] }
 }
