@@ -5,7 +5,7 @@
 //
 // Addresses count from the start of the first guard. A freed slot stays inaccessible until it's
 // reused, and the one that was freed longest ago is reused first.
-part pools
+part pools, proofs/pools
 
 import ./rows { Lane, Mask, Row, Small, has_lane, lanes, lanes_where }
 
@@ -182,7 +182,9 @@ inline fn touch_pages(
   if address < 0 { return :elsewhere }
   page = address / page_bytes
   slot = page / 2
-  prove (2 * slot + page % 2) * page_bytes <= address < (2 * slot + page % 2 + 1) * page_bytes
+  prove is_in_page(page_bytes, address, page)
+  prove every other in 0..=2 * budget { is_in_page(page_bytes, address, other) == (other == page) }
+  prove page == 2 * slot or page == 2 * slot + 1
   if page > 2 * budget { return :elsewhere }
   if page % 2 == 0 { return :faults(Fault { page: :guard }) }
 
@@ -200,16 +202,18 @@ spec fn Pool.is_available(self, slot: Int) -> Bool {
     and (slot >= @slots.size or (@slots[slot] is :freed(at) and at + @quarantine <= @now))
 }
 
-spec fn Pool.is_in_page(self, address: Int, page: Int) -> Bool {
-  page * @page_bytes <= address < (page + 1) * @page_bytes
+spec fn is_in_page(page_bytes: Int, address: Int, page: Int) -> Bool {
+  page * page_bytes <= address < (page + 1) * page_bytes
 }
 
 pub spec fn Pool.is_in_guard(self, address: Int) -> Bool {
-  any guard in 0..=@budget { @is_in_page(address, 2 * guard) }
+  any guard in 0..=@budget { is_in_page(@page_bytes, address, 2 * guard) }
 }
 
 pub spec fn Pool.is_in_freed_slot(self, address: Int) -> Bool {
-  any slot, state in @slots { state is :freed(_) and @is_in_page(address, 2 * slot + 1) }
+  any slot, state in @slots {
+    state is :freed(_) and is_in_page(@page_bytes, address, 2 * slot + 1)
+  }
 }
 
 spec fn freed_at(slots: [Slot], slot: Int) -> Int {

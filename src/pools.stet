@@ -24,28 +24,65 @@ inline fn entry_time(of: Entry) -> Int { of >> slot_bits }
 
 inline fn entry_slot(of: Entry) -> Small { of & last_slot }
 
+// The claims are in terms of `frees`, which has the time at which each slot's latest block is
+// freed, or none if it has had no block. So they don't depend on how an entry is packed.
 pub type Pools {
   pub readonly page_bytes: PageBytes,
   pub readonly budget: Budget,
-  quarantine: Small,
-  reserve: Size,
+  pub readonly quarantine: Micros,
+  pub readonly reserve: Size,
+  pub readonly now: Row = [0; lanes],  // when each lane was last offered a block
   queue: List<[Entry; lanes]>,  // each slot's entry in rising order, and then `end_of_queue`
+  pub readonly frees: ProofOnly<List<List<Int?>>>,  // for each lane, and each slot
 } where reserve <= budget < queue.size
+  claim @budget <= most_slots_in_rows and @queue.size % stride == 1 and @frees.size == lanes
+  claim every lane in 0..lanes {
+    @frees[lane].size == @budget and is_queue(column(@queue, lane), @frees[lane], @quarantine)
+  }
+
+// No time in a row is as late as the end of a quarantine that's this long, so a longer one is cut
+// to it.
+const longest_wait = (1 << 52) - 1
 
 // `reserve` is how many of the available slots are kept from the blocks that have to spare them.
 pub fn Pools.new(
   page_bytes: PageBytes,
   budget: Budget,
-  quarantine: Small,
+  quarantine: Micros,
   reserve: Budget,
 ) -> Pools {
   require budget <= most_slots_in_rows
-  claim result.budget == budget
-  tested claim result.is_sound()
+  claim result.page_bytes == page_bytes and result.budget == budget
+  claim result.quarantine == quarantine and result.reserve == min(reserve, budget)
+  claim every lane in 0..lanes {
+    every slot in 0..budget { result.freed_at(lane, slot) is none }
+  }
 
   var queue = List<[Entry; lanes]>.filled(budget.round_up(stride) + 1, [end_of_queue; lanes])
-  for slot in 0..budget { queue[slot] = [slot; lanes] }
-  Pools { page_bytes, budget, quarantine, reserve: min(reserve, budget), queue }
+  for slot in 0..budget {
+    invariant every place, row in queue {
+      every lane in 0..lanes {
+        row[lane] == if place < slot { place } else { end_of_queue }
+      }
+    }
+
+    queue[slot] = [slot; lanes]
+  }
+
+  spec unused = never_used(budget)
+  prove every lane in 0..lanes { is_queue(column(queue, lane), unused, quarantine) } by {
+    first_queue(column(queue, lane), unused, quarantine)
+  }
+
+  spec frees = range_list(0, lanes).map(_ => unused)
+  Pools {
+    page_bytes,
+    budget,
+    quarantine,
+    reserve: min(reserve, budget),
+    queue,
+    frees: proof_only(frees),
+  }
 }
 
 // Returns the time from which a block could have a slot. No allocation can make that earlier.
@@ -56,7 +93,7 @@ pub inline fn Pools.opens_at(self, lane: Lane, spares_reserve: Bool) -> Int {
 // The lanes whose blocks got slots, and those slots.
 pub data Grants { granted: Mask, slots: Row }
 
-// Offers a block in each `wanted` lane. It's allocated at `now`, and `freed` must be later.
+// Offers a block in each `wanted` lane. It's allocated at `now`, and will be `freed` later.
 pub inline fn Pools.allocate(
   edit self,
   now: Row,
@@ -64,55 +101,165 @@ pub inline fn Pools.allocate(
   wanted: Mask,
   sparing: Mask,
 ) -> Grants {
-  // No slot is lost, doubled or added, and one that's handed out was available.
-  claim @budget == old @budget
-  tested claim if (old self).is_sound()
-      and every lane in 0..lanes { freed[lane] > now[lane] or not has_lane(wanted, lane) } {
-    @is_sound() and every lane in 0..lanes {
-      if has_lane(result.granted, lane) {
-        (old self).is_available(lane, result.slots[lane], now[lane])
-          and not @is_available(lane, result.slots[lane], freed[lane] + @quarantine - 1)
-      } else if has_lane(wanted & ~sparing, lane) {
-        every slot in 0..@budget { not @is_available(lane, slot, now[lane]) }
-      } else {
-        true
-      }
+  require wanted & lanes_where(lane => now[lane] < @now[lane]) == 0
+  require wanted & lanes_where(lane => freed[lane] <= now[lane]) == 0
+
+  // A slot that's handed out was available. It's now taken until `freed`, and no other has changed.
+  claim every lane in 0..lanes {
+    spec slot = result.slots[lane]
+    if has_lane(result.granted, lane) {
+      has_lane(wanted, lane)
+        and (old self).is_available(lane, slot, now[lane])
+        and @frees[lane] == (old @frees)[lane].with_item_at(slot, freed[lane])
+    } else {
+      @frees[lane] == (old @frees)[lane]
     }
+  }
+
+  // A block that needn't spare the reserve is only refused if no slot is available.
+  claim every lane in 0..lanes {
+    if has_lane(wanted, lane)
+        and not has_lane(sparing, lane)
+        and not has_lane(result.granted, lane) {
+      every slot in 0..@budget { not (old self).is_available(lane, slot, now[lane]) }
+    }
+  }
+
+  claim every lane in 0..lanes {
+    @now[lane] == if has_lane(wanted, lane) { now[lane] } else { (old @now)[lane] }
   }
 
   // Each step waits for the first entry of the last, so as little as possible depends on it.
   var latest = [-1; lanes], here: [Entry; lanes] = [0; lanes], deciding = [0; lanes]
+  var offered: Row = [0; lanes]
   for lane in 0..lanes {
+    invariant every done in 0..lane {
+      latest[done] == (if has_lane(wanted, done) { now[done] * 256 + 255 } else { -1 })
+        and offered[done] == (if has_lane(wanted, done) { now[done] } else { @now[done] })
+        and here[done] == @queue[0][done]
+        and deciding[done] == @queue[if has_lane(sparing, done) { @reserve } else { 0 }][done]
+    }
+
     latest[lane] = if has_lane(wanted, lane) { entry(now[lane], last_slot) } else { -1 }
+    offered[lane] = if has_lane(wanted, lane) { now[lane] } else { @now[lane] }
     here[lane] = @queue[0][lane]
     deciding[lane] = if has_lane(sparing, lane) { @queue[@reserve][lane] } else { here[lane] }
   }
 
   // A lane that's refused gets the lowest entry, which leaves its queue as it is.
   granted = lanes_where(lane => deciding[lane] <= latest[lane])
+  wait = min(@quarantine, longest_wait)
   var added: [Entry; lanes] = [0; lanes], slots: Row = [0; lanes]
   for lane in 0..lanes {
+    invariant every done in 0..lane {
+      slots[done] == here[done] % 256
+        and added[done]
+          == if deciding[done] <= latest[done] {
+            entry_of(freed[done], slots[done], @quarantine)
+          } else {
+            0
+          }
+    }
+
     slots[lane] = entry_slot(here[lane])
-    next_turn = entry(freed[lane] + @quarantine, slots[lane])
+    next_turn = entry(freed[lane] + wait, slots[lane])
     added[lane] = if deciding[lane] <= latest[lane] { next_turn } else { 0 }
   }
 
-  // This drops the first entry and sorts in the new one, with no branch.
-  var first = 0
-  while first + stride < @queue.size {
-    edit rows = @queue[first..first + stride + 1]
+  prove every lane in 0..lanes {
+    if has_lane(wanted, lane) { now[lane] < freed[lane] }
+  }
+
+  prove every lane in 0..lanes {
+    if has_lane(granted, lane) {
+      has_lane(wanted, lane)
+        and here[lane] <= latest[lane]
+        and @is_available(lane, slots[lane], now[lane])
+    }
+  } by {
+    first_is_available(
+      column(@queue, lane),
+      @frees[lane],
+      @quarantine,
+      if has_lane(sparing, lane) { @reserve } else { 0 },
+      now[lane],
+    )
+  }
+
+  prove every lane in 0..lanes {
+    if has_lane(wanted, lane) and not has_lane(sparing, lane) and not has_lane(granted, lane) {
+      every slot in 0..@budget { not @is_available(lane, slot, now[lane]) }
+    }
+  } by {
+    first_is_available(column(@queue, lane), @frees[lane], @quarantine, 0, now[lane])
+  }
+
+  replace_first(edit @queue, added)
+  @now = offered
+  @frees = proof_only(
+    range_list(0, lanes).map(lane => {
+      if has_lane(granted, lane) {
+        @frees[lane].with_item_at(slots[lane], freed[lane])
+      } else {
+        @frees[lane]
+      }
+    })
+  )
+
+  prove every lane in 0..lanes { is_queue(column(@queue, lane), @frees[lane], @quarantine) } by {
+    spec before = column(old @queue, lane)
+    if has_lane(granted, lane) {
+      grant_keeps_queue(
+        before,
+        column(@queue, lane),
+        (old @frees)[lane],
+        @quarantine,
+        slots[lane],
+        freed[lane],
+      )
+    } else {
+      refusal_keeps_queue(before, column(@queue, lane), (old @frees)[lane], @quarantine)
+    }
+  }
+
+  Grants { granted, slots }
+}
+
+// In each lane, drops the first entry and sorts in the added one, with no branch.
+inline fn replace_first(edit queue: [[Entry; lanes]], added: [Entry; lanes]) {
+  proved require queue.size % stride == 1
+  claim every lane in 0..lanes {
+    is_shifted(column(old queue, lane), added[lane], column(queue, lane))
+  }
+
+  var here: [Entry; lanes] = [0; lanes], first = 0
+  for lane in 0..lanes { here[lane] = queue[0][lane] }
+  while first + stride < queue.size {
+    invariant first % stride == 0 and 0 <= first < queue.size
+    invariant every lane in 0..lanes { here[lane] == (old queue)[first][lane] }
+    invariant is_shifted_up_to(old queue, added, queue, first)
+
+    edit rows = queue[first..first + stride + 1]
+    spec before = rows
     for place in 0..stride {
+      invariant every lane in 0..lanes { here[lane] == before[place][lane] }
+      invariant is_shifted_up_to(before, added, rows, place)
+
       var next: [Entry; lanes] = [0; lanes], moved: [Entry; lanes] = [0; lanes]
       for lane in 0..lanes { next[lane] = rows[place + 1][lane] }
       for lane in 0..lanes { moved[lane] = min(next[lane], max(here[lane], added[lane])) }
-      for lane in 0..lanes { rows[place][lane] = moved[lane] }
-      for lane in 0..lanes { here[lane] = next[lane] }
+      store(edit rows[place], moved)
+      store(edit here, next)
     }
 
     first += stride
   }
+}
 
-  Grants { granted, slots }
+inline fn store(edit row: [Entry; lanes], from: [Entry; lanes]) {
+  claim every lane in 0..lanes { row[lane] == from[lane] }
+
+  for lane in 0..lanes { row[lane] = from[lane] }
 }
 
 // Returns how many of a device's slots have ever held a block.
@@ -122,51 +269,49 @@ pub fn Pools.slots_used(self, lane: Lane) -> Size {
   @queue[..@budget].count(row => entry_time(row[lane]) > 0)
 }
 
-// Says what happens when a device's program touches this address at `now`, which mustn't be before
-// its latest allocation.
+// Says what happens when a device's program touches this address at `now`.
 pub fn Pools.touch(self, lane: Lane, address: Int, now: Micros) -> Touch {
-  tested claim if @is_sound() {
-    (result is :faults(_)) == (@is_in_guard(address) or @is_in_freed_slot(lane, address, now))
-  }
+  require now >= @now[lane]
+  claim (result is :faults(_)) == (@is_in_guard(address) or @is_in_freed_slot(lane, address, now))
 
-  touch_pages(@page_bytes, @budget, address, slot => {
-    // Bugs mostly touch slots that were handed out lately, which are near the back.
-    row = @queue[..@budget].last_where(row => entry_slot(row[lane]) == slot)
-      else panic("slots stay queued")
-    available = entry_time(row[lane])
-    freed = available - @quarantine
-    if available == 0 { none } else if freed <= now { :freed(freed) } else { :live }
-  })
+  touch_pages(@page_bytes, @budget, address, slot => @state(lane, slot, now))
 }
 
-// Each lane's queue is in order, and has each slot of the budget once.
-spec fn Pools.is_sound(self) -> Bool {
-  @budget <= most_slots_in_rows
-    and @queue.size == @budget.round_up(stride) + 1
-    and every lane in 0..lanes {
-      spec entries = @queue.map(row => row[lane])
-      entries.is_sorted()
-        and entries[@budget] == end_of_queue
-        and entries[..@budget].map(of => Int(entry_slot(of))).sorted()
-          == List.filled_by(@budget, slot => slot)
-    }
+// Returns none for a slot that has never been used.
+fn Pools.state(self, lane: Lane, slot: Size, now: Micros) -> Slot? {
+  require slot < @budget
+  claim (result is some(:freed(_))) == (@freed_at(lane, slot) is some(at) and at <= now)
+
+  // Bugs mostly touch slots that were handed out lately, which are near the back.
+  row = @queue[..@budget].last_where(row => entry_slot(row[lane]) == slot)
+    else panic("slots stay queued")
+  available = entry_time(row[lane])
+  freed = available - min(@quarantine, longest_wait)
+  if available == 0 { none } else if freed <= now { :freed(freed) } else { :live }
 }
 
-spec fn Pools.is_available(self, lane: Lane, slot: Int, now: Int) -> Bool {
-  any row in @queue[..@budget] {
-    entry_slot(row[lane]) == slot and entry_time(row[lane]) <= now
-  }
+// When the slot's latest block is freed, or none if it has had no block.
+pub spec fn Pools.freed_at(self, lane: Lane, slot: Int) -> Int? {
+  if 0 <= slot < @budget { @frees[lane][slot] } else { none }
 }
 
-spec fn Pools.is_in_guard(self, address: Int) -> Bool {
-  any guard in 0..=@budget {
-    2 * guard * @page_bytes <= address < (2 * guard + 1) * @page_bytes
-  }
+// The slot is within the budget, and has never been used or was freed a whole quarantine ago.
+pub spec fn Pools.is_available(self, lane: Lane, slot: Int, now: Int) -> Bool {
+  0 <= slot < @budget and is_rested(@freed_at(lane, slot), @quarantine, now)
 }
 
-spec fn Pools.is_in_freed_slot(self, lane: Lane, address: Int, now: Int) -> Bool {
-  any row in @queue[..@budget] {
-    spec start = (2 * entry_slot(row[lane]) + 1) * @page_bytes
-    0 < entry_time(row[lane]) <= now + @quarantine and start <= address < start + @page_bytes
+spec fn is_rested(freed: Int?, quarantine: Int, now: Int) -> Bool {
+  if freed is some(at) { at + quarantine <= now } else { true }
+}
+
+pub spec fn Pools.is_in_guard(self, address: Int) -> Bool {
+  any guard in 0..=@budget { is_in_page(@page_bytes, address, 2 * guard) }
+}
+
+pub spec fn Pools.is_in_freed_slot(self, lane: Lane, address: Int, now: Int) -> Bool {
+  any slot in 0..@budget {
+    @freed_at(lane, slot) is some(at)
+      and at <= now
+      and is_in_page(@page_bytes, address, 2 * slot + 1)
   }
 }

@@ -16,6 +16,8 @@ pub type Mask = u64
 pub const every_lane: Mask = (1 << lanes) - 1
 
 pub inline fn lanes_where(holds: fn(Lane) -> Bool) -> Mask {
+  claim result <= every_lane and every lane in 0..lanes { has_lane(result, lane) == holds(lane) }
+
   var mask: Mask = 0
   for lane in 0..lanes {
     mask |= if holds(lane) { u64(1) << lane } else { 0 }

@@ -42,16 +42,15 @@ pub fn Trial.new(
 ) -> Trial {
   model = squad.model
   alternates = edges.has(:alternate) and model.bugs > 0
-
-  // A quarantine that's longer than the run is the same as one that's just as long.
-  quarantine = min(policy.quarantine.micros, model.end)
   Trial {
     squad,
     edges,
     hog_after,
     has_reserve_alone: policy.unseen_reserve > 0 and policy.unseen_boost == 1,
     alternates,
-    pools: Pools.new(model.page_bytes, policy.slots, quarantine, policy.unseen_reserve),
+    pools: Pools.new(
+      model.page_bytes, policy.slots, policy.quarantine.micros, policy.unseen_reserve,
+    ),
     unseen: List.filled(squad.callers.size, u8(every_lane)),
     odd: List.filled(if alternates { squad.callers.size } else { 0 }, [0; lanes]),
     bugs: List.filled(model.bugs * lanes, BugTrial {
