@@ -8,7 +8,7 @@
 // Within one microsecond, frees come first, in order of slot, then uses after free, and then
 // allocations, in order of call site.
 import ./dice { Dice }
-import ./outcomes { Ledger, Miss }
+import ./outcomes { Ledger, Miss, Total }
 import ./policy { Policy, Sampler }
 import ./pool { Block, Micros, PageBytes, Pool }
 import ./ranges { Amount }
@@ -16,7 +16,11 @@ import ./tally { SiteTally, Tally }
 import ./workload { Stream, Workload }
 
 // A device is drawn once, before any policy is known, and its runs can only read it.
-pub type Device { workload: read Workload, page_bytes: PageBytes, callers: List<Caller> }
+pub type Device {
+  workload: read Workload,
+  pub readonly page_bytes: PageBytes,
+  callers: List<Caller>,
+}
 
 // One copy of a site. Every policy rolls the same dice, so luck differs between them only as far as
 // their settings make it.
@@ -43,7 +47,7 @@ pub fn Device.new(workload: read Workload, page_bytes: PageBytes, dice: Dice) ->
 }
 
 pub fn Device.run(self, policy: Policy, hog_after: Micros) -> Tally {
-  claim result.most_slots_used <= policy.slots
+  claim policy.asks_for(result.limits, @page_bytes) and result.most_slots_used <= policy.slots
 
   var run = Run.new(self, policy, hog_after)
   for caller in 0..@callers.size {
@@ -86,11 +90,11 @@ type Run {
   pool: Pool,
   samples: Heap<Sample> = Heap(),  // the next one of each caller
   events: Heap<Event> = Heap(),
-  guarded: List<Int>,  // for each caller
+  guarded: List<Total>,  // for each caller
   sites: List<SiteRun>,
 }
-  // The pool's own claims then hold a run to its policy's budget, and not just to some budget.
-  claim @pool.budget == @policy.slots
+  // The pool's own claims then hold a run to its policy and its plan, and not just to some limits.
+  claim @policy.asks_for(@pool.limits(), @device.page_bytes)
 
 type SiteRun {
   seen_sampler: Sampler,
@@ -148,16 +152,12 @@ fn Run.advance(edit self, time: Micros) {
 
 // Tries to guard a sampled allocation, and plays out its bugs.
 fn Run.place(edit self, sample: Sample) {
-  Caller { site, stream, edge_dice, .. } = @device.callers[sample.caller]
+  Caller { site, stream, .. } = @device.callers[sample.caller]
   @sites[site].tally.sampled += 1
   size = stream.size(sample.index)
   if size > @pool.page_bytes { return @refuse(sample, :too_large) }
 
-  spare = if @is_seen(sample.caller) { @policy.unseen_reserve } else { 0 }
-  if not @pool.has_room(spare) { return @refuse(sample, :no_slot) }
-
-  edge = @policy.edge.pick(@guarded[sample.caller], edge_dice.at(sample.index))
-  block = @pool.allocate(size, stream.site.alignment, edge) else panic("the pool has room")
+  block = @guard(sample, size) else return @refuse(sample, :no_slot)
   @guarded[sample.caller] += 1
   @sites[site].tally.guarded += 1
 
@@ -187,6 +187,19 @@ fn Run.place(edit self, sample: Sample) {
   }
 }
 
+fn Run.guard(edit self, sample: Sample, size: Int) -> Block? {
+  // A block gets a slot if one is available, but only an unseen site may dip into the reserve.
+  spec kept = if (old @guarded)[sample.caller] == 0 { 0 } else { (old @policy).unseen_reserve }
+  claim (result is not none) == ((old @pool).available() > kept)
+
+  spare = if @is_seen(sample.caller) { @policy.unseen_reserve } else { 0 }
+  if not @pool.has_room(spare) { return none }
+
+  Caller { stream, edge_dice, .. } = @device.callers[sample.caller]
+  edge = @policy.edge.pick(@guarded[sample.caller], edge_dice.at(sample.index))
+  @pool.allocate(size, stream.site.alignment, edge)
+}
+
 // The block goes to the ordinary heap, where no bug is noticed.
 fn Run.refuse(edit self, sample: Sample, reason: Miss) {
   Caller { site, stream, .. } = @device.callers[sample.caller]
@@ -214,7 +227,7 @@ fn Run.finish(self) -> Tally {
     }
   }
 
-  var tally = Tally { most_slots_used: @pool.slots_used(), sites: [] }
+  var tally = Tally { limits: @pool.limits(), most_slots_used: @pool.slots_used(), sites: [] }
   for site, state in @sites {
     bugs = List.filled_by(state.bugs.size, bug => state.bugs[bug].close(planted[site][bug]))
     tally.sites.push(SiteTally { ..state.tally, bugs })

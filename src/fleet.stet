@@ -33,7 +33,7 @@ fn simulate_squads(plan: Plan, workload: Size) -> List<Totals?> {
   groups.retain(group => group.suits(model))
   if groups.is_empty() { return empty }
   for group in groups {
-    for number in group.policies() { empty[number] = Totals.new(own) }
+    for number in group.policies() { empty[number] = no_totals(plan, workload, number) }
   }
 
   dice = Dice.new(plan.seed).at(workload)
@@ -57,6 +57,10 @@ fn simulate_squads(plan: Plan, workload: Size) -> List<Totals?> {
   )
 }
 
+fn no_totals(plan: Plan, workload: Size, policy: Size) -> Totals {
+  Totals.new(plan.workloads[workload], plan.policies[policy].limits(plan.page_bytes))
+}
+
 fn add(edit sum: Totals?, more: read Totals?) {
   totals = more else {
     sum = none
@@ -74,7 +78,7 @@ fn simulate_devices(plan: Plan, workload: Size, policies: [Size]) -> List<Totals
   parallel.fold(
     own.devices,
     batches,
-    List.filled(policies.size, Totals.new(own)),
+    policies.map(policy => no_totals(plan, workload, policy)),
     (edit sums, number) => {
       device = Device.new(own, plan.page_bytes, dice.at(number))
       for place, edit sum in sums {

@@ -39,10 +39,11 @@ fn compare(
   var agreed = List<Totals>()
   for group in groups_of(policies, workload) {
     for place, totals in group.run(squad, 20, window) {
-      var expected = Totals.new(workload)
+      policy = policies[group.policies()[place]]
+      var expected = Totals.new(workload, policy.limits(page_bytes))
       for number in 0..workload.devices {
         device = Device.new(workload, page_bytes, dice.at(number))
-        expected.add(Totals.of(device.run(policies[group.policies()[place]], 20)))
+        expected.add(Totals.of(device.run(policy, 20)))
       }
 
       expect totals == expected

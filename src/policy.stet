@@ -1,6 +1,6 @@
 // A policy decides which allocations ask for a slot, and which guard each is put against.
 import ./dice { Dice }
-import ./pool { Budget, Edge }
+import ./pool { Budget, Edge, Limits, PageBytes }
 import ./ranges { Amount, Positive, Time }
 import ./workload { Site, Stream }
 
@@ -13,6 +13,17 @@ pub data Policy {
   edge: EdgeChoice = :random,
   unseen_boost: Positive = 1,  // multiplies an unseen site's chance of being sampled
   unseen_reserve: Budget = 0,  // the last available slots, which only an unseen site may take
+}
+
+pub fn Policy.limits(self, page_bytes: PageBytes) -> Limits {
+  Limits { page_bytes, budget: @slots, quarantine: @quarantine.micros }
+}
+
+// A pool with these limits is the one that the policy asks for, in a plan with this page size.
+pub spec fn Policy.asks_for(self, limits: Limits, page_bytes: Int) -> Bool {
+  limits.budget == @slots
+    and limits.quarantine == @quarantine.micros
+    and limits.page_bytes == page_bytes
 }
 
 // Each allocation is sampled independently, with a chance of 1/n, or of its size over n.

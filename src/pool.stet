@@ -5,7 +5,7 @@
 //
 // Addresses count from the start of the first guard. A freed slot stays inaccessible until it's
 // reused, and the one that was freed longest ago is reused first.
-part pools, proofs/pools
+part pools, proofs/pool, proofs/pools
 
 import ./rows { Lane, Mask, Row, Small, has_lane, lanes, lanes_where }
 
@@ -19,6 +19,9 @@ pub type PageBytes = Int
 
 pub type Alignment = Int
   where 1 <= it <= 4096 and it.is_power_of_two(), "must be a power of two from 1 to 4096"
+
+// What a pool has to keep to.
+pub data Limits { page_bytes: PageBytes, budget: Budget, quarantine: Micros }
 
 // The guard that a block is put against: the one below its first byte, or above its last.
 pub type Edge = left | right
@@ -92,9 +95,13 @@ pub type Pool {
   }
 
 pub fn Pool.new(page_bytes: PageBytes, budget: Budget, quarantine: Micros) -> Pool {
-  claim result.budget == budget and result.quarantine == quarantine and result.slots.is_empty()
+  claim result.limits() == Limits { page_bytes, budget, quarantine } and result.slots.is_empty()
 
   Pool { page_bytes, budget, quarantine }
+}
+
+pub fn Pool.limits(self) -> Limits {
+  Limits { page_bytes: @page_bytes, budget: @budget, quarantine: @quarantine }
 }
 
 pub fn Pool.advance(edit self, now: Micros) {
@@ -112,6 +119,9 @@ pub fn Pool.slots_used(self) -> Size {
 
 // Whether a block could have a slot now, and leave `spare` others available.
 pub fn Pool.has_room(self, spare: Budget) -> Bool {
+  claim result == (@available() > spare)
+
+  proof rested_slots_come_first(self)
   unused = @budget - @slots.size
   spare < unused or (@freed.get(spare - unused) is some(slot) and @has_served_quarantine(slot))
 }
@@ -126,7 +136,7 @@ pub fn Pool.allocate(edit self, size: Int, alignment: Alignment, edge: Edge) -> 
   }
 
   claim every slot, state in old @slots { result?.slot == slot or @slots[slot] == state }
-  claim @budget == old @budget and @quarantine == old @quarantine
+  claim @limits() == (old self).limits()
   claim if result is some(block) { block.is_placed(@page_bytes, size, alignment, edge) }
 
   Block.new(@page_bytes, try @take_slot(), size, alignment, edge)
@@ -200,6 +210,10 @@ spec fn Pool.is_live(self, slot: Int) -> Bool { 0 <= slot < @slots.size and @slo
 spec fn Pool.is_available(self, slot: Int) -> Bool {
   0 <= slot < @budget
     and (slot >= @slots.size or (@slots[slot] is :freed(at) and at + @quarantine <= @now))
+}
+
+pub spec fn Pool.available(self) -> Int {
+  range_list(0, @budget).count(slot => @is_available(slot))
 }
 
 spec fn is_in_page(page_bytes: Int, address: Int, page: Int) -> Bool {

@@ -29,11 +29,11 @@ inline fn entry_slot(of: Entry) -> Small { of & last_slot }
 pub type Pools {
   pub readonly page_bytes: PageBytes,
   pub readonly budget: Budget,
-  pub readonly quarantine: Micros,
+  quarantine: Micros,
   pub readonly reserve: Size,
-  pub readonly now: Row = [0; lanes],  // when each lane was last offered a block
-  queue: List<[Entry; lanes]>,  // each slot's entry in rising order, and then `end_of_queue`
-  pub readonly frees: ProofOnly<List<List<Int?>>>,  // for each lane, and each slot
+  now: Row = [0; lanes],               // when each lane was last offered a block
+  queue: List<[Entry; lanes]>,         // each slot's entry in rising order, and then `end_of_queue`
+  frees: ProofOnly<List<List<Int?>>>,  // for each lane, and each slot
 } where reserve <= budget < queue.size
   claim @budget <= most_slots_in_rows and @queue.size % stride == 1 and @frees.size == lanes
   claim every lane in 0..lanes {
@@ -52,8 +52,8 @@ pub fn Pools.new(
   reserve: Budget,
 ) -> Pools {
   require budget <= most_slots_in_rows
-  claim result.page_bytes == page_bytes and result.budget == budget
-  claim result.quarantine == quarantine and result.reserve == min(reserve, budget)
+  claim result.limits() == Limits { page_bytes, budget, quarantine }
+  claim result.reserve == min(reserve, budget)
   claim every lane in 0..lanes {
     every slot in 0..budget { result.freed_at(lane, slot) is none }
   }
@@ -83,6 +83,10 @@ pub fn Pools.new(
     queue,
     frees: proof_only(frees),
   }
+}
+
+pub fn Pools.limits(self) -> Limits {
+  Limits { page_bytes: @page_bytes, budget: @budget, quarantine: @quarantine }
 }
 
 // Returns the time from which a block could have a slot. No allocation can make that earlier.
@@ -116,13 +120,11 @@ pub inline fn Pools.allocate(
     }
   }
 
-  // A block that needn't spare the reserve is only refused if no slot is available.
+  // A block gets a slot exactly when more are available than it has to spare.
   claim every lane in 0..lanes {
-    if has_lane(wanted, lane)
-        and not has_lane(sparing, lane)
-        and not has_lane(result.granted, lane) {
-      every slot in 0..@budget { not (old self).is_available(lane, slot, now[lane]) }
-    }
+    spec spare = if has_lane(sparing, lane) { @reserve } else { 0 }
+    has_lane(result.granted, lane)
+      == (has_lane(wanted, lane) and (old self).available(lane, now[lane]) > spare)
   }
 
   claim every lane in 0..lanes {
@@ -187,11 +189,16 @@ pub inline fn Pools.allocate(
   }
 
   prove every lane in 0..lanes {
-    if has_lane(wanted, lane) and not has_lane(sparing, lane) and not has_lane(granted, lane) {
-      every slot in 0..@budget { not @is_available(lane, slot, now[lane]) }
-    }
+    spec spare = if has_lane(sparing, lane) { @reserve } else { 0 }
+    has_lane(granted, lane) == (has_lane(wanted, lane) and @available(lane, now[lane]) > spare)
   } by {
-    first_is_available(column(@queue, lane), @frees[lane], @quarantine, 0, now[lane])
+    place_counts_available(
+      column(@queue, lane),
+      @frees[lane],
+      @quarantine,
+      if has_lane(sparing, lane) { @reserve } else { 0 },
+      now[lane],
+    )
   }
 
   replace_first(edit @queue, added)
@@ -298,6 +305,16 @@ pub spec fn Pools.freed_at(self, lane: Lane, slot: Int) -> Int? {
 // The slot is within the budget, and has never been used or was freed a whole quarantine ago.
 pub spec fn Pools.is_available(self, lane: Lane, slot: Int, now: Int) -> Bool {
   0 <= slot < @budget and is_rested(@freed_at(lane, slot), @quarantine, now)
+}
+
+pub spec fn Pools.available(self, lane: Lane, now: Int) -> Int {
+  count_rested(@frees[lane], @quarantine, now)
+}
+
+spec fn count_rested(frees: [Int?], quarantine: Int, now: Int) -> Int {
+  opaque
+
+  range_list(0, frees.size).count(slot => is_rested(frees[slot], quarantine, now))
 }
 
 spec fn is_rested(freed: Int?, quarantine: Int, now: Int) -> Bool {

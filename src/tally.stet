@@ -1,7 +1,9 @@
 // What one policy did with one workload, on one device.
 import ./outcomes { Outcomes, Total }
+import ./pool { Limits }
 
 pub data Tally {
+  limits: Limits,  // of the pool that it used
   most_slots_used: Size,
   sites: List<SiteTally>,  // in the workload's order
 }

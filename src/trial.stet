@@ -11,19 +11,25 @@ import ./tally { Hogs }
 import ./totals { Totals }
 
 pub type Trial {
-  squad: read Squad,
-  edges: [EdgeChoice],
+  pub readonly squad: read Squad,
+  pub readonly policy: read Policy,
+  pub readonly edges: [EdgeChoice],
   hog_after: Micros,
   has_reserve_alone: Bool,  // with no boost
   alternates: Bool,
   pub readonly pools: Pools,
   unseen: List<u8>,  // for each caller, the lanes in which it has had no block guarded
   odd: List<[u8; lanes]>,  // if an edge alternates, 1 if the caller has had an odd number guarded
-  totals: Totals = Totals {},  // without the bugs, or the schedule's refusals
+  totals: Totals,  // without the bugs, or the schedule's refusals
   bugs: List<BugTrial>,  // for each of the workload's bugs, in each lane
   late_uses: List<Heap<LateUse>>,  // for each lane
   next_late_use: Row,
 }
+  // The pools' own claims then hold a trial to its policy and its plan, and not just to some
+  // limits.
+  claim @policy.asks_for(@pools.limits(), @squad.model.page_bytes)
+  claim @pools.reserve == min(@policy.unseen_reserve, @policy.slots)
+  claim @totals.limits == @pools.limits() and @totals.most_slots_used <= @policy.slots
 
 // One bug on one device. `sampled` counts its occurrences, and each edge has its own verdicts.
 type BugTrial { sampled: Total = 0, ledgers: List<Ledger> }
@@ -36,21 +42,22 @@ fn LateUse.is_before(self, other: LateUse) -> Bool { @time < other.time }
 // The policy's own edge is ignored.
 pub fn Trial.new(
   squad: read Squad,
-  policy: Policy,
+  policy: read Policy,
   edges: [EdgeChoice],
   hog_after: Micros,
 ) -> Trial {
   model = squad.model
   alternates = edges.has(:alternate) and model.bugs > 0
+  pools = Pools.new(model.page_bytes, policy.slots, policy.quarantine.micros, policy.unseen_reserve)
   Trial {
     squad,
+    policy,
     edges,
     hog_after,
     has_reserve_alone: policy.unseen_reserve > 0 and policy.unseen_boost == 1,
     alternates,
-    pools: Pools.new(
-      model.page_bytes, policy.slots, policy.quarantine.micros, policy.unseen_reserve,
-    ),
+    totals: Totals { limits: pools.limits() },
+    pools,
     unseen: List.filled(squad.callers.size, u8(every_lane)),
     odd: List.filled(if alternates { squad.callers.size } else { 0 }, [0; lanes]),
     bugs: List.filled(model.bugs * lanes, BugTrial {
@@ -173,6 +180,9 @@ fn Trial.use_after_free(edit self, lane: Lane, now: Small) {
 
 // Returns the squad's totals for each edge.
 pub fn Trial.finish(edit self, refusals: Refusals) -> List<Totals> {
+  claim result.size == @edges.size
+  claim every totals in result { totals.keep_to(@policy, @squad.model.page_bytes) }
+
   for lane in 0..@squad.devices {
     @use_after_free(lane, @squad.model.end)
     @totals.most_slots_used = max(@totals.most_slots_used, @pools.slots_used(lane))

@@ -75,7 +75,7 @@ spec fn is_shifted_up_to(
   }
 }
 
-// If any entry's time has come, the first slot is available. If the first one's hasn't, none is.
+// If any entry's time has come, the first slot is available.
 proof fn first_is_available(entries: [Int], frees: [Int?], quarantine: Int, place: Int, now: Int) {
   require is_queue(entries, frees, quarantine), 0 <= place <= frees.size, 0 <= now < 1 << 52
 
@@ -84,10 +84,49 @@ proof fn first_is_available(entries: [Int], frees: [Int?], quarantine: Int, plac
   claim if entries[place] <= latest {
     entries[0] <= latest and 0 <= first < frees.size and is_rested(frees[first], quarantine, now)
   }
+}
 
-  claim if entries[0] > latest {
-    every freed in frees { not is_rested(freed, quarantine, now) }
+// An entry's time has come exactly when more slots are available than there are entries before it.
+proof fn place_counts_available(
+  entries: [Int],
+  frees: [Int?],
+  quarantine: Int,
+  place: Int,
+  now: Int,
+) {
+  require is_queue(entries, frees, quarantine), 0 <= place <= frees.size, 0 <= now < 1 << 52
+
+  spec latest = now * most_slots_in_rows + last_slot
+  claim (entries[place] <= latest) == (count_rested(frees, quarantine, now) > place)
+
+  spec waiting = entries.find_where(of => of > latest) else frees.size
+  prove entries[frees.size] > latest and 0 <= waiting <= frees.size
+  prove every other in 0..=frees.size { (entries[other] <= latest) == (other < waiting) }
+  prove every slot, freed in frees {
+    is_rested(freed, quarantine, now) == (entry_of(freed, slot, quarantine) <= latest)
+      and entry_of(freed, slot, quarantine) % most_slots_in_rows == slot
   }
+
+  spec listed = range_list(0, waiting).map(other => entries[other] % most_slots_in_rows)
+  prove every other in 0..waiting { listed[other] == entries[other] % most_slots_in_rows }
+  prove every other, slot in listed {
+    0 <= slot < frees.size and entries[other] == entry_of(frees[slot], slot, quarantine)
+  }
+
+  prove every slot, freed in frees {
+    not is_rested(freed, quarantine, now) or listed.has(slot)
+  } by {
+    prove any other in 0..frees.size { entries[other] == entry_of(freed, slot, quarantine) }
+    spec own = entries.find(entry_of(freed, slot, quarantine)) else 0
+    prove if is_rested(freed, quarantine, now) { own < waiting and listed[own] == slot }
+  }
+
+  count_by_listing(
+    frees.size,
+    slot => 0 <= slot < frees.size and is_rested(frees[slot], quarantine, now),
+    listed,
+  )
+  prove count_rested(frees, quarantine, now) == waiting
 }
 
 proof fn first_queue(entries: [Int], frees: [Int?], quarantine: Int) {
