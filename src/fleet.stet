@@ -2,7 +2,7 @@
 import parallel
 import ./device { Device }
 import ./dice { Dice }
-import ./group { groups_of }
+import ./group { Group, groups_of }
 import ./plan { Plan }
 import ./rows { lanes }
 import ./schedule { usual_window }
@@ -10,6 +10,7 @@ import ./squad { Model, Squad }
 import ./streams { fits_in_rows }
 import ./totals { Totals }
 import ./window { Unsuited }
+import ./workload { Workload }
 
 // Each batch has its own totals. They hold only sums, minimums and maximums of integers, so this
 // number doesn't change the results.
@@ -17,48 +18,140 @@ const batches = 64
 
 // Returns the totals for each policy, in the plan's order.
 pub fn simulate(plan: Plan, workload: Size) -> List<Totals> {
+  claim result.size == plan.policies.size
+  claim every number, totals in result { totals.keep_to(plan.policies[number], plan.page_bytes) }
+
   var found = simulate_squads(plan, workload)
   rest = List.filled_by(found.size, number => Size(number)).filter(number => found[number] is none)
-  for place, totals in simulate_devices(plan, workload, rest) { found[rest[place]] = totals }
+  others = simulate_devices(plan, workload, rest)
+  for number in rest {
+    invariant keep_to(found, plan)
+
+    found[number] = others[number]
+  }
+
   found.map(totals => totals else panic("each policy was run one way or the other"))
 }
 
+// Totals for each of the plan's policies, or none for one that isn't being run this way.
+type Sums = List<Totals?>
+
+spec fn keep_to(sums: [Totals?], plan: Plan) -> Bool {
+  sums.size == plan.policies.size and every number, sum in sums {
+    if sum is some(totals) { totals.keep_to(plan.policies[number], plan.page_bytes) }
+  }
+}
+
 // This is the quick way. It returns none for a policy that it can't run on every squad.
-fn simulate_squads(plan: Plan, workload: Size) -> List<Totals?> {
+fn simulate_squads(plan: Plan, workload: Size) -> Sums {
+  claim keep_to(result, plan)
+
   own = plan.workloads[workload]
-  var empty = List<Totals?>.filled(plan.policies.size, none)
-  if not fits_in_rows(own) { return empty }
+  if not fits_in_rows(own) { return empty_sums(plan, own, []) }
   model = Model.new(own, plan.page_bytes)
   var groups = groups_of(plan.policies, own)
   groups.retain(group => group.suits(model))
+  empty = empty_sums(plan, own, groups.flat_map(group => group.numbers()))
   if groups.is_empty() { return empty }
-  for group in groups {
-    for number in group.policies() { empty[number] = no_totals(plan, workload, number) }
-  }
 
   dice = Dice.new(plan.seed).at(workload)
-  parallel.fold(
-    own.devices.ceil_div(lanes),
-    batches,
-    empty,
-    (edit sums, number) => {
-      squad = Squad.new(model, dice, number * lanes)
-      for group in groups {
-        policies = group.policies()
-        if sums[policies[0]] is none { continue }
-        window = usual_window(squad.callers.size)
-        found = group.run(squad, plan.hog_after.micros, window) catch Unsuited(_) { [] }
-        for place, policy in policies { add(edit sums[policy], found.get(place)) }
-      }
-    },
-    (edit sums, take batch) => {
-      for policy, edit sum in sums { add(edit sum, batch[policy]) }
-    },
-  )
+  squads = own.devices.ceil_div(lanes)
+  parts = parallel.filled_by(min(batches, squads), batch => {
+    var sums = copy empty
+    for number in batch..squads by batches {
+      invariant keep_to(sums, plan)
+
+      add_squad(edit sums, plan, groups, Squad.new(model, dice, number * lanes))
+    }
+
+    sums
+  })
+
+  join(plan, empty, parts)
 }
 
-fn no_totals(plan: Plan, workload: Size, policy: Size) -> Totals {
-  Totals.new(plan.workloads[workload], plan.policies[policy].limits(plan.page_bytes))
+fn add_squad(edit sums: Sums, plan: Plan, groups: [Group], squad: Squad) {
+  proved require squad.model.page_bytes == plan.page_bytes
+  proved require every group in groups { identical(group.policies, plan.policies[..]) }
+  claim if keep_to(old sums, plan) { keep_to(sums, plan) }
+
+  for group in groups {
+    numbers = group.numbers()
+    if sums[numbers[0]] is none { continue }
+    found = group.run(
+      squad,
+      plan.hog_after.micros,
+      usual_window(squad.callers.size),
+    ) catch Unsuited(_) {
+      for number in numbers { sums[number] = none }
+      continue
+    }
+
+    for (number, totals) in found { add(edit sums[number], totals) }
+  }
+}
+
+// This way takes any plan. It runs the policies that have these numbers.
+fn simulate_devices(plan: Plan, workload: Size, policies: [Size]) -> Sums {
+  claim keep_to(result, plan)
+
+  own = plan.workloads[workload]
+  empty = empty_sums(plan, own, policies)
+  if policies.is_empty() { return empty }
+
+  dice = Dice.new(plan.seed).at(workload)
+  parts = parallel.filled_by(min(batches, own.devices), batch => {
+    var sums = copy empty
+    for number in batch..own.devices by batches {
+      invariant keep_to(sums, plan)
+
+      add_device(edit sums, plan, Device.new(own, plan.page_bytes, dice.at(number)))
+    }
+
+    sums
+  })
+
+  join(plan, empty, parts)
+}
+
+fn add_device(edit sums: Sums, plan: Plan, device: Device) {
+  proved require device.page_bytes == plan.page_bytes
+  claim if keep_to(old sums, plan) { keep_to(sums, plan) }
+
+  for number, edit sum in sums {
+    if edit sum is some(so_far) {
+      so_far.add(Totals.of(device.run(plan.policies[number], plan.hog_after.micros)))
+    }
+  }
+}
+
+fn empty_sums(plan: Plan, workload: Workload, policies: [Size]) -> Sums {
+  claim keep_to(result, plan)
+
+  var sums = List<Totals?>.filled(plan.policies.size, none)
+  for number in policies {
+    sums[number] = Totals.new(workload, plan.policies[number].limits(plan.page_bytes))
+  }
+
+  sums
+}
+
+fn join(plan: Plan, take empty: Sums, parts: [Sums]) -> Sums {
+  proved require keep_to(empty, plan), every batch in parts { keep_to(batch, plan) }
+  claim keep_to(result, plan)
+
+  var sums = empty
+  for batch in parts {
+    invariant keep_to(sums, plan)
+
+    for number in 0..plan.policies.size {
+      invariant keep_to(sums, plan)
+
+      add(edit sums[number], batch[number])
+    }
+  }
+
+  sums
 }
 
 fn add(edit sum: Totals?, more: read Totals?) {
@@ -68,25 +161,4 @@ fn add(edit sum: Totals?, more: read Totals?) {
   }
 
   if edit sum is some(so_far) { so_far.add(totals) }
-}
-
-// This way takes any plan. It returns the totals for each of these policies.
-fn simulate_devices(plan: Plan, workload: Size, policies: [Size]) -> List<Totals> {
-  if policies.is_empty() { return [] }
-  own = plan.workloads[workload]
-  dice = Dice.new(plan.seed).at(workload)
-  parallel.fold(
-    own.devices,
-    batches,
-    policies.map(policy => no_totals(plan, workload, policy)),
-    (edit sums, number) => {
-      device = Device.new(own, plan.page_bytes, dice.at(number))
-      for place, edit sum in sums {
-        sum.add(Totals.of(device.run(plan.policies[policies[place]], plan.hog_after.micros)))
-      }
-    },
-    (edit sums, take batch) => {
-      for place, edit sum in sums { sum.add(batch[place]) }
-    },
-  )
 }

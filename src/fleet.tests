@@ -1,7 +1,7 @@
 import ./outcomes { Outcomes }
 import ./policy { Policy }
 import ./ranges { Amounts, Time, Times }
-import ./workload { Bug, Site, Workload }
+import ./workload { Bug, Site }
 
 const site = Site {
   name: "site",
@@ -80,7 +80,7 @@ test "with slots to spare, catches are as common as probability says" {
 fn ran_in_squads(workload: Workload, policies: List<Policy>) -> List<Bool> {
   plan = Plan { ..plan_of(policies), workloads: [workload] }
   numbers = List.filled_by(policies.size, number => Size(number))
-  expect simulate(plan, 0) == simulate_devices(plan, 0, numbers)
+  expect simulate(plan, 0) == simulate_devices(plan, 0, numbers).filter_map(totals => totals)
   simulate_squads(plan, 0).map(totals => totals is not none)
 }
 

@@ -10,28 +10,56 @@ import ./trial { Trial }
 import ./window { Openings }
 import ./workload { Workload }
 
-pub type Group { samplers: List<Samplers>, setups: List<Setup> }
+pub type Group {
+  pub readonly policies: [Policy],  // all of the plan's
+  samplers: List<Samplers>,
+  setups: List<Setup>,
+}
+  claim every setup in @setups { setup.stands_for(@policies) }
 
 // Policies that differ at most in their edge, as the first of them, and each one's number and edge.
 type Setup { first: Policy, numbers: List<Size>, edges: List<EdgeChoice> }
+
+spec fn Setup.stands_for(self, policies: [Policy]) -> Bool {
+  @edges.size == @numbers.size and every place, number in @numbers {
+    number < policies.size
+      and policies[number].slots == @first.slots
+      and policies[number].quarantine == @first.quarantine
+      and policies[number].unseen_reserve == @first.unseen_reserve
+      and policies[number].edge == @edges[place]
+  }
+}
 
 pub fn can_run_in_squads(policy: Policy) -> Bool { policy.slots <= most_slots_in_rows }
 
 // Leaves out the policies that squads can't run.
 pub fn groups_of(policies: [Policy], workload: Workload) -> List<Group> {
+  claim every group in result { identical(group.policies, policies) }
+
   numbers = List
     .filled_by(policies.size, number => Size(number))
     .filter(number => can_run_in_squads(policies[number]))
-  numbers.group_by(number => sample_settings(policies[number])).map((_, members) => {
+  var groups = List<Group>()
+  for _, members in numbers.group_by(number => sample_settings(policies[number])) {
     first = policies[members[0]]
-    Group {
+    groups.push(Group {
+      policies,
       samplers: workload.sites.map(site => Samplers.new(first.sampling, first.unseen_boost, site)),
-      setups: members.group_by(number => pool_settings(policies[number])).map((_, alike) => Setup {
-        first: policies[alike[0]],
-        numbers: alike,
-        edges: alike.map(number => policies[number].edge),
-      }),
-    }
+      setups: setups_of(policies, members),
+    })
+  }
+
+  groups
+}
+
+fn setups_of(policies: [Policy], members: [Size]) -> List<Setup> {
+  require members.all(number => number < policies.size)
+  claim every setup in result { setup.stands_for(policies) }
+
+  members.group_by(number => pool_settings(policies[number])).map((_, alike) => Setup {
+    first: policies[alike[0]],
+    numbers: alike,
+    edges: alike.map(number => policies[number].edge),
   })
 }
 
@@ -48,24 +76,57 @@ fn pool_settings(policy: Policy) -> (Int, Int, Int) {
 pub fn Group.suits(self, model: Model) -> Bool { suits_squads(model, @samplers) }
 
 // Returns the numbers of the group's policies.
-pub fn Group.policies(self) -> List<Size> { @setups.flat_map(setup => copy setup.numbers) }
+pub fn Group.numbers(self) -> List<Size> { @setups.flat_map(setup => copy setup.numbers) }
 
-// Returns the squad's totals for each of `policies()`. `window` is how many samples to sort at
-// once.
-pub fn Group.run(self, squad: Squad, hog_after: Micros, window: Size) -> List<Totals> {
+// Returns each policy's number, and the squad's totals under it. `window` is how many samples to
+// sort at once.
+pub fn Group.run(self, squad: Squad, hog_after: Micros, window: Size) -> List<(Size, Totals)> {
+  claim if succeeds { @are_kept(result, squad) }
+
   var schedule = Schedule.new(squad, @samplers, window)
   var trials = List<Trial>()
-  for setup in @setups {
-    trials.push(Trial.new(squad, setup.first, setup.edges, hog_after))
+  for place in 0..@setups.size {
+    invariant trials.size == place and @are_tried(trials, squad)
+
+    trials.push(Trial.new(squad, @setups[place].first, @setups[place].edges, hog_after))
   }
 
   while schedule.next_window(@openings(trials, squad.model.end)) {
-    for edit trial in trials { trial.play(edit schedule) }
+    invariant trials.size == @setups.size and @are_tried(trials, squad)
+
+    for edit trial in trials {
+      invariant @are_tried(trials, squad)
+
+      trial.play(edit schedule)
+    }
   }
 
-  var totals = List<Totals>()
-  for edit trial in trials { totals.append(trial.finish(schedule.refusals())) }
-  totals
+  var found = List<(Size, Totals)>()
+  for place, edit trial in trials {
+    invariant @are_tried(trials, squad) and @are_kept(found, squad)
+
+    for choice, totals in trial.finish(schedule.refusals()) {
+      invariant @are_kept(found, squad)
+
+      found.push((@setups[place].numbers[choice], totals))
+    }
+  }
+
+  found
+}
+
+// Each trial runs this squad under its own setup's policy.
+spec fn Group.are_tried(self, trials: [Trial], squad: Squad) -> Bool {
+  trials.size <= @setups.size and every place, trial in trials {
+    identical(trial.squad, squad) and identical(trial.policy, @setups[place].first)
+  }
+}
+
+// Each of these totals keeps to the policy whose number it has.
+pub spec fn Group.are_kept(self, found: [(Size, Totals)], squad: Squad) -> Bool {
+  every (number, totals) in found {
+    number < @policies.size and totals.keep_to(@policies[number], squad.model.page_bytes)
+  }
 }
 
 // A sample is needed if any trial might give it a slot. Without a boost, the schedule isn't told

@@ -38,11 +38,11 @@ fn compare(
   squad = Squad.new(model, dice, 0)
   var agreed = List<Totals>()
   for group in groups_of(policies, workload) {
-    for place, totals in group.run(squad, 20, window) {
-      policy = policies[group.policies()[place]]
+    for (number, totals) in group.run(squad, 20, window) {
+      policy = policies[number]
       var expected = Totals.new(workload, policy.limits(page_bytes))
-      for number in 0..workload.devices {
-        device = Device.new(workload, page_bytes, dice.at(number))
+      for lane in 0..workload.devices {
+        device = Device.new(workload, page_bytes, dice.at(lane))
         expected.add(Totals.of(device.run(policy, 20)))
       }
 

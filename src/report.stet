@@ -50,11 +50,17 @@ pub Report is Json { writes_null = true }
 pub BugReport is Json { writes_null = true }
 
 pub fn Report.of(plan: Plan) -> Report {
+  claim keep_the_rules(result.policies, plan)
+
   var policies =
     plan.policies.map(policy => PolicyReport { name: policy.name, slots: policy.slots })
   fleet_micros = plan.workloads.sum(workload => device_micros(workload))
   for index, workload in plan.workloads {
+    invariant keep_the_rules(policies, plan)
+
     for policy, totals in fleet.simulate(plan, index) {
+      invariant keep_the_rules(policies, plan)
+
       policies[policy].add(workload, totals, fleet_micros)
     }
   }
@@ -69,12 +75,29 @@ pub fn Report.of(plan: Plan) -> Report {
   }
 }
 
+// Each policy is within its budget, and each bug's catches and misses add up to its occurrences.
+pub spec fn keep_the_rules(reports: [PolicyReport], plan: Plan) -> Bool {
+  reports.size == plan.policies.size and every number, report in reports {
+    report.name == plan.policies[number].name
+      and report.slots == plan.policies[number].slots
+      and report.most_slots_used <= report.slots
+      and add_up(report.bugs)
+  }
+}
+
+spec fn add_up(bugs: [BugReport]) -> Bool {
+  every bug in bugs { bug.caught + bug.missed == bug.planted }
+}
+
 // Returns how long a workload's devices run for, all added together.
 fn device_micros(workload: Workload) -> F64 {
   F64(workload.devices) * F64(workload.duration.micros)
 }
 
 fn PolicyReport.add(edit self, workload: Workload, totals: Totals, fleet_micros: F64) {
+  claim @most_slots_used == max(old @most_slots_used, totals.most_slots_used)
+  claim if add_up(old @bugs) { add_up(@bugs) }
+
   @most_slots_used = max(@most_slots_used, totals.most_slots_used)
   @sampled += totals.sampled
   @guarded += totals.guarded
