@@ -83,6 +83,8 @@ fn Event.is_before(self, other: Event) -> Bool {
     < (other.time, other.action is not :free, other.block.slot)
 }
 
+fn put_off(edit events: Heap<Event>, event: Event) { events.push(event, Event.is_before) }
+
 type Run {
   device: read Device,
   policy: read Policy,
@@ -136,7 +138,18 @@ fn Run.next_sample(edit self, caller: Size, start: Amount) -> Sample? {
 
 // Does all that's due by this time.
 fn Run.advance(edit self, time: Micros) {
+  // Each access is one that was put off, and is made at its own time.
+  claim before judge(_, pool, block, offset, _) {
+    offset == 0 and pool.now <= time and any event in (old @events).items() {
+      event.action is not :free and event.block == block and event.time == pool.now
+    }
+  }
+
+  claim @pool.now == time
+
   while @events.peek() is some(first) and first.time <= time {
+    invariant every event in @events.items() { (old @events).items().has(event) }
+
     event = copy first
     @events.pop(Event.is_before)
     @pool.advance(event.time)
@@ -152,6 +165,12 @@ fn Run.advance(edit self, time: Micros) {
 
 // Tries to guard a sampled allocation, and plays out its bugs.
 fn Run.place(edit self, sample: Sample) {
+  claim before Run.play_bugs(_, _, block, freed) {
+    last Run.guard returned some(block)
+      and last Stream.lifetime(index: sample.index) returned lifetime
+      and freed == sample.time + lifetime
+  }
+
   Caller { site, stream, .. } = @device.callers[sample.caller]
   @sites[site].tally.sampled += 1
   size = stream.size(sample.index)
@@ -164,7 +183,7 @@ fn Run.place(edit self, sample: Sample) {
   end = @device.workload.duration.micros
   freed = sample.time + stream.lifetime(sample.index)
   if freed < end {
-    @events.push(Event { time: freed, block, action: :free }, Event.is_before)
+    put_off(edit @events, Event { time: freed, block, action: :free })
   }
 
   held = min(freed, end) - sample.time
@@ -175,14 +194,36 @@ fn Run.place(edit self, sample: Sample) {
     hogs.slot_micros += held
   }
 
+  @play_bugs(sample, block, freed)
+}
+
+// Plays out the bugs of a block that has just been guarded.
+fn Run.play_bugs(edit self, sample: Sample, block: Block, freed: Int) {
+  // An overflow or an underflow is made at once.
+  claim before judge(_, pool, own, offset, _) {
+    identical(pool, old @pool)
+      and own == block
+      and last Stream.occurrence(index: sample.index) returned some(:stray(offset))
+  }
+
+  // A use after free is put off until its delay after the free.
+  claim before put_off(_, event) {
+    event.block == block
+      and last Stream.occurrence(index: sample.index) returned some(:late(delay))
+      and event.time == freed + delay
+  }
+
+  Caller { site, stream, .. } = @device.callers[sample.caller]
+  end = @device.workload.duration.micros
   for bug, edit ledger in @sites[site].bugs {
     match stream.occurrence(bug, sample.index) else continue {
       :stray(offset) => judge(edit ledger, @pool, block, offset, :short_of_guard)
       :late(delay) if freed + delay >= end => ledger.record_misses(:run_ended, 1)
-      :late(delay) => {
-        event = Event { time: freed + delay, block, action: :use_after_free(site, bug) }
-        @events.push(event, Event.is_before)
-      }
+      :late(delay) => put_off(edit @events, Event {
+        time: freed + delay,
+        block,
+        action: :use_after_free(site, bug),
+      })
     }
   }
 }
@@ -191,6 +232,11 @@ fn Run.guard(edit self, sample: Sample, size: Int) -> Block? {
   // A block gets a slot if one is available, but only an unseen site may dip into the reserve.
   spec kept = if (old @guarded)[sample.caller] == 0 { 0 } else { (old @policy).unseen_reserve }
   claim (result is not none) == ((old @pool).available() > kept)
+  claim if result is some(block) {
+    spec alignment = @device.callers[sample.caller].stream.site.alignment
+    block.is_placed(@device.page_bytes, size, alignment, :left)
+      or block.is_placed(@device.page_bytes, size, alignment, :right)
+  }
 
   spare = if @is_seen(sample.caller) { @policy.unseen_reserve } else { 0 }
   if not @pool.has_room(spare) { return none }
@@ -211,10 +257,7 @@ fn Run.refuse(edit self, sample: Sample, reason: Miss) {
 
 // Makes a bug's access, and gives its verdict.
 fn judge(edit ledger: Ledger, pool: Pool, block: Block, offset: Int, in_own_slot: Miss) {
-  claim ledger.caught()
-    == (old ledger).caught() + Int(
-      pool.is_in_guard(block.address + offset) or pool.is_in_freed_slot(block.address + offset)
-    )
+  claim ledger.has_gained(old ledger, 1, pool.traps(block.address + offset))
 
   ledger.record_touch(pool.touch(block.address + offset), block.slot, in_own_slot, pool.now)
 }

@@ -4,10 +4,13 @@
 import cli
 import io
 import system
+import ./device
+import ./outcomes
 import ./plan
 import ./pool { Budget }
 import ./report { Report }
 import ./tables
+import ./trial
 import ./workload { Count }
 
 // Simulates a fleet that puts sampled allocations against guard pages, and compares how quickly
@@ -21,6 +24,9 @@ data Options {
 }
 
 Options is cli.Cli { plan as "PLAN" }
+
+// Nothing is counted as caught, except by the two functions that are proved to judge an access.
+claim never uses outcomes.Ledger.record_catch except [device.judge, trial.judge]
 
 fn main() -> u8 {
   options = cli.read<Options>("guardplan") catch e { return cli.report(e) }

@@ -23,15 +23,24 @@ pub type Ledger {
 }
 
 pub fn Ledger.new() -> Ledger {
-  claim result.caught() == 0
+  claim result.catches() == 0 and result.verdicts() == 0
 
   Ledger {}
 }
 
-pub fn Ledger.caught(self) -> Int { @at_guard + @in_freed_slot }
+fn Ledger.caught(self) -> Int { @at_guard + @in_freed_slot }
 
-pub fn Ledger.record_catch(edit self, fault: Fault, time: Micros) {
-  claim @caught() == (old self).caught() + 1
+pub spec fn Ledger.catches(self) -> Int { @at_guard + @in_freed_slot }
+
+pub spec fn Ledger.verdicts(self) -> Int { @catches() + @misses.sum() }
+
+// Since `before`, it has had this many verdicts, and one of them was a catch or none was.
+pub spec fn Ledger.has_gained(self, before: Ledger, verdicts: Int, is_caught: Bool) -> Bool {
+  @verdicts() == before.verdicts() + verdicts and @catches() == before.catches() + Int(is_caught)
+}
+
+fn Ledger.record_catch(edit self, fault: Fault, time: Micros) {
+  claim @has_gained(old self, 1, true)
 
   match fault.page {
     :guard => @at_guard += 1
@@ -42,7 +51,7 @@ pub fn Ledger.record_catch(edit self, fault: Fault, time: Micros) {
 }
 
 pub fn Ledger.record_misses(edit self, reason: Miss, count: Total) {
-  claim @caught() == (old self).caught()
+  claim @has_gained(old self, count, false)
 
   @misses[Int(reason)] += count
 }
@@ -56,7 +65,7 @@ pub fn Ledger.record_touch(
   in_own_slot: Miss,
   time: Micros,
 ) {
-  claim @caught() == (old self).caught() + Int(touch is :faults(_))
+  claim @has_gained(old self, 1, touch is :faults(_))
 
   match touch {
     :faults(fault) => @record_catch(fault, time)
@@ -67,7 +76,7 @@ pub fn Ledger.record_touch(
 
 // `planted` comes from the workload, and not from the simulation whose verdicts it checks.
 pub fn Ledger.close(self, planted: Total) -> Outcomes {
-  claim result.planted == planted and result.caught() == @caught()
+  claim result.planted == planted and result.caught() == @catches() and @verdicts() == planted
 
   if @caught() + @misses.sum() != planted { panic("each occurrence gets exactly one verdict") }
   Outcomes {

@@ -47,7 +47,7 @@ pub fn Block.new(
 }
 
 // The block is aligned and inside its slot, and as near to its guard as that allows.
-spec fn Block.is_placed(
+pub spec fn Block.is_placed(
   self,
   page_bytes: Int,
   size: Int,
@@ -177,7 +177,7 @@ pub fn Pool.free(edit self, slot: Size) {
 
 // Says what happens when the program reads or writes the byte at this address.
 pub fn Pool.touch(self, address: Int) -> Touch {
-  claim (result is :faults(_)) == (@is_in_guard(address) or @is_in_freed_slot(address))
+  claim (result is :faults(_)) == @traps(address)
 
   touch_pages(@page_bytes, @budget, address, slot => @slots.get(slot))
 }
@@ -220,11 +220,17 @@ spec fn is_in_page(page_bytes: Int, address: Int, page: Int) -> Bool {
   page * page_bytes <= address < (page + 1) * page_bytes
 }
 
-pub spec fn Pool.is_in_guard(self, address: Int) -> Bool {
+pub spec fn Pool.traps(self, address: Int) -> Bool {
+  opaque
+
+  @is_in_guard(address) or @is_in_freed_slot(address)
+}
+
+spec fn Pool.is_in_guard(self, address: Int) -> Bool {
   any guard in 0..=@budget { is_in_page(@page_bytes, address, 2 * guard) }
 }
 
-pub spec fn Pool.is_in_freed_slot(self, address: Int) -> Bool {
+spec fn Pool.is_in_freed_slot(self, address: Int) -> Bool {
   any slot, state in @slots {
     state is :freed(_) and is_in_page(@page_bytes, address, 2 * slot + 1)
   }

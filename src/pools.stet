@@ -279,7 +279,7 @@ pub fn Pools.slots_used(self, lane: Lane) -> Size {
 // Says what happens when a device's program touches this address at `now`.
 pub fn Pools.touch(self, lane: Lane, address: Int, now: Micros) -> Touch {
   require now >= @now[lane]
-  claim (result is :faults(_)) == (@is_in_guard(address) or @is_in_freed_slot(lane, address, now))
+  claim (result is :faults(_)) == @traps(lane, address, now)
 
   touch_pages(@page_bytes, @budget, address, slot => @state(lane, slot, now))
 }
@@ -298,12 +298,12 @@ fn Pools.state(self, lane: Lane, slot: Size, now: Micros) -> Slot? {
 }
 
 // When the slot's latest block is freed, or none if it has had no block.
-pub spec fn Pools.freed_at(self, lane: Lane, slot: Int) -> Int? {
+spec fn Pools.freed_at(self, lane: Lane, slot: Int) -> Int? {
   if 0 <= slot < @budget { @frees[lane][slot] } else { none }
 }
 
 // The slot is within the budget, and has never been used or was freed a whole quarantine ago.
-pub spec fn Pools.is_available(self, lane: Lane, slot: Int, now: Int) -> Bool {
+spec fn Pools.is_available(self, lane: Lane, slot: Int, now: Int) -> Bool {
   0 <= slot < @budget and is_rested(@freed_at(lane, slot), @quarantine, now)
 }
 
@@ -321,11 +321,17 @@ spec fn is_rested(freed: Int?, quarantine: Int, now: Int) -> Bool {
   if freed is some(at) { at + quarantine <= now } else { true }
 }
 
-pub spec fn Pools.is_in_guard(self, address: Int) -> Bool {
+pub spec fn Pools.traps(self, lane: Lane, address: Int, now: Int) -> Bool {
+  opaque
+
+  @is_in_guard(address) or @is_in_freed_slot(lane, address, now)
+}
+
+spec fn Pools.is_in_guard(self, address: Int) -> Bool {
   any guard in 0..=@budget { is_in_page(@page_bytes, address, 2 * guard) }
 }
 
-pub spec fn Pools.is_in_freed_slot(self, lane: Lane, address: Int, now: Int) -> Bool {
+spec fn Pools.is_in_freed_slot(self, lane: Lane, address: Int, now: Int) -> Bool {
   any slot in 0..@budget {
     @freed_at(lane, slot) is some(at)
       and at <= now

@@ -3,12 +3,13 @@
 import ./chains { Refusals }
 import ./outcomes { Ledger, Miss, Outcomes, Total }
 import ./policy { EdgeChoice, Policy }
-import ./pool { Block, Micros, Pools }
+import ./pool { Block, Edge, Micros, Pools }
 import ./rows { Lane, Mask, Row, Small, every_lane, for_each_lane, has_lane, lanes, lanes_where }
 import ./schedule { Samples, Schedule }
 import ./squad { Squad }
 import ./tally { Hogs }
 import ./totals { Totals }
+import ./workload { Stream }
 
 pub type Trial {
   pub readonly squad: read Squad,
@@ -30,6 +31,7 @@ pub type Trial {
   claim @policy.asks_for(@pools.limits(), @squad.model.page_bytes)
   claim @pools.reserve == min(@policy.unseen_reserve, @policy.slots)
   claim @totals.limits == @pools.limits() and @totals.most_slots_used <= @policy.slots
+  claim @late_uses.size == lanes
 
 // One bug on one device. `sampled` counts its occurrences, and each edge has its own verdicts.
 type BugTrial { sampled: Total = 0, ledgers: List<Ledger> }
@@ -70,6 +72,14 @@ pub fn Trial.new(
 
 // Offers the pools each sample in the schedule's window.
 pub simd fn Trial.play(edit self, edit schedule: Schedule) {
+  // A bug's block is in the slot that the allocator has just given it, or else was refused one.
+  claim before Trial.play_bugs(_, lane, _, fate) {
+    last Pools.allocate returned grants and match fate {
+      :guarded(slot) => has_lane(grants.granted, lane) and slot == grants.slots[lane]
+      :refused(_) => not has_lane(grants.granted, lane)
+    }
+  }
+
   var step = 0
   while step < schedule.step_count {
     Samples { present, suspects, boosted, too_large, time, freed } = schedule.samples(step)
@@ -132,50 +142,127 @@ fn Trial.add_hog(edit self, caller: Size, time: Small, freed: Small) {
 
 // Plays out the bugs of a sample that has just been given a slot, or refused one.
 fn Trial.play_bugs(edit self, lane: Lane, allocation: Allocation, fate: Fate) {
+  // An overflow or an underflow is made as its block is allocated, in the slot that the block got.
+  claim before judge(_, pools, own_lane, block, offset, time, _) {
+    identical(pools, old @pools)
+      and own_lane == lane
+      and time == allocation.time
+      and fate == :guarded(block.slot)
+      and last Trial.block(index: allocation.index) returned block
+      and last Stream.occurrence(index: allocation.index) returned some(:stray(offset))
+  }
+
+  // A use after free is put off until its delay after the free.
+  claim before Trial.put_off(_, own_lane, late) {
+    own_lane == lane
+      and fate == :guarded(late.block.slot)
+      and (last Trial.block(index: allocation.index) returned placed and placed == late.block)
+      and (last Stream.occurrence(index: allocation.index) returned some(:late(delay))
+        and late.time == allocation.freed + delay)
+  }
+
+  // An occurrence is only missed without an access if it has no slot, or the run ends first.
+  claim before BugTrial.miss(_, reason) {
+    fate == :refused(reason)
+      or (reason is :run_ended
+        and last Stream.occurrence(index: allocation.index) returned some(:late(delay))
+        and allocation.freed + delay >= (old @squad).model.end)
+  }
+
   Allocation { caller, index, time, freed } = allocation
   site = @squad.model.sites[@squad.callers[caller].site]
   stream = @squad.stream(caller, lane)
+  if time != stream.time(index) or freed != min(time + stream.lifetime(index), @squad.model.end) {
+    panic("a sample has the times that its workload gives it")
+  }
+
   for number in 0..stream.site.bugs.size {
     occurrence = stream.occurrence(number, index) else continue
     bug = (site.first_bug + number) * lanes + lane
     @bugs[bug].sampled += 1
     if fate is :refused(reason) { @bugs[bug].miss(reason) }
-    :guarded(own_slot) = fate else continue
+    :guarded(slot) = fate else continue
 
-    (page_bytes, size, alignment) = (@pools.page_bytes, stream.size(index), stream.site.alignment)
     match occurrence {
-      :stray(offset) => for choice, edit ledger in @bugs[bug].ledgers {
-        earlier = if @alternates { Int(@odd[caller][lane]) } else { 0 }
-        edge = @edges[choice].pick(earlier, @squad.edge_dice(caller, lane).at(index))
-        block = Block.new(page_bytes, own_slot, size, alignment, edge)
-        touch = @pools.touch(lane, block.address + offset, time)
-        ledger.record_touch(touch, own_slot, :short_of_guard, time)
+      :stray(offset) => for choice in 0..@edges.size {
+        block = @block(stream, index, slot, @edge(choice, lane, allocation))
+        judge(edit @bugs[bug].ledgers[choice], @pools, lane, block, offset, time, :short_of_guard)
       }
       :late(delay) if freed + delay >= @squad.model.end => @bugs[bug].miss(:run_ended)
-      :late(delay) => {
-        block = Block.new(page_bytes, own_slot, size, alignment, :left)
-        @late_uses[lane].push(LateUse { time: freed + delay, block, bug }, LateUse.is_before)
-        @next_late_use[lane] = min(@next_late_use[lane], freed + delay)
-      }
+      :late(delay) => @put_off(lane, LateUse {
+        time: freed + delay,
+        block: @block(stream, index, slot, :left),
+        bug,
+      })
     }
   }
 }
 
+fn Trial.edge(self, choice: Size, lane: Lane, allocation: Allocation) -> Edge {
+  earlier = if @alternates { Int(@odd[allocation.caller][lane]) } else { 0 }
+  @edges[choice].pick(earlier, @squad.edge_dice(allocation.caller, lane).at(allocation.index))
+}
+
+fn Trial.block(self, stream: Stream, index: Small, slot: Small, edge: Edge) -> Block {
+  claim result.slot == slot
+  claim result.is_placed(@squad.model.page_bytes, stream.size(index), stream.site.alignment, edge)
+
+  Block.new(@pools.page_bytes, slot, stream.size(index), stream.site.alignment, edge)
+}
+
+fn Trial.put_off(edit self, lane: Lane, late: LateUse) {
+  @late_uses[lane].push(late, LateUse.is_before)
+  @next_late_use[lane] = min(@next_late_use[lane], late.time)
+}
+
 fn BugTrial.miss(edit self, reason: Miss) {
+  claim every choice, ledger in @ledgers { ledger.has_gained((old @ledgers)[choice], 1, false) }
+
   for edit ledger in @ledgers { ledger.record_misses(reason, 1) }
 }
 
 // Makes each of a device's uses after free that's due by this time.
 fn Trial.use_after_free(edit self, lane: Lane, now: Small) {
+  // Each access is one that was put off, and is made at its own time.
+  claim before judge(_, pools, own_lane, block, offset, time, _) {
+    identical(pools, old @pools)
+      and own_lane == lane
+      and offset == 0
+      and time <= now
+      and any late in (old @late_uses)[lane].items() { late.block == block and late.time == time }
+  }
+
   while @late_uses[lane].peek() is some(first) and first.time <= now {
+    invariant every late in @late_uses[lane].items() { (old @late_uses)[lane].items().has(late) }
+
     LateUse { time, block, bug } = copy first
     @late_uses[lane].pop(LateUse.is_before)
     for edit ledger in @bugs[bug].ledgers {
-      ledger.record_touch(@pools.touch(lane, block.address, time), block.slot, :slot_reused, time)
+      judge(edit ledger, @pools, lane, block, 0, time, :slot_reused)
     }
   }
 
   @next_late_use[lane] = @late_uses[lane].peek()?.time else @squad.model.end
+}
+
+// Makes a bug's access, and gives its verdict.
+fn judge(
+  edit ledger: Ledger,
+  pools: Pools,
+  lane: Lane,
+  block: Block,
+  offset: Int,
+  time: Small,
+  in_own_slot: Miss,
+) {
+  claim ledger.has_gained(old ledger, 1, pools.traps(lane, block.address + offset, time))
+
+  ledger.record_touch(
+    pools.touch(lane, block.address + offset, time),
+    block.slot,
+    in_own_slot,
+    time,
+  )
 }
 
 // Returns the squad's totals for each edge.

@@ -35,6 +35,16 @@ pub type Access = overflow(Bytes) | underflow(Bytes) | use_after_free(Times)
 // One occurrence's access. An offset is from the block's first byte.
 pub type Occurrence = stray(offset: Int) | late(delay: Micros)
 
+// The occurrence is one that the plan describes, for a block of this size.
+spec fn Access.allows(self, size: Int, occurrence: Occurrence) -> Bool {
+  match self {
+    :overflow(bytes) =>
+      occurrence is :stray(offset) and bytes.low <= offset - (size - 1) <= bytes.high
+    :underflow(bytes) => occurrence is :stray(offset) and bytes.low <= -offset <= bytes.high
+    :use_after_free(delays) => occurrence is :late(delay) and delays.low <= delay <= delays.high
+  }
+}
+
 fn Site.is_within(self, duration: Time) -> Bool {
   during = @during else return true
   during.low < duration.micros and during.high <= duration.micros
@@ -85,6 +95,11 @@ pub fn Stream.lifetime(self, index: Amount) -> Positive {
 
 // Returns what one of the site's bugs does to this allocation, if it occurs there.
 pub fn Stream.occurrence(self, bug: Size, index: Amount) -> Occurrence? {
+  claim if result is some(found) { @site.bugs[bug].access.allows(@size(index), found) }
+
+  // No access to a block's own bytes is taken for an overflow or an underflow.
+  claim if result is some(:stray(offset)) { offset < 0 or offset >= @size(index) }
+
   if @place_in_run(bug, index) != index % @site.bugs[bug].one_in { return none }
   dice = @bugs.at(2 * bug + 1).at(index)
   match @site.bugs[bug].access {
