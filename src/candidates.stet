@@ -1,5 +1,5 @@
 // The step that every walk along a caller's chains is made of.
-import ./rows { Mask, Row, every_lane, lanes_where }
+import ./rows { Mask, Row, every_lane, has_lane, lanes, lanes_where }
 import ./samplers { Samplers }
 import ./squad { Callers, SiteModel }
 
@@ -16,6 +16,10 @@ pub inline fn examine(
   boosted: Mask,
   due: Mask,
 ) -> Examined {
+  claim every lane in 0..lanes {
+    if callers.has_bug(site, lane, index[lane]) { has_lane(result.doubts, lane) }
+  }
+
   (streams, dice) = (callers.streams, callers.sampling_dice)
   (next, gap_doubts) = samplers.following(dice, index, streams.count, boosted, due)
   var doubts = gap_doubts, kept = every_lane, too_large: Mask = 0
@@ -26,6 +30,14 @@ pub inline fn examine(
     too_large = lanes_where(lane => sizes[lane] > site.page_bytes)
   }
 
-  if site.has_bugs { doubts |= streams.suspects(site.shape, index) }
+  doubts |= streams.suspects(site.shape, index)
   Examined { next, kept, too_large, doubts }
+}
+
+// This does nothing, but a walk has to prove it of the lanes that it doesn't leave to the exact
+// code.
+pub inline fn have_no_bugs(callers: Callers, site: SiteModel, index: Row, passed: Mask) {
+  proved require every lane in 0..lanes {
+    not (has_lane(passed, lane) and callers.has_bug(site, lane, index[lane]))
+  }
 }

@@ -3,7 +3,7 @@
 // A caller's candidates are a chain, in which each is drawn from the one before. Every chain takes
 // one step, again and again, until all have left the window. A sample that can't get a slot,
 // whatever happens in the window, is only counted.
-import ./candidates { Examined, examine }
+import ./candidates { Examined, examine, have_no_bugs }
 import ./leap { Chain, shortest_leap }
 import ./outcomes { Total }
 import ./rows { Lane, Mask, Row, Small, every_lane, for_each_lane, has_lane, lanes, lanes_where }
@@ -126,6 +126,7 @@ inline fn Chains.step(edit self, count: Size, window: Window) {
       unsure += 1
     }
 
+    have_no_bugs(own, site, index, moving)
     too_early = lanes_where(lane => time[lane] < window.opening(lane, has_lane(boosted, lane)))
     refused = moving & kept & (too_early | (too_large & ~boosted))
     listed = moving & kept & ~refused

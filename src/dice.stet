@@ -35,6 +35,34 @@ pub inline fn Dice.split_fraction(self) -> (F64, Int) {
 // Returns the share of its limit that `below` picks, to within 2^-52.
 pub inline fn Dice.below_one(self) -> F64 { F64.from_bits((@bits >> 12) | F64(1).bits()) - 1.0 }
 
+// A limit for `below`, and about how many of all dice give each number below it.
+pub type Odds { pub readonly limit: Int where 1 <= it <= 1 << 60, pub readonly width: u64 }
+  claim @width == u64.max_value() / u64(@limit)
+
+pub fn Odds.new(limit: Int) -> Odds { Odds { limit, width: u64.max_value() / u64(limit) } }
+
+// A test that vectors can make. It's true if `below` gives this number, and seldom otherwise.
+pub inline fn Dice.may_give(self, odds: Odds, number: u64) -> Bool {
+  claim if @below(odds.limit) == number { result }
+
+  proof share_has_its_dice(Int(@bits), odds.limit, Int(odds.width), Int(number))
+  @bits -% number *% odds.width <= odds.width +% number
+}
+
+proof fn share_has_its_dice(bits: Int, limit: Int, width: Int, number: Int) {
+  require 0 <= bits < 1 << 64, 1 <= limit <= 1 << 60, width == ((1 << 64) - 1) / limit
+  claim if number == bits * limit / (1 << 64) {
+    0 <= number * width <= bits and bits - number * width <= width + number < 1 << 64
+  }
+
+  if number == bits * limit / (1 << 64) {
+    prove width * limit < 1 << 64 <= (width + 1) * limit
+    prove number * width * limit <= bits * limit
+    prove bits * limit < (number + 1) * (width + 1) * limit
+    prove bits < (number + 1) * (width + 1)
+  }
+}
+
 // Dice for each lane. The compiler loads these as one vector, which it doesn't for `[Dice; lanes]`.
 pub type DiceRow { bits: [u64; lanes] }
 

@@ -4,7 +4,7 @@
 // are the same from there on, and where samples are dense, any two soon do. So the run is cut into
 // pieces, and each piece's chain starts from a guess a little before it. If each piece then begins
 // where the one before it ends, the guesses were right.
-import ./candidates { Examined, examine }
+import ./candidates { Examined, examine, have_no_bugs }
 import ./outcomes { Total }
 import ./policy { Sampler }
 import ./rows { Mask, Row, Small, every_lane, for_each_lane, lanes, lanes_where }
@@ -72,8 +72,10 @@ simd fn Chain.walk(self, edit rows: [Pieces]) -> Leap {
       goes_on |= due != 0
       Examined { next, kept, too_large, doubts } =
         examine(@callers, @site, @samplers, index, boosted, due)
-      leap.sampled += (due & kept & ~doubts).count_ones()
-      leap.too_large += (due & kept & ~doubts & too_large).count_ones()
+      sure = due & ~doubts
+      have_no_bugs(@callers, @site, index, sure)
+      leap.sampled += (sure & kept).count_ones()
+      leap.too_large += (sure & kept & too_large).count_ones()
 
       var moved: Row = [0; lanes]
       for lane in 0..lanes {
@@ -81,8 +83,8 @@ simd fn Chain.walk(self, edit rows: [Pieces]) -> Leap {
       }
 
       pieces.index = moved
-      if due & doubts != 0 {
-        @step_exactly(edit pieces, index, due & doubts, edit leap.unsure)
+      if sure != due {
+        @step_exactly(edit pieces, index, due & ~sure, edit leap.unsure)
       }
     }
   }

@@ -24,7 +24,6 @@ pub data SiteModel {
   period: Size,
   first_bug: Size,
   page_bytes: PageBytes,
-  has_bugs: Bool,
   may_be_too_large: Bool,
 }
 
@@ -43,7 +42,6 @@ pub fn Model.new(workload: read Workload, page_bytes: PageBytes) -> Model {
       period,
       first_bug: bugs,
       page_bytes,
-      has_bugs: not shape.site.bugs.is_empty(),
       may_be_too_large: shape.site.size.high > page_bytes,
     })
 
@@ -72,6 +70,12 @@ pub type Squad {
 
 // One copy of a site, on each of the devices.
 pub data Callers { site: Size, number: Size, streams: Streams, sampling_dice: DiceRow }
+
+pub spec fn Callers.has_bug(self, site: SiteModel, lane: Lane, index: Small) -> Bool {
+  opaque
+
+  @streams.lane(site.shape, lane).has_bug(index)
+}
 
 // Returns one device's caller in every lane.
 pub fn Callers.repeat(self, lane: Lane) -> Callers {

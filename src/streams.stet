@@ -1,9 +1,9 @@
 // The allocations of one call site on eight devices. A lane that isn't doubtful gives exactly what
 // a Stream does.
-import ./dice { Dice, DiceRow }
+import ./dice { Dice, DiceRow, Odds }
 import ./estimate { Rounder }
 import ./ranges { Amount, Time, Times }
-import ./rows { Lane, Mask, Row, Small, lanes, lanes_where, whole_part }
+import ./rows { Lane, Mask, Row, Small, has_lane, lanes, lanes_where, whole_part }
 import ./workload { Site, Stream, Workload }
 
 // Whether floats are precise enough for a workload's times and counts. It may run for eight years.
@@ -24,7 +24,10 @@ pub type Shape {
   per_micro: F64,  // as a share of the span
   size: Spread,
   lifetime: Spread,
+  odds: List<Odds>,  // for each bug
 }
+  claim @odds.size == @site.bugs.size
+  claim every bug, odds in @odds { odds.limit == @site.bugs[bug].one_in }
 
 pub fn Shape.new(site: read Site, duration: Time) -> Shape {
   during = site.during else Times { low: 0, high: duration.micros }
@@ -38,6 +41,7 @@ pub fn Shape.new(site: read Site, duration: Time) -> Shape {
     per_micro: 1.0 / F64(max(span, 1)),
     size: Spread.new(site.size.low, site.size.high),
     lifetime: Spread.new(site.lifetime.low, site.lifetime.high),
+    odds: site.bugs.map(bug => Odds.new(bug.one_in)),
   }
 }
 
@@ -129,16 +133,41 @@ pub inline fn Streams.lifetimes(self, shape: Shape, indexes: Row) -> (Row, Mask)
 // Returns every lane in which one of the site's bugs occurs, and now and then one in which none
 // does. Stream.occurrence has the last word.
 pub inline fn Streams.suspects(self, shape: Shape, indexes: Row) -> Mask {
+  claim every lane in 0..lanes {
+    if @lane(shape, lane).has_bug(indexes[lane]) { has_lane(result, lane) }
+  }
+
   var found: Mask = 0
-  for number, bug in shape.site.bugs {
-    one_in = F64(bug.one_in)
-    found |= lanes_where(lane => {
-      index = F64(indexes[lane])
-      run = whole_part(index / one_in)
-      place = @dice.lane(lane).at(4).at(2 * number).at(run).below_one() * one_in
-      (place - (index - F64(run) * one_in) - 0.5).abs() <= 0.5 + one_in * rounding
-    })
+  for bug in 0..shape.odds.size {
+    invariant every lane in 0..lanes {
+      every done in 0..bug {
+        if @lane(shape, lane).occurs(done, indexes[lane]) { has_lane(found, lane) }
+      }
+    }
+
+    found |= @suspects_of(shape, bug, indexes)
   }
 
   found
+}
+
+inline fn Streams.suspects_of(self, shape: Shape, bug: Size, indexes: Row) -> Mask {
+  claim every lane in 0..lanes {
+    if @lane(shape, lane).occurs(bug, indexes[lane]) { has_lane(result, lane) }
+  }
+
+  odds = shape.odds[bug]
+  lanes_where(lane => may_occur(@dice.lane(lane).at(4).at(2 * bug), odds, indexes[lane]))
+}
+
+// Vectors can't divide integers, so a float guesses the allocation's run. A wrong guess is suspect.
+inline fn may_occur(runs: Dice, odds: Odds, index: Small) -> Bool {
+  claim if runs.at(index / odds.limit).below(odds.limit) == index % odds.limit { result }
+
+  run = min(whole_part(F64(index) / F64(odds.limit)), Int(odds.width >> 1))
+  prove run * odds.limit < 1 << 63
+  place = u64(index) -% u64(run) *% u64(odds.limit)
+  prove if place < odds.limit { index == run * odds.limit + Int(place) }
+  prove if place < odds.limit { run == index / odds.limit and place == index % odds.limit }
+  (place >= u64(odds.limit)) | runs.at(run).may_give(odds, place)
 }

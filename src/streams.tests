@@ -1,6 +1,5 @@
 import random
 import ./ranges { Amounts }
-import ./rows { has_lane }
 import ./workload { Bug }
 
 // Small numbers are as likely as large ones, which make estimates doubtful.

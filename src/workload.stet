@@ -95,6 +95,7 @@ pub fn Stream.lifetime(self, index: Amount) -> Positive {
 
 // Returns what one of the site's bugs does to this allocation, if it occurs there.
 pub fn Stream.occurrence(self, bug: Size, index: Amount) -> Occurrence? {
+  claim (result is not none) == @occurs(bug, index)
   claim if result is some(found) { @site.bugs[bug].access.allows(@size(index), found) }
 
   // No access to a block's own bytes is taken for an overflow or an underflow.
@@ -107,6 +108,16 @@ pub fn Stream.occurrence(self, bug: Size, index: Amount) -> Occurrence? {
     :underflow(bytes) => :stray(-bytes.draw(dice))
     :use_after_free(delay) => :late(delay.draw(dice))
   }
+}
+
+pub spec fn Stream.occurs(self, bug: Int, index: Amount) -> Bool {
+  opaque
+
+  0 <= bug < @site.bugs.size and @place_in_run(bug, index) == index % @site.bugs[bug].one_in
+}
+
+pub spec fn Stream.has_bug(self, index: Amount) -> Bool {
+  any bug in 0..@site.bugs.size { @occurs(bug, index) }
 }
 
 // Counts a bug's occurrences in the allocations before this one, without visiting them.
