@@ -30,7 +30,7 @@ pub inline fn examine(
     too_large = lanes_where(lane => sizes[lane] > site.page_bytes)
   }
 
-  doubts |= streams.suspects(site.shape, index)
+  if site.shape.has_bugs() { doubts |= streams.suspects(site.shape, index) }
   Examined { next, kept, too_large, doubts }
 }
 

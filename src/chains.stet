@@ -4,6 +4,7 @@
 // one step, again and again, until all have left the window. A sample that can't get a slot,
 // whatever happens in the window, is only counted.
 import ./candidates { Examined, examine, have_no_bugs }
+import ./gaps { Gaps }
 import ./leap { Chain, shortest_leap }
 import ./outcomes { Total }
 import ./rows { Lane, Mask, Row, Small, every_lane, for_each_lane, has_lane, lanes, lanes_where }
@@ -32,6 +33,7 @@ pub type Chains {
   finds: List<Finds> = [],  // starts with the window's `found`
   found: Size = 0,
   pub readonly refusals: Refusals,
+  pub readonly gaps: Gaps,
 } where boosted.size == cursors.size, walking.size == cursors.size, unsure.size == cursors.size
 
 // A caller's next candidates. If a lane has none, its time is the end of the run.
@@ -51,6 +53,7 @@ pub simd fn Chains.new(squad: read Squad, samplers: [Samplers], usual_finds: Siz
     unsure: List.filled(callers, Unsure { caller: 0, mask: 0 }),
     dense: [],
     refusals: Refusals { bugs: List.filled(squad.model.bugs, [Refused {}; lanes]) },
+    gaps: Gaps.new(squad),
   }
 
   chains.finds.reserve(usual_finds)
@@ -76,6 +79,7 @@ pub fn Chains.finds(self) -> [Finds] { @finds[..@found] }
 
 // Replaces the finds with this window's.
 pub simd fn Chains.walk(edit self, window: Window) {
+  @gaps.end_window()
   for place in 0..@dense.size {
     caller = @dense[place]
     (time, boosted) = (@cursors[caller].time, @boosted[caller])
@@ -97,6 +101,14 @@ pub simd fn Chains.walk(edit self, window: Window) {
 
     // Behind a branch, the next step needn't wait to learn which callers it has.
     if not @update_times(count, window.end) { count = @drop_finished(count, window.end) }
+  }
+}
+
+// Closes each chain's last gap, which reaches only as far as the chain was walked.
+pub fn Chains.finish(edit self) {
+  @gaps.end_window()
+  for caller in @squad.buggy {
+    for lane in 0..@squad.devices { @gaps.close(caller, lane, @cursors[caller].index[lane]) }
   }
 }
 
@@ -203,6 +215,7 @@ inline fn Chains.make_room(edit self, more: Size, window: Window) {
 pub inline fn Chains.end_boost(edit self, caller: Size, lane: Lane, index: Small, window: Window) {
   own = @squad.callers[caller]
   @boosted[caller] &= ~(u64(1) << lane)
+  @gaps.end_boost(caller, lane, index)
   count = own.streams.count[lane]
   if @samplers[own.site].seen.surely_has_none(index + 1, count, own.sampling_dice.lane(lane)) {
     @cursors[caller].index[lane] = count
@@ -272,11 +285,15 @@ fn Chains.step_exactly(edit self, caller: Size, lane: Lane, window: Window) {
     return @refuse(caller, lane, stream, index)
   }
 
+  has_bugs = not stream.site.bugs.is_empty()
+  if has_bugs and is_boosted { @gaps.hold_sample(caller, lane, index) }
+  if has_bugs and not is_boosted { @gaps.add_sample(caller, lane, index) }
+
   @make_room(1, window)
   freed = min(time + stream.lifetime(index), @squad.model.end)
   var finds = no_finds
   finds.keys[lane] = window.key(time, caller, @found)
-  finds.notes[lane] = note(freed, is_boosted, is_too_large, not stream.site.bugs.is_empty())
+  finds.notes[lane] = note(freed, is_boosted, is_too_large, has_bugs)
   finds.indexes[lane] = index
   @finds[@found] = finds
   @found += 1
@@ -292,6 +309,7 @@ fn Chains.refuse_exactly(edit self, caller: Size, lane: Lane, index: Small) {
 
 fn Chains.refuse(edit self, caller: Size, lane: Lane, stream: Stream, index: Small) {
   is_too_large = stream.size(index) > @squad.model.page_bytes
+  if not stream.site.bugs.is_empty() { @gaps.add_sample(caller, lane, index) }
   @refusals.sampled += 1
   @refusals.too_large += Int(is_too_large)
   first_bug = @squad.model.sites[@squad.callers[caller].site].first_bug

@@ -105,7 +105,7 @@ pub fn Group.run(self, squad: Squad, hog_after: Micros, window: Size) -> List<(S
   for place, edit trial in trials {
     invariant @are_tried(trials, squad) and @are_kept(found, squad)
 
-    for choice, totals in trial.finish(schedule.refusals()) {
+    for choice, totals in trial.finish(schedule.refusals(), schedule.gaps()) {
       invariant @are_kept(found, squad)
 
       found.push((@setups[place].numbers[choice], totals))

@@ -25,7 +25,7 @@ pub fn shortest_leap(sampler: Sampler) -> Int { 4 * lanes * run_up(sampler) }
 // One device's caller, which is repeated in every lane.
 pub data Chain { site: read SiteModel, samplers: read Samplers, is_boosted: Bool, callers: Callers }
 
-// The counts leave out the `unsure` candidates, which are for the exact code.
+// The counts leave out the `unsure` candidates, which are listed in order for the exact code.
 pub data Leap { next: Small, sampled: Total = 0, too_large: Total = 0, unsure: List<Small> = [] }
 
 // A piece of the run in each lane.
@@ -56,6 +56,7 @@ pub simd fn Chain.leap(self, first: Small, limit: Small) -> Leap? {
   var leap = @walk(edit rows)
   reached = rows.flat_map(pieces => copy pieces.index[..])
   if guesses[1..] != reached[..reached.size - 1] { return none }
+  leap.unsure.sort()
   leap.next = reached[reached.size - 1]
   leap
 }

@@ -5,6 +5,7 @@
 import sorted/numbers
 import ./chains { Chains, Refusals }
 import ./forecast { Forecast }
+import ./gaps { Gaps }
 import ./rows { Lane, Mask, Row, Small, lanes, lanes_where }
 import ./samplers { Samplers }
 import ./squad { Model, Squad }
@@ -91,10 +92,15 @@ pub simd fn Schedule.new(
 
 pub fn Schedule.refusals(self) -> read Refusals { @chains.refusals }
 
+pub fn Schedule.gaps(self) -> read Gaps { @chains.gaps }
+
 // Moves on to the next window, or returns false if the run is over.
 pub fn Schedule.next_window(edit self, openings: Openings) -> Bool {
   (start, layout) = (@window.end, @window.layout)
-  if start == @squad.model.end { return false }
+  if start == @squad.model.end {
+    @chains.finish()
+    return false
+  }
 
   limit = min(start + layout.longest_window(), @squad.model.end)
   end = @forecast.end(start, limit, openings, F64(@window_samples))

@@ -64,6 +64,7 @@ pub type Squad {
   pub readonly model: read Model,
   pub readonly devices: Size where it <= lanes,
   pub readonly callers: List<Callers>,
+  pub readonly buggy: List<Size>,              // the callers whose sites have bugs
   pub readonly planted: List<[Total; lanes]>,  // for each of the workload's bugs
   dice: DiceRow,
 }
@@ -88,6 +89,7 @@ pub simd fn Squad.new(model: read Model, dice: Dice, first: Size) -> Squad {
   device_dice = DiceRow.by(lane => dice.at(first + lane))
 
   var callers = List<Callers>(), planted = List<[Total; lanes]>.filled(model.bugs, [0; lanes])
+  var buggy = List<Size>()
   callers.reserve(model.callers)
   for site, SiteModel { shape, first_bug, .. } in model.sites {
     for number in 0..shape.site.copies {
@@ -96,6 +98,7 @@ pub simd fn Squad.new(model: read Model, dice: Dice, first: Size) -> Squad {
       streams = Streams.new(shape, stream_dice, devices)
       callers.push(Callers { site, number, streams, sampling_dice })
       if shape.site.bugs.is_empty() { continue }
+      buggy.push(callers.size - 1)
       for lane in 0..devices {
         stream = streams.lane(shape, lane)
         for bug in 0..shape.site.bugs.size {
@@ -105,11 +108,15 @@ pub simd fn Squad.new(model: read Model, dice: Dice, first: Size) -> Squad {
     }
   }
 
-  Squad { model, devices, callers, planted, dice: device_dice }
+  Squad { model, devices, callers, buggy, planted, dice: device_dice }
 }
 
 pub fn Squad.stream(self, caller: Size, lane: Lane) -> Stream {
   @callers[caller].streams.lane(@model.sites[@callers[caller].site].shape, lane)
+}
+
+pub inline fn Squad.has_bugs(self, caller: Size) -> Bool {
+  @model.sites[@callers[caller].site].shape.has_bugs()
 }
 
 pub fn Squad.edge_dice(self, caller: Size, lane: Lane) -> Dice {

@@ -45,6 +45,8 @@ pub fn Shape.new(site: read Site, duration: Time) -> Shape {
   }
 }
 
+pub inline fn Shape.has_bugs(self) -> Bool { not @odds.is_empty() }
+
 type Spread { values: F64, rounder: Rounder }
 
 fn Spread.new(low: Amount, high: Amount) -> Spread {

@@ -1,7 +1,8 @@
 // Runs a squad's samples through the slot allocator, for policies that differ at most in their
 // edge. That decides where a block goes in its slot, and not which slot it gets.
 import ./chains { Refusals }
-import ./outcomes { Ledger, Miss, Outcomes, Total }
+import ./gaps { Gaps }
+import ./outcomes { Ledger, Miss, Outcomes }
 import ./policy { EdgeChoice, Policy }
 import ./pool { Block, Edge, Micros, Pools }
 import ./rows { Lane, Mask, Row, Small, every_lane, for_each_lane, has_lane, lanes, lanes_where }
@@ -33,8 +34,8 @@ pub type Trial {
   claim @totals.limits == @pools.limits() and @totals.most_slots_used <= @policy.slots
   claim @late_uses.size == lanes
 
-// One bug on one device. `sampled` counts its occurrences, and each edge has its own verdicts.
-type BugTrial { sampled: Total = 0, ledgers: List<Ledger> }
+// One bug on one device. Each edge has its own verdicts.
+type BugTrial { ledgers: List<Ledger> }
 
 // A use after free that's still to come. It touches its block's own slot, whatever the edge.
 data LateUse { time: Small, block: Block, bug: Size }
@@ -179,7 +180,6 @@ fn Trial.play_bugs(edit self, lane: Lane, allocation: Allocation, fate: Fate) {
   for number in 0..stream.site.bugs.size {
     occurrence = stream.occurrence(number, index) else continue
     bug = (site.first_bug + number) * lanes + lane
-    @bugs[bug].sampled += 1
     if fate is :refused(reason) { @bugs[bug].miss(reason) }
     :guarded(slot) = fate else continue
 
@@ -266,7 +266,7 @@ fn judge(
 }
 
 // Returns the squad's totals for each edge.
-pub fn Trial.finish(edit self, refusals: Refusals) -> List<Totals> {
+pub fn Trial.finish(edit self, refusals: Refusals, gaps: Gaps) -> List<Totals> {
   claim result.size == @edges.size
   claim every totals in result { totals.keep_to(@policy, @squad.model.page_bytes) }
 
@@ -279,20 +279,19 @@ pub fn Trial.finish(edit self, refusals: Refusals) -> List<Totals> {
   @totals.no_slot += refusals.sampled - refusals.too_large
   List.filled_by(@edges.size, choice => Totals {
     ..@totals,
-    bugs: List.filled_by(@squad.model.bugs, bug => @outcomes(bug, choice, refusals)),
+    bugs: List.filled_by(@squad.model.bugs, bug => @outcomes(bug, choice, refusals, gaps)),
   })
 }
 
-fn Trial.outcomes(self, bug: Size, choice: Size, refusals: Refusals) -> Outcomes {
+fn Trial.outcomes(self, bug: Size, choice: Size, refusals: Refusals, gaps: Gaps) -> Outcomes {
   var outcomes = Outcomes.new()
   for lane in 0..@squad.devices {
-    (own, refused) = (@bugs[bug * lanes + lane], refusals.bugs[bug][lane])
-    planted = @squad.planted[bug][lane]
-    var ledger = copy own.ledgers[choice]
+    refused = refusals.bugs[bug][lane]
+    var ledger = copy @bugs[bug * lanes + lane].ledgers[choice]
     ledger.record_misses(:too_large, refused.too_large)
     ledger.record_misses(:no_slot, refused.no_slot)
-    ledger.record_misses(:not_sampled, planted - own.sampled - refused.too_large - refused.no_slot)
-    outcomes.add(ledger.close(planted))
+    ledger.record_misses(:not_sampled, gaps.occurrences[bug][lane])
+    outcomes.add(ledger.close(@squad.planted[bug][lane]))
   }
 
   outcomes

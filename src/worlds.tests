@@ -79,3 +79,20 @@ pub fn workload_to_fill(edit rng: random.Rng, page_bytes: PageBytes, slots: Budg
 
   Workload { ..small, duration: Time { micros: 60 }, sites: small.sites + [busy] }
 }
+
+// Each of a device's 100 allocations overflows.
+pub const always_buggy = Workload {
+  name: "app",
+  devices: 8,
+  duration: Time { micros: 1000 },
+  sites: [
+    Site {
+      name: "site",
+      allocations: Amounts { low: 100, high: 100 },
+      during: none,
+      size: Amounts { low: 16, high: 16 },
+      lifetime: Times { low: 1, high: 100 },
+      bugs: [Bug { name: "bug", one_in: 1, access: :overflow(Amounts { low: 1, high: 1 }) }],
+    },
+  ],
+}
