@@ -33,10 +33,40 @@ pub inline fn caller_dice(device: Dice, site: Size, number: Size) -> CallerDice 
   CallerDice { stream: own.at(0), sampling: own.at(1), edge: own.at(2) }
 }
 
+// Each copy of the first so many sites, as its site and its number.
+pub spec fn roster(workload: Workload, sites: Int) -> [(Int, Int)] {
+  claim every (site, number) in result { 0 <= site < workload.sites.size and 0 <= number < 1 << 32 }
+
+  if not (0 < sites <= workload.sites.size) { return [] }
+  roster(workload, sites - 1)
+    + range_list(0, workload.sites[sites - 1].copies).map(number => (sites - 1, number))
+}
+
+// What a device allocates, in either engine. No policy comes into it.
+pub spec fn is_drawn(stream: Stream, workload: Workload, device: Dice, caller: (Int, Int)) -> Bool {
+  opaque
+
+  (site, number) = caller
+  0 <= site < workload.sites.size
+    and 0 <= number < 1 << 32
+    and identical(
+      stream,
+      Stream.new(workload.sites[site], workload.duration, caller_dice(device, site, number).stream),
+    )
+}
+
 pub fn Device.new(workload: read Workload, page_bytes: PageBytes, dice: Dice) -> Device {
+  spec all = roster(workload, workload.sites.size)
+  claim result.page_bytes == page_bytes and are_drawn(result.callers, workload, dice, all)
+
   var callers = List<Caller>()
   for site in 0..workload.sites.size {
+    invariant are_drawn(callers, workload, dice, roster(workload, site))
+
     for number in 0..workload.sites[site].copies {
+      invariant callers.size == roster(workload, site).size + number
+      invariant are_drawn(callers, workload, dice, roster(workload, site + 1)[..callers.size])
+
       own = caller_dice(dice, site, number)
       stream = Stream.new(workload.sites[site], workload.duration, own.stream)
       callers.push(Caller { site, stream, sampling_dice: own.sampling, edge_dice: own.edge })
@@ -44,6 +74,16 @@ pub fn Device.new(workload: read Workload, page_bytes: PageBytes, dice: Dice) ->
   }
 
   Device { workload, page_bytes, callers }
+}
+
+spec fn are_drawn(
+  callers: [Caller],
+  workload: Workload,
+  device: Dice,
+  names: [(Int, Int)],
+) -> Bool {
+  callers.size == names.size
+    and every place, caller in callers { is_drawn(caller.stream, workload, device, names[place]) }
 }
 
 pub fn Device.run(self, policy: Policy, hog_after: Micros) -> Tally {

@@ -30,7 +30,15 @@ pub fn simulate(plan: Plan, workload: Size) -> List<Totals> {
     found[number] = others[number]
   }
 
-  found.map(totals => totals else panic("each policy was run one way or the other"))
+  all = found.map(totals => totals else panic("each policy was run one way or the other"))
+  check_same_bugs(all)
+  all
+}
+
+// Each engine counts what was planted for itself, so this holds one to the other too.
+fn check_same_bugs(all: [Totals]) {
+  planted = all.map(totals => totals.bugs.map(bug => bug.planted))
+  if planted.any(counts => counts != planted[0]) { panic("every policy gets the same occurrences") }
 }
 
 // Totals for each of the plan's policies, or none for one that isn't being run this way.

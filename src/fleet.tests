@@ -1,3 +1,5 @@
+import sim
+import tasks
 import ./outcomes { Outcomes }
 import ./policy { Policy }
 import ./ranges { Amounts, Time, Times }
@@ -134,4 +136,10 @@ test "either way, a block fits in a slot if it fits in the plan's page" {
     expect fits.at_guard > 0 and fits.missed_as(:too_large) == 0
     expect too_large.caught() == 0 and too_large.missed_as(:too_large) > 0
   }
+}
+
+test "policies that got different occurrences stop the program" {
+  sim.allow_panics(1)
+  mixed = [1, 2].map(seed => simulate(plan_of([tight], seed), 0)[0])
+  expect tasks.isolated(() => check_same_bugs(mixed)) fails tasks.StopReport { .. }
 }

@@ -1,5 +1,5 @@
 // A squad is up to eight devices that run the same workload, and are simulated side by side.
-import ./device { caller_dice }
+import ./device { caller_dice, is_drawn, roster }
 import ./dice { Dice, DiceRow }
 import ./outcomes { Total }
 import ./pool { PageBytes }
@@ -17,6 +17,16 @@ pub type Model {
   pub readonly callers: Size,
   pub readonly bugs: Size,
 }
+  claim @end == @workload.duration.micros
+  claim @sites.size == @workload.sites.size and are_models(@sites, @workload, @page_bytes)
+
+spec fn are_models(sites: [SiteModel], workload: Workload, page_bytes: Int) -> Bool {
+  sites.size <= workload.sites.size and every index, site in sites {
+    identical(site.shape.site, workload.sites[index])
+      and site.shape.end == workload.duration.micros
+      and site.page_bytes == page_bytes
+  }
+}
 
 // `first_bug` is the place of the site's first bug among all of the workload's.
 pub data SiteModel {
@@ -31,9 +41,12 @@ pub data Period { start: Small, span: Small }
 
 pub fn Model.new(workload: read Workload, page_bytes: PageBytes) -> Model {
   require fits_in_rows(workload)
+  claim identical(result.workload, workload) and result.page_bytes == page_bytes
 
   var sites = List<SiteModel>(), periods = Map<Period, Size>(), bugs = 0
   for index in 0..workload.sites.size {
+    invariant sites.size == index and are_models(sites, workload, page_bytes)
+
     shape = Shape.new(workload.sites[index], workload.duration)
     next_period = periods.size
     period = periods.get_or_insert(Period { start: shape.start, span: shape.span }, next_period)
@@ -85,6 +98,10 @@ pub fn Callers.repeat(self, lane: Lane) -> Callers {
 
 // Draws the devices from number `first` on, as far as the workload has any. `dice` are its own.
 pub simd fn Squad.new(model: read Model, dice: Dice, first: Size) -> Squad {
+  // Each lane has the allocations that its device would have by itself.
+  claim are_drawn(result.callers, model, dice, first, roster(model.workload, model.sites.size))
+  claim identical(result.model, model)
+
   devices = min(lanes, model.workload.devices - first)
   device_dice = DiceRow.by(lane => dice.at(first + lane))
 
@@ -92,11 +109,23 @@ pub simd fn Squad.new(model: read Model, dice: Dice, first: Size) -> Squad {
   var buggy = List<Size>()
   callers.reserve(model.callers)
   for site, SiteModel { shape, first_bug, .. } in model.sites {
+    invariant are_drawn(callers, model, dice, first, roster(model.workload, site))
+
     for number in 0..shape.site.copies {
+      invariant callers.size == roster(model.workload, site).size + number
+      invariant are_drawn(
+        callers,
+        model,
+        dice,
+        first,
+        roster(model.workload, site + 1)[..callers.size],
+      )
+
       stream_dice = DiceRow.by(lane => caller_dice(device_dice.lane(lane), site, number).stream)
       sampling_dice = DiceRow.by(lane => caller_dice(device_dice.lane(lane), site, number).sampling)
       streams = Streams.new(shape, stream_dice, devices)
       callers.push(Callers { site, number, streams, sampling_dice })
+      prove callers[callers.size - 1].are_drawn(model, dice, first, (site, number))
       if shape.site.bugs.is_empty() { continue }
       buggy.push(callers.size - 1)
       for lane in 0..devices {
@@ -109,6 +138,34 @@ pub simd fn Squad.new(model: read Model, dice: Dice, first: Size) -> Squad {
   }
 
   Squad { model, devices, callers, buggy, planted, dice: device_dice }
+}
+
+spec fn are_drawn(
+  callers: [Callers],
+  model: Model,
+  dice: Dice,
+  first: Size,
+  names: [(Int, Int)],
+) -> Bool {
+  callers.size == names.size
+    and every place, own in callers { own.are_drawn(model, dice, first, names[place]) }
+}
+
+spec fn Callers.are_drawn(self, model: Model, dice: Dice, first: Size, name: (Int, Int)) -> Bool {
+  opaque
+
+  @site < model.sites.size and every lane in 0..lanes {
+    is_drawn(
+      @streams.lane(model.sites[@site].shape, lane),
+      model.workload,
+      dice.at(first + lane),
+      name,
+    )
+  }
+}
+
+pub spec fn Squad.planted_on(self, bug: Size, lane: Int) -> Int {
+  if bug < @planted.size and 0 <= lane < lanes { @planted[bug][lane] } else { 0 }
 }
 
 pub fn Squad.stream(self, caller: Size, lane: Lane) -> Stream {

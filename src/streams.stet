@@ -30,6 +30,8 @@ pub type Shape {
   claim every bug, odds in @odds { odds.limit == @site.bugs[bug].one_in }
 
 pub fn Shape.new(site: read Site, duration: Time) -> Shape {
+  claim identical(result.site, site) and result.end == duration.micros
+
   during = site.during else Times { low: 0, high: duration.micros }
   span = during.high - during.low
   Shape {
@@ -77,6 +79,17 @@ pub type Streams {
 
 // The lanes from `devices` on have no device, and so no allocations.
 pub inline fn Streams.new(shape: Shape, dice: DiceRow, devices: Size) -> Streams {
+  claim every lane in 0..lanes {
+    identical(
+      result.lane(shape, lane),
+      Stream.new(shape.site, Time { micros: shape.end }, dice.lane(lane)),
+    )
+  }
+
+  claim every lane in 0..lanes {
+    result.count[lane] == if lane < devices { result.lane(shape, lane).count } else { 0 }
+  }
+
   counts = dice.at(0)
   var count: Row = [0; lanes], share = [0.0; lanes]
   for lane in 0..devices {

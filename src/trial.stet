@@ -284,8 +284,15 @@ pub fn Trial.finish(edit self, refusals: Refusals, gaps: Gaps) -> List<Totals> {
 }
 
 fn Trial.outcomes(self, bug: Size, choice: Size, refusals: Refusals, gaps: Gaps) -> Outcomes {
+  spec devices = range_list(0, @squad.devices)
+  claim result.planted == devices.sum(lane => @squad.planted_on(bug, lane))
+  claim result.caught() == devices.sum(lane => @catches(bug, choice, lane))
+
   var outcomes = Outcomes.new()
   for lane in 0..@squad.devices {
+    invariant outcomes.planted == range_list(0, lane).sum(done => @squad.planted_on(bug, done))
+    invariant outcomes.caught() == range_list(0, lane).sum(done => @catches(bug, choice, done))
+
     refused = refusals.bugs[bug][lane]
     var ledger = copy @bugs[bug * lanes + lane].ledgers[choice]
     ledger.record_misses(:too_large, refused.too_large)
@@ -295,4 +302,8 @@ fn Trial.outcomes(self, bug: Size, choice: Size, refusals: Refusals, gaps: Gaps)
   }
 
   outcomes
+}
+
+spec fn Trial.catches(self, bug: Size, choice: Size, lane: Int) -> Int {
+  @bugs.get(bug * lanes + lane)?.ledgers.get(choice)?.catches() else 0
 }
