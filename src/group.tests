@@ -107,6 +107,33 @@ test "so does a squad whose runs are long and busy" {
   }
 }
 
+test "so does a squad whose gaps and sizes are too large for an estimate to settle" {
+  for seed in 0..30 {
+    var rng = random.new(seed)
+    small = random_workload(edit rng)
+    sites = small.sites.map(site => Site {
+      ..site,
+      allocations: Amounts { low: 1 << 40, high: 1 << 44 },
+      size: if rng.chance(0.5) { site.size } else { Amounts { low: 1, high: 1 << 60 } },
+      bugs: if rng.chance(0.5) { copy site.bugs } else { [] },
+    })
+
+    sampling: Sampling = if seed % 3 == 0 { :per_bytes(1 << 60) } else { :one_in(1 << 40) }
+    workload = Workload {
+      ..small,
+      devices: rng.between(1, lanes),
+      sites: if sampling is :one_in(_) {
+        sites
+      } else {
+        sites.map(site => Site { ..site, allocations: Amounts { low: 0, high: 30 } })
+      },
+    }
+
+    policies = random_policies(edit rng).map(policy => Policy { ..policy, sampling })
+    _ = compare(workload, 4096, policies, Dice.new(seed), rng.between(1, 60))
+  }
+}
+
 test "so does a squad that uses up a larger budget, and reuses it" {
   slots = each(larger_budgets)
   var found = List<Totals>()
