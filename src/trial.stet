@@ -10,7 +10,7 @@ import ./schedule { Samples, Schedule }
 import ./squad { Squad }
 import ./tally { Hogs }
 import ./totals { Totals }
-import ./workload { Stream }
+import ./workload { Occurrence, Stream }
 
 pub type Trial {
   pub readonly squad: read Squad,
@@ -32,7 +32,7 @@ pub type Trial {
   claim @policy.asks_for(@pools.limits(), @squad.model.page_bytes)
   claim @pools.reserve == min(@policy.unseen_reserve, @policy.slots)
   claim @totals.limits == @pools.limits() and @totals.most_slots_used <= @policy.slots
-  claim @late_uses.size == lanes
+  claim @late_uses.size == lanes and every bug in @bugs { bug.ledgers.size == @edges.size }
 
 // One bug on one device. Each edge has its own verdicts.
 type BugTrial { ledgers: List<Ledger> }
@@ -179,23 +179,59 @@ fn Trial.play_bugs(edit self, lane: Lane, allocation: Allocation, fate: Fate) {
 
   for number in 0..stream.site.bugs.size {
     occurrence = stream.occurrence(number, index) else continue
-    bug = (site.first_bug + number) * lanes + lane
-    if fate is :refused(reason) { @bugs[bug].miss(reason) }
-    :guarded(slot) = fate else continue
+    @play_bug(lane, (site.first_bug + number) * lanes + lane, stream, allocation, fate, occurrence)
+  }
+}
 
-    match occurrence {
-      :stray(offset) => for choice in 0..@edges.size {
-        block = @block(stream, index, slot, @edge(choice, lane, allocation))
-        judge(edit @bugs[bug].ledgers[choice], @pools, lane, block, offset, time, :short_of_guard)
-      }
-      :late(delay) if freed + delay >= @squad.model.end => @bugs[bug].miss(:run_ended)
-      :late(delay) => @put_off(lane, LateUse {
-        time: freed + delay,
-        block: @block(stream, index, slot, :left),
-        bug,
-      })
+fn Trial.play_bug(
+  edit self,
+  lane: Lane,
+  bug: Size,
+  stream: Stream,
+  allocation: Allocation,
+  fate: Fate,
+  occurrence: Occurrence,
+) {
+  require bug < @bugs.size
+
+  // At each edge, the occurrence gets one verdict or is put off once. No other bug is affected.
+  claim @has_counted(old self, lane, bug, @edges.size)
+
+  Allocation { index, time, freed, .. } = allocation
+  if fate is :refused(reason) { @bugs[bug].miss(reason) }
+  :guarded(slot) = fate else return
+
+  match occurrence {
+    :stray(offset) => for choice in 0..@edges.size {
+      invariant @has_counted(old self, lane, bug, choice)
+
+      block = @block(stream, index, slot, @edge(choice, lane, allocation))
+      judge(edit @bugs[bug].ledgers[choice], @pools, lane, block, offset, time, :short_of_guard)
+    }
+    :late(delay) if freed + delay >= @squad.model.end => @bugs[bug].miss(:run_ended)
+    :late(delay) => @put_off(lane, LateUse {
+      time: freed + delay,
+      block: @block(stream, index, slot, :left),
+      bug,
+    })
+  }
+}
+
+// Each of a lane's bugs has as many verdicts, given or to come, as it had before. But this one has
+// one more at each of its first few edges.
+spec fn Trial.has_counted(self, before: Trial, lane: Lane, bug: Int, edges: Int) -> Bool {
+  @bugs.size == before.bugs.size and @late_uses.size == lanes and every number, own in @bugs {
+    own.ledgers.size == before.bugs[number].ledgers.size and every choice, ledger in own.ledgers {
+      ledger.verdicts() + @to_come(lane, number)
+        == before.bugs[number].ledgers[choice].verdicts()
+          + before.to_come(lane, number)
+          + Int(number == bug and choice < edges)
     }
   }
+}
+
+spec fn Trial.to_come(self, lane: Lane, bug: Int) -> Int {
+  @late_uses[lane].items().count(late => late.bug == bug)
 }
 
 fn Trial.edge(self, choice: Size, lane: Lane, allocation: Allocation) -> Edge {
@@ -232,17 +268,29 @@ fn Trial.use_after_free(edit self, lane: Lane, now: Small) {
       and any late in (old @late_uses)[lane].items() { late.block == block and late.time == time }
   }
 
+  // Each one that's taken off the heap gets one verdict at each edge.
+  claim @has_counted(old self, lane, 0, 0)
+
   while @late_uses[lane].peek() is some(first) and first.time <= now {
+    invariant @has_counted(old self, lane, 0, 0)
     invariant every late in @late_uses[lane].items() { (old @late_uses)[lane].items().has(late) }
 
     LateUse { time, block, bug } = copy first
     @late_uses[lane].pop(LateUse.is_before)
-    for edit ledger in @bugs[bug].ledgers {
-      judge(edit ledger, @pools, lane, block, 0, time, :slot_reused)
-    }
+    @bugs[bug].use_after_free(@pools, lane, block, time)
   }
 
   @next_late_use[lane] = @late_uses[lane].peek()?.time else @squad.model.end
+}
+
+fn BugTrial.use_after_free(edit self, pools: Pools, lane: Lane, block: Block, time: Small) {
+  claim @ledgers.size == old @ledgers.size and every choice, ledger in @ledgers {
+    ledger.has_gained((old @ledgers)[choice], 1, pools.traps(lane, block.address, time))
+  }
+
+  for edit ledger in @ledgers {
+    judge(edit ledger, pools, lane, block, 0, time, :slot_reused)
+  }
 }
 
 // Makes a bug's access, and gives its verdict.
