@@ -188,8 +188,6 @@ fn Run.advance(edit self, time: Micros) {
   claim @pool.now == time
 
   while @events.peek() is some(first) and first.time <= time {
-    invariant every event in @events.items() { (old @events).items().has(event) }
-
     event = copy first
     @events.pop(Event.is_before)
     @pool.advance(event.time)

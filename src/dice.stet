@@ -58,8 +58,6 @@ proof fn share_has_its_dice(bits: Int, limit: Int, width: Int, number: Int) {
   if number == bits * limit / (1 << 64) {
     prove width * limit < 1 << 64 <= (width + 1) * limit
     prove number * width * limit <= bits * limit
-    prove bits * limit < (number + 1) * (width + 1) * limit
-    prove bits < (number + 1) * (width + 1)
   }
 }
 

@@ -150,13 +150,7 @@ fn join(plan: Plan, take empty: Sums, parts: [Sums]) -> Sums {
 
   var sums = empty
   for batch in parts {
-    invariant keep_to(sums, plan)
-
-    for number in 0..plan.policies.size {
-      invariant keep_to(sums, plan)
-
-      add(edit sums[number], batch[number])
-    }
+    for number in 0..plan.policies.size { add(edit sums[number], batch[number]) }
   }
 
   sums

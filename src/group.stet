@@ -94,11 +94,7 @@ pub fn Group.run(self, squad: Squad, hog_after: Micros, window: Size) -> List<(S
   while schedule.next_window(@openings(trials, squad.model.end)) {
     invariant trials.size == @setups.size and @are_tried(trials, squad)
 
-    for edit trial in trials {
-      invariant @are_tried(trials, squad)
-
-      trial.play(edit schedule)
-    }
+    for edit trial in trials { trial.play(edit schedule) }
   }
 
   var found = List<(Size, Totals)>()

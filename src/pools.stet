@@ -59,15 +59,7 @@ pub fn Pools.new(
   }
 
   var queue = List<[Entry; lanes]>.filled(budget.round_up(stride) + 1, [end_of_queue; lanes])
-  for slot in 0..budget {
-    invariant every place, row in queue {
-      every lane in 0..lanes {
-        row[lane] == if place < slot { place } else { end_of_queue }
-      }
-    }
-
-    queue[slot] = [slot; lanes]
-  }
+  for slot in 0..budget { queue[slot] = [slot; lanes] }
 
   spec unused = never_used(budget)
   prove every lane in 0..lanes { is_queue(column(queue, lane), unused, quarantine) } by {
@@ -135,13 +127,6 @@ pub inline fn Pools.allocate(
   var latest = [-1; lanes], here: [Entry; lanes] = [0; lanes], deciding = [0; lanes]
   var offered: Row = [0; lanes]
   for lane in 0..lanes {
-    invariant every done in 0..lane {
-      latest[done] == (if has_lane(wanted, done) { now[done] * 256 + 255 } else { -1 })
-        and offered[done] == (if has_lane(wanted, done) { now[done] } else { @now[done] })
-        and here[done] == @queue[0][done]
-        and deciding[done] == @queue[if has_lane(sparing, done) { @reserve } else { 0 }][done]
-    }
-
     latest[lane] = if has_lane(wanted, lane) { entry(now[lane], last_slot) } else { -1 }
     offered[lane] = if has_lane(wanted, lane) { now[lane] } else { @now[lane] }
     here[lane] = @queue[0][lane]
@@ -154,7 +139,7 @@ pub inline fn Pools.allocate(
   var added: [Entry; lanes] = [0; lanes], slots: Row = [0; lanes]
   for lane in 0..lanes {
     invariant every done in 0..lane {
-      slots[done] == here[done] % 256
+      slots[done] == here[done] % most_slots_in_rows
         and added[done]
           == if deciding[done] <= latest[done] {
             entry_of(freed[done], slots[done], @quarantine)
@@ -243,7 +228,6 @@ inline fn replace_first(edit queue: [[Entry; lanes]], added: [Entry; lanes]) {
   for lane in 0..lanes { here[lane] = queue[0][lane] }
   while first + stride < queue.size {
     invariant first % stride == 0 and 0 <= first < queue.size
-    invariant every lane in 0..lanes { here[lane] == (old queue)[first][lane] }
     invariant is_shifted_up_to(old queue, added, queue, first)
 
     edit rows = queue[first..first + stride + 1]

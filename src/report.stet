@@ -56,11 +56,7 @@ pub fn Report.of(plan: Plan) -> Report {
     plan.policies.map(policy => PolicyReport { name: policy.name, slots: policy.slots })
   fleet_micros = plan.workloads.sum(workload => device_micros(workload))
   for index, workload in plan.workloads {
-    invariant keep_the_rules(policies, plan)
-
     for policy, totals in fleet.simulate(plan, index) {
-      invariant keep_the_rules(policies, plan)
-
       policies[policy].add(workload, totals, fleet_micros)
     }
   }

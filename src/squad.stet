@@ -112,7 +112,6 @@ pub simd fn Squad.new(model: read Model, dice: Dice, first: Size) -> Squad {
     invariant are_drawn(callers, model, dice, first, roster(model.workload, site))
 
     for number in 0..shape.site.copies {
-      invariant callers.size == roster(model.workload, site).size + number
       invariant are_drawn(
         callers,
         model,

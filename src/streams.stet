@@ -182,7 +182,8 @@ inline fn may_occur(runs: Dice, odds: Odds, index: Small) -> Bool {
   run = min(whole_part(F64(index) / F64(odds.limit)), Int(odds.width >> 1))
   prove run * odds.limit < 1 << 63
   place = u64(index) -% u64(run) *% u64(odds.limit)
-  prove if place < odds.limit { index == run * odds.limit + Int(place) }
+
+  // Only the right run leaves a place that's inside it.
   prove if place < odds.limit { run == index / odds.limit and place == index % odds.limit }
   (place >= u64(odds.limit)) | runs.at(run).may_give(odds, place)
 }

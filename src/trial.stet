@@ -272,9 +272,6 @@ fn Trial.use_after_free(edit self, lane: Lane, now: Small) {
   claim @has_counted(old self, lane, 0, 0)
 
   while @late_uses[lane].peek() is some(first) and first.time <= now {
-    invariant @has_counted(old self, lane, 0, 0)
-    invariant every late in @late_uses[lane].items() { (old @late_uses)[lane].items().has(late) }
-
     LateUse { time, block, bug } = copy first
     @late_uses[lane].pop(LateUse.is_before)
     @bugs[bug].use_after_free(@pools, lane, block, time)

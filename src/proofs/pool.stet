@@ -9,11 +9,9 @@ proof fn rested_slots_come_first(pool: Pool) {
   spec queue = range_list(0, pool.freed.size).map(i => Int(pool.freed[i]))
   spec waiting = queue.find_where(slot => not pool.is_available(slot)) else queue.size
   prove every i in 0..queue.size { queue[i] == pool.freed[i] }
-  prove every i in 0..queue.size { pool.is_available(queue[i]) == (i < waiting) }
   count_by_listing(pool.slots.size, slot => pool.is_available(slot), queue[..waiting])
   prove range_list(pool.slots.size, pool.budget).count(slot => pool.is_available(slot))
     == pool.budget - pool.slots.size
-  prove rested == waiting
 }
 
 // A list that has just the numbers that pass a test, once each, counts them.

@@ -99,34 +99,17 @@ proof fn place_counts_available(
   spec latest = now * most_slots_in_rows + last_slot
   claim (entries[place] <= latest) == (count_rested(frees, quarantine, now) > place)
 
+  // The available slots are those of the entries before the first that's still waiting.
   spec waiting = entries.find_where(of => of > latest) else frees.size
-  prove entries[frees.size] > latest and 0 <= waiting <= frees.size
   prove every other in 0..=frees.size { (entries[other] <= latest) == (other < waiting) }
-  prove every slot, freed in frees {
-    is_rested(freed, quarantine, now) == (entry_of(freed, slot, quarantine) <= latest)
-      and entry_of(freed, slot, quarantine) % most_slots_in_rows == slot
-  }
 
   spec listed = range_list(0, waiting).map(other => entries[other] % most_slots_in_rows)
-  prove every other in 0..waiting { listed[other] == entries[other] % most_slots_in_rows }
-  prove every other, slot in listed {
-    0 <= slot < frees.size and entries[other] == entry_of(frees[slot], slot, quarantine)
-  }
-
-  prove every slot, freed in frees {
-    not is_rested(freed, quarantine, now) or listed.has(slot)
-  } by {
-    prove any other in 0..frees.size { entries[other] == entry_of(freed, slot, quarantine) }
-    spec own = entries.find(entry_of(freed, slot, quarantine)) else 0
-    prove if is_rested(freed, quarantine, now) { own < waiting and listed[own] == slot }
-  }
 
   count_by_listing(
     frees.size,
     slot => 0 <= slot < frees.size and is_rested(frees[slot], quarantine, now),
     listed,
   )
-  prove count_rested(frees, quarantine, now) == waiting
 }
 
 proof fn first_queue(entries: [Int], frees: [Int?], quarantine: Int) {
@@ -159,15 +142,12 @@ proof fn grant_keeps_queue(
 
   spec added = entry_of(freed, slot, quarantine)
   spec size = frees.size
-  spec later_frees = frees.with_item_at(slot, freed)
   prove added % most_slots_in_rows == slot and added < end_of_queue
-  prove every place in 1..size { before[place] % most_slots_in_rows != slot }
   prove every place in 0..size { before[place] < end_of_queue and before[place] != added }
 
   // The added entry goes in front of the first that's larger, and those before it move up.
   spec larger = before.find_where(of => of > added) else size
   prove 1 <= larger <= size
-  prove every place in 0..before.size { (before[place] > added) == (place >= larger) }
   prove every place in 0..before.size {
     after[place]
       == if place < larger - 1 {
@@ -177,28 +157,5 @@ proof fn grant_keeps_queue(
       } else {
         before[place]
       }
-  }
-
-  prove every later in 0..size {
-    every place in 0..later { after[place] < after[later] }
-  }
-
-  prove every place in 0..size {
-    spec own = after[place] % most_slots_in_rows
-    0 <= own < size and after[place] == entry_of(later_frees[own], own, quarantine)
-  }
-
-  prove every other, time in later_frees {
-    any place in 0..size { after[place] == entry_of(time, other, quarantine) }
-  } by {
-    if other == slot {
-      prove after[larger - 1] == entry_of(time, other, quarantine)
-    } else {
-      prove entry_of(time, other, quarantine) % most_slots_in_rows == other
-      prove any place in 0..size { before[place] == entry_of(frees[other], other, quarantine) }
-      spec was = before.find(entry_of(time, other, quarantine)) else 0
-      prove 1 <= was < size and before[was] == entry_of(time, other, quarantine)
-      prove after[if was < larger { was - 1 } else { was }] == before[was]
-    }
   }
 }
