@@ -230,17 +230,22 @@ fn Chains.leap(edit self, caller: Size, lane: Lane, window: Window) {
   own = @squad.callers[caller]
   (site, samplers) = (@squad.model.sites[own.site], @samplers[own.site])
   is_boosted = has_lane(@boosted[caller], lane)
-  first = @cursors[caller].index[lane]
-  limit = own.streams.surely_before(site.shape, lane, window.opening(lane, is_boosted))
-  if limit - first < shortest_leap(samplers.pick(is_boosted)) { return }
+  shortest = shortest_leap(samplers.pick(is_boosted))
+  stalled = own.streams.surely_before(site.shape, lane, window.opening(lane, is_boosted))
+  loop {
+    // A leap lists each candidate that may have a bug, so a long run takes several, to save memory.
+    first = @cursors[caller].index[lane]
+    limit = min(stalled, first + 64 * shortest)
+    if limit - first < shortest { return }
 
-  leap =
-    Chain { site, samplers, is_boosted, callers: own.repeat(lane) }.leap(first, limit) else return
-  @refusals.sampled += leap.sampled
-  @refusals.too_large += leap.too_large
-  for index in leap.unsure { @refuse_exactly(caller, lane, index) }
-  @cursors[caller].index[lane] = leap.next
-  @time_exactly(caller, lane)
+    leap =
+      Chain { site, samplers, is_boosted, callers: own.repeat(lane) }.leap(first, limit) else return
+    @refusals.sampled += leap.sampled
+    @refusals.too_large += leap.too_large
+    for index in leap.unsure { @refuse_exactly(caller, lane, index) }
+    @cursors[caller].index[lane] = leap.next
+    @time_exactly(caller, lane)
+  }
 }
 
 // The rest of this file works on one lane, with the exact code.

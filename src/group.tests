@@ -6,7 +6,7 @@ import ./pool { PageBytes }
 import ./ranges { Amounts, Time, Times }
 import ./workload { Site }
 import ./worlds {
-  larger_budgets, random_page_bytes, random_policy, random_workload, workload_to_fill,
+  always_buggy, larger_budgets, random_page_bytes, random_policy, random_workload, workload_to_fill,
 }
 
 // Some are new, and some are an earlier one with another edge or budget.
@@ -132,6 +132,23 @@ test "so does a squad whose gaps and sizes are too large for an estimate to sett
     policies = random_policies(edit rng).map(policy => Policy { ..policy, sampling })
     _ = compare(workload, 4096, policies, Dice.new(seed), rng.between(1, 60))
   }
+}
+
+test "so does a squad that's refused for several leaps in a row" {
+  site = Site {
+    ..always_buggy.sites[0],
+    allocations: Amounts { low: 70_000, high: 70_000 },
+    lifetime: Times { low: 900, high: 900 },
+  }
+
+  policy = Policy { name: "eager", slots: 2, quarantine: Time { micros: 0 }, sampling: :one_in(1) }
+  _ = compare(
+    Workload { ..always_buggy, devices: 2, sites: [site] },
+    4096,
+    [policy],
+    Dice.new(1),
+    50,
+  )
 }
 
 test "so does a squad that uses up a larger budget, and reuses it" {
