@@ -112,7 +112,7 @@ pub fn Pool.advance(edit self, now: Micros) {
 
 // Returns how many slots have ever held a block.
 pub fn Pool.slots_used(self) -> Size {
-  claim result <= @budget
+  claim result == @slots.size and result <= @budget
 
   @slots.size
 }

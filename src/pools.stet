@@ -255,8 +255,19 @@ inline fn store(edit row: [Entry; lanes], from: [Entry; lanes]) {
 
 // Returns how many of a device's slots have ever held a block.
 pub fn Pools.slots_used(self, lane: Lane) -> Size {
-  claim result <= @budget
+  // Only a slot that has never been used is available at time 0.
+  claim result == @budget - @available(lane, 0) and result <= @budget
 
+  spec unused = @available(lane, 0)
+  prove 0 <= unused <= @budget
+  prove every place in 0..@budget {
+    (entry_time(@queue[place][lane]) > 0) == (place >= unused)
+  } by {
+    place_counts_available(column(@queue, lane), @frees[lane], @quarantine, place, 0)
+  }
+
+  prove @queue[..unused].count(row => entry_time(row[lane]) > 0) == 0
+  prove @queue[unused..@budget].count(row => entry_time(row[lane]) > 0) == @budget - unused
   @queue[..@budget].count(row => entry_time(row[lane]) > 0)
 }
 

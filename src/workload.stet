@@ -87,9 +87,15 @@ pub fn Stream.time(self, index: Amount) -> Micros {
   @start + Int((2 * u64(progress)).mul_high(u64(@span)))
 }
 
-pub fn Stream.size(self, index: Amount) -> Positive { @site.size.draw(@sizes.at(index)) }
+pub fn Stream.size(self, index: Amount) -> Positive {
+  claim @site.size.low <= result <= @site.size.high
+
+  @site.size.draw(@sizes.at(index))
+}
 
 pub fn Stream.lifetime(self, index: Amount) -> Positive {
+  claim @site.lifetime.low <= result <= @site.lifetime.high
+
   @site.lifetime.draw(@lifetimes.at(index))
 }
 
