@@ -110,30 +110,58 @@ be ten times slower:
 - It has a boost, and many seldom-sampled sites each have a `during` of their own.
 
 ## What's proved
-For every plan:
-- A block is aligned, inside its slot, and as near to the chosen guard as its alignment allows.
-- An access is counted as a catch exactly when the allocator says that it faults.
-- Counting a bug's occurrences by arithmetic gives what visiting each allocation would.
+The proofs are for every plan, whether it's run in squads or one device at a time. They don't show
+that the program finishes. What's **checked** is tested on every run, and stops the program if it's
+false.
 
-For a policy that's run one device at a time, **and only tested for squads, which run most plans:**
-- An access is counted as a catch exactly when its address is in a guard or a freed slot. Working
-  out a bug's address and time is only tested.
-- No device's run uses more slots than its policy's budget, counting those in quarantine.
-- The allocator never hands out a slot that's live or in quarantine, and only refuses when every
-  slot is. The check for a policy's reserve, which comes first, is only tested.
+### No policy exceeds its budget
+- **Proved:** each policy's results come only from pools that have its budget and its quarantine,
+  and the plan's page size. No pool uses more slots than its budget, counting those in quarantine,
+  and the report never says that one did.
+- **Proved:** the allocator never hands out a slot that's live or in quarantine. A block that it's
+  offered gets one exactly when more are available than the block has to leave in reserve.
+- **Checked:** the allocator is offered blocks in order of time, and no access is made in its past.
+- **Only tested:** that it's told the right time for each free, and which call sites are still
+  unseen, and so may use the reserve.
 
-**Checked on every device's run:** each bug's catches and misses add up to the occurrences that
-were planted, or the program stops. It's proved that the fleet's totals then add up too. In a squad,
-"not sampled" is what's left of the planted occurrences, so there the check only shows that each one
-that was found among the samples got one verdict.
+### A catch is an access to a guard or a freed slot
+- **Proved:** an access is counted as a catch exactly when its address is in a guard or a freed slot
+  at that time. Nothing else counts a catch.
+- **Proved:** a bug's block is aligned, inside the slot that it was given, and as near to a guard as
+  its alignment allows.
+- **Proved:** an overflow or an underflow is made as its block is allocated, at a distance in the
+  plan's range. A use after free is made at the block's first byte, after a delay in the plan's
+  range.
+- **Only tested:** which guard a policy picks, the order of things within one microsecond, that every
+  access that's due is made, and the reason that's given for a miss.
 
-**Only tested:**
+### Each occurrence is counted once
+- **Checked:** on each device, each bug's catches and misses add up to the occurrences that were
+  planted. "Not sampled" is counted from the gaps between samples, so a sample that's lost after it
+  was found stops the program. Given that check, it's proved that the report's numbers add up too.
+- **Proved:** counting a bug's occurrences by arithmetic gives what visiting each allocation would.
+- **Proved** of squads: the vector code flags every allocation that it looks at and that has a bug,
+  and leaves it to the exact code. Each occurrence that's played gets one verdict, at once or when
+  its use after free is made.
+- **Only tested:** finding the samples, which includes handing the flagged ones to the exact code.
+
+### Every policy gets identical workloads
+- **Proved:** a device's allocations and bugs are drawn from its workload and its dice alone, and a
+  squad's lane draws the same ones as a single device that has those dice. Policies can only read
+  them.
+- **Checked:** all policies end up with the same number of each bug's occurrences. In a squad, a
+  block's times are the workload's whenever its bugs are played.
+- **Only tested:** the float estimates by which a squad finds samples, and their times, sizes and
+  lifetimes. The tests rig dice to land on either side of the rolls at which the exact answer
+  changes, where an error bound that's too tight would show.
+
+### Also only tested
 - Each occurrence gets the right verdict, and hogs are measured correctly. A thousand small, crowded
   devices are compared with a plain version that visits every microsecond and every allocation.
 - A squad gets exactly the totals of its devices, run one at a time. Hundreds of random fleets are
-  compared, and the two plans above have to give the reports that they did before there were squads.
-- Every policy gets identical workloads. A device's allocations depend only on the workload and the
-  seed, and policies can only read them.
+  compared, with every page size and with budgets up to 256, and the two plans above have to give
+  the reports that they did before there were squads.
+- A fleet's totals have each of its devices once.
 - Samples are as frequent as their policy says.
 - The report is the same on one core as on several.
 - Reading plans and printing reports.
