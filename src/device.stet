@@ -123,7 +123,11 @@ fn Event.is_before(self, other: Event) -> Bool {
     < (other.time, other.action is not :free, other.block.slot)
 }
 
-fn put_off(edit events: Heap<Event>, event: Event) { events.push(event, Event.is_before) }
+fn put_off(edit events: Heap<Event>, event: Event) {
+  claim is_permutation(events.items(), (old events).items() + [event])
+
+  events.push(event, Event.is_before)
+}
 
 type Run {
   device: read Device,
@@ -203,6 +207,7 @@ fn Run.advance(edit self, time: Micros) {
 
 // Tries to guard a sampled allocation, and plays out its bugs.
 fn Run.place(edit self, sample: Sample) {
+  claim before Run.guard(_, _, size) { last Stream.size(index: sample.index) returned size }
   claim before Run.play_bugs(_, _, block, freed) {
     last Run.guard returned some(block)
       and last Stream.lifetime(index: sample.index) returned lifetime

@@ -247,6 +247,8 @@ fn Trial.block(self, stream: Stream, index: Small, slot: Small, edge: Edge) -> B
 }
 
 fn Trial.put_off(edit self, lane: Lane, late: LateUse) {
+  claim is_permutation(@late_uses[lane].items(), (old @late_uses)[lane].items() + [late])
+
   @late_uses[lane].push(late, LateUse.is_before)
   @next_late_use[lane] = min(@next_late_use[lane], late.time)
 }
