@@ -123,6 +123,19 @@ test "so is what they'd run slowly" {
   expect ran_in_squads(app, [rare, boosted]) == [true, true]
 }
 
+test "so is a boosted burst, whose samples would nearly all be void" {
+  burst = Site {
+    ..site,
+    allocations: Amounts { low: 100_000, high: 100_000 },
+    during: Times { low: 7, high: 7 },
+  }
+
+  app = Workload { ..plan_of([tight]).workloads[0], devices: 1, sites: [burst] }
+  rare = Policy { ..tight, sampling: :one_in(1000) }
+  boosted = Policy { ..rare, name: "boosted", unseen_boost: 1000 }
+  expect ran_in_squads(app, [rare, boosted]) == [true, false]
+}
+
 test "either way, a block fits in a slot if it fits in the plan's page" {
   page_bytes = each(4096, 16384, 65536)
   sites = [page_bytes, page_bytes + 1].map(bytes => Site {
