@@ -108,6 +108,7 @@ be ten times slower:
   or 1,000 for three months.
 - Over 100,000 samples fall in one microsecond, or fewer if the devices' bursts don't line up.
 - It has a boost, and many seldom-sampled sites each have a `during` of their own.
+- It has a boost, and much of the workload comes in bursts that last only a few microseconds.
 
 ## What's proved
 The proofs are for every plan, whether it's run in squads or one device at a time. They don't show

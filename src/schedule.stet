@@ -8,7 +8,7 @@ import ./forecast { Forecast }
 import ./gaps { Gaps }
 import ./rows { Lane, Mask, Row, Small, lanes, lanes_where }
 import ./samplers { Samplers }
-import ./squad { Model, Squad }
+import ./squad { Model, SiteModel, Squad }
 import ./window {
   KeyLayout, Openings, Window, boosted_flag, freed_in, no_key, suspect_flag, too_large_flag,
 }
@@ -31,7 +31,29 @@ pub fn suits_squads(model: Model, samplers: [Samplers]) -> Bool {
     samples += F64(site.copies) * F64(site.allocations.high) * samplers[index].seen.top_chance
   }
 
-  waste < 4096.0 + 16.0 * (F64(model.callers) + samples)
+  waste + burst_waste(model, samplers) < 4096.0 + 16.0 * (F64(model.callers) + samples)
+}
+
+// A window lasts at least a microsecond, however many samples that has. When a caller's boost ends
+// in it, the rest of its samples there are void, and if it has new ones, all are sorted again.
+fn burst_waste(model: Model, samplers: [Samplers]) -> F64 {
+  var void = 0.0, sorts = 0.0, changes = List<(Int, F64)>()
+  for index, SiteModel { shape, .. } in model.sites {
+    (copies, span) = (F64(shape.site.copies), max(shape.span, 1))
+    per_micro = F64(shape.site.allocations.high) / F64(span)
+    boosted = copies * per_micro * samplers[index].unseen.top_chance
+    void += boosted
+    sorts += copies * min(per_micro * samplers[index].seen.top_chance, 1.0)
+    changes.extend([(shape.start, boosted), (shape.start + span, -boosted)])
+  }
+
+  var crowd = 0.0, largest_crowd = 0.0
+  for (_, change) in changes.sorted_by(change => change) {
+    crowd += change
+    largest_crowd = max(largest_crowd, crowd)
+  }
+
+  4.0 * void + sorts * largest_crowd
 }
 
 pub type Schedule {
