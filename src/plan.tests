@@ -50,6 +50,10 @@ test "a value that's out of range is reported with its place" {
   expect error_after(`"size"`, `"alignment": 24, "size"`).contains("must be a power of two")
 }
 
+test "a range with three dots is refused" {
+  expect error_after(`"1ms..2s"`, `"10ms...30s"`).contains("must be a time or a rising range")
+}
+
 test "a misspelled setting is refused" {
   expect error_after(`"slots"`, `"egde": "left", "slots"`).ends_with("Did you mean edge?")
 }
