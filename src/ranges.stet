@@ -66,6 +66,17 @@ test "a range that falls, is negative or is incomplete is refused" {
   expect Times.read(each("2s..1s", "-1s", "5", "1s..", "")) is none
 }
 
+test "however its ends are joined, a range has them both or is refused" (low: u8, more: u16) {
+  (high, joint) = (Int(low) + more, each("..", ".", "...", "....", " .. ", "..=", "..<", "-", " "))
+  amounts = Amounts.read("{low}{joint}{high}")
+  expect amounts == Amounts { low, high } or (amounts is none and joint != "..")
+
+  (unit, micros) = each(("ms", 1000), ("s", 1_000_000), ("m", 60_000_000))
+  times = Times.read("{low}ms{joint}{high}{unit}")
+  expect times == Times { low: 1000 * Int(low), high: micros * high }
+    or (times is none and joint != "..")
+}
+
 test "a draw reaches both ends of its range, and nothing outside it" {
   draws = List.filled_by(100, n => Amounts { low: 3, high: 5 }.draw(Dice.new(n)))
   expect Set.of(draws) == Set.of([3, 4, 5])
