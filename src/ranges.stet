@@ -50,6 +50,9 @@ pub Times is FromText {
   misfit = `must be a time or a rising range, such as "250ms" or "1ms..2s"`
 
   fn read(text: Str) -> Times? {
+    // A third dot would be taken for a decimal point, so that "1ms...5s" ended at half a second.
+    if text.contains("...") { return none }
+
     (first, last) = text.cut_text("..")
     low = (try Time.read(first)).micros
     high = (try Time.read(last else first)).micros
