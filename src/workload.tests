@@ -20,7 +20,7 @@ test "allocations come in order, within their site's time" (count: u8, during: T
 }
 
 test "allocations are spread over the whole run" {
-  count = each(1000, 1_000_000_000, 1 << 40)
+  count = each(1000, 1_000_000_000, 1 << 40, 1 << 60)
   site = site_of(count)
   stream = Stream.new(site, second, Dice.new(1))
   expect stream.time(0) < 1000 and 999_000 <= stream.time(count - 1) < 1_000_000
