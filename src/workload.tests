@@ -1,3 +1,5 @@
+import random
+
 fn site_of(allocations: Amount, during: Times? = none, bugs: List<Bug> = []) -> Site {
   Site {
     name: "site",
@@ -25,6 +27,22 @@ test "allocations are spread over the whole run" {
   stream = Stream.new(site, second, Dice.new(1))
   expect stream.time(0) < 1000 and 999_000 <= stream.time(count - 1) < 1_000_000
   expect 499_999 <= stream.time(count / 2) < 501_000
+}
+
+test "each allocation is in its own share of the time, for numbers of any size" (seed: Int) {
+  var rng = random.new(seed)
+  for _ in 0..20 {
+    count = rng.between(1, 1 << rng.between(0, 60))
+    span = rng.between(1, 1 << rng.between(0, 60))
+    site = site_of(count)
+    stream = Stream.new(site, Time { micros: span }, Dice.new(seed))
+    for index in [0, rng.below(count), count - 1] {
+      (from, to) = (i128(span) * index / count, i128(span) * (index + 1) / count)
+
+      // Rounding may make it a microsecond early, but never puts it outside the site's time.
+      expect max(from - 1, 0) <= stream.time(index) <= min(to, span - 1)
+    }
+  }
 }
 
 test "a bug occurs once in each run of allocations" (seed: Int) {
