@@ -4,7 +4,7 @@ import ./dice { Dice, DiceRow, Odds }
 import ./estimate { Rounder }
 import ./ranges { Amount, Time, Times }
 import ./rows { Lane, Mask, Row, Small, has_lane, lanes, lanes_where, whole_part }
-import ./workload { Site, Stream, Workload }
+import ./workload { Shares, Site, Stream, Workload }
 
 // Whether floats are precise enough for a workload's times and counts. It may run for eight years.
 pub fn fits_in_rows(workload: Workload) -> Bool {
@@ -94,7 +94,8 @@ pub inline fn Streams.new(shape: Shape, dice: DiceRow, devices: Size) -> Streams
   var count: Row = [0; lanes], share = [0.0; lanes]
   for lane in 0..devices {
     count[lane] = shape.site.allocations.draw(counts.lane(lane))
-    share[lane] = F64(Int.max_value() / max(count[lane], 1)) * (F64(shape.span) * F64(2).powi(-63))
+    shares = Shares.new(shape.span, max(count[lane], 1))
+    share[lane] = F64(shares.width) * (F64(shares.scale) * F64(2).powi(-63))
   }
 
   Streams { count, share, times: dice.at(1), sizes: dice.at(2), lifetimes: dice.at(3), dice }

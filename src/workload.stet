@@ -50,14 +50,26 @@ fn Site.is_within(self, duration: Time) -> Bool {
   during.low < duration.micros and during.high <= duration.micros
 }
 
+// A site's time, cut into a share for each allocation. Each is `width` units wide, and 2^63 units
+// are `scale` microseconds.
+pub data Shares { width: Int where it >= 1, scale: u64 }
+
+pub fn Shares.new(span: Micros, count: Positive) -> Shares {
+  width = Int.max_value() / count
+
+  // Rounding leaves up to `count` units over, which is usually far less than a microsecond. If it
+  // isn't, the scale has to grow, so that the shares still fill the span.
+  if i128(span) * count < 1 << 62 { return Shares { width, scale: u64(span) } }
+  Shares { width, scale: u64((i128(span) << 63) / (i128(width) * count)) }
+}
+
 // The allocations of one call site on one device, which are numbered from 0 in order of time. Each
 // is at a random moment in its own equal share of the site's time.
 pub type Stream {
   pub readonly site: read Site,
   pub readonly count: Amount,
   start: Micros,
-  span: Micros,
-  share: Int,  // of 2^63
+  shares: Shares,
   times: Dice,
   sizes: Dice,
   lifetimes: Dice,
@@ -71,8 +83,7 @@ pub fn Stream.new(site: read Site, duration: Time, dice: Dice) -> Stream {
     site,
     count,
     start: during.low,
-    span: during.high - during.low,
-    share: Int.max_value() / max(count, 1),
+    shares: Shares.new(during.high - during.low, max(count, 1)),
     times: dice.at(1),
     sizes: dice.at(2),
     lifetimes: dice.at(3),
@@ -83,8 +94,8 @@ pub fn Stream.new(site: read Site, duration: Time, dice: Dice) -> Stream {
 pub fn Stream.time(self, index: Amount) -> Micros {
   require index < @count
 
-  progress = index * @share + @times.at(index).below(@share)
-  @start + Int((2 * u64(progress)).mul_high(u64(@span)))
+  progress = index * @shares.width + @times.at(index).below(@shares.width)
+  @start + Int((2 * u64(progress)).mul_high(@shares.scale))
 }
 
 pub fn Stream.size(self, index: Amount) -> Positive {
