@@ -78,6 +78,15 @@ test "with slots to spare, catches are as common as probability says" {
   expect (F64(bug.caught()) - expected).abs() < 4.0 * expected.sqrt()
 }
 
+test "each workload has devices of its own, which are the same in both engines" {
+  app = Workload { ..plan_of([tight]).workloads[0], devices: 19 }
+  plan = Plan { ..plan_of([tight], seed: 5), workloads: [app, Workload { ..app, name: "twin" }] }
+  expect simulate(plan, 0) != simulate(plan, 1)
+
+  workload = each(0, 1)
+  expect simulate_squads(plan, workload) == simulate_devices(plan, workload, [0])
+}
+
 // Checks the results against those of one device at a time, and says which policies ran in squads.
 fn ran_in_squads(workload: Workload, policies: List<Policy>) -> List<Bool> {
   plan = Plan { ..plan_of(policies), workloads: [workload] }
