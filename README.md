@@ -138,8 +138,9 @@ false.
 
 ### Each occurrence is counted once
 - **Checked:** on each device, each bug's catches and misses add up to the occurrences that were
-  planted. "Not sampled" is counted from the gaps between samples, so a sample that's lost after it
-  was found stops the program. Given that check, it's proved that the report's numbers add up too.
+  planted. "Not sampled" is counted from the gaps between samples, so losing an occurrence after it
+  was sampled stops the program. Given that check, it's proved that the report's catches and misses
+  add up too.
 - **Proved:** counting a bug's occurrences by arithmetic gives what visiting each allocation would.
 - **Proved** of squads: the vector code flags every allocation that it looks at and that has a bug,
   and leaves it to the exact code. Each occurrence that's played gets one verdict, at once or when
@@ -147,14 +148,15 @@ false.
 - **Only tested:** finding the samples, which includes handing the flagged ones to the exact code.
 
 ### Every policy gets identical workloads
-- **Proved:** a device's allocations and bugs are drawn from its workload and its dice alone, and a
-  squad's lane draws the same ones as a single device that has those dice. Policies can only read
-  them.
+- **Proved:** a device's allocations and bugs are drawn from its workload and its dice alone, and
+  policies can only read them. A squad's exact code draws the same ones as a single device that has
+  those dice.
 - **Checked:** all policies end up with the same number of each bug's occurrences. In a squad, a
   block's times are the workload's whenever its bugs are played.
-- **Only tested:** the float estimates by which a squad finds samples, and their times, sizes and
-  lifetimes. The tests rig dice to land on either side of the rolls at which the exact answer
-  changes, where an error bound that's too tight would show.
+- **Only tested:** that a device gets the same dice in a squad as by itself.
+- **Only tested:** that a squad's vector code, which works in floats, finds the same samples, times,
+  sizes and lifetimes as its exact code. The tests rig dice to land on either side of the rolls at
+  which the exact answer changes, where an error bound that's too tight would show.
 
 ### Also only tested
 - Each occurrence gets the right verdict, and hogs are measured correctly. A thousand small, crowded
@@ -162,7 +164,8 @@ false.
 - A squad gets exactly the totals of its devices, run one at a time. Hundreds of random fleets are
   compared, with every page size and with budgets up to 256, and the two plans above have to give
   the reports that they did before there were squads.
-- A fleet's totals have each of its devices once.
-- Samples are as frequent as their policy says.
+- A fleet's totals have each of its devices once, and each catch or miss is reported under the right
+  bug and policy.
+- A site's allocations are spread evenly, and samples are as frequent as their policy says.
 - The report is the same on one core as on several.
 - Reading plans and printing reports.
