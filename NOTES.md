@@ -3,7 +3,10 @@
 ## Open questions about the spec
 - **What form does a workload take?** The spec doesn't say. Here it's a description of call sites and their bugs, from which each device draws its own allocations. Recorded traces aren't read.
 - **Does a device stop when it catches a bug?** Here it reports the bug and carries on. If it crashed, policies would no longer get the same workloads.
-- **Is a slot that has never been used a guard?** The spec names only guards and freed slots, so an access that jumps a guard and lands in an unused slot is a miss, though real hardware would trap it.
+- **Is a slot that has never been used a guard?** The spec names only guards and freed slots, so an access that jumps a guard and lands in an unused slot is a miss, though real hardware would trap it. That can make a larger budget look worse: on a quiet device, an overflow of `4097..8192` is caught in half of its samples with 4 slots, and never with 64.
+- **Should a block that's larger than a page count as a sample?** Here it does, and a site that has only such blocks stays unseen, so its boost never ends. Its samples can then swamp the summary's **no slot**, which may show 0.1% when 92% of the blocks that fit were refused. That share could leave them out instead.
+- **Does a bug that never occurred count as one to find?** Here it does, so if the fleet is too small for a rare bug to occur, no policy gets an **all found by**. It could be left out of the summary instead.
+- **Is a block a hog if the run ends before it has held its slot for `hog_after`?** Here it isn't, however long it would have lived. So a run that's shorter than `hog_after` reports no hogs, even if its slots are full of blocks that are never freed.
 
 ## Rules that must always hold
 1. A bug counts as detected only when an access actually touches a guard or a freed slot.
@@ -20,6 +23,7 @@
 - A block that isn't guarded is far from the slots, so its bugs never touch a guard by luck.
 - Unused slots are handed out first, and then the one that was freed longest ago.
 - A freed slot still traps after its quarantine, until it's reused. It also traps once the next block in it is freed, so a very late use can be caught there.
+- A plan's times are rounded down to whole microseconds.
 - Within one microsecond, frees come first, then uses after free, and then allocations in the plan's order of sites.
 - A free or an access that's due at the very end of a run, or later, doesn't happen.
 - A hog's time counts from its allocation to its free or the end of the run, and leaves out the quarantine. The tables show each policy's three worst sites, and the JSON has them all.
