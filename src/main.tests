@@ -7,12 +7,25 @@ import server/scenarios { CommandResult, run_command }
 const small: [u8] = embed "../test/small.json"
 const small_tables: [u8] = embed "../test/small.out"
 
+// More such plans. Each NAME.json has its whole report in NAME.out.
+const cases: [(Str, [u8])] = embed "../test/cases/"
+
 fn with_tool(scene: fn()) {
   scenarios.run(main, autostart: false, files: [("small.json", small.utf8_lossy())], scene)
 }
 
 fn report_from(arguments: Str) -> Report {
   json.decode<Report>(run_command("--json {arguments}").stdout)
+}
+
+fn case_file(name: Str) -> Text {
+  (_, bytes) = cases.first_where(((own, _)) => own == name) else panic("there is such a case")
+  bytes.utf8_lossy()
+}
+
+fn expect_case(name: Str, arguments: Str = "-") {
+  expect run_command(arguments, input: case_file("{name}.json"))
+    == CommandResult { stdout: case_file("{name}.out") }
 }
 
 test "each policy's catches and misses are reported" with scenarios {
@@ -39,6 +52,14 @@ test "long-lived blocks are reported, worst first" with scenarios {
     expect hogs.map(hog => hog.site) == ["parser", "config"]
     expect hogs.map(hog => (hog.mean_slots, hog.mean_slots_at_end)) == [(0.5, 0.0), (0.25, 1.0)]
   })
+}
+
+test "a long-lived block is a hog even if the run ends first" with scenarios {
+  with_tool(() => expect_case(each("short_run", "hog_threshold", "long_threshold")))
+}
+
+test "so it is in the JSON, unless it was too large to guard" with scenarios {
+  with_tool(() => expect_case("hog_in_json", "- --json"))
 }
 
 test "the report is printed as tables" with scenarios {
