@@ -214,6 +214,16 @@ fn Run.place(edit self, sample: Sample) {
       and freed == sample.time + lifetime
   }
 
+  // If the block is guarded, its own lifetime decides whether it's a hog.
+  spec caller = (old @device).callers[sample.caller]
+  spec earlier = (old @sites)[caller.site].tally
+  claim @sites[caller.site].tally.hogs.blocks - earlier.hogs.blocks
+    == if caller.stream.lifetime(sample.index) >= old @hog_after {
+      @sites[caller.site].tally.guarded - earlier.guarded
+    } else {
+      0
+    }
+
   Caller { site, stream, .. } = @device.callers[sample.caller]
   @sites[site].tally.sampled += 1
   size = stream.size(sample.index)

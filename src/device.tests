@@ -85,9 +85,10 @@ test "a block that isn't guarded hides its bug" {
     == 1
 }
 
-test "a block is a hog once it has held its slot long enough, within the run" {
-  expect run_for_100us([block_at(5, 19)]).sites[0].hogs == Hogs {}
-  expect run_for_100us([block_at(81, 500)]).sites[0].hogs == Hogs {}
+test "a guarded block is a hog if its lifetime is long enough, but its time ends with the run" {
+  expect run_for_100us([block_at(each(5, 99), 19)]).sites[0].hogs == Hogs {}
+  expect run_for_100us([block_at(81, each(20, 500))]).sites[0].hogs
+    == Hogs { blocks: 1, live_at_end: 1, slot_micros: 19 }
   expect run_for_100us([block_at(5, 20)]).sites[0].hogs == Hogs { blocks: 1, slot_micros: 20 }
 
   tally = run_for_100us([block_at(5, 500), block_at(6, 500)])
@@ -192,8 +193,8 @@ fn run_plainly(device: Device, page_bytes: PageBytes, policy: Policy) -> Plain {
 
   plain.use_after_free(device, end, end)
   for (allocation, _) in plain.blocks {
+    if allocation.freed - allocation.born < hog_after { continue }
     held = List.filled_by(end, now => Int(allocation.born <= now < allocation.freed)).sum()
-    if held < hog_after { continue }
     edit hogs = plain.sites[device.callers[allocation.caller].site].hogs
     hogs.blocks += 1
     hogs.slot_micros += held

@@ -1,9 +1,12 @@
+import random
 import sim
 import tasks
+import ./device { caller_dice }
 import ./outcomes { Outcomes }
 import ./policy { Policy }
 import ./ranges { Amounts, Time, Times }
-import ./workload { Bug, Site }
+import ./tally { Hogs }
+import ./workload { Bug, Site, Stream }
 
 const site = Site {
   name: "site",
@@ -85,6 +88,58 @@ test "each workload has devices of its own, which are the same in both engines" 
 
   workload = each(0, 1)
   expect simulate_squads(plan, workload) == simulate_devices(plan, workload, [0])
+}
+
+// Visits each block of a site that has one copy, in a plan that guards them all.
+fn hogs_by_lifetime(plan: Plan, site_number: Size) -> Hogs? {
+  Workload { devices, duration, sites, .. } = plan.workloads[0]
+  var hogs = Hogs {}
+  for device in 0..devices {
+    dice = caller_dice(Dice.new(plan.seed).at(0).at(device), site_number, 0)
+    stream = Stream.new(sites[site_number], duration, dice.stream)
+    for index in 0..stream.count {
+      (lifetime, time_left) = (stream.lifetime(index), duration.micros - stream.time(index))
+      if lifetime < plan.hog_after.micros { continue }
+      hogs.blocks += 1
+      hogs.live_at_end += Int(lifetime >= time_left)
+      hogs.slot_micros += min(lifetime, time_left)
+    }
+  }
+
+  if hogs.blocks > 0 { hogs } else { none }
+}
+
+test "in both engines, its lifetime alone makes a block a hog, for times of any size" (seed: Int) {
+  var rng = random.new(seed)
+  threshold = rng.between(0, 1 << rng.between(0, 60))
+  lifetimes = [
+    Times { low: max(threshold - 2, 1), high: min(threshold + 1, 1 << 60) },
+    Times { low: 1, high: 1 << rng.between(0, 60) },
+    Times { low: 1 << 60, high: 1 << 60 },
+  ]
+  sites = lifetimes.map(lifetime => Site {
+    ..site,
+    allocations: Amounts { low: 0, high: 10 },
+    lifetime,
+    bugs: if rng.chance(0.5) { copy site.bugs } else { [] },
+  })
+
+  duration = Time { micros: rng.between(1, 1 << rng.between(0, 47)) }
+  plan = Plan {
+    seed,
+    hog_after: Time { micros: threshold },
+    workloads: [Workload { name: "app", devices: rng.between(1, 9), duration, sites }],
+    policies: [
+      Policy { ..roomy, slots: 30, sampling: :one_in(1), unseen_boost: rng.between(1, 2) },
+    ],
+  }
+
+  for sums in [simulate_squads(plan, 0), simulate_devices(plan, 0, [0])] {
+    totals = sums[0] else panic("both engines can run it")
+    for number in 0..sites.size {
+      expect totals.hogs.get(number) == hogs_by_lifetime(plan, number)
+    }
+  }
 }
 
 // Checks the results against those of one device at a time, and says which policies ran in squads.
