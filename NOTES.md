@@ -6,7 +6,6 @@
 - **Is a slot that has never been used a guard?** The spec names only guards and freed slots, so an access that jumps a guard and lands in an unused slot is a miss, though real hardware would trap it. That can make a larger budget look worse: on a quiet device, an overflow of `4097..8192` is caught in half of its samples with 4 slots, and never with 64.
 - **Should a block that's larger than a page count as a sample?** Here it does, and a site that has only such blocks stays unseen, so its boost never ends. Its samples can then swamp the summary's **no slot**, which may show 0.1% when 92% of the blocks that fit were refused. That share could leave them out instead.
 - **Does a bug that never occurred count as one to find?** Here it does, so if the fleet is too small for a rare bug to occur, no policy gets an **all found by**. It could be left out of the summary instead.
-- **Is a block a hog if the run ends before it has held its slot for `hog_after`?** Here it isn't, however long it would have lived. So a run that's shorter than `hog_after` reports no hogs, even if its slots are full of blocks that are never freed.
 
 ## Rules that must always hold
 1. A bug counts as detected only when an access actually touches a guard or a freed slot.
@@ -15,6 +14,7 @@
 4. Every policy receives identical workloads.
 5. Each planted bug occurrence is counted as caught or missed exactly once.
 6. The same plan and seed give the same report, on any number of cores, and whether devices are run in squads or one at a time.
+7. Whether a guarded block is a hog depends only on its lifetime and `hog_after`.
 
 ## Other rules
 - A bug occurs exactly once, at a random place, in each run of `one_in` allocations at its site. A last, shorter run has it in proportion.

@@ -53,7 +53,7 @@ A range is in quotes, and is one value or `low..high`. Values are drawn evenly f
 |-|-|-|-|
 | the plan | `seed` | picks the fleet | 1 |
 | | `page_bytes` | the size of a slot and of a guard, a power of two from 4096 to 65536 | 4096 |
-| | `hog_after` | a block that's live in a slot for this long is a hog | `"1m"` |
+| | `hog_after` | a guarded block whose lifetime is this or more is a hog, even if the run ends first | `"1m"` |
 | a workload | `devices`, `duration` | how many devices run it, and for how long | |
 | a call site | `allocations` | range: how many it makes on one device | |
 | | `size`, `lifetime` | ranges: each block's bytes, and the time until it's freed | |
@@ -163,7 +163,7 @@ false.
   devices are compared with a plain version that visits every microsecond and every allocation.
 - A squad gets exactly the totals of its devices, run one at a time. Hundreds of random fleets are
   compared, with every page size and with budgets up to 256, and the two plans above have to give
-  the reports that they did before there were squads.
+  pinned reports, which came from one device at a time.
 - A fleet's totals have each of its devices once, and each catch or miss is reported under the right
   bug and policy.
 - A site's allocations are spread evenly, and samples are as frequent as their policy says.

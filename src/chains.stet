@@ -149,8 +149,7 @@ inline fn Chains.step(edit self, count: Size, window: Window) {
     for lane in 0..lanes {
       key = window.key(time[lane], caller, found)
       keys[lane] = if has_lane(listed, lane) { key } else { no_key }
-      freed = min(time[lane] + lifetimes[lane], site.shape.end)
-      notes[lane] = note(freed, has_lane(boosted, lane), has_lane(too_large, lane), false)
+      notes[lane] = note(lifetimes[lane], has_lane(boosted, lane), has_lane(too_large, lane), false)
       moved[lane] = if has_lane(moving, lane) { next[lane] } else { index[lane] }
     }
 
@@ -295,10 +294,9 @@ fn Chains.step_exactly(edit self, caller: Size, lane: Lane, window: Window) {
   if has_bugs and not is_boosted { @gaps.add_sample(caller, lane, index) }
 
   @make_room(1, window)
-  freed = min(time + stream.lifetime(index), @squad.model.end)
   var finds = no_finds
   finds.keys[lane] = window.key(time, caller, @found)
-  finds.notes[lane] = note(freed, is_boosted, is_too_large, has_bugs)
+  finds.notes[lane] = note(stream.lifetime(index), is_boosted, is_too_large, has_bugs)
   finds.indexes[lane] = index
   @finds[@found] = finds
   @found += 1

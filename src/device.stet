@@ -234,17 +234,17 @@ fn Run.place(edit self, sample: Sample) {
   @sites[site].tally.guarded += 1
 
   end = @device.workload.duration.micros
-  freed = sample.time + stream.lifetime(sample.index)
+  lifetime = stream.lifetime(sample.index)
+  freed = sample.time + lifetime
   if freed < end {
     put_off(edit @events, Event { time: freed, block, action: :free })
   }
 
-  held = min(freed, end) - sample.time
-  if held >= @hog_after {
+  if lifetime >= @hog_after {
     edit hogs = @sites[site].tally.hogs
     hogs.blocks += 1
     hogs.live_at_end += Int(freed >= end)
-    hogs.slot_micros += held
+    hogs.slot_micros += min(freed, end) - sample.time
   }
 
   @play_bugs(sample, block, freed)

@@ -84,7 +84,7 @@ test "--slots runs each policy once for each budget" with scenarios {
     expect policies.map(policy => policy.most_slots_used) == [0, 2, 0, 2, 0, 2]
     expect policies.map(policy => policy.bugs[0].caught) == [0, 3, 0, 0, 0, 3]
     expect run_command("small.json --slots 0").stdout
-      .ends_with("No block held a slot for 1m0s or more.\n")
+      .ends_with("No guarded block had a lifetime of 1m0s or more.\n")
   })
 }
 

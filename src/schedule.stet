@@ -10,7 +10,7 @@ import ./rows { Lane, Mask, Row, Small, lanes, lanes_where }
 import ./samplers { Samplers }
 import ./squad { Model, SiteModel, Squad }
 import ./window {
-  KeyLayout, Openings, Window, boosted_flag, freed_in, no_key, suspect_flag, too_large_flag,
+  KeyLayout, Openings, Window, boosted_flag, lifetime_in, no_key, suspect_flag, too_large_flag,
 }
 
 // Returns how many samples a window should have. Each one costs a look at every caller.
@@ -208,16 +208,18 @@ pub data Samples {
   boosted: Mask,
   too_large: Mask,
   time: Row,
-  freed: Row,
+  lifetime: [Int; lanes],
+  freed: Row,  // or the end of the run, if that comes first
 }
 
 pub inline fn Schedule.samples(self, step: Size) -> Samples {
   Step { keys, notes, .. } = @steps[step]
   present = lanes_where(lane => step < @counts[lane])
-  var time: Row = [0; lanes], freed: Row = [0; lanes]
+  var time: Row = [0; lanes], lifetime = [0; lanes], freed: Row = [0; lanes]
   for lane in 0..lanes {
     time[lane] = @window.time_in(keys[lane])
-    freed[lane] = freed_in(notes[lane])
+    lifetime[lane] = lifetime_in(notes[lane])
+    freed[lane] = min(time[lane] + lifetime[lane], @squad.model.end)
   }
 
   Samples {
@@ -226,6 +228,7 @@ pub inline fn Schedule.samples(self, step: Size) -> Samples {
     boosted: present & lanes_where(lane => notes[lane] & boosted_flag != 0),
     too_large: present & lanes_where(lane => notes[lane] & too_large_flag != 0),
     time,
+    lifetime,
     freed,
   }
 }

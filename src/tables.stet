@@ -97,8 +97,11 @@ fn hog_section(report: Report) -> Text {
   }
 
   threshold = Time { micros: report.hog_after_us }
-  if rows.size == 1 { return "No block held a slot for {threshold} or more.\n" }
-  "Worst hogs: blocks that held a slot for {threshold} or more\n{aligned(rows, names: 2)}"
+  if rows.size == 1 {
+    return "No guarded block had a lifetime of {threshold} or more.\n"
+  }
+
+  "Worst hogs: guarded blocks with a lifetime of {threshold} or more\n{aligned(rows, names: 2)}"
 }
 
 // The first columns have names, and the rest have numbers.

@@ -17,11 +17,11 @@ pub data SiteTally {
   bugs: List<Outcomes> = [],
 }
 
-// The blocks that were live in a slot for at least the plan's `hog_after`, before the run ended.
+// The guarded blocks whose lifetime is the plan's `hog_after` or more, even if the run ended first.
 pub data Hogs {
   blocks: Total = 0,
   live_at_end: Total = 0,
-  slot_micros: i128 = 0,  // all of their time in slots, which leaves out the quarantine
+  slot_micros: i128 = 0,  // from each one's allocation to its free or the end of the run
 }
 
 pub fn Hogs.add(edit self, other: Hogs) {

@@ -83,7 +83,8 @@ pub simd fn Trial.play(edit self, edit schedule: Schedule) {
 
   var step = 0
   while step < schedule.step_count {
-    Samples { present, suspects, boosted, too_large, time, freed } = schedule.samples(step)
+    Samples { present, suspects, boosted, too_large, time, lifetime, freed } =
+      schedule.samples(step)
     for_each_lane(present & lanes_where(lane => @next_late_use[lane] <= time[lane]), lane => {
       @use_after_free(lane, time[lane])
     })
@@ -102,7 +103,7 @@ pub simd fn Trial.play(edit self, edit schedule: Schedule) {
     @totals.guarded += grants.granted.count_ones()
     @totals.no_slot += (sampled & ~too_large & ~grants.granted).count_ones()
 
-    hogs = grants.granted & lanes_where(lane => freed[lane] - time[lane] >= @hog_after)
+    hogs = grants.granted & lanes_where(lane => lifetime[lane] >= @hog_after)
     for_each_lane(hogs, lane => @add_hog(schedule.caller(step, lane), time[lane], freed[lane]))
     for_each_lane(sampled & suspects, lane => {
       refusal: Miss = if has_lane(too_large, lane) { :too_large } else { :no_slot }

@@ -1,4 +1,5 @@
 // A run is cut into windows of time. In a window, a sample is two words: a key and a note.
+import ./pool { Micros }
 import ./rows { Lane, Row, Small }
 
 // A window has too many samples to sort.
@@ -57,16 +58,21 @@ pub inline fn Window.finds_in(self, key: u64) -> Size {
   Int(key & ((u64(1) << @layout.caller_shift) - 1))
 }
 
-// A note has the time of its block's free, below these flags.
+// A note has its block's whole lifetime, below these flags.
 pub const boosted_flag: u64 = 1 << 61
 pub const too_large_flag: u64 = 1 << 62
 pub const suspect_flag: u64 = 1 << 63
 
-pub inline fn note(freed: Small, is_boosted: Bool, is_too_large: Bool, is_suspect: Bool) -> u64 {
-  u64(freed)
+pub inline fn note(
+  lifetime: Micros,
+  is_boosted: Bool,
+  is_too_large: Bool,
+  is_suspect: Bool,
+) -> u64 {
+  u64(lifetime)
     | (if is_boosted { boosted_flag } else { 0 })
     | (if is_too_large { too_large_flag } else { 0 })
     | (if is_suspect { suspect_flag } else { 0 })
 }
 
-pub inline fn freed_in(note: u64) -> Small { Int(note & ((1 << 52) - 1)) }
+pub inline fn lifetime_in(note: u64) -> Int { Int(note & (boosted_flag - 1)) }

@@ -17,7 +17,7 @@ right        3        3        1m33s            1.00       0        0
 left         3        3        1m33s            1.00       0        0
 tight        0        0            -               -       3        3
 
-Worst hogs: blocks that held a slot for 1m0s or more
+Worst hogs: guarded blocks with a lifetime of 1m0s or more
 policy  site        blocks  hogged  mean slots  at the end
 right   app/config       3   50.0%        1.00        1.00
 left    app/config       3   50.0%        1.00        1.00
