@@ -1,3 +1,4 @@
+import random
 import ./policy { Policy }
 import ./ranges { Amounts, Time, Times }
 import ./workload { Site }
@@ -22,4 +23,26 @@ test "nine sites that each hog one of nine slots hold all of the budget's time, 
   sites = List.filled(9, lasting_site(1))
   app = Workload { name: "app", devices: 1, duration: Time { micros: 1h.micros() }, sites }
   expect report_on([app], 9).hogged_share == 1.0
+}
+
+test "hogs that fill every slot have all of the budget's time, in a fleet of any shape" (
+  seed: Int,
+) {
+  var rng = random.new(seed)
+  slots = rng.between(1, [4, 30, 300][rng.below(3)])
+  workloads = List.filled_by(rng.between(1, 3), number => {
+    blocks = if rng.chance(0.5) { slots } else { rng.between(1, slots) }
+    Workload {
+      name: "app {number}",
+      devices: rng.between(1, 9),
+      duration: Time { micros: rng.between(1, 1 << [10, 40, 60][rng.below(3)]) },
+      sites: List.filled(slots / blocks + 1, lasting_site(blocks)),
+    }
+  })
+
+  report = report_on(workloads, slots)
+  expect 1.0 - 1e-12 < report.hogged_share <= 1.0
+  for hog in report.hogs {
+    expect 0.0 < hog.hogged_share <= 1.0 and 0.0 < hog.mean_slots <= F64(slots)
+  }
 }
