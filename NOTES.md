@@ -14,7 +14,7 @@
 4. Every policy receives identical workloads.
 5. Each planted bug occurrence is counted as caught or missed exactly once.
 6. The same plan and seed give the same report, on any number of cores, and whether devices are run in squads or one at a time.
-7. Whether a guarded block is a hog depends only on its lifetime and `hog_after`.
+7. Whether a guarded block is a hog depends only on its lifetime and `hog_after`, and hogs never hold more than all of the budget's time.
 
 ## Other rules
 - A bug occurs exactly once, at a random place, in each run of `one_in` allocations at its site. A last, shorter run has it in proportion.

@@ -158,9 +158,16 @@ false.
   sizes and lifetimes as its exact code. The tests rig dice to land on either side of the rolls at
   which the exact answer changes, where an error bound that's too tight would show.
 
+### A hog is a guarded block with a long lifetime
+- **Proved** of one device at a time: a guarded block is counted as a hog exactly when its lifetime
+  is `hog_after` or more. No block that's refused is counted as one.
+- **Checked:** a workload's hogs hold no more than all of the budget's time.
+- **Only tested:** that squads count the same hogs, how long each one holds its slot, and the shares
+  and means in the report.
+
 ### Also only tested
-- Each occurrence gets the right verdict, and hogs are measured correctly. A thousand small, crowded
-  devices are compared with a plain version that visits every microsecond and every allocation.
+- Each occurrence gets the right verdict. A thousand small, crowded devices are compared with a
+  plain version that visits every microsecond and every allocation.
 - A squad gets exactly the totals of its devices, run one at a time. Hundreds of random fleets are
   compared, with every page size and with budgets up to 256, and the two plans above have to give
   pinned reports, which came from one device at a time.

@@ -99,17 +99,23 @@ fn PolicyReport.add(edit self, workload: Workload, totals: Totals, fleet_micros:
   @guarded += totals.guarded
   @no_slot += totals.no_slot
 
+  // This is exact, so the limits on the floats below take off nothing but their rounding.
+  budget_micros = i128(workload.devices) * workload.duration.micros * @slots
+  if totals.hogs.values().sum(hogs => hogs.slot_micros) > budget_micros {
+    panic("hogs hold no more than all of the budget's time")
+  }
+
   var next_bug = 0
   for index, site in workload.sites {
     if totals.hogs.get(index) is some(hogs) {
-      hogged_share = F64(hogs.slot_micros) / (fleet_micros * F64(@slots))
-      @hogged_share += hogged_share
+      hogged_share = min(F64(hogs.slot_micros) / (fleet_micros * F64(@slots)), 1.0)
+      @hogged_share = min(@hogged_share + hogged_share, 1.0)
       @hogs.push(HogReport {
         workload: workload.name,
         site: site.name,
         blocks: hogs.blocks,
         hogged_share,
-        mean_slots: F64(hogs.slot_micros) / device_micros(workload),
+        mean_slots: min(F64(hogs.slot_micros) / device_micros(workload), F64(@slots)),
         mean_slots_at_end: F64(hogs.live_at_end) / F64(workload.devices),
       })
     }

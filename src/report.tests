@@ -1,6 +1,9 @@
 import random
+import sim
+import tasks
 import ./policy { Policy }
 import ./ranges { Amounts, Time, Times }
+import ./tally { Hogs }
 import ./workload { Site }
 
 // A site whose blocks are allocated at the start, and outlive any run.
@@ -14,9 +17,12 @@ fn lasting_site(blocks: Int) -> Site {
   }
 }
 
+fn eager(slots: Int) -> Policy {
+  Policy { name: "eager", slots, quarantine: Time { micros: 0 }, sampling: :one_in(1) }
+}
+
 fn report_on(workloads: List<Workload>, slots: Int) -> PolicyReport {
-  policy = Policy { name: "eager", slots, quarantine: Time { micros: 0 }, sampling: :one_in(1) }
-  Report.of(Plan { workloads, policies: [policy] }).policies[0]
+  Report.of(Plan { workloads, policies: [eager(slots)] }).policies[0]
 }
 
 test "nine sites that each hog one of nine slots hold all of the budget's time, and no more" {
@@ -45,4 +51,17 @@ test "hogs that fill every slot have all of the budget's time, in a fleet of any
   for hog in report.hogs {
     expect 0.0 < hog.hogged_share <= 1.0 and 0.0 < hog.mean_slots <= F64(slots)
   }
+}
+
+test "hogs that really held more than that stop the program" {
+  sim.allow_panics(1)
+  sites = List.filled(2, lasting_site(1))
+  app = Workload { name: "app", devices: 3, duration: Time { micros: 10 }, sites }
+  var totals = Totals.new(app, eager(2).limits(4096))
+  totals.hogs[0] = Hogs { blocks: 3, slot_micros: 30 }
+  totals.hogs[1] = Hogs { blocks: 3, slot_micros: 31 }
+  expect tasks.isolated(() => {
+    var report = PolicyReport { name: "eager", slots: 2 }
+    report.add(app, totals, device_micros(app))
+  }) fails tasks.StopReport { .. }
 }
