@@ -62,6 +62,10 @@ test "so it is in the JSON, unless it was too large to guard" with scenarios {
   with_tool(() => expect_case("hog_in_json", "- --json"))
 }
 
+test "the summary's no slot is a share of the samples that fit in a page" with scenarios {
+  with_tool(() => expect_case(each("full_pool", "nothing_fits")))
+}
+
 test "the report is printed as tables" with scenarios {
   with_tool(() => {
     expect run_command("small.json") == CommandResult { stdout: small_tables.utf8_lossy() }
