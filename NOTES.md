@@ -4,7 +4,6 @@
 - **What form does a workload take?** The spec doesn't say. Here it's a description of call sites and their bugs, from which each device draws its own allocations. Recorded traces aren't read.
 - **Does a device stop when it catches a bug?** Here it reports the bug and carries on. If it crashed, policies would no longer get the same workloads.
 - **Is a slot that has never been used a guard?** The spec names only guards and freed slots, so an access that jumps a guard and lands in an unused slot is a miss, though real hardware would trap it. That can make a larger budget look worse: on a quiet device, an overflow of `4097..8192` is caught in half of its samples with 4 slots, and never with 64.
-- **Should a block that's larger than a page count as a sample?** Here it does, and a site that has only such blocks stays unseen, so its boost never ends. Its samples can then swamp the summary's **no slot**, which may show 0.1% when 92% of the blocks that fit were refused. That share could leave them out instead.
 - **Does a bug that never occurred count as one to find?** Here it does, so if the fleet is too small for a rare bug to occur, no policy gets an **all found by**. It could be left out of the summary instead.
 
 ## Rules that must always hold
@@ -20,6 +19,7 @@
 - A bug occurs exactly once, at a random place, in each run of `one_in` allocations at its site. A last, shorter run has it in proportion.
 - A site's allocations are spread evenly over its time, each at a random moment in its own share. For a burst, add a site with a short `during`.
 - An overflow or underflow happens as soon as its block is allocated. A use after free touches the block's first byte.
+- A block that's larger than a page counts as sampled, and leaves its site unseen. So a site that has only such blocks keeps its boost.
 - A block that isn't guarded is far from the slots, so its bugs never touch a guard by luck.
 - Unused slots are handed out first, and then the one that was freed longest ago.
 - A freed slot still traps after its quarantine, until it's reused. It also traps once the next block in it is freed, so a very late use can be caught there.

@@ -13,10 +13,10 @@ reports how soon each bug was caught, why it was missed, and which long-lived bl
 policy        slots used  bugs found  all found by  caught     missed     sampled  no slot  hogged
 sparse             16/16         2/3             -      38  1,788,697     674,091     0.0%    8.5%
 baseline           16/16         2/3             -     181  1,788,554   3,364,930     7.3%   41.5%
-eager              16/16         2/3             -     500  1,788,235  16,804,533    70.6%   81.8%
+eager              16/16         2/3             -     500  1,788,235  16,804,533    71.1%   81.8%
 right-only         16/16         1/3             -      68  1,788,667   3,364,930     7.3%   41.5%
-by-bytes           16/16         2/3             -     469  1,788,266   1,705,674     8.9%   48.4%
-unseen-first       16/16         3/3         1m27s     160  1,788,575   4,164,513    31.7%   63.6%
+by-bytes           16/16         2/3             -     469  1,788,266   1,705,674    10.8%   48.4%
+unseen-first       16/16         3/3         1m27s     160  1,788,575   4,164,513    31.9%   63.6%
 ```
 
 A table for each bug follows, and then the worst hogs. In this fleet, sampling five times as often
@@ -73,8 +73,10 @@ A range is in quotes, and is one value or `low..high`. Values are drawn evenly f
 ## The report
 All devices start together, so **first catch** is when the team would get its first report. That's
 one lucky draw, so compare policies by **device-h/catch**, the device-hours that the bug's workload
-ran for each catch. **devices** is how many caught it. In the summary, **no slot** is the share of
-samples that were refused one, and **hogged** is the share of the budget's time that hogs held.
+ran for each catch. **devices** is how many caught it. In the summary:
+- **no slot** is the share that were refused one, of the samples that fit in a page. It's `-` if none
+  fit.
+- **hogged** is the share of the budget's time that hogs held.
 
 Each miss has the first of these reasons that applies:
 

@@ -28,6 +28,7 @@ fn summary(report: Report) -> Text {
   ]
 
   for policy in report.policies {
+    fitted = policy.guarded + policy.no_slot  // The other samples were larger than a page.
     rows.push([
       policy.name,
       "{policy.most_slots_used}/{policy.slots}",
@@ -36,7 +37,7 @@ fn summary(report: Report) -> Text {
       policy.bugs.sum(bug => bug.caught).with_commas(),
       policy.bugs.sum(bug => bug.missed).with_commas(),
       policy.sampled.with_commas(),
-      if policy.sampled > 0 { percent(F64(policy.no_slot) / F64(policy.sampled)) } else { "-" },
+      if fitted > 0 { percent(F64(policy.no_slot) / F64(fitted)) } else { "-" },
       percent(policy.hogged_share),
     ])
   }
