@@ -66,6 +66,10 @@ test "the summary's no slot is a share of the samples that fit in a page" with s
   with_tool(() => expect_case(each("full_pool", "nothing_fits")))
 }
 
+test "the summary leaves out bugs that never occurred, and says so" with scenarios {
+  with_tool(() => expect_case(each("one_bug_absent", "all_bugs_absent")))
+}
+
 test "the report is printed as tables" with scenarios {
   with_tool(() => {
     expect run_command("small.json") == CommandResult { stdout: small_tables.utf8_lossy() }

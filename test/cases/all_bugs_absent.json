@@ -1,0 +1,13 @@
+{
+  "workloads": [{
+    "name": "app", "devices": 1, "duration": "1h",
+    "sites": [
+      {"name": "import", "allocations": "0", "size": "64", "lifetime": "1s", "during": "0s",
+       "bugs": [{"name": "off by one", "one_in": 1, "access": {"overflow": "1"}},
+                {"name": "stale row", "one_in": 1, "access": {"use_after_free": "1ms"}}]}
+    ]
+  }],
+  "policies": [
+    {"name": "plain", "slots": 2, "quarantine": "1s", "sampling": {"one_in": 1}, "edge": "right"}
+  ]
+}
