@@ -36,3 +36,40 @@ test "no slot is the refused share of the samples that fit, in any small fleet" 
     expect sampled == (fitted + policy.bugs.sum(bug => bug.missed_as(:too_large))).with_commas()
   }
 }
+
+// Each site allocates at least once, and has up to two bugs that are in every allocation.
+fn with_sure_bugs(edit rng: random.Rng, workload: Workload) -> Workload {
+  sites = workload.sites.map(site => Site {
+    ..site,
+    allocations: Amounts { low: 1, high: site.allocations.high + 1 },
+    bugs: site.bugs.first_items(rng.below(3)).map(bug => Bug { ..bug, one_in: 1 }),
+  })
+
+  Workload { ..workload, sites }
+}
+
+// It goes at the end of its list, so that nothing else is redrawn.
+fn add_absent_bug(edit rng: random.Rng, edit sites: List<Site>) {
+  if rng.chance(0.5) {
+    sites[rng.below(sites.size)].bugs.push(Bug { ..constant_bug, one_in: 1 << 60 })
+  } else {
+    sites.push(Site { ..sites[0], allocations: Amounts { low: 0, high: 0 }, bugs: [constant_bug] })
+  }
+}
+
+test "bugs that never occur add a line to the summary, and change nothing in it" (seed: Int) {
+  var rng = random.new(seed)
+  plan = random_plan(edit rng)
+  workload = with_sure_bugs(edit rng, plan.workloads[0])
+  sure = workload.sites.sum(site => site.bugs.size)
+  rows = summary_lines(Report.of(Plan { ..plan, workloads: [workload] }))
+  expect rows.size == 2 and rows.all(row => row.words().list()[2].ends_with("/{sure}"))
+
+  var sites = copy workload.sites
+  for absent, words in ["1 bug", "2 bugs", "3 bugs"] {
+    add_absent_bug(edit rng, edit sites)
+    report = Report.of(Plan { ..plan, workloads: [Workload { ..workload, sites }] })
+    expect summary_lines(report) == rows + ["Left out: {words} that never occurred."]
+    expect render(report).count("Bug: ") == sure + absent + 1
+  }
+}
