@@ -4,7 +4,6 @@
 - **What form does a workload take?** The spec doesn't say. Here it's a description of call sites and their bugs, from which each device draws its own allocations. Recorded traces aren't read.
 - **Does a device stop when it catches a bug?** Here it reports the bug and carries on. If it crashed, policies would no longer get the same workloads.
 - **Is a slot that has never been used a guard?** The spec names only guards and freed slots, so an access that jumps a guard and lands in an unused slot is a miss, though real hardware would trap it. That can make a larger budget look worse: on a quiet device, an overflow of `4097..8192` is caught in half of its samples with 4 slots, and never with 64.
-- **Does a bug that never occurred count as one to find?** Here it does, so if the fleet is too small for a rare bug to occur, no policy gets an **all found by**. It could be left out of the summary instead.
 
 ## Rules that must always hold
 1. A bug counts as detected only when an access actually touches a guard or a freed slot.

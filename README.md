@@ -74,8 +74,10 @@ A range is in quotes, and is one value or `low..high`. Values are drawn evenly f
 All devices start together, so **first catch** is when the team would get its first report. That's
 one lucky draw, so compare policies by **device-h/catch**, the device-hours that the bug's workload
 ran for each catch. **devices** is how many caught it. In the summary:
-- **no slot** is the share that were refused one, of the samples that fit in a page. It's `-` if none
-  fit.
+- **bugs found** and **all found by** cover only the bugs that occurred at least once in the fleet.
+  A line under the summary says how many were left out, and each still has its table and its entry
+  in the JSON.
+- **no slot** is the refused samples over the samples that fit in a page, or `-` if none fit.
 - **hogged** is the share of the budget's time that hogs held.
 
 Each miss has the first of these reasons that applies:

@@ -4,7 +4,7 @@ import unicode { Align }
 import ./outcomes { Miss }
 import ./pool { Micros }
 import ./ranges { Time }
-import ./report { PolicyReport, Report }
+import ./report { BugReport, Report }
 
 // For each policy. The JSON has them all.
 const hogs_shown = 3
@@ -28,12 +28,13 @@ fn summary(report: Report) -> Text {
   ]
 
   for policy in report.policies {
+    occurred = policy.bugs.filter(bug => bug.planted > 0)
     fitted = policy.guarded + policy.no_slot  // The other samples were larger than a page.
     rows.push([
       policy.name,
       "{policy.most_slots_used}/{policy.slots}",
-      "{policy.bugs.count(bug => bug.caught > 0)}/{policy.bugs.size}",
-      moment(all_found_by(policy)),
+      "{occurred.count(bug => bug.caught > 0)}/{occurred.size}",
+      moment(all_found_by(occurred)),
       policy.bugs.sum(bug => bug.caught).with_commas(),
       policy.bugs.sum(bug => bug.missed).with_commas(),
       policy.sampled.with_commas(),
@@ -42,13 +43,16 @@ fn summary(report: Report) -> Text {
     ])
   }
 
-  aligned(rows)
+  // Every policy gets the same occurrences.
+  left_out = report.policies[0].bugs.count(bug => bug.planted == 0)
+  if left_out == 0 { return aligned(rows) }
+  "{aligned(rows)}Left out: {counted(left_out, "bug")} that never occurred.\n"
 }
 
 // Returns none unless there are bugs, and each of them was caught.
-fn all_found_by(policy: PolicyReport) -> Micros? {
-  if policy.bugs.any(bug => bug.caught == 0) { return none }
-  policy.bugs.filter_map(bug => bug.first_catch_us).max()
+fn all_found_by(bugs: [BugReport]) -> Micros? {
+  if bugs.any(bug => bug.caught == 0) { return none }
+  bugs.filter_map(bug => bug.first_catch_us).max()
 }
 
 // A reason for missing the bug gets a column only if it applied under some policy.
