@@ -1,10 +1,5 @@
 # Notes
 
-## Open questions about the spec
-- **What form does a workload take?** The spec doesn't say. Here it's a description of call sites and their bugs, from which each device draws its own allocations. Recorded traces aren't read.
-- **Does a device stop when it catches a bug?** Here it reports the bug and carries on. If it crashed, policies would no longer get the same workloads.
-- **Is a slot that has never been used a guard?** The spec names only guards and freed slots, so an access that jumps a guard and lands in an unused slot is a miss, though real hardware would trap it. That can make a larger budget look worse: on a quiet device, an overflow of `4097..8192` is caught in half of its samples with 4 slots, and never with 64.
-
 ## Rules that must always hold
 1. A bug counts as detected only when an access actually touches a guard or a freed slot.
 2. No policy uses more slots than its budget, and slots that are waiting after a free count too.
@@ -15,6 +10,8 @@
 7. Whether a guarded block is a hog depends only on its lifetime and `hog_after`, and hogs never hold more than all of the budget's time.
 
 ## Other rules
+- A workload is a description of call sites and their bugs, from which each device draws its own allocations. Recorded traces aren't read.
+- A device carries on after it catches a bug.
 - A bug occurs exactly once, at a random place, in each run of `one_in` allocations at its site. A last, shorter run has it in proportion.
 - A site's allocations are spread evenly over its time, each at a random moment in its own share. For a burst, add a site with a short `during`.
 - An overflow or underflow happens as soon as its block is allocated. A use after free touches the block's first byte.
@@ -28,6 +25,5 @@
 - A hog's time counts from its allocation to its free or the end of the run, and leaves out the quarantine. The tables show each policy's three worst sites, and the JSON has them all.
 - `alternate` starts on the right.
 - Policies roll the same dice, so two with the same settings get the same results, whatever else is in the plan. Moving a workload, a site or a bug within its list redraws it.
-- `--slots` leaves `unseen_reserve` as it is. If that's the whole budget or more, only unseen sites get slots.
 - Workloads need different names, and so do policies. An unknown field in a plan is an error.
 - Limits come from the sizes of numbers: devices, copies and slots are below 2^32, other numbers and times in microseconds are at most 2^60, and a fleet's allocations, counted once for each of their site's bugs, are below 2^62.

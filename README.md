@@ -29,6 +29,9 @@ tenth of a second on four cores.
     ./guardplan examples/phones.json --slots 4 --slots 16 --slots 64   # compare budgets
     ./guardplan examples/phones.json --devices 100 --seed 2 --json     # 100 for each workload
 
+`--slots` leaves `unseen_reserve` alone. If that's the whole budget or more, only unseen sites get
+slots.
+
 It exits with 2 for a bad plan or option, and with 1 if it can't write its output.
 
 ## A plan
@@ -91,6 +94,10 @@ Each miss has the first of these reasons that applies:
 | jumped | `past_guard` | It jumped over the guard, and landed where nothing traps. |
 | run ended | `run_ended` | The use after free was still to come. |
 | reused | `slot_reused` | By then, another block was live in the slot. |
+
+An access to a slot that has never been used is a miss. So **a larger budget can catch fewer** of the
+accesses that jump a guard: on a quiet device, an overflow of `4097..8192` may often be caught with
+4 slots, and never with 64.
 
 ## Speed
 The time goes by the number of samples and call sites, since allocations that aren't sampled are
