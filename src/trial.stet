@@ -22,7 +22,9 @@ pub type Trial {
   pub readonly pools: Pools,
   unseen: List<u8>,  // for each caller, the lanes in which it has had no block guarded
   odd: List<[u8; lanes]>,  // if an edge alternates, 1 if the caller has had an odd number guarded
-  totals: Totals,  // without the bugs, or the schedule's refusals
+  totals: Totals,  // without the hogs, the bugs, or the schedule's refusals
+  hogs: List<(Size, Hogs)> = [],  // each site that has had any, with its hogs
+  hog_places: List<u32>,  // for each site, its place in `hogs` counting from 1, or else 0
   bugs: List<BugTrial>,  // for each of the workload's bugs, in each lane
   late_uses: List<Heap<LateUse>>,  // for each lane
   next_late_use: Row,
@@ -61,6 +63,7 @@ pub fn Trial.new(
     alternates,
     totals: Totals { limits: pools.limits() },
     pools,
+    hog_places: List.filled(model.sites.size, 0),
     unseen: List.filled(squad.callers.size, u8(every_lane)),
     odd: List.filled(if alternates { squad.callers.size } else { 0 }, [0; lanes]),
     bugs: List.filled(model.bugs * lanes, BugTrial {
@@ -137,9 +140,16 @@ data Allocation { caller: Size, index: Small, time: Small, freed: Small }
 
 type Fate = guarded(slot: Small) | refused(Miss)
 
+// In a short run, every guarded block may be a hog, so a Map would be too slow here.
 fn Trial.add_hog(edit self, caller: Size, time: Small, freed: Small) {
   hog = Hogs { blocks: 1, live_at_end: Int(freed == @squad.model.end), slot_micros: freed - time }
-  @totals.hogs.get_or_insert(@squad.callers[caller].site, Hogs {}).add(hog)
+  site = @squad.callers[caller].site
+  if @hog_places[site] == 0 {
+    @hogs.push((site, Hogs {}))
+    @hog_places[site] = u32(@hogs.size)
+  }
+
+  @hogs[@hog_places[site] - 1].1.add(hog)
 }
 
 // Plays out the bugs of a sample that has just been given a slot, or refused one.
@@ -323,6 +333,7 @@ pub fn Trial.finish(edit self, refusals: Refusals, gaps: Gaps) -> List<Totals> {
     @totals.most_slots_used = max(@totals.most_slots_used, @pools.slots_used(lane))
   }
 
+  @totals.hogs = Map.of_pairs(@hogs)
   @totals.sampled += refusals.sampled
   @totals.no_slot += refusals.sampled - refusals.too_large
   List.filled_by(@edges.size, choice => Totals {
