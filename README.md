@@ -96,8 +96,8 @@ Each miss has the first of these reasons that applies:
 | reused | `slot_reused` | By then, another block was live in the slot. |
 
 An access to a slot that has never been used is a miss. So **a larger budget can catch fewer** of the
-accesses that jump a guard: on a quiet device, an overflow of `4097..8192` may often be caught with
-4 slots, and never with 64.
+accesses that jump a guard: on a quiet device, an overflow of `4097..8192` at the right edge may
+often be caught with 4 slots, and never with 64.
 
 ## Speed
 The time goes by the number of samples and call sites, since allocations that aren't sampled are
