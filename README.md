@@ -170,11 +170,11 @@ false.
   which the exact answer changes, where an error bound that's too tight would show.
 
 ### A hog is a guarded block with a long lifetime
-- **Proved** of one device at a time: a guarded block is counted as a hog exactly when its lifetime
-  is `hog_after` or more. No block that's refused is counted as one.
+- **Proved** of one device at a time: placing a sample adds a hog to its site's count exactly when
+  the block is counted as guarded and its lifetime is the run's `hog_after` or more.
 - **Checked:** a workload's hogs hold no more than all of the budget's time.
-- **Only tested:** that squads count the same hogs, how long each one holds its slot, and the shares
-  and means in the report.
+- **Only tested:** that squads count the same hogs, how long each one holds its slot, that a run gets
+  the plan's `hog_after`, and the counts, shares and means in the report.
 
 ### Also only tested
 - Each occurrence gets the right verdict. A thousand small, crowded devices are compared with a
