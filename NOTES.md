@@ -8,6 +8,9 @@
 5. Each planted bug occurrence is counted as caught or missed exactly once.
 6. The same plan and seed give the same report, on any number of cores, and whether devices are run in squads or one at a time.
 7. Whether a guarded block is a hog depends only on its lifetime and `hog_after`, and hogs never hold more than all of the budget's time.
+8. With `--fleets`, each fleet's results are exactly those of a plain run with its seed.
+9. A recommended budget meets the goal, and no smaller one tried for that policy does. `none` means that none tried does.
+10. A fleet in which a bug occurred and was never caught always counts against the policy, in "on time", the median and the 90th.
 
 ## Other rules
 - A workload is a description of call sites and their bugs, from which each device draws its own allocations. Recorded traces aren't read.
@@ -26,4 +29,7 @@
 - `alternate` starts on the right.
 - Policies roll the same dice, so two with the same settings get the same results, whatever else is in the plan. Moving a workload, a site or a bug within its list redraws it.
 - Workloads need different names, and so do policies. An unknown field in a plan is an error.
-- Limits come from the sizes of numbers: devices, copies and slots are below 2^32, other numbers and times in microseconds are at most 2^60, and a fleet's allocations, counted once for each of their site's bugs, are below 2^62.
+- Limits come from the sizes of numbers: devices, copies and slots are below 2^32, other numbers and times in microseconds are at most 2^60, and a fleet's allocations, counted once for each of their site's bugs, are below 2^62. With `--fleets`, that limit is on all the fleets together, after `--devices`, and the last seed is at most 2^63 - 1.
+- A deadline is compared with a catch's exact microsecond, though the tables round times down.
+- A policy is recommended its smallest budget that meets the goal, and can be the best, even if larger ones fail.
+- A budget has no commas in a table. In a sentence it's written like any other count, as in "1 slot" or "1,024 slots".
