@@ -153,4 +153,10 @@ pub fn BugReport.missed_as(self, reason: Miss) -> Int {
   @misses.get(reason.name) else panic("a report lists every reason")
 }
 
+// Returns none unless there are bugs, and each of them was caught.
+pub fn all_found_by(bugs: [BugReport]) -> Micros? {
+  if bugs.any(bug => bug.caught == 0) { return none }
+  bugs.filter_map(bug => bug.first_catch_us).max()
+}
+
 pub fn Report.json(self) -> Text { json.pretty(json.encode(self)) + "\n" }

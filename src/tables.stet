@@ -4,7 +4,7 @@ import unicode { Align }
 import ./outcomes { Miss }
 import ./pool { Micros }
 import ./ranges { Time }
-import ./report { BugReport, Report }
+import ./report { Report, all_found_by }
 
 // For each policy. The JSON has them all.
 const hogs_shown = 3
@@ -47,12 +47,6 @@ fn summary(report: Report) -> Text {
   left_out = report.policies[0].bugs.count(bug => bug.planted == 0)
   if left_out == 0 { return aligned(rows) }
   "{aligned(rows)}Left out: {counted(left_out, "bug")} that never occurred.\n"
-}
-
-// Returns none unless there are bugs, and each of them was caught.
-fn all_found_by(bugs: [BugReport]) -> Micros? {
-  if bugs.any(bug => bug.caught == 0) { return none }
-  bugs.filter_map(bug => bug.first_catch_us).max()
 }
 
 // A reason for missing the bug gets a column only if it applied under some policy.
