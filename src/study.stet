@@ -1,0 +1,116 @@
+// The results of many fleets, which differ only in their seeds.
+import format { Flat }
+import ./plan { Plan }
+import ./policy { Policy }
+import ./pool { Budget, Micros }
+import ./report { BugReport, PolicyReport, Report }
+import ./timing { FleetTimes, Timing }
+
+pub type Fleets = Int where 1 <= it <= 10_000
+
+// One policy with one budget. The counts are sums over all the fleets.
+pub data PolicyRow {
+  name: Text,
+  slots: Budget,
+  timing: Flat<Timing>,  // of finding every bug that occurred
+  caught: Int,
+  missed: Int,
+  sampled: Int,
+  guarded: Int,
+  no_slot: Int,
+  hogged_share: F64,   // the mean of the fleets' shares
+  bugs: List<BugRow>,  // in the same order for every policy
+}
+
+pub data BugRow {
+  workload: Text,
+  site: Text,
+  name: Text,
+  timing: Flat<Timing>,
+  caught: Int,
+  missed: Int,
+}
+
+// Returns a row for each of the plan's policies. Each fleet uses all the cores, and they take
+// turns, so that only one is ever in memory.
+fn run_fleets(plan: Plan, fleets: Fleets, deadline: Micros?) -> List<PolicyRow> {
+  // Each fleet is a plain run of the plan, with the next seed.
+  claim Report.of.calls.size == fleets
+  claim before Report.of(own) {
+    own.seed == plan.seed + Report.of.calls.size and identical(own, Plan { ..plan, seed: own.seed })
+  }
+
+  var sums = List.filled(plan.policies.size, PolicySums {})
+  for number in 0..fleets {
+    report = Report.of(Plan { ..plan, seed: plan.seed + number })
+    for index, edit sum in sums { sum.add(report.policies[index]) }
+  }
+
+  List.filled_by(sums.size, index => sums[index].row(plan.policies[index], fleets, deadline))
+}
+
+// What's kept of the fleets so far.
+type PolicySums {
+  found: FleetTimes = FleetTimes {},
+  sampled: Int = 0,
+  guarded: Int = 0,
+  no_slot: Int = 0,
+  hogged_shares: F64 = 0.0,
+  bugs: List<BugSums> = [],
+}
+
+fn PolicySums.add(edit self, report: PolicyReport) {
+  @found.add(report.bugs)
+  @sampled += report.sampled
+  @guarded += report.guarded
+  @no_slot += report.no_slot
+  @hogged_shares += report.hogged_share
+
+  if @bugs.is_empty() {
+    @bugs =
+      report.bugs.map(bug => BugSums { workload: bug.workload, site: bug.site, name: bug.name })
+  }
+
+  for index, edit bug in @bugs { bug.add(report.bugs[index]) }
+}
+
+fn PolicySums.row(self, policy: Policy, fleets: Fleets, deadline: Micros?) -> PolicyRow {
+  PolicyRow {
+    name: policy.name,
+    slots: policy.slots,
+    timing: Flat(@found.timing(deadline)),
+    caught: @bugs.sum(bug => bug.caught),
+    missed: @bugs.sum(bug => bug.missed),
+    sampled: @sampled,
+    guarded: @guarded,
+    no_slot: @no_slot,
+    hogged_share: @hogged_shares / F64(fleets),
+    bugs: @bugs.map(bug => bug.row(deadline)),
+  }
+}
+
+type BugSums {
+  workload: Text,
+  site: Text,
+  name: Text,
+  found: FleetTimes = FleetTimes {},
+  caught: Int = 0,
+  missed: Int = 0,
+}
+
+fn BugSums.add(edit self, report: BugReport) {
+  @found.add([report])
+  @caught += report.caught
+  @missed += report.missed
+}
+
+fn BugSums.row(self, deadline: Micros?) -> BugRow {
+  BugRow {
+    workload: @workload,
+    site: @site,
+    name: @name,
+    timing: Flat(@found.timing(deadline)),
+    caught: @caught,
+    missed: @missed,
+  }
+}
