@@ -33,7 +33,7 @@ fn main() -> u8 {
   text = io.reader_or_stdin(options.plan.path()).read_all() catch e { return refuse("{e}") }
   var chosen = plan.read(text) catch e { return refuse("{options.plan.text()}: {e}") }
   if options.seed is some(seed) { chosen.seed = seed }
-  if not options.slots.is_empty() { chosen.sweep(Set.of(options.slots)) }
+  chosen.sweep(Set.of(options.slots))
   if options.devices is some(devices) {
     chosen.set_devices(devices) catch _ {
       return refuse("--devices: too many allocations to count")

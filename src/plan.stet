@@ -29,15 +29,18 @@ pub fn read(text: [u8]) -> Plan { json.decode_strict<Plan>(text) }
 
 pub data TooLarge {}
 
+pub fn Plan.devices(self) -> Int { @workloads.sum(workload => Int(workload.devices)) }
+
 // Gives each workload this many devices.
 pub fn Plan.set_devices(edit self, devices: Count) {
   resized = @workloads.map(workload => Workload { ..workload, devices })
   @workloads = Workloads.of(resized) else fail TooLarge {}
 }
 
-// Replaces each policy with a version for each budget, named as in "eager@16".
+// Replaces each policy with a version for each budget, named as in "eager@16". One policy's
+// versions stay together. With no budgets, it changes nothing.
 pub fn Plan.sweep(edit self, budgets: Set<Budget>) {
-  require budgets.size > 0
+  if budgets.is_empty() { return }
 
   var swept = List<Policy>()
   for policy in @policies {

@@ -63,12 +63,7 @@ pub fn Report.of(plan: Plan) -> Report {
 
   for edit policy in policies { policy.hogs.sort_by(hog => -hog.hogged_share) }
 
-  Report {
-    seed: plan.seed,
-    hog_after_us: plan.hog_after.micros,
-    devices: plan.workloads.sum(workload => Int(workload.devices)),
-    policies,
-  }
+  Report { seed: plan.seed, hog_after_us: plan.hog_after.micros, devices: plan.devices(), policies }
 }
 
 // Each policy is within its budget, and each bug's catches and misses add up to its occurrences.

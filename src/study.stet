@@ -1,5 +1,8 @@
-// The results of many fleets, which differ only in their seeds.
+// The results of many fleets, which differ only in their seeds. These records are also the format
+// of --json with --fleets.
 import format { Flat }
+import json { Json }
+import ./advice { Advice, Goal, Tried, best }
 import ./plan { Plan }
 import ./policy { Policy }
 import ./pool { Budget, Micros }
@@ -7,6 +10,17 @@ import ./report { BugReport, PolicyReport, Report }
 import ./timing { FleetTimes, Timing }
 
 pub type Fleets = Int where 1 <= it <= 10_000
+
+pub data Study {
+  seed: Int,  // of the first fleet
+  fleets: Fleets,
+  devices: Int,  // in each fleet
+  deadline_us: Micros?,
+  goal_percent: Goal,
+  policies: List<PolicyRow>,
+  budgets: List<Advice>,  // for each of the plan's policies
+  best: Text?,            // as it's named in the plan
+}
 
 // One policy with one budget. The counts are sums over all the fleets.
 pub data PolicyRow {
@@ -30,6 +44,40 @@ pub data BugRow {
   caught: Int,
   missed: Int,
 }
+
+pub Study is Json { writes_null = true }
+
+// Tries each of the plan's policies with each of the budgets, or with its own if there are none.
+pub fn Study.of(
+  plan: Plan,
+  budgets: Set<Budget>,
+  fleets: Fleets,
+  deadline: Micros?,
+  goal: Goal,
+) -> Study {
+  var swept = copy plan
+  swept.sweep(budgets)
+  rows = run_fleets(swept, fleets, deadline)
+
+  width = max(budgets.size, 1)
+  tried = List.filled_by(plan.policies.size, number => Tried {
+    policy: plan.policies[number].name,
+    rows: rows[number * width..(number + 1) * width],
+  })
+
+  Study {
+    seed: plan.seed,
+    fleets,
+    devices: plan.devices(),
+    deadline_us: deadline,
+    goal_percent: goal,
+    budgets: tried.map(own => own.advice(goal)),
+    best: best(tried, goal).map(number => copy plan.policies[number].name),
+    policies: rows,
+  }
+}
+
+pub fn Study.json(self) -> Text { json.pretty(json.encode(self)) + "\n" }
 
 // Returns a row for each of the plan's policies. Each fleet uses all the cores, and they take
 // turns, so that only one is ever in memory.

@@ -72,3 +72,33 @@ test "many fleets give the figures of as many plain runs" (seed: Int) {
   expect run_fleets(plan, fleets, deadline)
     == List.filled_by(3, index => plain_row(runs.map(run => copy run.policies[index]), deadline))
 }
+
+test "each policy is advised from its own rows, as if it had been run alone with each budget" (
+  seed: Int,
+) {
+  var rng = random.new(seed)
+  plan = random_plan(edit rng)
+  budgets = Set.of(List.filled_by(rng.below(4), _ => Budget(rng.below(6))))
+  (fleets, goal) = (rng.between(1, 4), rng.between(1, 60))
+  study = Study.of(plan, budgets, fleets, none, goal)
+
+  var winners = List<(Int, Int, Int)>()
+  for number, policy in plan.policies {
+    var smallest: Budget? = none, larger_that_fail = List<Budget>()
+    tried: List<Budget> = if budgets.is_empty() { [policy.slots] } else { budgets.keys().sorted() }
+    for slots in tried {
+      row = run_fleets(Plan { ..plan, policies: [Policy { ..policy, slots }] }, fleets, none)[0]
+      Timing { counted, on_time, .. } = row.timing.value
+      if counted > 0 and 100 * on_time / counted >= goal {
+        smallest = smallest else slots
+        winners.push((slots, row.sampled, number))
+      } else if smallest is not none {
+        larger_that_fail.push(slots)
+      }
+    }
+
+    expect study.budgets[number] == Advice { policy: policy.name, smallest, larger_that_fail }
+  }
+
+  expect study.best == winners.min().map(((_, _, number)) => "policy {number}")
+}
