@@ -137,3 +137,104 @@ test "a plan that's missing or wrong is refused with 2" with scenarios {
     expect run_command("").exit_code == 2
   })
 }
+
+test "--fleets reports on many fleets, and recommends a budget" with scenarios {
+  with_tool(() => {
+    expect_case("ten_fleets", "- --fleets 10 --deadline 10m --slots 1 --slots 4 --slots 16")
+  })
+}
+
+test "a tie for best goes to fewer samples, and then to the plan's order" with scenarios {
+  with_tool(() => expect_case("tied_policies", "- --fleets 1 --deadline 90s --goal 100"))
+}
+
+test "--fleets has its own JSON, and a microsecond late is late" with scenarios {
+  with_tool(() => {
+    expect_case("fleets_in_json", "- --fleets 2 --deadline 89999999us --slots 2 --slots 1 --json")
+  })
+}
+
+test "larger budgets that fail are listed once each, ascending" with scenarios {
+  with_tool(() => {
+    budgets = "--slots 64 --slots 4 --slots 1 --slots 8 --slots 2{each("", " --slots 8")}"
+    expect_case("larger_budgets_fail", "- --fleets 3 {budgets}")
+  })
+}
+
+test "fleets in which no bug occurred are left out, and meet no goal" with scenarios {
+  with_tool(() => {
+    expect_case("some_fleets_left_out", "- --fleets 12 --goal 50 --seed -3 --devices 1")
+    expect_case("all_fleets_left_out", "- --fleets 2 --goal 1")
+  })
+}
+
+test "the best policy has its name from the plan, even one with an @" with scenarios {
+  with_tool(() => {
+    input = case_file("one_catch.json").replace("plain", "plain@9")
+    expect run_command("- --fleets 2 --slots 0 --slots 1", input: input).stdout
+      .ends_with("Best: plain@9, with 1 slot.\n")
+    results = json.decode<Study>(run_command("- --fleets 2 --slots 1 --json", input: input).stdout)
+    expect results.best == "plain@9" and results.deadline_us is none
+  })
+}
+
+test "with --fleets, a name can't send control characters either" with scenarios {
+  with_tool(() => {
+    name = each("app", "parser", "off by one", "right")
+    result = run_command(
+      "- --fleets 2",
+      input: small.utf8_lossy().replace("\"name\": \"{name}", `"name": "\u001b[2J`),
+    )
+    expect result.stdout.contains("[2J") and not result.stdout.bytes.has(0x1b)
+  })
+}
+
+fn expect_refusal(arguments: Str, words: Str) {
+  result = run_command("- {arguments}", input: case_file("one_catch.json"))
+  expect result.exit_code == 2 and result.stdout == "" and result.stderr.contains(words)
+}
+
+test "--deadline and --goal need --fleets" with scenarios {
+  with_tool(() => expect_refusal(each("--deadline 5m", "--goal 90"), "needs --fleets"))
+}
+
+test "a bad number of fleets, deadline or goal is refused" with scenarios {
+  with_tool(() => {
+    for bad in ["0", "10001", "-1", "2.5"] { expect_refusal("--fleets {bad}", "--fleets") }
+    for bad in ["5", "-1s", "1s..2s", "40000y"] {
+      expect_refusal("--fleets 2 --deadline {bad}", "--deadline")
+    }
+
+    for bad in ["0", "101", "99.5", "90%"] { expect_refusal("--fleets 2 --goal {bad}", "--goal") }
+  })
+}
+
+test "the last seed may be 2^63 - 1, and no more" with scenarios {
+  with_tool(() => {
+    expect_refusal("--fleets 2 --seed 9223372036854775807", "seed")
+
+    input =
+      case_file("one_catch.json").replace(`"workloads"`, `"seed": 9223372036854775806, "workloads"`)
+    expect run_command("- --fleets 3", input: input).exit_code == 2
+    expect run_command("- --fleets 2", input: input).stdout
+      .starts_with("2 fleets of 2 devices, seeds 9223372036854775806 to 9223372036854775807\n")
+  })
+}
+
+test "the limit on allocations is for all the fleets together" with scenarios {
+  with_tool(() => {
+    input = case_file("one_catch.json")
+      .replace(`"allocations": "1"`, "\"allocations\": \"{1 << 60}\"")
+      .replace(`{"one_in": 1}`, "\{\"one_in\": {1 << 60}}")
+    expect run_command(each("- --fleets 2", "- --fleets 4 --devices 1"), input: input)
+      == CommandResult {
+        exit_code: 2,
+        stderr: "guardplan: --fleets: too many allocations to count\n",
+      }
+
+    row = json.decode<Study>(
+      run_command("- --fleets 3 --devices 1 --json", input: input).stdout
+    ).policies[0]
+    expect row.caught + row.missed == 3 << 60
+  })
+}

@@ -52,10 +52,12 @@ pub fn Plan.sweep(edit self, budgets: Set<Budget>) {
   @policies = swept
 }
 
+pub fn Plan.can_count(self, fleets: Int) -> Bool { is_countable(@workloads, fleets) }
+
 fn has_no_repeats(names: [Text]) -> Bool { Set.of(names).size == names.size }
 
 // Whether each total in a report is sure to fit in an Int, with room for this sum's rounding.
-fn is_countable(workloads: [Workload]) -> Bool {
+fn is_countable(workloads: [Workload], fleets: Int = 1) -> Bool {
   var total = 0.0
   for workload in workloads {
     for site in workload.sites {
@@ -64,5 +66,5 @@ fn is_countable(workloads: [Workload]) -> Bool {
     }
   }
 
-  total < F64(1 << 62)
+  total * F64(fleets) < F64(1 << 62)
 }

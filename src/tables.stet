@@ -29,7 +29,6 @@ fn summary(report: Report) -> Text {
 
   for policy in report.policies {
     occurred = policy.bugs.filter(bug => bug.planted > 0)
-    fitted = policy.guarded + policy.no_slot  // The other samples were larger than a page.
     rows.push([
       policy.name,
       "{policy.most_slots_used}/{policy.slots}",
@@ -38,7 +37,7 @@ fn summary(report: Report) -> Text {
       policy.bugs.sum(bug => bug.caught).with_commas(),
       policy.bugs.sum(bug => bug.missed).with_commas(),
       policy.sampled.with_commas(),
-      if fitted > 0 { percent(F64(policy.no_slot) / F64(fitted)) } else { "-" },
+      no_slot_share(policy.guarded, policy.no_slot),
       percent(policy.hogged_share),
     ])
   }
@@ -104,17 +103,22 @@ fn hog_section(report: Report) -> Text {
 }
 
 // The first columns have names, and the rest have numbers.
-fn aligned(rows: [List<Text>], names: Size = 1) -> Text {
+pub fn aligned(rows: [List<Text>], names: Size = 1) -> Text {
   alignments =
     List.filled_by(rows[0].size, column => if column < names { Align.left } else { Align.right })
   unicode.format_table(rows, alignments)
 }
 
-fn counted(count: Int, noun: Str) -> Text {
+pub fn counted(count: Int, noun: Str) -> Text {
   "{count.with_commas()} {noun}{if count == 1 { "" } else { "s" }}"
 }
 
-fn percent(share: F64) -> Text { "{(100.0 * share).to_fixed(1)}%" }
+pub fn percent(share: F64) -> Text { "{(100.0 * share).to_fixed(1)}%" }
+
+pub fn no_slot_share(guarded: Int, no_slot: Int) -> Text {
+  fitted = guarded + no_slot  // The other samples were larger than a page.
+  if fitted > 0 { percent(F64(no_slot) / F64(fitted)) } else { "-" }
+}
 
 // Shows at least three significant digits, and no exponent.
 fn three_digits(number: F64) -> Text {
@@ -124,7 +128,7 @@ fn three_digits(number: F64) -> Text {
 }
 
 // Shows a time since the fleet started, rounded down.
-fn moment(time: Micros?) -> Text {
+pub fn moment(time: Micros?) -> Text {
   micros = time else return "-"
   seconds = micros / 1_000_000
   if micros < 1000 { return "{micros}us" }
