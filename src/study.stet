@@ -7,7 +7,7 @@ import ./plan { Plan }
 import ./policy { Policy }
 import ./pool { Budget, Micros }
 import ./report { BugReport, PolicyReport, Report }
-import ./timing { FleetTimes, Timing }
+import ./timing { FleetTimes, Timing, is_miss }
 
 pub type Fleets = Int where 1 <= it <= 10_000
 
@@ -88,13 +88,27 @@ fn run_fleets(plan: Plan, fleets: Fleets, deadline: Micros?) -> List<PolicyRow> 
     own.seed == plan.seed + Report.of.calls.size and identical(own, Plan { ..plan, seed: own.seed })
   }
 
+  // Each fleet in which a bug was never caught counts against the policy.
+  claim result.size == plan.policies.size
+  claim every index, row in result {
+    row.timing.value.shows(Report.of.calls.count(call => has_miss(call.result, index)))
+  }
+
   var sums = List.filled(plan.policies.size, PolicySums {})
   for number in 0..fleets {
+    invariant sums.size == plan.policies.size and every index, sum in sums {
+      sum.found.misses == Report.of.calls.count(call => has_miss(call.result, index))
+    }
+
     report = Report.of(Plan { ..plan, seed: plan.seed + number })
     for index, edit sum in sums { sum.add(report.policies[index]) }
   }
 
   List.filled_by(sums.size, index => sums[index].row(plan.policies[index], fleets, deadline))
+}
+
+spec fn has_miss(fleet: Report?, policy: Int) -> Bool {
+  fleet is some(report) and report.policies.get(policy) is some(own) and is_miss(own.bugs)
 }
 
 // What's kept of the fleets so far.
@@ -108,6 +122,8 @@ type PolicySums {
 }
 
 fn PolicySums.add(edit self, report: PolicyReport) {
+  claim @found.misses == old @found.misses + Int(is_miss(report.bugs))
+
   @found.add(report.bugs)
   @sampled += report.sampled
   @guarded += report.guarded

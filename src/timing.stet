@@ -15,9 +15,8 @@ pub Timing is Json { writes_null = true }
 // Adds one fleet's time for these bugs, which is the latest among those that occurred in it.
 pub fn FleetTimes.add(edit self, bugs: [BugReport]) {
   spec is_counted = any bug in bugs { bug.planted > 0 }
-  spec is_miss = any bug in bugs { bug.planted > 0 and bug.caught == 0 }
-  claim @misses == old @misses + Int(is_miss)
-  claim if is_counted and not is_miss {
+  claim @misses == old @misses + Int(is_miss(bugs))
+  claim if is_counted and not is_miss(bugs) {
     @times.last() is some(time) and @times == old @times + [time] and is_latest(time, bugs)
   } else {
     @times == old @times
@@ -29,6 +28,10 @@ pub fn FleetTimes.add(edit self, bugs: [BugReport]) {
   } else if not occurred.is_empty() {
     @times.push(all_found_by(occurred) else panic("a bug that was caught has a first catch"))
   }
+}
+
+pub spec fn is_miss(bugs: [BugReport]) -> Bool {
+  any bug in bugs { bug.planted > 0 and bug.caught == 0 }
 }
 
 spec fn is_latest(time: Int, bugs: [BugReport]) -> Bool {
@@ -46,11 +49,7 @@ pub fn FleetTimes.timing(self, deadline: Micros?) -> Timing {
     == if deadline is some(last) { @times.count(time => time <= last) } else { @times.size }
   claim has_rank(result.median_us, @times, (result.counted + 1) / 2)
   claim has_rank(result.p90_us, @times, (9 * result.counted + 9) / 10)
-
-  // No figure hides a miss.
-  claim result.on_time <= result.counted - @misses
-  claim if 2 * @misses > result.counted { result.median_us is none }
-  claim if 10 * @misses > result.counted { result.p90_us is none }
+  claim result.shows(@misses)
 
   counted = @times.size + @misses
   Timing {
@@ -59,6 +58,13 @@ pub fn FleetTimes.timing(self, deadline: Micros?) -> Timing {
     median_us: at_rank(@times, counted.ceil_div(2)),
     p90_us: at_rank(@times, (9 * counted).ceil_div(10)),
   }
+}
+
+// No figure hides the misses.
+pub spec fn Timing.shows(self, misses: Int) -> Bool {
+  @on_time + misses <= @counted
+    and (2 * misses <= @counted or @median_us is none)
+    and (10 * misses <= @counted or @p90_us is none)
 }
 
 // Ranks count from 1. The misses come after all the times, so their ranks give none.
