@@ -3,6 +3,7 @@
 Compares policies for putting a few sampled allocations against guard pages. You describe a fleet's
 workloads and plant bugs in them. It runs a slot allocator on every device under every policy, and
 reports how soon each bug was caught, why it was missed, and which long-lived blocks hogged slots.
+With `--fleets`, it runs many fleets and recommends a budget.
 
     stet build -o guardplan
     ./guardplan examples/phones.json
@@ -99,9 +100,65 @@ An access to a slot that has never been used is a miss. So **a larger budget can
 accesses that jump a guard: on a quiet device, an overflow of `4097..8192` at the right edge may
 often be caught with 4 slots, and never with 64.
 
+## Choosing a budget
+One fleet is one lucky draw. With 64 slots and seed 1, `baseline` finds every bug and `eager`
+doesn't, but over seeds 1 to 100, `baseline` does so 6 times and `eager` 14. So run many fleets, with
+each budget that you could afford, and say how soon and how surely you need the bugs found:
+
+    ./guardplan examples/phones.json --fleets 100 --deadline 10m --slots 4 --slots 8 --slots 16
+
+```text
+100 fleets of 5,000 devices, seeds 1 to 100
+
+policy           on time  median    90th  caught       missed         sampled  no slot  hogged
+...
+unseen-first@4    60/100   5m51s  52m05s   7,538  180,315,510  21,821,024,977    99.7%   66.1%
+unseen-first@8    98/100   1m38s   5m28s  11,415  180,311,633     938,387,432    86.3%   63.2%
+unseen-first@16  100/100   54.4s   2m29s  17,608  180,305,440     416,469,939    31.6%   63.5%
+...
+
+Goal: every bug found by 10m0s, in 90% of fleets
+policy        smallest budget  larger that fail
+...
+by-bytes                 none                 -
+unseen-first                8                 -
+Best: unseen-first, with 8 slots.
+```
+
+- **Only the budgets tried are compared:** those of `--slots`, or else each policy's own. Here 6
+  slots might do too, so try the budgets in between.
+- **Few fleets give a rough answer.** A budget that's on time in only 80% of all fleets still meets
+  a goal of 90% more than a third of the time, if you run just 10. Run more when a row is near the
+  goal.
+
+| Option | Meaning | Default |
+|-|-|-|
+| `--fleets N` | 1 to 10,000 fleets, with consecutive seeds from `--seed` or the plan's | |
+| `--deadline TIME` | a catch at or before this time is on time | any catch is |
+| `--goal PERCENT` | how many in 100 of the counted fleets have to be on time, 1 to 100 | 90 |
+
+The last two need `--fleets`. `--devices` and `--slots` apply to each fleet.
+
+A fleet's time for a bug is its first catch, or `never`. In the summary, it's the latest among the
+bugs that occurred in that fleet. A row counts only the fleets in which one of its bugs occurred.
+- **on time** is the fleets that made the deadline, over those counted. `never` isn't on time.
+- **median** and **90th** are numbers ceil(n/2) and ceil(9n/10) of the n counted times, in order
+  with `never` last. They ignore the deadline, and are `-` if no fleet is counted.
+- **caught**, **missed**, **sampled** and **no slot** cover all the fleets' whole runs, and
+  **hogged** is the mean of their shares.
+- **smallest budget** is the smallest that meets the goal, without rounding, and with at least one
+  fleet counted. More slots can catch fewer bugs, so any **larger that fail** are listed too.
+- **Best** meets the goal with the fewest slots. Ties go to fewer samples, then to the plan's order.
+  If no policy meets it, the report says so, and the exit code is still 0.
+
+With `--json`, `never`, `none`, an absent time or deadline, and no best are all `null`.
+
 ## Speed
 The time goes by the number of samples and call sites, since allocations that aren't sampled are
 never visited. So a policy that samples nearly everything is slow.
+
+`--fleets` runs its fleets in turn. So N of them take about N times as long as one, and need little
+more memory, apart from a time for each fleet in each row of the report.
 
 Devices are run in **squads** of eight, one in each lane of the processor's vectors. Policies that
 sample alike share that work, unless they have a boost and different pools. On four cores:
@@ -175,6 +232,19 @@ false.
 - **Checked:** a workload's hogs hold no more than all of the budget's time.
 - **Only tested:** that squads count the same hogs, how long each one holds its slot, that a run gets
   the plan's `hog_after`, and the counts, shares and means in the report.
+
+### Many fleets, and the recommendation
+- **Proved:** `--fleets N` makes exactly N plain runs of one plan, with consecutive seeds.
+- **Proved:** each of those runs in which a bug occurred and was never caught counts against the
+  policy in its summary row. It's counted and isn't on time. If such runs are over half of those
+  counted, the median is `never`, and if they're over a tenth, so is the 90th.
+- **Proved:** given a fleet's bugs, its time is the latest first catch among those that occurred.
+  Given the fleets' times and a deadline, "on time", the median and the 90th are as described above.
+- **Proved:** given each policy's rows, its recommended budget meets the goal, no smaller one does,
+  and `none` means that none does. Exactly the larger ones that fail are listed, ascending. The best
+  policy is as described above, and there is one if any meets the goal.
+- **Only tested:** that those steps are given the right bugs, rows and options, the sums and the
+  mean, and printing them. Random plans are compared with a plain version that keeps every report.
 
 ### Also only tested
 - Each occurrence gets the right verdict. A thousand small, crowded devices are compared with a
