@@ -154,10 +154,6 @@ pub inline fn Pools.allocate(
   }
 
   prove every lane in 0..lanes {
-    if has_lane(wanted, lane) { now[lane] < freed[lane] }
-  }
-
-  prove every lane in 0..lanes {
     if has_lane(granted, lane) {
       has_lane(wanted, lane)
         and here[lane] <= latest[lane]
@@ -259,7 +255,6 @@ pub fn Pools.slots_used(self, lane: Lane) -> Size {
   claim result == @budget - @available(lane, 0) and result <= @budget
 
   spec unused = @available(lane, 0)
-  prove 0 <= unused <= @budget
   prove every place in 0..@budget {
     (entry_time(@queue[place][lane]) > 0) == (place >= unused)
   } by {
@@ -267,7 +262,6 @@ pub fn Pools.slots_used(self, lane: Lane) -> Size {
   }
 
   prove @queue[..unused].count(row => entry_time(row[lane]) > 0) == 0
-  prove @queue[unused..@budget].count(row => entry_time(row[lane]) > 0) == @budget - unused
   @queue[..@budget].count(row => entry_time(row[lane]) > 0)
 }
 

@@ -181,7 +181,7 @@ inline fn may_occur(runs: Dice, odds: Odds, index: Small) -> Bool {
   claim if runs.at(index / odds.limit).below(odds.limit) == index % odds.limit { result }
 
   run = min(whole_part(F64(index) / F64(odds.limit)), Int(odds.width >> 1))
-  prove run * odds.limit < 1 << 63
+  prove run * odds.limit < 1 << 63  // So the product below never wraps.
   place = u64(index) -% u64(run) *% u64(odds.limit)
 
   // Only the right run leaves a place that's inside it.

@@ -101,7 +101,6 @@ proof fn place_counts_available(
 
   // The available slots are those of the entries before the first that's still waiting.
   spec waiting = entries.find_where(of => of > latest) else frees.size
-  prove every other in 0..=frees.size { (entries[other] <= latest) == (other < waiting) }
 
   spec listed = range_list(0, waiting).map(other => entries[other] % most_slots_in_rows)
 
@@ -142,7 +141,6 @@ proof fn grant_keeps_queue(
 
   spec added = entry_of(freed, slot, quarantine)
   spec size = frees.size
-  prove added % most_slots_in_rows == slot and added < end_of_queue
   prove every place in 0..size { before[place] < end_of_queue and before[place] != added }
 
   // The added entry goes in front of the first that's larger, and those before it move up.
