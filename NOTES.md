@@ -1,5 +1,8 @@
 # Notes
 
+## Open questions about the spec
+- **What becomes of the occurrences that a crash cuts off?** The ticket doesn't say. Rules 4 and 5 hold, so they're still planted, and each is a miss. The ticket's JSON has no new reason, so theirs is "run ended", whether or not they would have been sampled. Should they have a reason of their own?
+
 ## Rules that must always hold
 1. A bug counts as detected only when an access actually touches a guard or a freed slot.
 2. No policy uses more slots than its budget, and slots that are waiting after a free count too.
@@ -11,10 +14,12 @@
 8. With `--fleets`, each fleet's results are exactly those of a plain run with its seed.
 9. A recommended budget meets the goal, and no smaller one tried for that policy does. `none` means that none tried does.
 10. A fleet in which a bug occurred and was never caught always counts against the policy, in "on time", the median and the 90th.
+11. Under `crash`, no device has more than one catch.
+12. Up to and including its first catch, a device does exactly what it would do under `continue`.
+13. A crash changes nothing on another device, or under another policy.
 
 ## Other rules
 - A workload is a description of call sites and their bugs, from which each device draws its own allocations. Recorded traces aren't read.
-- A device carries on after it catches a bug.
 - A bug occurs exactly once, at a random place, in each run of `one_in` allocations at its site. A last, shorter run has it in proportion.
 - A site's allocations are spread evenly over its time, each at a random moment in its own share. For a burst, add a site with a short `during`.
 - An overflow or underflow happens as soon as its block is allocated. A use after free touches the block's first byte.
@@ -23,9 +28,9 @@
 - Unused slots are handed out first, and then the one that was freed longest ago.
 - A freed slot still traps after its quarantine, until it's reused. It also traps once the next block in it is freed, so a very late use can be caught there.
 - A plan's times are rounded down to whole microseconds.
-- Within one microsecond, frees come first, then uses after free, and then allocations in the plan's order of sites.
+- Within one microsecond, frees come first, then uses after free, and then allocations in the plan's order of sites, and of a site's copies. Uses after free go in the order that their blocks were allocated, and one block's bugs in the plan's order.
 - A free or an access that's due at the very end of a run, or later, doesn't happen.
-- A hog's time counts from its allocation to its free or the end of the run, and leaves out the quarantine. The tables show each policy's three worst sites, and the JSON has them all.
+- A hog's time counts from its allocation to its free, a crash or the end of the run, and leaves out the quarantine. The tables show each policy's three worst sites, and the JSON has them all.
 - `alternate` starts on the right.
 - Policies roll the same dice, so two with the same settings get the same results, whatever else is in the plan. Moving a workload, a site or a bug within its list redraws it.
 - Workloads need different names, and so do policies. An unknown field in a plan is an error.
