@@ -5,8 +5,9 @@
 // the bug occurrences in between by arithmetic. Its cost doesn't depend on how many allocations
 // there are. device.tests compares it with a plain run that visits each of them.
 //
-// Within one microsecond, frees come first, in order of slot, then uses after free, and then
-// allocations, in order of call site.
+// Within one microsecond, frees come first, in order of slot, then uses after free, in the order
+// that their blocks were allocated, and then allocations, in order of call site. One block's bugs
+// go in the plan's order.
 import ./dice { Dice }
 import ./outcomes { Ledger, Miss, Total }
 import ./policy { Policy, Sampler }
@@ -97,6 +98,7 @@ pub fn Device.run(self, policy: Policy, hog_after: Micros) -> Tally {
   while run.samples.peek() is some(first) {
     sample = copy first
     run.advance(sample.time)
+    if run.crash is not none { break }
     run.place(sample)
     if run.next_sample(sample.caller, sample.index + 1) is some(next) {
       run.samples.replace_first(next, Sample.is_before)
@@ -106,6 +108,7 @@ pub fn Device.run(self, policy: Policy, hog_after: Micros) -> Tally {
   }
 
   run.advance(@workload.duration.micros)
+  if run.crash is some(crash) { run.cut_short(crash) }
   run.finish()
 }
 
@@ -114,13 +117,32 @@ type Sample { time: Micros, caller: Size, index: Amount }
 
 fn Sample.is_before(self, other: Sample) -> Bool { (@time, @caller) < (other.time, other.caller) }
 
-// Something that the program will do to a guarded block.
-type Event { time: Micros, block: Block, action: Action }
+// A point in a run. In its microsecond, the device has made the allocations of the earlier callers,
+// and this one's that come before `index`.
+type Point { time: Micros, caller: Size = 0, index: Amount = 0 }
+
+// Returns how many allocations a caller has made by then.
+fn Point.allocations_made(self, caller: Size, stream: Stream) -> Amount {
+  var low = 0, high = stream.count
+  while low < high {
+    middle = (low + high) / 2
+    if (stream.time(middle), caller, middle) < (@time, @caller, @index) {
+      low = middle + 1
+    } else {
+      high = middle
+    }
+  }
+
+  low
+}
+
+// Something that the program will do to a guarded block. `turn` orders those of one kind that are
+// due together.
+type Event { time: Micros, turn: Total, block: Block, action: Action }
 type Action = free | use_after_free(site: Size, bug: Size)
 
 fn Event.is_before(self, other: Event) -> Bool {
-  (@time, @action is not :free, @block.slot)
-    < (other.time, other.action is not :free, other.block.slot)
+  (@time, @action is not :free, @turn) < (other.time, other.action is not :free, other.turn)
 }
 
 fn put_off(edit events: Heap<Event>, event: Event) {
@@ -138,9 +160,14 @@ type Run {
   events: Heap<Event> = Heap(),
   guarded: List<Total>,  // for each caller
   sites: List<SiteRun>,
+  late_uses: Total = 0,                 // how many have been put off
+  latest_hogs: Map<Size, Hog> = Map(),  // by slot, if the device may crash
+  crash: Point? = none,
 }
   // The pool's own claims then hold a run to its policy and its plan, and not just to some limits.
   claim @policy.asks_for(@pool.limits(), @device.page_bytes)
+
+type Hog { site: Size, freed: Int }
 
 type SiteRun {
   seen_sampler: Sampler,
@@ -180,7 +207,7 @@ fn Run.next_sample(edit self, caller: Size, start: Amount) -> Sample? {
   if index < stream.count { Sample { time: stream.time(index), caller, index } } else { none }
 }
 
-// Does all that's due by this time.
+// Does all that's due by this time, as far as any crash.
 fn Run.advance(edit self, time: Micros) {
   // Each access is one that was put off, and is made at its own time.
   claim before judge(_, pool, block, offset, _) {
@@ -189,20 +216,20 @@ fn Run.advance(edit self, time: Micros) {
     }
   }
 
-  claim @pool.now == time
+  claim @crash is not none or @pool.now == time
 
-  while @events.peek() is some(first) and first.time <= time {
+  while @crash is none and @events.peek() is some(first) and first.time <= time {
     event = copy first
     @events.pop(Event.is_before)
     @pool.advance(event.time)
     match event.action {
       :free => @pool.free(event.block.slot)
       :use_after_free(site, bug) =>
-        judge(edit @sites[site].bugs[bug], @pool, event.block, 0, :slot_reused)
+        @access(site, bug, event.block, 0, :slot_reused, Point { time: event.time })
     }
   }
 
-  @pool.advance(time)
+  if @crash is none { @pool.advance(time) }
 }
 
 // Tries to guard a sampled allocation, and plays out its bugs.
@@ -237,7 +264,7 @@ fn Run.place(edit self, sample: Sample) {
   lifetime = stream.lifetime(sample.index)
   freed = sample.time + lifetime
   if freed < end {
-    put_off(edit @events, Event { time: freed, block, action: :free })
+    put_off(edit @events, Event { time: freed, turn: block.slot, block, action: :free })
   }
 
   if lifetime >= @hog_after {
@@ -245,6 +272,7 @@ fn Run.place(edit self, sample: Sample) {
     hogs.blocks += 1
     hogs.live_at_end += Int(freed >= end)
     hogs.slot_micros += min(freed, end) - sample.time
+    if @policy.on_catch is :crash { @latest_hogs[block.slot] = Hog { site, freed } }
   }
 
   @play_bugs(sample, block, freed)
@@ -268,15 +296,20 @@ fn Run.play_bugs(edit self, sample: Sample, block: Block, freed: Int) {
 
   Caller { site, stream, .. } = @device.callers[sample.caller]
   end = @device.workload.duration.micros
-  for bug, edit ledger in @sites[site].bugs {
+  point = Point { time: sample.time, caller: sample.caller, index: sample.index + 1 }
+  for bug in 0..stream.site.bugs.size {
     match stream.occurrence(bug, sample.index) else continue {
-      :stray(offset) => judge(edit ledger, @pool, block, offset, :short_of_guard)
-      :late(delay) if freed + delay >= end => ledger.record_misses(:run_ended, 1)
-      :late(delay) => put_off(edit @events, Event {
-        time: freed + delay,
-        block,
-        action: :use_after_free(site, bug),
-      })
+      :stray(offset) => @access(site, bug, block, offset, :short_of_guard, point)
+      :late(delay) if freed + delay >= end => @sites[site].bugs[bug].record_misses(:run_ended, 1)
+      :late(delay) => {
+        @late_uses += 1
+        put_off(edit @events, Event {
+          time: freed + delay,
+          turn: @late_uses,
+          block,
+          action: :use_after_free(site, bug),
+        })
+      }
     }
   }
 }
@@ -308,11 +341,61 @@ fn Run.refuse(edit self, sample: Sample, reason: Miss) {
   }
 }
 
-// Makes a bug's access, and gives its verdict.
-fn judge(edit ledger: Ledger, pool: Pool, block: Block, offset: Int, in_own_slot: Miss) {
+// Makes a bug's access at this point, unless the device has crashed.
+fn Run.access(
+  edit self,
+  site: Size,
+  bug: Size,
+  block: Block,
+  offset: Int,
+  in_own_slot: Miss,
+  point: Point,
+) {
+  edit ledger = @sites[site].bugs[bug]
+  if @crash is not none { return ledger.record_misses(:run_ended, 1) }
+
+  is_caught = judge(edit ledger, @pool, block, offset, in_own_slot)
+  if is_caught and @policy.on_catch is :crash { @crash = point }
+}
+
+// Makes a bug's access, and gives its verdict. Returns whether it was caught.
+fn judge(edit ledger: Ledger, pool: Pool, block: Block, offset: Int, in_own_slot: Miss) -> Bool {
+  claim result == pool.traps(block.address + offset)
   claim ledger.has_gained(old ledger, 1, pool.traps(block.address + offset))
 
-  ledger.record_touch(pool.touch(block.address + offset), block.slot, in_own_slot, pool.now)
+  touch = pool.touch(block.address + offset)
+  ledger.record_touch(touch, block.slot, in_own_slot, pool.now)
+  touch is :faults(_)
+}
+
+// Settles what a crash left undone. Hogs lose the rest of their time, and every occurrence that was
+// still to come is missed.
+fn Run.cut_short(edit self, crash: Point) {
+  end = @device.workload.duration.micros
+  for _, hog in @latest_hogs {
+    if hog.freed <= crash.time { continue }
+    edit hogs = @sites[hog.site].tally.hogs
+    hogs.live_at_end -= Int(hog.freed >= end)
+    hogs.slot_micros -= min(hog.freed, end) - crash.time
+  }
+
+  for event in @events.unordered() {
+    :use_after_free(site, bug) = event.action else continue
+    @sites[site].bugs[bug].record_misses(:run_ended, 1)
+  }
+
+  // Each caller's occurrences were counted as not sampled, as far ahead as its next sample.
+  var counted = @device.callers.map(caller => caller.stream.count)
+  for sample in @samples.unordered() { counted[sample.caller] = sample.index }
+  for caller, Caller { site, stream, .. } in @device.callers {
+    if stream.site.bugs.is_empty() { continue }
+    made = crash.allocations_made(caller, stream)
+    for bug, edit ledger in @sites[site].bugs {
+      past = stream.occurrences_before(bug, made)
+      ledger.withdraw_misses(:not_sampled, stream.occurrences_before(bug, counted[caller]) - past)
+      ledger.record_misses(:run_ended, stream.occurrences_before(bug, stream.count) - past)
+    }
+  }
 }
 
 fn Run.finish(self) -> Tally {

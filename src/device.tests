@@ -1,5 +1,6 @@
 import random
 import ./outcomes { Outcomes }
+import ./policy { OnCatch }
 import ./ranges { Amounts, Time, Times }
 import ./tally { Hogs }
 import ./workload { Access, Bug, Site }
@@ -135,6 +136,83 @@ test "the largest counts, times and distances don't overflow" {
   expect tally.guarded > 0 and tally.bugs.all(bug => bug.planted == most and bug.caught() == 0)
 }
 
+const crashing = Policy { ..eager, slots: 2, on_catch: :crash }
+
+const to_the_guard: Access = :overflow(Amounts { low: 13, high: 13 })
+
+// Each site's catches of each of its bugs.
+fn catches(tally: Tally) -> List<List<Int>> {
+  tally.sites.map(site => site.bugs.map(bug => bug.caught()))
+}
+
+test "a block's first catch crashes the device, and its other bugs are missed" {
+  accesses: List<Access> = [
+    :overflow(exactly(1)),
+    :use_after_free(at(0)),
+    to_the_guard,
+    to_the_guard,
+  ]
+  tally = run_for_100us([block_at(5, 9, accesses)], crashing)
+  expect catches(tally) == [[0, 0, 1, 0]]
+  expect tally.sites[0].bugs.map(bug => bug.missed_as(:run_ended)) == [0, 1, 0, 1]
+  expect tally.sites[0].sampled == 1 and tally.sites[0].guarded == 1
+}
+
+test "of the uses after free that are due together, the oldest block's first bug crashes" {
+  // The older block has the later site and the higher slot, and is freed last.
+  sites: List<Site> = [
+    block_at(0, 1),
+    block_at(2, 8, [:use_after_free(at(40))]),
+    block_at(1, 19, List.filled(3, :use_after_free(at(30)))),
+    block_at(50, 1),
+  ]
+  tally = run_for_100us(sites, crashing)
+  expect catches(tally) == [[], [0], [1, 0, 0], []] and tally.sites[3].sampled == 0
+}
+
+test "a hog holds its slot until the crash, unless it's freed first" {
+  lifetime = each(20, 25, 26, 95, 500)
+  tally = run_for_100us([block_at(5, lifetime), block_at(30, 500, [to_the_guard])], crashing)
+  expect tally.sites[0].hogs == Hogs { blocks: 1, slot_micros: min(lifetime, 25) }
+  expect tally.sites[1].hogs == Hogs { blocks: 1 }
+}
+
+test "only the allocations before a crash are missed as not sampled, however many there are" {
+  most = 1 << 60
+  busy = Site {
+    ..block_at(0, 1, [:underflow(exactly(1))]),
+    allocations: exactly(most),
+    during: none,
+  }
+
+  sites: List<Site> = [block_at(most / 4, most, [to_the_guard]), busy]
+  workload = Workload { name: "app", devices: 1, duration: Time { micros: most }, sites }
+  policy = Policy { ..crashing, sampling: :one_in(1 << 54), unseen_boost: 1 << 54 }
+  tally = Device.new(workload, 4096, Dice.new(1)).run(policy, hog_after).sites[1]
+
+  // There's an allocation in about every microsecond.
+  made = tally.sampled + tally.bugs[0].missed_as(:not_sampled)
+  expect (made - most / 4).abs() <= 1 and tally.bugs[0].missed_as(:run_ended) == most - made
+}
+
+test "a device that crashes has just the first of the catches that it would have had" (seed: Int) {
+  var rng = random.new(seed)
+  (workload, policy) = (random_workload(edit rng), random_policy(edit rng))
+  device = Device.new(workload, 4096, Dice.new(seed))
+  whole = device.run(policy, hog_after)
+  cut = device.run(Policy { ..policy, on_catch: :crash }, hog_after)
+  all = whole.sites.flat_map(site => copy site.bugs)
+  first = all.filter_map(bug => bug.first_catch).min()
+  if first is none { expect cut == whole }
+
+  kept = cut.sites.flat_map(site => copy site.bugs)
+  expect kept.sum(bug => bug.caught()) == Int(first is not none)
+  for index, bug in kept {
+    expect bug.planted == all[index].planted
+    expect bug.caught() == 0 or (bug.first_catch == first and all[index].first_catch == first)
+  }
+}
+
 // The plain version. It visits every microsecond and every allocation, keeps a table of pages, and
 // gives each occurrence a verdict of its own. It shares only the workload and the policy's dice
 // rolls with the real one, and their own modules test those.
@@ -152,6 +230,8 @@ type Plain {
   verdicts: List<Judged> = [],
   sites: List<SiteTally>,
   next_samples: List<Int>,
+  crashes: Bool,
+  crashed_at: Int? = none,
 }
 
 fn run_plainly(device: Device, page_bytes: PageBytes, policy: Policy) -> Plain {
@@ -164,6 +244,7 @@ fn run_plainly(device: Device, page_bytes: PageBytes, policy: Policy) -> Plain {
     }),
     sites: device.workload.sites.map(_ => SiteTally {}),
     next_samples: device.callers.map(caller => draw_sample(caller, policy, 0, false)),
+    crashes: policy.on_catch is :crash,
   }
 
   var trace = List<Allocation>()
@@ -194,11 +275,13 @@ fn run_plainly(device: Device, page_bytes: PageBytes, policy: Policy) -> Plain {
   plain.use_after_free(device, end, end)
   for (allocation, _) in plain.blocks {
     if allocation.freed - allocation.born < hog_after { continue }
-    held = List.filled_by(end, now => Int(allocation.born <= now < allocation.freed)).sum()
+    held = List
+      .filled_by(plain.crashed_at else end, now => Int(allocation.born <= now < allocation.freed))
+      .sum()
     edit hogs = plain.sites[device.callers[allocation.caller].site].hogs
     hogs.blocks += 1
     hogs.slot_micros += held
-    if allocation.freed >= end { hogs.live_at_end += 1 }
+    if allocation.freed >= end and plain.crashed_at is none { hogs.live_at_end += 1 }
   }
 
   plain
@@ -214,9 +297,11 @@ fn Plain.allocate(edit self, device: Device, policy: Policy, allocation: Allocat
   caller = device.callers[allocation.caller]
   size = caller.stream.size(allocation.index)
   guarded = @blocks.count(((other, _)) => other.caller == allocation.caller)
-  is_sampled = @next_samples[allocation.caller] == allocation.index
+  is_sampled = @crashed_at is none and @next_samples[allocation.caller] == allocation.index
   available = @available_pages(policy, allocation.born)
-  refusal: Miss? = if not is_sampled {
+  refusal: Miss? = if @crashed_at is not none {
+    :run_ended
+  } else if not is_sampled {
     :not_sampled
   } else if size > @page_bytes {
     :too_large
@@ -256,8 +341,13 @@ fn Plain.allocate(edit self, device: Device, policy: Policy, allocation: Allocat
       @access(address + offset, if is_in_own_page { :short_of_guard } else { :past_guard })
     }
 
-    @verdicts.push(Judged { caller: allocation.caller, bug, verdict, time: allocation.born })
+    @record(Judged { caller: allocation.caller, bug, verdict, time: allocation.born })
   }
+}
+
+fn Plain.record(edit self, judged: Judged) {
+  @verdicts.push(judged)
+  if @crashes and judged.verdict is not :missed(_) { @crashed_at = judged.time }
 }
 
 // Lists the pages that may take a block, in the order that they're used.
@@ -274,7 +364,7 @@ fn Plain.available_pages(self, policy: Policy, now: Int) -> List<Int> {
 }
 
 fn Plain.use_after_free(edit self, device: Device, now: Int, end: Int) {
-  for (allocation, address) in @blocks {
+  for (allocation, address) in copy @blocks {
     stream = device.callers[allocation.caller].stream
     for bug in 0..stream.site.bugs.size {
       some(:late(delay)) = stream.occurrence(bug, allocation.index) else continue
@@ -285,12 +375,13 @@ fn Plain.use_after_free(edit self, device: Device, now: Int, end: Int) {
         @access(address, :slot_reused)
       }
 
-      @verdicts.push(Judged { caller: allocation.caller, bug, verdict, time: now })
+      @record(Judged { caller: allocation.caller, bug, verdict, time: now })
     }
   }
 }
 
 fn Plain.access(self, address: Int, otherwise: Miss) -> Verdict {
+  if @crashed_at is not none { return :missed(:run_ended) }
   match @pages.get(address.floor_div(@page_bytes)) {
     some(:guard) => :at_guard
     some(:freed(_)) => :in_freed_slot
@@ -299,12 +390,13 @@ fn Plain.access(self, address: Int, otherwise: Miss) -> Verdict {
 }
 
 test "a run agrees with the plain version" {
+  on_catch = each(OnCatch.all)
   var verdicts_seen = Set<Verdict>()
   for seed in 0..1000 {
     var rng = random.new(seed)
     page_bytes = random_page_bytes(edit rng)
     workload = random_workload(edit rng, page_bytes)
-    policy = random_policy(edit rng)
+    policy = Policy { ..random_policy(edit rng), on_catch }
     device = Device.new(workload, page_bytes, Dice.new(seed))
     plain = run_plainly(device, page_bytes, policy)
     expect_agreement(device, device.run(policy, hog_after), plain)
@@ -329,6 +421,23 @@ test "so does a run that uses up a larger budget" {
   }
 
   expect refused > 0
+}
+
+test "so does a crash that comes late in a busy run, when uses after free are due together" (
+  seed: Int,
+) {
+  var rng = random.new(seed)
+  busy = workload_to_fill(edit rng, 4096, 16)
+  bugs = List.filled_by(2, _ => Bug {
+    name: "bug",
+    one_in: rng.between(1, 3),
+    access: :use_after_free(Times { low: 30, high: 31 }),
+  })
+
+  workload = Workload { ..busy, sites: busy.sites.map(site => Site { ..site, bugs }) }
+  policy = Policy { ..random_policy(edit rng), slots: rng.between(1, 16), on_catch: :crash }
+  device = Device.new(workload, 4096, Dice.new(seed))
+  expect_agreement(device, device.run(policy, hog_after), run_plainly(device, 4096, policy))
 }
 
 fn expect_agreement(device: Device, tally: Tally, plain: Plain) {

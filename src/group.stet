@@ -30,7 +30,9 @@ spec fn Setup.stands_for(self, policies: [Policy]) -> Bool {
   }
 }
 
-pub fn can_run_in_squads(policy: Policy) -> Bool { policy.slots <= most_slots_in_rows }
+pub fn can_run_in_squads(policy: Policy) -> Bool {
+  policy.slots <= most_slots_in_rows and policy.on_catch is :continue
+}
 
 // Leaves out the policies that squads can't run.
 pub fn groups_of(policies: [Policy], workload: Workload) -> List<Group> {

@@ -10,7 +10,7 @@ pub table Miss   | heading: Str {
   no_slot        | "no slot"
   short_of_guard | "short"      // The access stayed in its own slot, through the edge or alignment.
   past_guard     | "jumped"     // It jumped over the guard, and landed where nothing traps.
-  run_ended      | "run ended"  // The use after free was still to come.
+  run_ended      | "run ended"  // The access was still to come at the end, or at a crash.
   slot_reused    | "reused"     // By then, another block was live in the slot.
 }
 
@@ -54,6 +54,13 @@ pub fn Ledger.record_misses(edit self, reason: Miss, count: Total) {
   claim @has_gained(old self, count, false)
 
   @misses[Int(reason)] += count
+}
+
+// Takes back misses that were counted in advance.
+pub fn Ledger.withdraw_misses(edit self, reason: Miss, count: Total) {
+  claim @has_gained(old self, -count, false)
+
+  @misses[Int(reason)] -= count
 }
 
 // Gives an access its verdict. `in_own_slot` is the reason for a miss if it lands in its block's

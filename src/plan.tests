@@ -1,3 +1,4 @@
+import ./policy { OnCatch }
 import ./ranges { Amounts, Time, Times }
 import ./workload { Bug }
 
@@ -30,6 +31,7 @@ test "a plan is read, with its defaults" {
       quarantine: Time { micros: 5_000_000 },
       sampling: :one_in(10),
       edge: :random,
+      on_catch: :continue,
     },
   ]
 
@@ -56,6 +58,27 @@ test "a range with three dots is refused" {
 
 test "a misspelled setting is refused" {
   expect error_after(`"slots"`, `"egde": "left", "slots"`).ends_with("Did you mean edge?")
+}
+
+test "on_catch is continue or crash, and anything else is refused by name" {
+  for choice in OnCatch.all {
+    text = plan_with().replace(`"slots"`, "\"on_catch\": \"{choice.name}\", \"slots\"")
+    expect read(text).policies[0].on_catch == choice
+  }
+
+  bad = each(
+    `"restart"`,
+    `"Crash"`,
+    `""`,
+    "null",
+    "true",
+    "1",
+    `["crash"]`,
+    `{"crash": null}`,
+    `{"crash": {}}`,
+  )
+  expect error_after(`"slots"`, "\"on_catch\": {bad}, \"slots\"")
+    .starts_with(`"policies[0].on_catch`)
 }
 
 test "a site has to allocate before the run ends" {

@@ -13,7 +13,11 @@ pub data Policy {
   edge: EdgeChoice = :random,
   unseen_boost: Positive = 1,  // multiplies an unseen site's chance of being sampled
   unseen_reserve: Budget = 0,  // the last available slots, which only an unseen site may take
+  on_catch: OnCatch = :continue,
 }
+
+// A device that crashes stops at its first catch, and doesn't restart.
+pub type OnCatch = continue | crash
 
 pub fn Policy.limits(self, page_bytes: PageBytes) -> Limits {
   Limits { page_bytes, budget: @slots, quarantine: @quarantine.micros }

@@ -21,7 +21,7 @@ pub data SiteTally {
 pub data Hogs {
   blocks: Total = 0,
   live_at_end: Total = 0,
-  slot_micros: i128 = 0,  // from each one's allocation to its free or the end of the run
+  slot_micros: i128 = 0,  // from each one's allocation to its free, a crash or the end of the run
 }
 
 pub fn Hogs.add(edit self, other: Hogs) {
