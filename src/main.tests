@@ -238,3 +238,43 @@ test "the limit on allocations is for all the fleets together" with scenarios {
     expect row.caught + row.missed == 3 << 60
   })
 }
+
+test "nothing happens after a crash, even in the same microsecond" with scenarios {
+  with_tool(() => expect_case(each("crash_stops_device", "crash_in_a_microsecond")))
+}
+
+test "neither a miss nor another device's catch stops a device" with scenarios {
+  with_tool(() => expect_case(each("crash_at_one_edge", "crash_on_some_devices")))
+}
+
+test "a crash ends a hog's time, and it's still a hog" with scenarios {
+  with_tool(() => {
+    expect_case("crash_cuts_hogs")
+    expect_case("crash_in_json", "- --json")
+  })
+}
+
+test "a policy still crashes with --fleets and --slots" with scenarios {
+  with_tool(() => expect_case("crash_in_fleets", "- --fleets 3 --deadline 5s --slots 1 --slots 2"))
+}
+
+test "a bug that's hidden by another's crash is missed, and counts against the policy"
+    with scenarios {
+  with_tool(() => {
+    input = small.utf8_lossy().replace(`"slots"`, `"on_catch": "crash", "slots"`)
+    right =
+      json.decode<Report>(run_command("- --json --devices 10", input: input).stdout).policies[0]
+    expect right.bugs.map(bug => (bug.planted, bug.caught, bug.missed_as(:run_ended)))
+      == [(10, 10, 0), (10, 0, 10)]
+    expect run_command("- --fleets 2", input: input).stdout.ends_with("No policy meets the goal.\n")
+    expect run_command("small.json --fleets 2").stdout.contains("Best: right")
+  })
+}
+
+test "an unknown on_catch is refused with 2" with scenarios {
+  with_tool(() => {
+    input = case_file("crash_stops_device.json").replace(`"crash"`, `"restart"`)
+    result = run_command("-", input: input)
+    expect result.exit_code == 2 and result.stdout == "" and result.stderr.contains("on_catch")
+  })
+}
