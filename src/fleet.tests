@@ -200,6 +200,34 @@ test "so is a boosted burst, whose samples would nearly all be void" {
   expect ran_in_squads(app, [rare, boosted]) == [true, false]
 }
 
+test "policies that crash run in squads too, and change nothing under the others" {
+  app = Workload { ..plan_of([tight]).workloads[0], devices: 99 }
+  crashing = [tight, roomy].map(policy => Policy {
+    ..policy,
+    name: "{policy.name} crashes",
+    on_catch: :crash,
+  })
+
+  policies = [crashing[0], tight, crashing[1], roomy]
+  expect ran_in_squads(app, policies) == [true, true, false, false]
+
+  mixed = simulate(plan_of(policies), 0)
+  expect simulate(plan_of([tight, roomy]), 0) == [mixed[1], mixed[3]]
+  expect simulate(plan_of(crashing), 0) == [mixed[0], mixed[2]]
+  for number in [0, 2] {
+    (cut, whole) = (mixed[number].bug(), mixed[number + 1].bug())
+    expect cut.caught() == whole.devices and cut.first_catch == whole.first_catch
+    expect cut.missed_as(:run_ended) > 0
+  }
+}
+
+test "a squad isn't run on to the end after every policy has crashed" {
+  endless = Site { ..site, allocations: Amounts { low: 1 << 40, high: 1 << 40 } }
+  app = Workload { name: "app", devices: 9, duration: Time { micros: 1 << 47 }, sites: [endless] }
+  eager = Policy { ..roomy, slots: 16, sampling: :one_in(1), on_catch: :crash }
+  expect ran_in_squads(app, [eager]) == [true]
+}
+
 test "either way, a block fits in a slot if it fits in the plan's page" {
   page_bytes = each(4096, 16384, 65536)
   sites = [page_bytes, page_bytes + 1].map(bytes => Site {

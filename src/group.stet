@@ -1,4 +1,7 @@
 // Sorts a plan's policies into groups that get the same samples, so that those are found once.
+//
+// A trial never crashes. That gives the right totals if none of the squad's devices has a catch.
+// If one does, a policy that crashes is run again on that squad, one device at a time.
 import ./policy { EdgeChoice, Policy, Sampling }
 import ./pool { Micros, most_slots_in_rows }
 import ./rows { Small, lanes }
@@ -30,9 +33,7 @@ spec fn Setup.stands_for(self, policies: [Policy]) -> Bool {
   }
 }
 
-pub fn can_run_in_squads(policy: Policy) -> Bool {
-  policy.slots <= most_slots_in_rows and policy.on_catch is :continue
-}
+pub fn can_run_in_squads(policy: Policy) -> Bool { policy.slots <= most_slots_in_rows }
 
 // Leaves out the policies that squads can't run.
 pub fn groups_of(policies: [Policy], workload: Workload) -> List<Group> {
@@ -97,6 +98,9 @@ pub fn Group.run(self, squad: Squad, hog_after: Micros, window: Size) -> List<(S
     invariant trials.size == @setups.size and @are_tried(trials, squad)
 
     for edit trial in trials { trial.play(edit schedule) }
+    if @have_all_crashed(trials) {
+      return @numbers().map(number => (number, run_singly(squad, @policies[number], hog_after)))
+    }
   }
 
   var found = List<(Size, Totals)>()
@@ -106,11 +110,42 @@ pub fn Group.run(self, squad: Squad, hog_after: Micros, window: Size) -> List<(S
     for choice, totals in trial.finish(schedule.refusals(), schedule.gaps()) {
       invariant @are_kept(found, squad)
 
-      found.push((@setups[place].numbers[choice], totals))
+      number = @setups[place].numbers[choice]
+      if @has_crashed(number, trial, choice) {
+        found.push((number, run_singly(squad, @policies[number], hog_after)))
+      } else {
+        found.push((number, totals))
+      }
     }
   }
 
   found
+}
+
+// Whether any device has crashed so far under this policy, which has this one of the trial's edges.
+fn Group.has_crashed(self, number: Size, trial: Trial, choice: Size) -> Bool {
+  @policies[number].on_catch is :crash and trial.has_catch(choice)
+}
+
+fn Group.have_all_crashed(self, trials: [Trial]) -> Bool {
+  for place, setup in @setups {
+    for choice, number in setup.numbers {
+      if not @has_crashed(number, trials[place], choice) { return false }
+    }
+  }
+
+  true
+}
+
+fn run_singly(squad: Squad, policy: Policy, hog_after: Micros) -> Totals {
+  claim result.keep_to(policy, squad.model.page_bytes)
+
+  var totals = Totals.new(squad.model.workload, policy.limits(squad.model.page_bytes))
+  for lane in 0..squad.devices {
+    totals.add(Totals.of(squad.device(lane).run(policy, hog_after)))
+  }
+
+  totals
 }
 
 // Each trial runs this squad under its own setup's policy.

@@ -4,7 +4,7 @@ import ./dice { Dice }
 import ./outcomes { Miss, Outcomes }
 import ./pool { PageBytes }
 import ./ranges { Amounts, Time, Times }
-import ./workload { Site }
+import ./workload { Bug, Site }
 import ./worlds {
   always_buggy, larger_budgets, random_page_bytes, random_policy, random_workload, workload_to_fill,
 }
@@ -69,6 +69,26 @@ test "a squad gets the totals of its devices, run one at a time" {
 
   expect Miss.all.all(reason => bugs.any(bug => bug.missed_as(reason) > 0))
   expect bugs.any(bug => bug.at_guard > 0) and bugs.any(bug => bug.in_freed_slot > 0)
+}
+
+// The bugs are rare enough that some squads have no crash, and others have one at just some edges.
+test "so does a squad under policies that crash, alone or among others" {
+  var crashes = Set<Int>()
+  for seed in 0..300 {
+    var rng = random.new(seed)
+    (small, one_in) = (random_workload(edit rng), [1, 10, 100][seed % 3])
+    sites =
+      small.sites.map(site => Site { ..site, bugs: site.bugs.map(bug => Bug { ..bug, one_in }) })
+    workload = Workload { ..small, devices: rng.between(1, lanes), sites }
+    others = random_policies(edit rng)
+    crashing = others.map(policy => Policy { ..policy, on_catch: :crash })
+    _ = compare(workload, 4096, crashing + others, Dice.new(seed), rng.between(1, 60))
+    for totals in compare(workload, 4096, crashing, Dice.new(seed), rng.between(1, 60)) {
+      crashes.add(totals.bugs.sum(bug => bug.caught()))
+    }
+  }
+
+  expect crashes == Set.of(List.filled_by(lanes + 1, count => count))
 }
 
 // Stretches a workload's times, so that estimates are often doubtful, and has its first site make

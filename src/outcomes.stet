@@ -28,7 +28,7 @@ pub fn Ledger.new() -> Ledger {
   Ledger {}
 }
 
-fn Ledger.caught(self) -> Int { @at_guard + @in_freed_slot }
+pub fn Ledger.caught(self) -> Int { @at_guard + @in_freed_slot }
 
 pub spec fn Ledger.catches(self) -> Int { @at_guard + @in_freed_slot }
 

@@ -1,5 +1,5 @@
 // A squad is up to eight devices that run the same workload, and are simulated side by side.
-import ./device { caller_dice, is_drawn, roster }
+import ./device { Device, caller_dice, is_drawn, roster }
 import ./dice { Dice, DiceRow }
 import ./outcomes { Total }
 import ./pool { PageBytes }
@@ -165,6 +165,10 @@ spec fn Callers.are_drawn(self, model: Model, dice: Dice, first: Size, name: (In
 
 pub spec fn Squad.planted_on(self, bug: Size, lane: Int) -> Int {
   if bug < @planted.size and 0 <= lane < lanes { @planted[bug][lane] } else { 0 }
+}
+
+pub fn Squad.device(self, lane: Lane) -> Device {
+  Device.new(@model.workload, @model.page_bytes, @dice.lane(lane))
 }
 
 pub fn Squad.stream(self, caller: Size, lane: Lane) -> Stream {

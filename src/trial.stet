@@ -323,6 +323,11 @@ fn judge(
   )
 }
 
+// Whether any device has had a catch so far, at this one of the edges.
+pub fn Trial.has_catch(self, choice: Size) -> Bool {
+  @bugs.any(bug => bug.ledgers[choice].caught() > 0)
+}
+
 // Returns the squad's totals for each edge.
 pub fn Trial.finish(edit self, refusals: Refusals, gaps: Gaps) -> List<Totals> {
   claim result.size == @edges.size
