@@ -89,6 +89,7 @@ spec fn are_drawn(
 
 pub fn Device.run(self, policy: Policy, hog_after: Micros) -> Tally {
   claim policy.asks_for(result.limits, @page_bytes) and result.most_slots_used <= policy.slots
+  claim if policy.on_catch is :crash { result.catches() <= 1 }
 
   var run = Run.new(self, policy, hog_after)
   for caller in 0..@callers.size {
@@ -167,6 +168,16 @@ type Run {
   // The pool's own claims then hold a run to its policy and its plan, and not just to some limits.
   claim @policy.asks_for(@pool.limits(), @device.page_bytes)
 
+  // A device crashes exactly when its policy says so and it has a catch, and it has no second one.
+  claim match @policy.on_catch {
+    :continue => @crash is none
+    :crash => catches_in(@sites) == Int(@crash is not none)
+  }
+
+spec fn catches_in(sites: [SiteRun]) -> Int {
+  sites.sum(site => site.bugs.sum(ledger => ledger.catches()))
+}
+
 type Hog { site: Size, freed: Int }
 
 type SiteRun {
@@ -234,6 +245,7 @@ fn Run.advance(edit self, time: Micros) {
 
 // Tries to guard a sampled allocation, and plays out its bugs.
 fn Run.place(edit self, sample: Sample) {
+  proved require @crash is none
   claim before Run.guard(_, _, size) { last Stream.size(index: sample.index) returned size }
   claim before Run.play_bugs(_, _, block, freed) {
     last Run.guard returned some(block)
@@ -399,6 +411,8 @@ fn Run.cut_short(edit self, crash: Point) {
 }
 
 fn Run.finish(self) -> Tally {
+  claim result.catches() == catches_in(@sites)
+
   var planted = @sites.map(site => List.filled(site.bugs.size, 0))
   for caller in @device.callers {
     for bug, edit count in planted[caller.site] {

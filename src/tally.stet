@@ -8,6 +8,10 @@ pub data Tally {
   sites: List<SiteTally>,  // in the workload's order
 }
 
+pub spec fn Tally.catches(self) -> Int {
+  @sites.sum(site => site.bugs.sum(bug => bug.at_guard + bug.in_freed_slot))
+}
+
 // The samples that were neither guarded nor refused a slot were larger than a page.
 pub data SiteTally {
   sampled: Total = 0,
