@@ -73,6 +73,7 @@ A range is in quotes, and is one value or `low..high`. Values are drawn evenly f
 | | `edge` | which guard a block is put against: `left`, `right`, `random`, or `alternate` at each call site | `random` |
 | | `unseen_boost` | multiplies a call site's chance until it has had a block guarded on that device | 1 |
 | | `unseen_reserve` | how many of the available slots are kept for such unseen sites | 0 |
+| | `on_catch` | what a device does when it catches a bug: `continue`, or [`crash`](#when-a-catch-crashes-the-device) | `continue` |
 
 ## The report
 All devices start together, so **first catch** is when the team would get its first report. That's
@@ -84,7 +85,8 @@ ran for each catch. **devices** is how many caught it. In the summary:
 - **no slot** is the refused samples over the samples that fit in a page, or `-` if none fit.
 - **hogged** is the share of the budget's time that hogs held.
 
-Each miss has the first of these reasons that applies:
+Each miss has the first of these reasons that applies. If a crash came before its allocation, only
+"run ended" does.
 
 | Column | In JSON | Why |
 |-|-|-|
@@ -93,12 +95,28 @@ Each miss has the first of these reasons that applies:
 | no slot | `no_slot` | Every slot was live, in quarantine or reserved. |
 | short | `short_of_guard` | The access stayed in its slot, because of the edge or the alignment. |
 | jumped | `past_guard` | It jumped over the guard, and landed where nothing traps. |
-| run ended | `run_ended` | The use after free was still to come. |
+| run ended | `run_ended` | The use after free was still to come, or the device crashed before the access. |
 | reused | `slot_reused` | By then, another block was live in the slot. |
 
 An access to a slot that has never been used is a miss. So **a larger budget can catch fewer** of the
 accesses that jump a guard: on a quiet device, an overflow of `4097..8192` at the right edge may
 often be caught with 4 slots, and never with 64.
+
+## When a catch crashes the device
+If a caught bug kills your program, give the policy `"on_catch": "crash"`. A device then stops at its
+first catch of any bug, and doesn't restart. A miss never stops it. A plan may mix both kinds of
+policy.
+- **Nothing happens after the access,** even in the same microsecond. There, frees come first, then
+  uses after free in the order that their blocks were allocated, and then allocations in the plan's
+  order of sites. One block's bugs go in the plan's order.
+- **The misused block** counts as sampled and guarded.
+- **A hog** that's live at the crash holds its slot until then. It's still a hog, but isn't counted
+  "at the end".
+- **hogged**, **mean slots** and **device-h/catch** go by every device's whole planned duration, so
+  that rows can be compared.
+- **The occurrences that a crash cuts off are missed,** as "run ended", so every policy still has the
+  same ones. A bug that's caught early can hide a later one, which then counts as not found, with
+  `--fleets` too.
 
 ## Choosing a budget
 One fleet is one lucky draw. With 64 slots and seed 1, `baseline` finds every bug and `eager`
@@ -178,6 +196,10 @@ be ten times slower:
 - It has a boost, and many seldom-sampled sites each have a `during` of their own.
 - It has a boost, and much of the workload comes in bursts that last only a few microseconds.
 
+Under `crash`, each squad that has a catch is run again one device at a time. So the phones example
+takes about twice as long if all its policies crash. It's slowest when most squads have a catch, but
+most devices run on for long.
+
 ## What's proved
 The proofs are for every plan, whether it's run in squads or one device at a time. They don't show
 that the program finishes. What's **checked** is tested on every run, and stops the program if it's
@@ -232,6 +254,13 @@ false.
 - **Checked:** a workload's hogs hold no more than all of the budget's time.
 - **Only tested:** that squads count the same hogs, how long each one holds its slot, that a run gets
   the plan's `hog_after`, and the counts, shares and means in the report.
+
+### A catch crashes the device
+- **Proved** of one device at a time: under `crash`, it has at most one catch, and crashes exactly
+  when it has one. No sample is placed after that. Under `continue`, it never crashes.
+- **Only tested:** that every squad that has a catch is run again that way, that a device does what
+  it would under `continue` until it crashes, and that no other device or policy is affected. So are
+  the hogs' times and the reasons for misses at a crash.
 
 ### Many fleets, and the recommendation
 - **Proved:** `--fleets N` makes exactly N plain runs of one plan, with consecutive seeds.
