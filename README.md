@@ -201,9 +201,9 @@ takes about twice as long if all its policies crash. It's slowest when most squa
 most devices run on for long.
 
 ## What's proved
-The proofs are for every plan, whether it's run in squads or one device at a time. They don't show
-that the program finishes. What's **checked** is tested on every run, and stops the program if it's
-false.
+Most plans are run in [squads](#speed), and the rest one device at a time. A proof covers both ways
+unless it names one. None shows that the program finishes. What's **checked** is tested on every
+run, and stops the program if it's false.
 
 ### No policy exceeds its budget
 - **Proved:** each policy's results come only from pools that have its budget and its quarantine,
@@ -214,6 +214,8 @@ false.
 - **Checked:** the allocator is offered blocks in order of time, and no access is made in its past.
 - **Only tested:** that it's told the right time for each free, and which call sites are still
   unseen, and so may use the reserve.
+- **Only tested:** that a squad refuses a sample only if no slot was available to it. While the
+  slots are full, a squad counts samples as "no slot" without offering them to the allocator.
 
 ### A catch is an access to a guard or a freed slot
 - **Proved:** an access is counted as a catch exactly when its address is in a guard or a freed slot
@@ -225,6 +227,8 @@ false.
   range.
 - **Only tested:** which guard a policy picks, the order of things within one microsecond, that every
   access that's due is made, and the reason that's given for a miss.
+- **Only tested:** that "first catch" is the time of the earliest catch. "All found by" and the times
+  of `--fleets` rest on that.
 
 ### Each occurrence is counted once
 - **Checked:** on each device, each bug's catches and misses add up to the occurrences that were
@@ -238,9 +242,9 @@ false.
 - **Only tested:** finding the samples, which includes handing the flagged ones to the exact code.
 
 ### Every policy gets identical workloads
-- **Proved:** a device's allocations and bugs are drawn from its workload and its dice alone, and
-  policies can only read them. A squad's exact code draws the same ones as a single device that has
-  those dice.
+- **Proved:** a device's allocations and bugs depend only on its workload and its random numbers, or
+  "dice", and policies can only read them. A squad's exact code draws the same ones as a single
+  device that has those dice.
 - **Checked:** all policies end up with the same number of each bug's occurrences. In a squad, a
   block's times are the workload's whenever its bugs are played.
 - **Only tested:** that a device gets the same dice in a squad as by itself.
@@ -249,18 +253,19 @@ false.
   which the exact answer changes, where an error bound that's too tight would show.
 
 ### A hog is a guarded block with a long lifetime
-- **Proved** of one device at a time: placing a sample adds a hog to its site's count exactly when
-  the block is counted as guarded and its lifetime is the run's `hog_after` or more.
+- **Proved** without squads: placing a sample adds a hog to its site's count exactly when the block
+  is counted as guarded and its lifetime is the run's `hog_after` or more.
 - **Checked:** a workload's hogs hold no more than all of the budget's time.
 - **Only tested:** that squads count the same hogs, how long each one holds its slot, that a run gets
   the plan's `hog_after`, and the counts, shares and means in the report.
 
 ### A catch crashes the device
-- **Proved** of one device at a time: under `crash`, it has at most one catch, and crashes exactly
-  when it has one. No sample is placed after that. Under `continue`, it never crashes.
-- **Only tested:** that every squad that has a catch is run again that way, that a device does what
-  it would under `continue` until it crashes, and that no other device or policy is affected. So are
-  the hogs' times and the reasons for misses at a crash.
+- **Proved** without squads: under `crash`, a device has at most one catch, and crashes exactly when
+  it has one. It guards no block after that. Under `continue`, no device crashes.
+- **Only tested:** that the same holds in squads, which are run again one device at a time if they
+  have a catch.
+- **Only tested:** that a device does what it would under `continue` until it crashes, and that no
+  other device or policy is affected. So are the hogs' times and the reasons for misses at a crash.
 
 ### Many fleets, and the recommendation
 - **Proved:** `--fleets N` makes exactly N plain runs of one plan, with consecutive seeds.
@@ -279,8 +284,8 @@ false.
 - Each occurrence gets the right verdict. A thousand small, crowded devices are compared with a
   plain version that visits every microsecond and every allocation.
 - A squad gets exactly the totals of its devices, run one at a time. Hundreds of random fleets are
-  compared, with every page size and with budgets up to 256, and the two plans above have to give
-  pinned reports, which came from one device at a time.
+  compared, with every page size and with budgets up to 256. The two plans under "Speed" have to
+  match saved reports, which came from one device at a time.
 - A fleet's totals have each of its devices once, and each catch or miss is reported under the right
   bug and policy.
 - A site's allocations are spread evenly, and samples are as frequent as their policy says.
