@@ -7,7 +7,7 @@ import server/scenarios { CommandResult, run_command }
 const small: [u8] = embed "../test/small.json"
 const small_tables: [u8] = embed "../test/small.out"
 
-// More such plans. Each NAME.json has its whole report in NAME.out.
+// More plans, as NAME.json, and their whole reports, as NAME.out.
 const cases: [(Str, [u8])] = embed "../test/cases/"
 
 fn with_tool(scene: fn()) {
@@ -165,6 +165,27 @@ test "fleets in which no bug occurred are left out, and meet no goal" with scena
   with_tool(() => {
     expect_case("some_fleets_left_out", "- --fleets 12 --goal 50 --seed -3 --devices 1")
     expect_case("all_fleets_left_out", "- --fleets 2 --goal 1")
+  })
+}
+
+test "a rare bug that the best policy never catches is named" with scenarios {
+  with_tool(() => expect_case("blind_spot", "- --fleets 100"))
+}
+
+test "so is each bug that's short of the goal at the recommended budget" with scenarios {
+  with_tool(() => {
+    budgets = "--slots 1 --slots 8 --slots 4"
+    expect_case("short_of_goal", "- --fleets 12 --deadline 30s --goal 50 {budgets}")
+  })
+}
+
+test "none is named if no policy meets the goal, or in the JSON" with scenarios {
+  with_tool(() => {
+    (options, report) =
+      each(("--goal 51", "short_with_no_best.out"), ("--goal 50 --json", "short_in_json.out"))
+    input = case_file("short_of_goal.json")
+    expect run_command("- --fleets 12 --deadline 30s --slots 8 {options}", input: input)
+      == CommandResult { stdout: case_file(report) }
   })
 }
 
