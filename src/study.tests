@@ -1,5 +1,6 @@
 import random
 import ./ranges { Amounts, Time }
+import ./study_tables
 import ./workload { Bug, Site, Workload }
 import ./worlds { random_policy, random_workload }
 
@@ -101,4 +102,62 @@ test "each policy is advised from its own rows, as if it had been run alone with
   }
 
   expect study.best == winners.min().map(((_, _, number)) => "policy {number}")
+}
+
+// Each bug has its own name, and some have characters that a table doesn't show. One policy is
+// named like another's row.
+fn with_odd_names(plan: Plan) -> Plan {
+  var (workloads, policies) = (copy plan.workloads[..], copy plan.policies[..])
+  for edit workload in workloads {
+    for place, edit site in workload.sites {
+      site.name = "site {place}"
+      for number, edit bug in site.bugs { bug.name = ["bug", "odd\nbug"][number] }
+    }
+  }
+
+  for number, edit policy in policies { policy.name = ["a", "a@2", "b"][number] }
+  Plan { ..plan, workloads, policies }
+}
+
+// Reads the printed report as a team would. Returns the lines that have to follow its verdict.
+fn warnings_due(sections: [Str], verdict: Str, is_swept: Bool, goal: Int) -> List<Text> {
+  best = verdict.strip_prefix("Best: ") else return []
+  [policy, _, slots, _] = best.replace(",", "").words().list() else panic("it names a budget")
+  name = if is_swept { "{policy}@{slots}" } else { "{policy}" }
+
+  var due = List<Text>()
+  for section in sections {
+    lines = section.lines()
+    title = lines[0].strip_prefix("Bug: ") else continue
+    row = lines.first_where(line => line.words().first() == name) else panic("it has a row")
+    figures = row.words().get(1) else panic("a row has its fleets")
+    [on_time, counted] =
+      figures.split('/').filter_map(part => part.to_int()) else panic("they're a fraction")
+    if counted > 0 and 100 * on_time / counted < goal {
+      due.push("Short of the goal: {title.cut_last(',').0}, on time in {figures} fleets.")
+    }
+  }
+
+  due
+}
+
+test "a report ends by naming just the bugs whose own tables show the best policy falling short" {
+  var counts = Set<Int>()
+  for seed in 0..200 {
+    var rng = random.new(seed)
+    plan = with_odd_names(random_plan(edit rng))
+    budgets = Set.of(List.filled_by(rng.below(4), _ => Budget(rng.below(9))))
+    deadline: Micros? = if rng.chance(0.5) { rng.below(60) } else { none }
+    goal = [1, 10, 25, 33, 34, 50][rng.below(6)]
+    report = study_tables.render(Study.of(plan, budgets, rng.between(1, 12), deadline, goal))
+
+    // The last section has a title, headings and a row for each policy, and then the verdict.
+    sections = report.split_text("\n\n").list()
+    ending = sections[sections.size - 1].lines()[2 + plan.policies.size..]
+    due = warnings_due(sections, ending[0], not budgets.is_empty(), goal)
+    expect ending[1..].map(line => copy line) == due
+    if ending[0].starts_with("Best") { counts.add(due.size) }
+  }
+
+  expect [0, 1, 2, 3].all(count => counts.has(count))
 }
