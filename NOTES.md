@@ -17,6 +17,7 @@
 11. Under `crash`, no device has more than one catch.
 12. Up to and including its first catch, a device does exactly what it would do under `continue`.
 13. A crash changes nothing on another device, or under another policy.
+14. Every bug that falls short under the recommended policy and budget is named, and no other is.
 
 ## Other rules
 - A workload is a description of call sites and their bugs, from which each device draws its own allocations. Recorded traces aren't read.

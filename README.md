@@ -169,7 +169,20 @@ bugs that occurred in that fleet. A row counts only the fleets in which one of i
 - **Best** meets the goal with the fewest slots. Ties go to fewer samples, then to the plan's order.
   If no policy meets it, the report says so, and the exit code is still 0.
 
-With `--json`, `never`, `none`, an absent time or deadline, and no best are all `null`.
+The best policy can still be blind to a rare bug, since a fleet that never had that bug can be on
+time without it. So a line follows for each bug that falls short, in the order of their tables:
+
+```text
+Best: right, with 4 slots.
+Short of the goal: under, at app/codec, on time in 0/6 fleets.
+```
+
+A bug falls short if, in its own table, the best policy at its recommended budget is on time in less
+than the goal's share of the fleets counted, without rounding. One that occurred in no fleet gets no
+line.
+
+With `--json`, `never`, `none`, an absent time or deadline, and no best are all `null`. It has each
+bug's figures, but doesn't list those that fall short.
 
 ## Speed
 The time goes by the number of samples and call sites, since allocations that aren't sampled are
@@ -277,8 +290,11 @@ run, and stops the program if it's false.
 - **Proved:** given each policy's rows, its recommended budget meets the goal, no smaller one does,
   and `none` means that none does. Exactly the larger ones that fail are listed, ascending. The best
   policy is as described above, and there is one if any meets the goal.
+- **Proved:** given a row's figures for each bug, exactly the bugs that fall short are picked, in
+  order. They include any that occurred and was never on time.
 - **Only tested:** that those steps are given the right bugs, rows and options, the sums and the
-  mean, and printing them. Random plans are compared with a plain version that keeps every report.
+  mean, and printing them. Random plans are compared with a plain version that keeps every report,
+  and their "Short of the goal" lines with the printed tables.
 
 ### Also only tested
 - Each occurrence gets the right verdict. A thousand small, crowded devices are compared with a

@@ -1,7 +1,8 @@
-// Recommends a budget for each policy, and the best policy.
+// Recommends a budget for each policy, and the best policy, and finds the bugs that fall short.
 import json { Json }
 import ./pool { Budget }
-import ./study { PolicyRow }
+import ./study { BugRow, PolicyRow }
+import ./timing { Timing }
 
 // The share of the counted fleets that have to be on time.
 pub type Goal = Int where 1 <= it <= 100
@@ -107,4 +108,20 @@ spec fn is_unbeaten(leader: (Cost, Size)?, policies: [Tried], goal: Int) -> Bool
       }
     }
   }
+}
+
+// A row can meet the goal though a rare bug doesn't, since most of its fleets never had that bug.
+pub fn shortfalls(bugs: [BugRow], goal: Goal) -> List<BugRow> {
+  claim result == bugs.filter(bug => is_short(bug.timing.value, goal))
+
+  // A bug that occurred and was never on time is named, however rare it is.
+  claim every bug in bugs {
+    if bug.timing.value.counted > 0 and bug.timing.value.on_time == 0 { result.has(bug) }
+  }
+
+  bugs.filter(bug => 100 * bug.timing.value.on_time < goal * bug.timing.value.counted)
+}
+
+spec fn is_short(timing: Timing, goal: Int) -> Bool {
+  timing.counted >= 1 and 100 * timing.on_time / timing.counted < goal
 }

@@ -1,5 +1,4 @@
 import format { Flat }
-import ./timing { Timing }
 
 fn row(slots: Budget, on_time: Int, counted: Int = 10, sampled: Int = 0) -> PolicyRow {
   PolicyRow {

@@ -77,6 +77,14 @@ pub fn Study.of(
   }
 }
 
+// Returns the row for one of the plan's policies at its recommended budget, if it has one.
+pub fn Study.recommended_row(self, policy: Str) -> read PolicyRow? {
+  number = try @budgets.find_where(advice => advice.policy == policy)
+  slots = try @budgets[number].smallest
+  width = @policies.size / @budgets.size
+  @policies[number * width..(number + 1) * width].first_where(row => row.slots == slots)
+}
+
 pub fn Study.json(self) -> Text { json.pretty(json.encode(self)) + "\n" }
 
 // Returns a row for each of the plan's policies. Each fleet uses all the cores, and they take

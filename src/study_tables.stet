@@ -1,8 +1,9 @@
 // Prints a study of many fleets for people to read.
 import printf
+import ./advice { shortfalls }
 import ./pool { Micros }
 import ./ranges { Time }
-import ./study { Study }
+import ./study { BugRow, Study }
 import ./tables { aligned, counted, moment, no_slot_share, percent }
 import ./timing { Timing }
 
@@ -51,14 +52,19 @@ fn bug_section(study: Study, index: Size) -> Text {
 
   bug = study.policies[0].bugs[index]
   fleets = counted(bug.timing.value.counted, "fleet")
-  title = "Bug: {bug.name}, at {bug.workload}/{bug.site}, in {fleets}"
-  "{printf.replace_control_chars(title)}\n{aligned(rows)}"
+  "Bug: {bug_name(bug)}, in {fleets}\n{aligned(rows)}"
 }
+
+fn bug_name(bug: BugRow) -> Text {
+  printf.replace_control_chars("{bug.name}, at {bug.workload}/{bug.site}")
+}
+
+fn on_time(timing: Timing) -> Text { "{timing.on_time}/{timing.counted}" }
 
 fn first_cells(policy: Str, timing: Timing, caught: Int, missed: Int) -> List<Text> {
   [
     policy,
-    "{timing.on_time}/{timing.counted}",
+    on_time(timing),
     ranked_time(timing.median_us, timing.counted),
     ranked_time(timing.p90_us, timing.counted),
     caught.with_commas(),
@@ -83,12 +89,17 @@ fn recommendation(study: Study) -> Text {
 
   deadline = study.deadline_us.map(micros => " by {Time { micros }}") else ""
   title = "Goal: every bug found{deadline}, in {study.goal_percent}% of fleets"
-  "{title}\n{aligned(rows)}{printf.replace_control_chars(verdict(study))}\n"
+  "{title}\n{aligned(rows)}{verdict(study)}"
 }
 
 fn verdict(study: Study) -> Text {
-  best = study.best else return "No policy meets the goal."
-  slots = study.budgets.first_where(advice => advice.policy == best)?.smallest
-    else panic("the best policy has a budget that meets the goal")
-  "Best: {best}, with {counted(slots, "slot")}."
+  best = study.best else return "No policy meets the goal.\n"
+  row = study.recommended_row(best) else panic("the best policy has a budget that meets the goal")
+  var lines = "Best: {printf.replace_control_chars(best)}, with {counted(row.slots, "slot")}.\n"
+  for bug in shortfalls(row.bugs, study.goal_percent) {
+    fleets = on_time(bug.timing.value)
+    lines.add("Short of the goal: {bug_name(bug)}, on time in {fleets} fleets.\n")
+  }
+
+  lines
 }
