@@ -5,30 +5,8 @@ A plan should take about as long as it does a device at a time, or as it does wi
 over a second. Which of those is longer depends on how the program was built.
 """
 import itertools
-import json
-import os
-import resource
-import subprocess
 
-MOST_SLOTS_IN_SQUADS = 256
-
-
-def children_seconds():
-    usage = resource.getrusage(resource.RUSAGE_CHILDREN)
-    return usage.ru_utime + usage.ru_stime
-
-
-def seconds_to_run(plan, slots):
-    """Returns processor time, which a busy machine changes little."""
-    before = children_seconds()
-    subprocess.run(
-        [os.environ["PROGRAM"], "-", "--slots", str(slots)],
-        input=json.dumps(plan).encode(),
-        stdout=subprocess.DEVNULL,
-        env={**os.environ, "STET_CORES": "1"},
-        check=True,
-    )
-    return children_seconds() - before
+from stopwatch import MOST_SLOTS_IN_SQUADS, seconds_to_run
 
 
 def plan_with_bursts(micros, copies, one_in, boost):
