@@ -164,13 +164,20 @@ pub spec fn Group.are_kept(self, found: [(Size, Totals)], squad: Squad) -> Bool 
 
 // A sample is needed if any trial might give it a slot. Without a boost, the schedule isn't told
 // which callers have been seen, so it can't count on a reserve to refuse any.
+//
+// A trial makes a use after free when it gets a later sample. So if that use could be a crash, the
+// samples after it are needed too, or it would wait until a slot opened.
 fn Group.openings(self, trials: [Trial], end: Small) -> Openings {
   is_boosted = @setups[0].first.unseen_boost > 1
   var openings = Openings { boosted: [end; lanes], others: [end; lanes] }
-  for trial in trials {
+  for place, trial in trials {
+    may_crash = @setups[place].numbers.any(number => @policies[number].on_catch is :crash)
     for lane in 0..lanes {
-      openings.others[lane] = min(openings.others[lane], trial.pools.opens_at(lane, is_boosted))
-      openings.boosted[lane] = min(openings.boosted[lane], trial.pools.opens_at(lane, false))
+      latest = if may_crash { trial.next_late_use[lane] } else { end }
+      (others, boosted) =
+        (trial.pools.opens_at(lane, is_boosted), trial.pools.opens_at(lane, false))
+      openings.others[lane] = min(openings.others[lane], min(others, latest))
+      openings.boosted[lane] = min(openings.boosted[lane], min(boosted, latest))
     }
   }
 

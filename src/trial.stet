@@ -27,7 +27,7 @@ pub type Trial {
   hog_places: List<u32>,  // for each site, its place in `hogs` counting from 1, or else 0
   bugs: List<BugTrial>,  // for each of the workload's bugs, in each lane
   late_uses: List<Heap<LateUse>>,  // for each lane
-  next_late_use: Row,
+  pub readonly next_late_use: Row,  // or the end of the run
 }
   // The pools' own claims then hold a trial to its policy and its plan, and not just to some
   // limits.
