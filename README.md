@@ -208,10 +208,12 @@ be ten times slower:
 - Over 100,000 samples fall in one microsecond, or fewer if the devices' bursts don't line up.
 - It has a boost, and many seldom-sampled sites each have a `during` of their own.
 - It has a boost, and much of the workload comes in bursts that last only a few microseconds.
+- It has `crash`, and the workload has only one squad, or half or more of its first few devices
+  crash.
 
-Under `crash`, each squad that has a catch is run again one device at a time. So the phones example
-takes about twice as long if all its policies crash. It's slowest when most squads have a catch, but
-most devices run on for long.
+Otherwise under `crash`, each squad that has a catch is run again one device at a time. So the phones
+example takes about twice as long if all its policies crash. It's slowest when most squads have a
+catch, but most devices run on for long. What a device would have done after its crash costs little.
 
 ## What's proved
 Most plans are run in [squads](#speed), and the rest one device at a time. A proof covers both ways
@@ -279,6 +281,8 @@ run, and stops the program if it's false.
   have a catch.
 - **Only tested:** that a device does what it would under `continue` until it crashes, and that no
   other device or policy is affected. So are the hogs' times and the reasons for misses at a crash.
+- **Only tested:** that a plan whose devices crash early takes about as long as it does one device at
+  a time.
 
 ### Many fleets, and the recommendation
 - **Proved:** `--fleets N` makes exactly N plain runs of one plan, with consecutive seeds.

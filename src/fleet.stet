@@ -2,7 +2,7 @@
 import parallel
 import ./device { Device }
 import ./dice { Dice }
-import ./group { Group, groups_of }
+import ./group { Group, can_run_in_squads, groups_of }
 import ./plan { Plan }
 import ./rows { lanes }
 import ./schedule { usual_window }
@@ -50,20 +50,21 @@ spec fn keep_to(sums: [Totals?], plan: Plan) -> Bool {
   }
 }
 
-// This is the quick way. It returns none for a policy that it can't run on every squad.
+// This is the quick way. It returns none for a policy that it can't run on every squad, or that
+// crashes too often to gain by it.
 fn simulate_squads(plan: Plan, workload: Size) -> Sums {
   claim keep_to(result, plan)
 
   own = plan.workloads[workload]
   if not fits_in_rows(own) { return empty_sums(plan, own, []) }
   model = Model.new(own, plan.page_bytes)
-  var groups = groups_of(plan.policies, own)
+  dice = Dice.new(plan.seed).at(workload)
+  squads = own.devices.ceil_div(lanes)
+  var groups = groups_of(plan.policies, own, mostly_crashing(plan, own, dice, squads))
   groups.retain(group => group.suits(model))
   empty = empty_sums(plan, own, groups.flat_map(group => group.numbers()))
   if groups.is_empty() { return empty }
 
-  dice = Dice.new(plan.seed).at(workload)
-  squads = own.devices.ceil_div(lanes)
   parts = parallel.filled_by(min(batches, squads), batch => {
     var sums = copy empty
     for number in batch..squads by batches {
@@ -76,6 +77,28 @@ fn simulate_squads(plan: Plan, workload: Size) -> Sums {
   })
 
   join(plan, empty, parts)
+}
+
+// A squad only notices a crash between windows, and may by then have done far more than its devices
+// did. If most devices run to the end, that's little beside their work. So this tries a few by
+// themselves, and returns the numbers of the policies that crash at least half of those.
+//
+// The more squads there are, the more a wrong guess could cost, so each doubling adds a scout. A
+// single squad isn't worth one, so all the policies that could crash it are returned.
+fn mostly_crashing(plan: Plan, workload: Workload, dice: Dice, squads: Size) -> Set<Size> {
+  numbers = List.filled_by(plan.policies.size, number => Size(number)).filter(number => {
+    plan.policies[number].on_catch is :crash and can_run_in_squads(plan.policies[number])
+  })
+
+  if numbers.is_empty() { return Set() }
+  scouts = parallel.filled_by((squads - 1).bit_width(), scout => {
+    device = Device.new(workload, plan.page_bytes, dice.at(scout))
+    Set.of(numbers.filter(number => {
+      device.run(plan.policies[number], plan.hog_after.micros).has_catch()
+    }))
+  })
+
+  Set.of(numbers.filter(number => 2 * scouts.count(crashes => crashes.has(number)) >= scouts.size))
 }
 
 fn add_squad(edit sums: Sums, plan: Plan, groups: [Group], squad: Squad) {

@@ -221,11 +221,22 @@ test "policies that crash run in squads too, and change nothing under the others
   }
 }
 
-test "a squad isn't run on to the end after every policy has crashed" {
+test "a policy that crashes most devices is kept out of squads, and the others stay" {
+  app = Workload { ..plan_of([tight]).workloads[0], devices: 99 }
+  seldom = Policy { ..roomy, slots: 16, on_catch: :crash }
+  often = Policy { ..seldom, name: "often", sampling: :one_in(1), edge: :right }
+  never_does = Policy { ..often, name: "never", edge: :left }
+  runs_on = Policy { ..often, name: "runs on", on_catch: :continue }
+  policies = [seldom, often, never_does, runs_on]
+  expect ran_in_squads(app, policies) == [true, false, true, true]
+  expect ran_in_squads(Workload { ..app, devices: lanes }, policies) == [false, false, false, true]
+}
+
+test "a fleet isn't run on to the end after every device has crashed" {
   endless = Site { ..site, allocations: Amounts { low: 1 << 40, high: 1 << 40 } }
   app = Workload { name: "app", devices: 9, duration: Time { micros: 1 << 47 }, sites: [endless] }
   eager = Policy { ..roomy, slots: 16, sampling: :one_in(1), on_catch: :crash }
-  expect ran_in_squads(app, [eager]) == [true]
+  expect ran_in_squads(app, [eager]) == [false]
 }
 
 test "either way, a block fits in a slot if it fits in the plan's page" {

@@ -35,13 +35,17 @@ spec fn Setup.stands_for(self, policies: [Policy]) -> Bool {
 
 pub fn can_run_in_squads(policy: Policy) -> Bool { policy.slots <= most_slots_in_rows }
 
-// Leaves out the policies that squads can't run.
-pub fn groups_of(policies: [Policy], workload: Workload) -> List<Group> {
+// Leaves out the policies that squads can't run, and those whose numbers are `left_out`.
+pub fn groups_of(
+  policies: [Policy],
+  workload: Workload,
+  left_out: Set<Size> = Set(),
+) -> List<Group> {
   claim every group in result { identical(group.policies, policies) }
 
   numbers = List
     .filled_by(policies.size, number => Size(number))
-    .filter(number => can_run_in_squads(policies[number]))
+    .filter(number => can_run_in_squads(policies[number]) and not left_out.has(number))
   var groups = List<Group>()
   for _, members in numbers.group_by(number => sample_settings(policies[number])) {
     first = policies[members[0]]

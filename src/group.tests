@@ -4,7 +4,7 @@ import ./dice { Dice }
 import ./outcomes { Miss, Outcomes }
 import ./pool { PageBytes }
 import ./ranges { Amounts, Time, Times }
-import ./workload { Bug, Site }
+import ./workload { Access, Bug, Site }
 import ./worlds {
   always_buggy, larger_budgets, random_page_bytes, random_policy, random_workload, workload_to_fill,
 }
@@ -89,6 +89,30 @@ test "so does a squad under policies that crash, alone or among others" {
   }
 
   expect crashes == Set.of(List.filled_by(lanes + 1, count => count))
+}
+
+test "a squad isn't run on to the end after every policy has crashed, even with no slot to give" {
+  access: Access = each(
+    Access.overflow(Amounts { low: 1, high: 1 }),
+    :use_after_free(Times { low: 100_000, high: 100_000 }),
+  )
+
+  endless = Site {
+    ..always_buggy.sites[0],
+    allocations: Amounts { low: 1 << 40, high: 1 << 40 },
+    bugs: [Bug { name: "bug", one_in: 1, access }],
+  }
+
+  workload = Workload { ..always_buggy, duration: Time { micros: 1 << 47 }, sites: [endless] }
+  policy = Policy {
+    name: "eager",
+    slots: 16,
+    quarantine: Time { micros: each(200_000, 1 << 47) },
+    sampling: :one_in(1),
+    on_catch: :crash,
+  }
+
+  expect compare(workload, 4096, [policy], Dice.new(1), 50)[0].bugs[0].caught() == lanes
 }
 
 // Stretches a workload's times, so that estimates are often doubtful, and has its first site make

@@ -12,6 +12,8 @@ pub spec fn Tally.catches(self) -> Int {
   @sites.sum(site => site.bugs.sum(bug => bug.at_guard + bug.in_freed_slot))
 }
 
+pub fn Tally.has_catch(self) -> Bool { @sites.any(site => site.bugs.any(bug => bug.caught() > 0)) }
+
 // The samples that were neither guarded nor refused a slot were larger than a page.
 pub data SiteTally {
   sampled: Total = 0,
