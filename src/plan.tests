@@ -1,3 +1,4 @@
+import random
 import ./policy { OnCatch }
 import ./ranges { Amounts, Time, Times }
 import ./workload { Bug }
@@ -91,6 +92,34 @@ test "a fleet whose totals wouldn't fit is refused" {
   expect error_after(`"10..20"`, `"1000000000000000000"`) == "none"
   expect error_after(`"10..20"`, `"1000000000000000000", "copies": 2`)
     == `"workloads": make too many allocations to count`
+}
+
+// Splits a workload's call sites among a few sites, some of which allocate nothing.
+fn workload_with(call_sites: Int, name: Str, edit rng: random.Rng) -> Text {
+  var sites = List<Text>(), left = call_sites
+  while left > 0 {
+    copies = [1, rng.between(1, left), left][rng.below(3)]
+    site = one_site.replace("10..20", ["0", "10..20"][rng.below(2)])
+    sites.push(if copies == 1 { site } else { "\{\"copies\": {copies}, {site[1..]}" })
+    left -= copies
+  }
+
+  "\{\"name\": \"{name}\", \"devices\": 3, \"duration\": \"1m\", \"sites\": [{sites.join(",")}]}"
+}
+
+test "a plan is read just if no workload has over a million call sites, or else says which has" {
+  for seed in 0..300 {
+    var rng = random.new(seed)
+    sizes = [0, 1, 600_000, 1_000_000, 1_000_000, 1_000_001, 2_000_000, (1 << 32) - 1, 1 << 62]
+    counts = List.filled_by(rng.between(1, 3), _ => sizes[rng.below(sizes.size)])
+    workloads = List.filled_by(counts.size, at => workload_with(counts[at], "app {at}", edit rng))
+    error = error_in("\{\"workloads\": [{workloads.join(",")}], \"policies\": [{one_policy}]}")
+    if counts.find_where(count => count > 1_000_000) is some(first) {
+      expect error.starts_with("\"workloads[{first}]") and error.contains("call sites")
+    } else {
+      expect error == "none"
+    }
+  }
 }
 
 test "there has to be a policy, and each needs its own name" {
