@@ -18,6 +18,7 @@
 12. Up to and including its first catch, a device does exactly what it would do under `continue`.
 13. A crash changes nothing on another device, or under another policy.
 14. Every bug that falls short under the recommended policy and budget is named, and no other is.
+15. A workload with too many call sites is refused, whatever the options, before it takes much memory.
 
 ## Other rules
 - A workload is a description of call sites and their bugs, from which each device draws its own allocations. Recorded traces aren't read.
@@ -35,7 +36,7 @@
 - `alternate` starts on the right.
 - Policies roll the same dice, so two with the same settings get the same results, whatever else is in the plan. Moving a workload, a site or a bug within its list redraws it.
 - Workloads need different names, and so do policies. An unknown field in a plan is an error.
-- Limits come from the sizes of numbers: devices, copies and slots are below 2^32, other numbers and times in microseconds are at most 2^60, and a fleet's allocations, counted once for each of their site's bugs, are below 2^62. With `--fleets`, that limit is on all the fleets together, after `--devices`, and the last seed is at most 2^63 - 1.
+- Apart from that on call sites, limits come from the sizes of numbers: devices and slots are below 2^32, other numbers and times in microseconds are at most 2^60, and a fleet's allocations, counted once for each of their site's bugs, are below 2^62. With `--fleets`, that limit is on all the fleets together, after `--devices`, and the last seed is at most 2^63 - 1.
 - A deadline is compared with a catch's exact microsecond, though the tables round times down.
 - A policy is recommended its smallest budget that meets the goal, and can be the best, even if larger ones fail.
 - A budget has no commas in a table. In a sentence it's written like any other count, as in "1 slot" or "1,024 slots".

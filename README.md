@@ -53,6 +53,10 @@ A plan is JSON, in a file or, with `-`, on standard input:
 
 A range is in quotes, and is one value or `low..high`. Values are drawn evenly from it.
 
+Each workload may have at most 1,000,000 call sites, counting every copy of every site. A plan with
+more is refused before anything is simulated. The message gives the workload's place in the plan,
+in which `workloads[0]` is the first.
+
 | In | Field | Meaning | Default |
 |-|-|-|-|
 | the plan | `seed` | picks the fleet | 1 |
@@ -215,6 +219,23 @@ Otherwise under `crash`, each squad that has a catch is run again one device at 
 example takes about twice as long if all its policies crash. It's slowest when most squads have a
 catch, but most devices run on for long. What a device would have done after its crash costs little.
 
+## Memory
+Memory doesn't grow with the number of allocations, or with devices beyond the first few hundred. It
+grows with:
+- **Call sites, times cores.** Each core holds all of a workload's call sites, at about 100 bytes
+  each for one device, or 700 for a squad.
+- **Sites that have hogs or bugs, times the report's rows,** which are its policies times its budgets.
+- **Slots in use,** and uses after free that are still to come. An unused budget costs next to
+  nothing.
+
+So a plan within the limits can still need gigabytes. These were measured on four cores:
+
+| Plan | Memory |
+|-|-|
+| 1,000,000 call sites, 100 devices for an hour, which are run one at a time | 0.4 GB |
+| the same for 10 seconds, which are run in squads | 2.7 GB |
+| 10,000 sites that all have hogs, 1,000 devices, 12 policies with 8 budgets each | 3.2 GB |
+
 ## What's proved
 Most plans are run in [squads](#speed), and the rest one device at a time. A proof covers both ways
 unless it names one. None shows that the program finishes. What's **checked** is tested on every
@@ -310,4 +331,4 @@ run, and stops the program if it's false.
   bug and policy.
 - A site's allocations are spread evenly, and samples are as frequent as their policy says.
 - The report is the same on one core as on several.
-- Reading plans and printing reports.
+- Reading plans, which includes refusing too many call sites, and printing reports.

@@ -4,6 +4,12 @@ import ./dice { Dice }
 import ./pool { Alignment, Micros }
 import ./ranges { Amount, Amounts, Positive, Time, Times }
 
+// In one workload, counting every copy. Each takes memory on every device that's being simulated.
+const most_call_sites = 1_000_000
+
+pub type Copies = Int
+  where 1 <= it <= most_call_sites, "must be 1 to 1,000,000, the most call sites in a workload"
+
 pub type Count = Int where 1 <= it < 1 << 32, "must be 1 to 4294967295"
 pub type Bytes = Amounts where it.low >= 1, "must be at least 1"
 pub type Lifetimes = Times where it.low >= 1, "must be at least 1us"
@@ -11,12 +17,14 @@ pub type RunTime = Time where it.micros >= 1, "must be at least 1us"
 
 // All of its devices start together, and run for the same time.
 pub data Workload { name: Text, devices: Count, duration: RunTime, sites: List<Site> }
-  where sites.all(site => site.is_within(duration)), "has a site that allocates after the run ends"
+  where sites.all(site => site.is_within(duration)), "has a site that allocates after the run ends",
+    sites.sum(site => Int(site.copies)) <= most_call_sites,
+    "has more than 1,000,000 call sites, counting every copy"
 
 // A call site, or with `copies`, several that are alike but which a policy can tell apart.
 pub data Site {
   name: Text,
-  copies: Count = 1,
+  copies: Copies = 1,
   allocations: Amounts,  // on one device, by each copy
   during: Times?,        // the whole run if it's none
   size: Bytes,
