@@ -1,7 +1,7 @@
 # Notes
 
 ## Open questions about the spec
-- **What becomes of the occurrences that a crash cuts off?** The ticket doesn't say. Rules 4 and 5 hold, so they're still planted, and each is a miss. The ticket's JSON has no new reason, so theirs is "run ended", whether or not they would have been sampled. Should they have a reason of their own?
+None.
 
 ## Rules that must always hold
 1. A bug counts as detected only when an access actually touches a guard or a freed slot.

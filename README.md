@@ -51,7 +51,9 @@ A plan is JSON, in a file or, with `-`, on standard input:
     }
     PLAN
 
-A range is in quotes, and is one value or `low..high`. Values are drawn evenly from it.
+A range is in quotes, and is one value or `low..high`. Values are drawn evenly from it. So **a
+`during` of `"5s"` is one instant,** and the first five seconds are `"0s..5s"`. Within an instant,
+sites get slots in the plan's order, so the first can take them all.
 
 Each workload may have at most 1,000,000 call sites, counting every copy of every site. A plan with
 more is refused before anything is simulated. The message gives the workload's place in the plan,
@@ -118,9 +120,12 @@ policy.
   "at the end".
 - **hogged**, **mean slots** and **device-h/catch** go by every device's whole planned duration, so
   that rows can be compared.
-- **The occurrences that a crash cuts off are missed,** as "run ended", so every policy still has the
-  same ones. A bug that's caught early can hide a later one, which then counts as not found, with
-  `--fleets` too.
+- **The occurrences that a crash cuts off are missed,** as "run ended", with no reason of their own.
+  So every policy still has the same ones. A bug that's caught early can hide a later one, which then
+  counts as not found, with `--fleets` too.
+- **An early bug can make a weaker policy look best,** since its devices live to meet the later bugs,
+  and device-h/catch is the same for all policies that crash every device. To judge a later bug, run
+  the plan without the earlier one.
 
 ## Choosing a budget
 One fleet is one lucky draw. With 64 slots and seed 1, `baseline` finds every bug and `eager`
@@ -152,6 +157,8 @@ Best: unseen-first, with 8 slots.
 - **Few fleets give a rough answer.** A budget that's on time in only 80% of all fleets still meets
   a goal of 90% more than a third of the time, if you run just 10. Run more when a row is near the
   goal.
+- **A recommendation rests only on the fleets counted,** which may be few of those run. If a bug
+  occurred in just 2 of 100, then "on time" in 2/2 meets any goal.
 
 | Option | Meaning | Default |
 |-|-|-|
