@@ -121,11 +121,11 @@ policy.
 - **hogged**, **mean slots** and **device-h/catch** go by every device's whole planned duration, so
   that rows can be compared.
 - **The occurrences that a crash cuts off are missed,** as "run ended", with no reason of their own.
-  So every policy still has the same ones. A bug that's caught early can hide a later one, which then
-  counts as not found, with `--fleets` too.
-- **An early bug can make a weaker policy look best,** since its devices live to meet the later bugs,
-  and device-h/catch is the same for all policies that crash every device. To judge a later bug, run
-  the plan without the earlier one.
+  So every policy still has the same ones. A bug that's caught early can hide a later one, which
+  then counts as not found, with `--fleets` too.
+- **An early bug can make a weaker policy look best,** since its devices live to meet the later
+  bugs, and device-h/catch is the same for all policies that crash every device. To judge a later
+  bug, run the plan without the earlier one.
 
 ## Choosing a budget
 One fleet is one lucky draw. With 64 slots and seed 1, `baseline` finds every bug and `eager`
@@ -157,8 +157,8 @@ Best: unseen-first, with 8 slots.
 - **Few fleets give a rough answer.** A budget that's on time in only 80% of all fleets still meets
   a goal of 90% more than a third of the time, if you run just 10. Run more when a row is near the
   goal.
-- **A recommendation rests only on the fleets counted,** which may be few of those run. If a bug
-  occurred in just 2 of 100, then "on time" in 2/2 meets any goal.
+- **A recommendation rests only on the fleets counted,** which may be few of those run. If bugs
+  occurred in just 2 of 100, then being on time in those two meets any goal.
 
 | Option | Meaning | Default |
 |-|-|-|
@@ -222,16 +222,18 @@ be ten times slower:
 - It has `crash`, and the workload has only one squad, or half or more of its first few devices
   crash.
 
-Otherwise under `crash`, each squad that has a catch is run again one device at a time. So the phones
-example takes about twice as long if all its policies crash. It's slowest when most squads have a
-catch, but most devices run on for long. What a device would have done after its crash costs little.
+Otherwise under `crash`, each squad that has a catch is run again one device at a time. So the
+phones example takes about twice as long if all its policies crash. It's slowest when most squads
+have a catch, but most devices run on for long. What a device would have done after its crash costs
+little.
 
 ## Memory
 Memory doesn't grow with the number of allocations, or with devices beyond the first few hundred. It
 grows with:
 - **Call sites, times cores.** Each core holds all of a workload's call sites, at about 100 bytes
   each for one device, or 700 for a squad.
-- **Sites that have hogs or bugs, times the report's rows,** which are its policies times its budgets.
+- **Sites that have hogs or bugs, times the report's rows,** which are its policies times its
+  budgets.
 - **Slots in use,** and uses after free that are still to come. An unused budget costs next to
   nothing.
 
@@ -309,8 +311,8 @@ run, and stops the program if it's false.
   have a catch.
 - **Only tested:** that a device does what it would under `continue` until it crashes, and that no
   other device or policy is affected. So are the hogs' times and the reasons for misses at a crash.
-- **Only tested:** that a plan whose devices crash early takes about as long as it does one device at
-  a time.
+- **Only tested:** that a plan whose devices crash early takes about as long as it does one device
+  at a time.
 
 ### Many fleets, and the recommendation
 - **Proved:** `--fleets N` makes exactly N plain runs of one plan, with consecutive seeds.
