@@ -36,7 +36,7 @@ None.
 - `alternate` starts on the right.
 - Policies roll the same dice, so two with the same settings get the same results, whatever else is in the plan. Moving a workload, a site or a bug within its list redraws it.
 - Workloads need different names, and so do policies. An unknown field in a plan is an error.
-- Apart from that on call sites, limits come from the sizes of numbers: devices and slots are below 2^32, other numbers and times in microseconds are at most 2^60, and a fleet's allocations, counted once for each of their site's bugs, are below 2^62. With `--fleets`, that limit is on all the fleets together, after `--devices`, and the last seed is at most 2^63 - 1.
+- Call sites have their own limit. The others come from the sizes of numbers: devices and slots are below 2^32, other numbers and times in microseconds are at most 2^60, and a fleet's allocations, counted once for each of their site's bugs, are below 2^62. With `--fleets`, that limit is on all the fleets together, after `--devices`, and the last seed is at most 2^63 - 1.
 - A deadline is compared with a catch's exact microsecond, though the tables round times down.
 - A policy is recommended its smallest budget that meets the goal, and can be the best, even if larger ones fail.
 - A budget has no commas in a table. In a sentence it's written like any other count, as in "1 slot" or "1,024 slots".
