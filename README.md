@@ -55,6 +55,10 @@ A range is in quotes, and is one value or `low..high`. Values are drawn evenly f
 `during` of `"5s"` is one instant,** and the first five seconds are `"0s..5s"`. Within an instant,
 sites get slots in the plan's order, so the first can take them all.
 
+Within one microsecond, frees come first. Uses after free come next, in the order that their blocks
+were allocated. Allocations come last, in the plan's order of sites and of each site's copies. One
+block's bugs go in the plan's order.
+
 Each workload may have at most 1,000,000 call sites, counting every copy of every site. A plan with
 more is refused before anything is simulated. The message gives the workload's place in the plan,
 in which `workloads[0]` is the first.
@@ -89,7 +93,8 @@ ran for each catch. **devices** is how many caught it. In the summary:
   A line under the summary says how many were left out, and each still has its table and its entry
   in the JSON.
 - **no slot** is the refused samples over the samples that fit in a page, or `-` if none fit.
-- **hogged** is the share of the budget's time that hogs held.
+- **hogged** is the share of the budget's time that hogs held. A hog's time runs from its allocation
+  to its free, a crash or the end of the run, and leaves out the quarantine.
 
 Each miss has the first of these reasons that applies. If a crash came before its allocation, only
 "run ended" does.
@@ -112,9 +117,7 @@ often be caught with 4 slots, and never with 64.
 If a caught bug kills your program, give the policy `"on_catch": "crash"`. A device then stops at its
 first catch of any bug, and doesn't restart. A miss never stops it. A plan may mix both kinds of
 policy.
-- **Nothing happens after the access,** even in the same microsecond. There, frees come first, then
-  uses after free in the order that their blocks were allocated, and then allocations in the plan's
-  order of sites. One block's bugs go in the plan's order.
+- **Nothing happens after the access,** even in the same microsecond.
 - **The misused block** counts as sampled and guarded.
 - **A hog** that's live at the crash holds its slot until then. It's still a hog, but isn't counted
   "at the end".
@@ -177,8 +180,9 @@ bugs that occurred in that fleet. A row counts only the fleets in which one of i
   **hogged** is the mean of their shares.
 - **smallest budget** is the smallest that meets the goal, without rounding, and with at least one
   fleet counted. More slots can catch fewer bugs, so any **larger that fail** are listed too.
-- **Best** meets the goal with the fewest slots. Ties go to fewer samples, then to the plan's order.
-  If no policy meets it, the report says so, and the exit code is still 0.
+- **Best** meets the goal with the fewest slots, even if its larger budgets fail. Ties go to fewer
+  samples, then to the plan's order. If no policy meets it, the report says so, and the exit code is
+  still 0.
 
 The best policy can still be blind to a rare bug, since a fleet that never had that bug can be on
 time without it. So a line follows for each bug that falls short, in the order of their tables:
