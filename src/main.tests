@@ -23,9 +23,31 @@ fn case_file(name: Str) -> Text {
   bytes.utf8_lossy()
 }
 
-fn expect_case(name: Str, arguments: Str = "-") {
-  expect run_command(arguments, input: case_file("{name}.json"))
-    == CommandResult { stdout: case_file("{name}.out") }
+// Runs the plan NAME.json, and expects the report NAME.out, unless another is named.
+fn expect_case(name: Str, options: Str = "", report: Str? = none) {
+  expect run_command("- {options}", input: case_file("{name}.json"))
+    == CommandResult { stdout: case_file("{report else name}.out") }
+}
+
+// Expects the command to exit with 2 and print no report. Returns its message.
+fn refusal(arguments: Str, input: Str = "") -> Text {
+  result = run_command(arguments, input: input)
+  expect result.exit_code == 2 and result.stdout == ""
+  result.stderr
+}
+
+// ## A plain run
+
+test "the report is printed as tables" with scenarios {
+  with_tool(() => {
+    expect run_command("small.json") == CommandResult { stdout: small_tables.utf8_lossy() }
+  })
+}
+
+test "a plan can come from standard input" with scenarios {
+  with_tool(() => {
+    expect run_command("-", input: small.utf8_lossy()) == run_command("small.json")
+  })
 }
 
 test "each policy's catches and misses are reported" with scenarios {
@@ -40,40 +62,12 @@ test "each policy's catches and misses are reported" with scenarios {
   })
 }
 
-test "long-lived blocks are reported, worst first" with scenarios {
-  with_tool(() => {
-    [right, _, tight] = report_from("small.json").policies else panic("there are three")
-    expect right.hogged_share == 0.5 and tight.hogged_share == 1.0
-    expect tight.hogs.map(hog => (hog.blocks, hog.mean_slots, hog.mean_slots_at_end))
-      == [(3, 1.0, 1.0)]
-
-    longer = small.utf8_lossy().replace(`"0s"`, `"45m"`).replace(`"1s"`, `"30m"`)
-    hogs = json.decode<Report>(run_command("--json -", input: longer).stdout).policies[0].hogs
-    expect hogs.map(hog => hog.site) == ["parser", "config"]
-    expect hogs.map(hog => (hog.mean_slots, hog.mean_slots_at_end)) == [(0.5, 0.0), (0.25, 1.0)]
-  })
-}
-
-test "a long-lived block is a hog even if the run ends first" with scenarios {
-  with_tool(() => expect_case(each("short_run", "hog_threshold", "long_threshold")))
-}
-
-test "so it is in the JSON, unless it was too large to guard" with scenarios {
-  with_tool(() => expect_case("hog_in_json", "- --json"))
-}
-
 test "the summary's no slot is a share of the samples that fit in a page" with scenarios {
   with_tool(() => expect_case(each("full_pool", "nothing_fits")))
 }
 
 test "the summary leaves out bugs that never occurred, and says so" with scenarios {
   with_tool(() => expect_case(each("one_bug_absent", "all_bugs_absent")))
-}
-
-test "the report is printed as tables" with scenarios {
-  with_tool(() => {
-    expect run_command("small.json") == CommandResult { stdout: small_tables.utf8_lossy() }
-  })
 }
 
 test "a name can't send control characters to the terminal" with scenarios {
@@ -105,160 +99,31 @@ test "--seed and --devices replace the plan's" with scenarios {
   })
 }
 
-test "an option that's out of range is refused with 2" with scenarios {
-  with_tool(() => {
-    expect run_command(
-      "small.json {each("--devices 0", "--slots -1", "--slots 4294967296")}"
-    ).exit_code == 2
+// ## Hogs
 
-    huge = small.utf8_lossy().replace(`"allocations": "1"`, `"allocations": "1000000000000"`)
-    expect run_command("- --devices 4000000000", input: huge) == CommandResult {
-      exit_code: 2,
-      stderr: "guardplan: --devices: too many allocations to count\n",
-    }
+test "long-lived blocks are reported, worst first" with scenarios {
+  with_tool(() => {
+    [right, _, tight] = report_from("small.json").policies else panic("there are three")
+    expect right.hogged_share == 0.5 and tight.hogged_share == 1.0
+    expect tight.hogs.map(hog => (hog.blocks, hog.mean_slots, hog.mean_slots_at_end))
+      == [(3, 1.0, 1.0)]
+
+    longer = small.utf8_lossy().replace(`"0s"`, `"45m"`).replace(`"1s"`, `"30m"`)
+    hogs = json.decode<Report>(run_command("--json -", input: longer).stdout).policies[0].hogs
+    expect hogs.map(hog => hog.site) == ["parser", "config"]
+    expect hogs.map(hog => (hog.mean_slots, hog.mean_slots_at_end)) == [(0.5, 0.0), (0.25, 1.0)]
   })
 }
 
-test "a plan can come from standard input" with scenarios {
-  with_tool(() => {
-    expect run_command("-", input: small.utf8_lossy()) == run_command("small.json")
-  })
+test "a long-lived block is a hog even if the run ends first" with scenarios {
+  with_tool(() => expect_case(each("short_run", "hog_threshold", "long_threshold")))
 }
 
-test "a plan that's missing or wrong is refused with 2" with scenarios {
-  with_tool(() => {
-    expect run_command("x")
-      == CommandResult { exit_code: 2, stderr: "guardplan: \"x\": no such file or folder\n" }
-    expect run_command("-", input: `{"workloads": []}`) == CommandResult {
-      exit_code: 2,
-      stderr: "guardplan: -: \"workloads\": must have a workload\n",
-    }
-
-    expect run_command("").exit_code == 2
-  })
+test "so it is in the JSON, unless it was too large to guard" with scenarios {
+  with_tool(() => expect_case("hog_in_json", "--json"))
 }
 
-test "--fleets reports on many fleets, and recommends a budget" with scenarios {
-  with_tool(() => {
-    expect_case("ten_fleets", "- --fleets 10 --deadline 10m --slots 1 --slots 4 --slots 16")
-  })
-}
-
-test "a tie for best goes to fewer samples, and then to the plan's order" with scenarios {
-  with_tool(() => expect_case("tied_policies", "- --fleets 1 --deadline 90s --goal 100"))
-}
-
-test "--fleets has its own JSON, and a microsecond late is late" with scenarios {
-  with_tool(() => {
-    expect_case("fleets_in_json", "- --fleets 2 --deadline 89999999us --slots 2 --slots 1 --json")
-  })
-}
-
-test "larger budgets that fail are listed once each, ascending" with scenarios {
-  with_tool(() => {
-    budgets = "--slots 64 --slots 4 --slots 1 --slots 8 --slots 2{each("", " --slots 8")}"
-    expect_case("larger_budgets_fail", "- --fleets 3 {budgets}")
-  })
-}
-
-test "fleets in which no bug occurred are left out, and meet no goal" with scenarios {
-  with_tool(() => {
-    expect_case("some_fleets_left_out", "- --fleets 12 --goal 50 --seed -3 --devices 1")
-    expect_case("all_fleets_left_out", "- --fleets 2 --goal 1")
-  })
-}
-
-test "a rare bug that the best policy never catches is named" with scenarios {
-  with_tool(() => expect_case("blind_spot", "- --fleets 100"))
-}
-
-test "so is each bug that's short of the goal at the recommended budget" with scenarios {
-  with_tool(() => {
-    budgets = "--slots 1 --slots 8 --slots 4"
-    expect_case("short_of_goal", "- --fleets 12 --deadline 30s --goal 50 {budgets}")
-  })
-}
-
-test "none is named if no policy meets the goal, or in the JSON" with scenarios {
-  with_tool(() => {
-    (options, report) =
-      each(("--goal 51", "short_with_no_best.out"), ("--goal 50 --json", "short_in_json.out"))
-    input = case_file("short_of_goal.json")
-    expect run_command("- --fleets 12 --deadline 30s --slots 8 {options}", input: input)
-      == CommandResult { stdout: case_file(report) }
-  })
-}
-
-test "the best policy has its name from the plan, even one with an @" with scenarios {
-  with_tool(() => {
-    input = case_file("one_catch.json").replace("plain", "plain@9")
-    expect run_command("- --fleets 2 --slots 0 --slots 1", input: input).stdout
-      .ends_with("Best: plain@9, with 1 slot.\n")
-    results = json.decode<Study>(run_command("- --fleets 2 --slots 1 --json", input: input).stdout)
-    expect results.best == "plain@9" and results.deadline_us is none
-  })
-}
-
-test "with --fleets, a name can't send control characters either" with scenarios {
-  with_tool(() => {
-    name = each("app", "parser", "off by one", "right")
-    result = run_command(
-      "- --fleets 2",
-      input: small.utf8_lossy().replace("\"name\": \"{name}", `"name": "\u001b[2J`),
-    )
-    expect result.stdout.contains("[2J") and not result.stdout.bytes.has(0x1b)
-  })
-}
-
-fn expect_refusal(arguments: Str, words: Str) {
-  result = run_command("- {arguments}", input: case_file("one_catch.json"))
-  expect result.exit_code == 2 and result.stdout == "" and result.stderr.contains(words)
-}
-
-test "--deadline and --goal need --fleets" with scenarios {
-  with_tool(() => expect_refusal(each("--deadline 5m", "--goal 90"), "needs --fleets"))
-}
-
-test "a bad number of fleets, deadline or goal is refused" with scenarios {
-  with_tool(() => {
-    for bad in ["0", "10001", "-1", "2.5"] { expect_refusal("--fleets {bad}", "--fleets") }
-    for bad in ["5", "-1s", "1s..2s", "40000y"] {
-      expect_refusal("--fleets 2 --deadline {bad}", "--deadline")
-    }
-
-    for bad in ["0", "101", "99.5", "90%"] { expect_refusal("--fleets 2 --goal {bad}", "--goal") }
-  })
-}
-
-test "the last seed may be 2^63 - 1, and no more" with scenarios {
-  with_tool(() => {
-    expect_refusal("--fleets 2 --seed 9223372036854775807", "seed")
-
-    input =
-      case_file("one_catch.json").replace(`"workloads"`, `"seed": 9223372036854775806, "workloads"`)
-    expect run_command("- --fleets 3", input: input).exit_code == 2
-    expect run_command("- --fleets 2", input: input).stdout
-      .starts_with("2 fleets of 2 devices, seeds 9223372036854775806 to 9223372036854775807\n")
-  })
-}
-
-test "the limit on allocations is for all the fleets together" with scenarios {
-  with_tool(() => {
-    input = case_file("one_catch.json")
-      .replace(`"allocations": "1"`, "\"allocations\": \"{1 << 60}\"")
-      .replace(`{"one_in": 1}`, "\{\"one_in\": {1 << 60}}")
-    expect run_command(each("- --fleets 2", "- --fleets 4 --devices 1"), input: input)
-      == CommandResult {
-        exit_code: 2,
-        stderr: "guardplan: --fleets: too many allocations to count\n",
-      }
-
-    row = json.decode<Study>(
-      run_command("- --fleets 3 --devices 1 --json", input: input).stdout
-    ).policies[0]
-    expect row.caught + row.missed == 3 << 60
-  })
-}
+// ## Crashes
 
 test "nothing happens after a crash, even in the same microsecond" with scenarios {
   with_tool(() => expect_case(each("crash_stops_device", "crash_in_a_microsecond")))
@@ -271,12 +136,12 @@ test "neither a miss nor another device's catch stops a device" with scenarios {
 test "a crash ends a hog's time, and it's still a hog" with scenarios {
   with_tool(() => {
     expect_case("crash_cuts_hogs")
-    expect_case("crash_in_json", "- --json")
+    expect_case("crash_in_json", "--json")
   })
 }
 
 test "a policy still crashes with --fleets and --slots" with scenarios {
-  with_tool(() => expect_case("crash_in_fleets", "- --fleets 3 --deadline 5s --slots 1 --slots 2"))
+  with_tool(() => expect_case("crash_in_fleets", "--fleets 3 --deadline 5s --slots 1 --slots 2"))
 }
 
 test "a bug that's hidden by another's crash is missed, and counts against the policy"
@@ -292,10 +157,154 @@ test "a bug that's hidden by another's crash is missed, and counts against the p
   })
 }
 
+// ## Many fleets, and the recommendation
+
+test "--fleets reports on many fleets, and recommends a budget" with scenarios {
+  with_tool(() => {
+    expect_case("ten_fleets", "--fleets 10 --deadline 10m --slots 1 --slots 4 --slots 16")
+  })
+}
+
+test "--fleets has its own JSON, and a microsecond late is late" with scenarios {
+  with_tool(() => {
+    expect_case("fleets_in_json", "--fleets 2 --deadline 89999999us --slots 2 --slots 1 --json")
+  })
+}
+
+test "fleets in which no bug occurred are left out, and meet no goal" with scenarios {
+  with_tool(() => {
+    expect_case("some_fleets_left_out", "--fleets 12 --goal 50 --seed -3 --devices 1")
+    expect_case("all_fleets_left_out", "--fleets 2 --goal 1")
+  })
+}
+
+test "larger budgets that fail are listed once each, ascending" with scenarios {
+  with_tool(() => {
+    budgets = "--slots 64 --slots 4 --slots 1 --slots 8 --slots 2{each("", " --slots 8")}"
+    expect_case("larger_budgets_fail", "--fleets 3 {budgets}")
+  })
+}
+
+test "a tie for best goes to fewer samples, and then to the plan's order" with scenarios {
+  with_tool(() => expect_case("tied_policies", "--fleets 1 --deadline 90s --goal 100"))
+}
+
+test "the best policy has its name from the plan, even one with an @" with scenarios {
+  with_tool(() => {
+    input = case_file("one_catch.json").replace("plain", "plain@9")
+    expect run_command("- --fleets 2 --slots 0 --slots 1", input: input).stdout
+      .ends_with("Best: plain@9, with 1 slot.\n")
+    results = json.decode<Study>(run_command("- --fleets 2 --slots 1 --json", input: input).stdout)
+    expect results.best == "plain@9" and results.deadline_us is none
+  })
+}
+
+test "a rare bug that the best policy never catches is named" with scenarios {
+  with_tool(() => expect_case("blind_spot", "--fleets 100"))
+}
+
+test "so is each bug that's short of the goal at the recommended budget" with scenarios {
+  with_tool(() => {
+    budgets = "--slots 1 --slots 8 --slots 4"
+    expect_case("short_of_goal", "--fleets 12 --deadline 30s --goal 50 {budgets}")
+  })
+}
+
+test "none is named if no policy meets the goal, or in the JSON" with scenarios {
+  with_tool(() => {
+    options = "--fleets 12 --deadline 30s --slots 8"
+    expect_case("short_of_goal", "{options} --goal 51", report: "short_with_no_best")
+    expect_case("short_of_goal", "{options} --goal 50 --json", report: "short_in_json")
+  })
+}
+
+test "with --fleets, a name can't send control characters either" with scenarios {
+  with_tool(() => {
+    name = each("app", "parser", "off by one", "right")
+    result = run_command(
+      "- --fleets 2",
+      input: small.utf8_lossy().replace("\"name\": \"{name}", `"name": "\u001b[2J`),
+    )
+    expect result.stdout.contains("[2J") and not result.stdout.bytes.has(0x1b)
+  })
+}
+
+// ## Refusals
+
+test "a plan that's missing or wrong is refused with 2" with scenarios {
+  with_tool(() => {
+    expect refusal("x") == "guardplan: \"x\": no such file or folder\n"
+    expect refusal("-", `{"workloads": []}`)
+      == "guardplan: -: \"workloads\": must have a workload\n"
+    expect refusal("").contains("PLAN")
+  })
+}
+
 test "an unknown on_catch is refused with 2" with scenarios {
   with_tool(() => {
     input = case_file("crash_stops_device.json").replace(`"crash"`, `"restart"`)
-    result = run_command("-", input: input)
-    expect result.exit_code == 2 and result.stdout == "" and result.stderr.contains("on_catch")
+    expect refusal("-", input).contains("on_catch")
+  })
+}
+
+test "an option that's out of range is refused with 2" with scenarios {
+  with_tool(() => {
+    (option, bad) = each(("--devices", "0"), ("--slots", "-1"), ("--slots", "4294967296"))
+    expect refusal("small.json {option} {bad}").contains(option)
+
+    huge = small.utf8_lossy().replace(`"allocations": "1"`, `"allocations": "1000000000000"`)
+    expect refusal("- --devices 4000000000", huge)
+      == "guardplan: --devices: too many allocations to count\n"
+  })
+}
+
+test "--deadline and --goal need --fleets" with scenarios {
+  with_tool(() => {
+    option = each("--deadline 5m", "--goal 90")
+    expect refusal("- {option}", case_file("one_catch.json")).contains("needs --fleets")
+  })
+}
+
+test "a bad number of fleets, deadline or goal is refused" with scenarios {
+  with_tool(() => {
+    input = case_file("one_catch.json")
+    for bad in ["0", "10001", "-1", "2.5"] {
+      expect refusal("- --fleets {bad}", input).contains("--fleets")
+    }
+
+    for bad in ["5", "-1s", "1s..2s", "40000y"] {
+      expect refusal("- --fleets 2 --deadline {bad}", input).contains("--deadline")
+    }
+
+    for bad in ["0", "101", "99.5", "90%"] {
+      expect refusal("- --fleets 2 --goal {bad}", input).contains("--goal")
+    }
+  })
+}
+
+test "the last seed may be 2^63 - 1, and no more" with scenarios {
+  with_tool(() => {
+    unseeded = case_file("one_catch.json")
+    expect refusal("- --fleets 2 --seed 9223372036854775807", unseeded).contains("seed")
+
+    input = unseeded.replace(`"workloads"`, `"seed": 9223372036854775806, "workloads"`)
+    expect refusal("- --fleets 3", input).contains("seed")
+    expect run_command("- --fleets 2", input: input).stdout
+      .starts_with("2 fleets of 2 devices, seeds 9223372036854775806 to 9223372036854775807\n")
+  })
+}
+
+test "the limit on allocations is for all the fleets together" with scenarios {
+  with_tool(() => {
+    input = case_file("one_catch.json")
+      .replace(`"allocations": "1"`, "\"allocations\": \"{1 << 60}\"")
+      .replace(`{"one_in": 1}`, "\{\"one_in\": {1 << 60}}")
+    expect refusal(each("- --fleets 2", "- --fleets 4 --devices 1"), input)
+      == "guardplan: --fleets: too many allocations to count\n"
+
+    row = json.decode<Study>(
+      run_command("- --fleets 3 --devices 1 --json", input: input).stdout
+    ).policies[0]
+    expect row.caught + row.missed == 3 << 60
   })
 }
