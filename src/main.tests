@@ -99,6 +99,29 @@ test "--seed and --devices replace the plan's" with scenarios {
   })
 }
 
+// ## A plan's settings
+
+// With 257 slots, a policy is run one device at a time. So the next two try both engines.
+test "each call site alternates its own edges, starting on the right" with scenarios {
+  with_tool(() => expect_case("alternating_edges", "--slots 4 --slots 257"))
+}
+
+test "sampling by bytes favors the site with larger blocks" with scenarios {
+  with_tool(() => expect_case("sampling_by_bytes", "--slots 256 --slots 257"))
+}
+
+test "a reserve or a boost gets an unseen site a slot that hogs would take" with scenarios {
+  with_tool(() => expect_case("unseen_sites"))
+}
+
+test "a freed slot can be reused in the microsecond that its quarantine ends" with scenarios {
+  with_tool(() => expect_case("quarantine_ends"))
+}
+
+test "slots and guards both have the plan's page size" with scenarios {
+  with_tool(() => expect_case("large_pages"))
+}
+
 // ## Hogs
 
 test "long-lived blocks are reported, worst first" with scenarios {
@@ -113,6 +136,10 @@ test "long-lived blocks are reported, worst first" with scenarios {
     expect hogs.map(hog => hog.site) == ["parser", "config"]
     expect hogs.map(hog => (hog.mean_slots, hog.mean_slots_at_end)) == [(0.5, 0.0), (0.25, 1.0)]
   })
+}
+
+test "the table of hogs has the three worst sites among all the workloads" with scenarios {
+  with_tool(() => expect_case("worst_hogs"))
 }
 
 test "a long-lived block is a hog even if the run ends first" with scenarios {
@@ -131,6 +158,10 @@ test "nothing happens after a crash, even in the same microsecond" with scenario
 
 test "neither a miss nor another device's catch stops a device" with scenarios {
   with_tool(() => expect_case(each("crash_at_one_edge", "crash_on_some_devices")))
+}
+
+test "a plan can mix policies that crash few devices, most of them and none" with scenarios {
+  with_tool(() => expect_case("crash_seldom_or_often"))
 }
 
 test "a crash ends a hog's time, and it's still a hog" with scenarios {
@@ -197,6 +228,10 @@ test "the best policy has its name from the plan, even one with an @" with scena
     results = json.decode<Study>(run_command("- --fleets 2 --slots 1 --json", input: input).stdout)
     expect results.best == "plain@9" and results.deadline_us is none
   })
+}
+
+test "the best policy isn't mistaken for another's row that has its name" with scenarios {
+  with_tool(() => expect_case("named_like_a_row", "--fleets 10 --goal 50 --slots 2 --slots 1"))
 }
 
 test "a rare bug that the best policy never catches is named" with scenarios {
