@@ -406,7 +406,7 @@ test "a run agrees with the plain version" {
   expect verdicts_seen.size == Miss.all.size + 2
 }
 
-test "so does a run that uses up a larger budget" {
+test "a run that uses up a larger budget agrees with the plain version" {
   slots = each(larger_budgets)
   var refused = 0
   for seed in 0..4 {
@@ -423,7 +423,7 @@ test "so does a run that uses up a larger budget" {
   expect refused > 0
 }
 
-test "so does a crash that comes late in a busy run, when uses after free are due together" (
+test "a crash among uses after free that are due together agrees with the plain version" (
   seed: Int,
 ) {
   var rng = random.new(seed)

@@ -52,7 +52,7 @@ test "an estimate is doubtful if its error could cross a whole number" {
   expect rounder.product(each(7.0, 7.0009, 7.999, -0.001), 1.0).is_doubtful
 }
 
-test "so is every estimate that a float can't settle" {
+test "an estimate is doubtful if a float can't settle it" {
   expect Rounder.new(0, 8.0, 0.3).product(7.5, 1.0).is_doubtful
   expect Rounder.new(each(1 << 51, 1 << 60), 8.0, 0.0).product(7.5, 1.0).is_doubtful
   expect Rounder.new(0, 1e30, 0.0).product(each(7.5, 1e29), 1.0).is_doubtful

@@ -48,9 +48,9 @@ test "a policy's results don't depend on the other policies, their order or its 
 
 test "every policy gets the same occurrences, and keeps to its budget" {
   rare = Policy { ..tight, name: "rare", sampling: :per_bytes(9000), edge: :left }
-  tallies = simulate(plan_of([roomy, tight, rare]), 0)
-  expect tallies.all(tally => tally.bug().planted == tallies[0].bug().planted)
-  expect tallies[1].most_slots_used == 2 and tallies[1].no_slot > 0
+  totals = simulate(plan_of([roomy, tight, rare]), 0)
+  expect totals.all(own => own.bug().planted == totals[0].bug().planted)
+  expect totals[1].most_slots_used == 2 and totals[1].no_slot > 0
 }
 
 test "the fleet's totals are the sum of its devices'" {
@@ -170,7 +170,7 @@ test "what squads can't run is run a device at a time" {
     == [false, true]
 }
 
-test "so is what they'd run slowly" {
+test "what squads would run slowly is run a device at a time" {
   app = Workload { ..plan_of([tight]).workloads[0], devices: 2 }
   rare = Policy { ..tight, sampling: :one_in(5000) }
   crowd = Workload {
@@ -187,7 +187,7 @@ test "so is what they'd run slowly" {
   expect ran_in_squads(app, [rare, boosted]) == [true, true]
 }
 
-test "so is a boosted burst, whose samples would nearly all be void" {
+test "a boosted burst, whose samples would nearly all be void, is run a device at a time" {
   burst = Site {
     ..site,
     allocations: Amounts { low: 100_000, high: 100_000 },
@@ -239,7 +239,7 @@ test "a fleet isn't run on to the end after every device has crashed" {
   expect ran_in_squads(app, [eager]) == [false]
 }
 
-test "either way, a block fits in a slot if it fits in the plan's page" {
+test "in both engines, a block fits in a slot if it fits in the plan's page" {
   page_bytes = each(4096, 16384, 65536)
   sites = [page_bytes, page_bytes + 1].map(bytes => Site {
     ..site,

@@ -72,7 +72,7 @@ test "a squad gets the totals of its devices, run one at a time" {
 }
 
 // The bugs are rare enough that some squads have no crash, and others have one at just some edges.
-test "so does a squad under policies that crash, alone or among others" {
+test "a squad agrees with its devices under policies that crash, alone or among others" {
   var crashes = Set<Int>()
   for seed in 0..300 {
     var rng = random.new(seed)
@@ -132,7 +132,7 @@ fn stretch(times: Times, factor: Int) -> Times {
   Times { low: times.low * factor, high: times.high * factor }
 }
 
-test "so does a squad whose runs are long and busy" {
+test "a squad agrees with its devices when their runs are long and busy" {
   for seed in 0..40 {
     var rng = random.new(seed)
     factor = [1, 1000, 1 << 41][rng.below(3)]
@@ -151,7 +151,7 @@ test "so does a squad whose runs are long and busy" {
   }
 }
 
-test "so does a squad whose gaps and sizes are too large for an estimate to settle" {
+test "a squad agrees with its devices when gaps and sizes are too large to estimate" {
   for seed in 0..30 {
     var rng = random.new(seed)
     small = random_workload(edit rng)
@@ -178,7 +178,7 @@ test "so does a squad whose gaps and sizes are too large for an estimate to sett
   }
 }
 
-test "so does a squad that's refused for several leaps in a row" {
+test "a squad agrees with its devices when it's refused for several leaps in a row" {
   site = Site {
     ..always_buggy.sites[0],
     allocations: Amounts { low: 70_000, high: 70_000 },
@@ -195,7 +195,7 @@ test "so does a squad that's refused for several leaps in a row" {
   )
 }
 
-test "so does a squad that uses up a larger budget, and reuses it" {
+test "a squad agrees with its devices when it uses up a larger budget, and reuses it" {
   slots = each(larger_budgets)
   var found = List<Totals>()
   for seed in 0..6 {

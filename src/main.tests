@@ -146,7 +146,7 @@ test "a long-lived block is a hog even if the run ends first" with scenarios {
   with_tool(() => expect_case(each("short_run", "hog_threshold", "long_threshold")))
 }
 
-test "so it is in the JSON, unless it was too large to guard" with scenarios {
+test "the JSON has a long-lived block as a hog, unless it was too large to guard" with scenarios {
   with_tool(() => expect_case("hog_in_json", "--json"))
 }
 
@@ -238,14 +238,14 @@ test "a rare bug that the best policy never catches is named" with scenarios {
   with_tool(() => expect_case("blind_spot", "--fleets 100"))
 }
 
-test "so is each bug that's short of the goal at the recommended budget" with scenarios {
+test "each bug that's short of the goal at the recommended budget is named" with scenarios {
   with_tool(() => {
     budgets = "--slots 1 --slots 8 --slots 4"
     expect_case("short_of_goal", "--fleets 12 --deadline 30s --goal 50 {budgets}")
   })
 }
 
-test "none is named if no policy meets the goal, or in the JSON" with scenarios {
+test "no bug is said to fall short if no policy meets the goal, or in the JSON" with scenarios {
   with_tool(() => {
     options = "--fleets 12 --deadline 30s --slots 8"
     expect_case("short_of_goal", "{options} --goal 51", report: "short_with_no_best")
@@ -253,7 +253,7 @@ test "none is named if no policy meets the goal, or in the JSON" with scenarios 
   })
 }
 
-test "with --fleets, a name can't send control characters either" with scenarios {
+test "with --fleets, a name can't send control characters to the terminal" with scenarios {
   with_tool(() => {
     name = each("app", "parser", "off by one", "right")
     result = run_command(

@@ -53,7 +53,7 @@ test "hogs that fill every slot have all of the budget's time, in a fleet of any
   }
 }
 
-test "hogs that really held more than that stop the program" {
+test "hogs that held more than all of the budget's time stop the program" {
   sim.allow_panics(1)
   sites = List.filled(2, lasting_site(1))
   app = Workload { name: "app", devices: 3, duration: Time { micros: 10 }, sites }

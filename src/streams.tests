@@ -102,7 +102,7 @@ fn first_draw(site: Site, dice: Dice, is_size: Bool) -> Int {
   if is_size { stream.size(0) } else { stream.lifetime(0) }
 }
 
-test "so is a time, and no allocation is wrongly said to come before it" {
+test "a time that's a close call is right or doubtful, and nothing is wrongly put before it" {
   var straddled = 0
   for seed in 0..2000 {
     var rng = random.new(seed)

@@ -24,7 +24,8 @@ fn random_plan(edit rng: random.Rng) -> Plan {
 
 const never_caught = Int.max_value()
 
-// The ticket's rules, word for word. It's given each fleet's bugs.
+// The plain version of "on time", the median and the 90th, as README.md defines them. It's given
+// each fleet's bugs.
 fn plain_timing(fleets: [List<BugReport>], deadline: Micros?) -> Flat<Timing> {
   var times = List<Int>()
   for bugs in fleets {
