@@ -1,7 +1,9 @@
 #!/bin/sh
 # Runs the example's 5,000 devices with a twin of each policy that crashes, on all cores and on one.
 set -e
-plan=$(dirname "$0")/../examples/phones.json
+here=$(dirname "$0")
+. "$here/cores.sh"
+plan=$here/../examples/phones.json
 
 python3 - "$plan" > twins.json <<'PLAN'
 import json
@@ -16,15 +18,13 @@ print(json.dumps(plan))
 PLAN
 
 "$PROGRAM" --json "$plan" > plain.json
-"$PROGRAM" --json twins.json > all.json
-STET_CORES=1 "$PROGRAM" --json twins.json > one.json
-cmp all.json one.json
+same_on_one_core --json twins.json > mixed.json
 
 python3 - <<'CHECK'
 import json
 
 plain = json.load(open("plain.json"))["policies"]
-mixed = json.load(open("all.json"))["policies"]
+mixed = json.load(open("mixed.json"))["policies"]
 assert len(mixed) == 12 and mixed[:6] == plain
 
 

@@ -1,16 +1,15 @@
 #!/bin/sh
 # Runs the example's 5,000 devices through the built program, on all cores and on one.
 set -e
-plan=$(dirname "$0")/../examples/phones.json
+here=$(dirname "$0")
+. "$here/cores.sh"
 
-"$PROGRAM" --json "$plan" > all.json
-STET_CORES=1 "$PROGRAM" --json "$plan" > one.json
-cmp all.json one.json
+same_on_one_core --json "$here/../examples/phones.json" > report.json
 
 python3 - <<'CHECK'
 import json
 
-report = json.load(open("all.json"))
+report = json.load(open("report.json"))
 policies = {policy["name"]: policy for policy in report["policies"]}
 assert report["devices"] == 5000
 

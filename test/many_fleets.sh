@@ -2,11 +2,10 @@
 # Runs --fleets through the built program: the most that it allows, and README.md's example.
 set -e
 here=$(dirname "$0")
+. "$here/cores.sh"
 small=$here/cases/some_fleets_left_out.json
 
-"$PROGRAM" --json "$small" --fleets 10000 --devices 20 > most.json
-STET_CORES=1 "$PROGRAM" --json "$small" --fleets 10000 --devices 20 > one.json
-cmp most.json one.json
+same_on_one_core --json "$small" --fleets 10000 --devices 20 > most.json
 
 "$PROGRAM" --json "$here/../examples/phones.json" --fleets 100 --slots 64 > phones.json
 
