@@ -1,4 +1,5 @@
 import random
+import ./fixtures { at, bug_of, eager, exactly, hog_after, plain_site, workload_of }
 import ./outcomes { Outcomes }
 import ./policy { OnCatch }
 import ./ranges { Amounts, Time, Times }
@@ -8,39 +9,26 @@ import ./worlds {
   larger_budgets, random_page_bytes, random_policy, random_workload, workload_to_fill,
 }
 
-fn exactly(n: Amount) -> Amounts { Amounts { low: n, high: n } }
-
-fn at(time: Micros) -> Times { Times { low: time, high: time } }
-
 // A site that allocates one block of 20 bytes.
 fn block_at(time: Micros, lifetime: Micros, bugs: [Access] = []) -> Site {
   Site {
-    name: "site",
-    allocations: exactly(1),
+    ..plain_site,
     during: at(time),
     size: exactly(20),
     lifetime: at(lifetime),
-    bugs: bugs.map(access => Bug { name: "bug", one_in: 1, access }),
+    bugs: bugs.map(access => bug_of(access)),
   }
 }
 
-const hog_after = 20
+const on_right = Policy { ..eager, edge: :right }
 
-const eager = Policy {
-  name: "eager",
-  slots: 1,
-  quarantine: Time { micros: 0 },
-  sampling: :one_in(1),
-  edge: :right,
-}
-
-fn run_for_100us(sites: List<Site>, policy: Policy = eager) -> Tally {
-  workload = Workload { name: "app", devices: 1, duration: Time { micros: 100 }, sites }
+fn run_for_100us(sites: List<Site>, policy: Policy = on_right) -> Tally {
+  workload = workload_of(sites, micros: 100)
   Device.new(workload, 4096, Dice.new(1)).run(policy, hog_after)
 }
 
 // The outcomes of the last site's first bug.
-fn outcomes(sites: List<Site>, policy: Policy = eager) -> Outcomes {
+fn outcomes(sites: List<Site>, policy: Policy = on_right) -> Outcomes {
   run_for_100us(sites, policy).sites[sites.size - 1].bugs[0]
 }
 
@@ -53,11 +41,11 @@ test "an overflow is caught only if it crosses the alignment's gap" {
 test "an underflow is caught only at the left edge" {
   site = block_at(5, 9, [:underflow(exactly(1))])
   expect outcomes([site]).missed_as(:short_of_guard) == 1
-  expect outcomes([site], Policy { ..eager, edge: :left }).at_guard == 1
+  expect outcomes([site], Policy { ..on_right, edge: :left }).at_guard == 1
 }
 
 test "an access that jumps the guard is caught only if the next slot is freed" {
-  policy = Policy { ..eager, slots: 2, edge: :left }
+  policy = Policy { ..on_right, slots: 2, edge: :left }
   site = block_at(5, 9, [:underflow(exactly(4097))])
   expect outcomes([site], policy).missed_as(:past_guard) == 1
   expect outcomes([block_at(0, 6), site], policy).missed_as(:past_guard) == 1
@@ -69,7 +57,7 @@ test "a use after free is caught until the slot is reused, which a quarantine de
   expect outcomes([block_at(30, 50), site]).first_catch == 30
   expect outcomes([block_at(29, 50), site]).missed_as(:slot_reused) == 1
 
-  patient = Policy { ..eager, quarantine: Time { micros: 20 } }
+  patient = Policy { ..on_right, quarantine: Time { micros: 20 } }
   expect outcomes([block_at(29, 50), site], patient).in_freed_slot == 1
 }
 
@@ -82,7 +70,7 @@ test "a block that isn't guarded hides its bug" {
   site = block_at(5, 9, [:overflow(exactly(100))])
   expect outcomes([block_at(0, 6), site]).missed_as(:no_slot) == 1
   expect outcomes([Site { ..site, size: exactly(4097) }]).missed_as(:too_large) == 1
-  expect outcomes([site], Policy { ..eager, sampling: :one_in(1 << 60) }).missed_as(:not_sampled)
+  expect outcomes([site], Policy { ..on_right, sampling: :one_in(1 << 60) }).missed_as(:not_sampled)
     == 1
 }
 
@@ -99,7 +87,7 @@ test "a guarded block is a hog if its lifetime is long enough, but its time ends
 
 test "a boost lasts until each copy of a site has had a block guarded" {
   site = Site { ..block_at(0, 1), copies: 3, allocations: exactly(50), during: none }
-  policy = Policy { ..eager, slots: 9, sampling: :one_in(1 << 50), unseen_boost: 1 << 50 }
+  policy = Policy { ..on_right, slots: 9, sampling: :one_in(1 << 50), unseen_boost: 1 << 50 }
   expect run_for_100us([site], policy).sites[0].guarded == 3
 
   // The only slot is taken for the first half of the run, and the site keeps asking.
@@ -112,8 +100,8 @@ test "a reserve keeps a slot from a busy site, for one that's unseen" {
     Site { ..block_at(0, 500), allocations: exactly(9) },
     block_at(50, 9, [:overflow(exactly(13))]),
   ]
-  expect outcomes(sites, Policy { ..eager, slots: 4 }).missed_as(:no_slot) == 1
-  expect outcomes(sites, Policy { ..eager, slots: 4, unseen_reserve: 1 }).at_guard == 1
+  expect outcomes(sites, Policy { ..on_right, slots: 4 }).missed_as(:no_slot) == 1
+  expect outcomes(sites, Policy { ..on_right, slots: 4, unseen_reserve: 1 }).at_guard == 1
 }
 
 test "the largest counts, times and distances don't overflow" {
@@ -124,9 +112,9 @@ test "the largest counts, times and distances don't overflow" {
     :use_after_free(at(most)),
   ]
   site = Site { ..block_at(0, most, accesses), allocations: exactly(most), during: none }
-  workload = Workload { name: "app", devices: 1, duration: Time { micros: most }, sites: [site] }
+  workload = workload_of([site], micros: most)
   policy = Policy {
-    ..eager,
+    ..on_right,
     slots: (1 << 32) - 1,
     quarantine: Time { micros: most },
     sampling: :one_in(1 << 54),
@@ -136,9 +124,9 @@ test "the largest counts, times and distances don't overflow" {
   expect tally.guarded > 0 and tally.bugs.all(bug => bug.planted == most and bug.caught() == 0)
 }
 
-const crashing = Policy { ..eager, slots: 2, on_catch: :crash }
+const crashing = Policy { ..on_right, slots: 2, on_catch: :crash }
 
-const to_the_guard: Access = :overflow(Amounts { low: 13, high: 13 })
+const to_the_guard: Access = :overflow(exactly(13))
 
 // Each site's catches of each of its bugs.
 fn catches(tally: Tally) -> List<List<Int>> {
@@ -186,7 +174,7 @@ test "only the allocations before a crash are missed as not sampled, however man
   }
 
   sites: List<Site> = [block_at(most / 4, most, [to_the_guard]), busy]
-  workload = Workload { name: "app", devices: 1, duration: Time { micros: most }, sites }
+  workload = workload_of(sites, micros: most)
   policy = Policy { ..crashing, sampling: :one_in(1 << 54), unseen_boost: 1 << 54 }
   tally = Device.new(workload, 4096, Dice.new(1)).run(policy, hog_after).sites[1]
 

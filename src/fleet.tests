@@ -2,39 +2,29 @@ import random
 import sim
 import tasks
 import ./device { caller_dice }
+import ./fixtures { at, eager, exactly, off_by_one, plain_site, workload_of }
 import ./outcomes { Outcomes }
 import ./policy { Policy }
 import ./ranges { Amounts, Time, Times }
 import ./tally { Hogs }
-import ./workload { Bug, Site, Stream }
+import ./workload { Bug, Count, Site, Stream }
 
 const site = Site {
-  name: "site",
+  ..plain_site,
   allocations: Amounts { low: 500, high: 1500 },
-  during: none,
   size: Amounts { low: 1, high: 64 },
   lifetime: Times { low: 1, high: 1000 },
-  bugs: [Bug { name: "bug", one_in: 10, access: :overflow(Amounts { low: 1, high: 1 }) }],
+  bugs: [Bug { ..off_by_one, one_in: 10 }],
 }
 
-const roomy = Policy {
-  name: "roomy",
-  slots: 1000,
-  quarantine: Time { micros: 0 },
-  sampling: :one_in(20),
-}
+const roomy = Policy { ..eager, name: "roomy", slots: 1000, sampling: :one_in(20) }
 
 const tight = Policy { ..roomy, name: "tight", slots: 2, quarantine: Time { micros: 50_000 } }
 
-fn plan_of(policies: List<Policy>, seed: Int = 1) -> Plan {
-  workload = Workload {
-    name: "app",
-    devices: 600,
-    duration: Time { micros: 1_000_000 },
-    sites: [site],
-  }
+fn app_on(devices: Count) -> Workload { workload_of([site], micros: 1_000_000, devices: devices) }
 
-  Plan { seed, hog_after: Time { micros: 500 }, workloads: [workload], policies }
+fn plan_of(policies: List<Policy>, seed: Int = 1) -> Plan {
+  Plan { seed, hog_after: Time { micros: 500 }, workloads: [app_on(600)], policies }
 }
 
 fn Totals.bug(self) -> Outcomes { @bugs[0] }
@@ -82,7 +72,7 @@ test "with slots to spare, catches are as common as probability says" {
 }
 
 test "each workload has devices of its own, which are the same in both engines" {
-  app = Workload { ..plan_of([tight]).workloads[0], devices: 19 }
+  app = app_on(19)
   plan = Plan { ..plan_of([tight], seed: 5), workloads: [app, Workload { ..app, name: "twin" }] }
   expect simulate(plan, 0) != simulate(plan, 1)
 
@@ -115,7 +105,7 @@ test "in both engines, its lifetime alone makes a block a hog, for times of any 
   lifetimes = [
     Times { low: max(threshold - 2, 1), high: min(threshold + 1, 1 << 60) },
     Times { low: 1, high: 1 << rng.between(0, 60) },
-    Times { low: 1 << 60, high: 1 << 60 },
+    at(1 << 60),
   ]
   sites = lifetimes.map(lifetime => Site {
     ..site,
@@ -124,11 +114,11 @@ test "in both engines, its lifetime alone makes a block a hog, for times of any 
     bugs: if rng.chance(0.5) { copy site.bugs } else { [] },
   })
 
-  duration = Time { micros: rng.between(1, 1 << rng.between(0, 47)) }
+  micros = rng.between(1, 1 << rng.between(0, 47))
   plan = Plan {
     seed,
     hog_after: Time { micros: threshold },
-    workloads: [Workload { name: "app", devices: rng.between(1, 9), duration, sites }],
+    workloads: [workload_of(sites, micros, devices: rng.between(1, 9))],
     policies: [
       Policy { ..roomy, slots: 30, sampling: :one_in(1), unseen_boost: rng.between(1, 2) },
     ],
@@ -151,27 +141,22 @@ fn ran_in_squads(workload: Workload, policies: List<Policy>) -> List<Bool> {
 }
 
 test "what squads can't run is run a device at a time" {
-  app = Workload { ..plan_of([tight]).workloads[0], devices: 19 }
+  app = app_on(19)
   expect ran_in_squads(app, [tight, roomy]) == [true, false]
   expect ran_in_squads(Workload { ..app, duration: Time { micros: 1 << 48 } }, [tight]) == [false]
 
-  busy = Site { ..site, allocations: Amounts { low: 1 << 48, high: 1 << 48 } }
+  busy = Site { ..site, allocations: exactly(1 << 48) }
   rare = Policy { ..tight, name: "rare", sampling: :one_in(1 << 40) }
   expect ran_in_squads(Workload { ..app, sites: [busy] }, [rare]) == [false]
 
-  burst = Site {
-    ..site,
-    allocations: Amounts { low: 300_000, high: 300_000 },
-    during: Times { low: 7, high: 7 },
-  }
-
-  eager = Policy { ..tight, name: "eager", sampling: :one_in(1) }
-  expect ran_in_squads(Workload { ..app, devices: 1, sites: [burst] }, [eager, tight])
+  burst = Site { ..site, allocations: exactly(300_000), during: at(7) }
+  swamped = Policy { ..tight, name: "swamped", sampling: :one_in(1) }
+  expect ran_in_squads(Workload { ..app, devices: 1, sites: [burst] }, [swamped, tight])
     == [false, true]
 }
 
 test "what squads would run slowly is run a device at a time" {
-  app = Workload { ..plan_of([tight]).workloads[0], devices: 2 }
+  app = app_on(2)
   rare = Policy { ..tight, sampling: :one_in(5000) }
   crowd = Workload {
     ..app,
@@ -188,20 +173,15 @@ test "what squads would run slowly is run a device at a time" {
 }
 
 test "a boosted burst, whose samples would nearly all be void, is run a device at a time" {
-  burst = Site {
-    ..site,
-    allocations: Amounts { low: 100_000, high: 100_000 },
-    during: Times { low: 7, high: 7 },
-  }
-
-  app = Workload { ..plan_of([tight]).workloads[0], devices: 1, sites: [burst] }
+  burst = Site { ..site, allocations: exactly(100_000), during: at(7) }
+  app = Workload { ..app_on(1), sites: [burst] }
   rare = Policy { ..tight, sampling: :one_in(1000) }
   boosted = Policy { ..rare, name: "boosted", unseen_boost: 1000 }
   expect ran_in_squads(app, [rare, boosted]) == [true, false]
 }
 
 test "policies that crash run in squads too, and change nothing under the others" {
-  app = Workload { ..plan_of([tight]).workloads[0], devices: 99 }
+  app = app_on(99)
   crashing = [tight, roomy].map(policy => Policy {
     ..policy,
     name: "{policy.name} crashes",
@@ -222,7 +202,7 @@ test "policies that crash run in squads too, and change nothing under the others
 }
 
 test "a policy that crashes most devices is kept out of squads, and the others stay" {
-  app = Workload { ..plan_of([tight]).workloads[0], devices: 99 }
+  app = app_on(99)
   seldom = Policy { ..roomy, slots: 16, on_catch: :crash }
   often = Policy { ..seldom, name: "often", sampling: :one_in(1), edge: :right }
   never_does = Policy { ..often, name: "never", edge: :left }
@@ -233,20 +213,15 @@ test "a policy that crashes most devices is kept out of squads, and the others s
 }
 
 test "a fleet isn't run on to the end after every device has crashed" {
-  endless = Site { ..site, allocations: Amounts { low: 1 << 40, high: 1 << 40 } }
-  app = Workload { name: "app", devices: 9, duration: Time { micros: 1 << 47 }, sites: [endless] }
-  eager = Policy { ..roomy, slots: 16, sampling: :one_in(1), on_catch: :crash }
-  expect ran_in_squads(app, [eager]) == [false]
+  endless = Site { ..site, allocations: exactly(1 << 40) }
+  app = workload_of([endless], micros: 1 << 47, devices: 9)
+  expect ran_in_squads(app, [Policy { ..eager, slots: 16, on_catch: :crash }]) == [false]
 }
 
 test "in both engines, a block fits in a slot if it fits in the plan's page" {
   page_bytes = each(4096, 16384, 65536)
-  sites = [page_bytes, page_bytes + 1].map(bytes => Site {
-    ..site,
-    size: Amounts { low: bytes, high: bytes },
-  })
-
-  app = Workload { ..plan_of([tight]).workloads[0], devices: 9, sites }
+  sites = [page_bytes, page_bytes + 1].map(bytes => Site { ..site, size: exactly(bytes) })
+  app = Workload { ..app_on(9), sites }
   for totals in simulate(Plan { ..plan_of([tight, roomy]), page_bytes, workloads: [app] }, 0) {
     [fits, too_large] = totals.bugs else panic("each site has a bug")
     expect fits.at_guard > 0 and fits.missed_as(:too_large) == 0

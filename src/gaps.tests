@@ -1,8 +1,8 @@
 import sim
 import tasks
 import ./dice { Dice }
+import ./fixtures { always_buggy }
 import ./squad { Model }
-import ./worlds { always_buggy }
 
 test "the gaps have every occurrence that wasn't a sample, or whose sample was void" {
   model = Model.new(always_buggy, 4096)

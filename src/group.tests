@@ -1,12 +1,13 @@
 import random
 import ./device { Device }
 import ./dice { Dice }
+import ./fixtures { always_buggy, at, bug_of, eager, exactly, hog_after, off_by_one }
 import ./outcomes { Miss, Outcomes }
 import ./pool { PageBytes }
 import ./ranges { Amounts, Time, Times }
-import ./workload { Access, Bug, Site }
+import ./workload { Bug, Site }
 import ./worlds {
-  always_buggy, larger_budgets, random_page_bytes, random_policy, random_workload, workload_to_fill,
+  larger_budgets, random_page_bytes, random_policy, random_workload, workload_to_fill,
 }
 
 // Some are new, and some are an earlier one with another edge or budget.
@@ -38,12 +39,12 @@ fn compare(
   squad = Squad.new(model, dice, 0)
   var agreed = List<Totals>()
   for group in groups_of(policies, workload) {
-    for (number, totals) in group.run(squad, 20, window) {
+    for (number, totals) in group.run(squad, hog_after, window) {
       policy = policies[number]
       var expected = Totals.new(workload, policy.limits(page_bytes))
       for lane in 0..workload.devices {
         device = Device.new(workload, page_bytes, dice.at(lane))
-        expected.add(Totals.of(device.run(policy, 20)))
+        expected.add(Totals.of(device.run(policy, hog_after)))
       }
 
       expect totals == expected
@@ -55,16 +56,22 @@ fn compare(
   agreed
 }
 
-test "a squad gets the totals of its devices, run one at a time" {
+fn compare_in_small_world(seed: Int) -> List<Totals> {
+  var rng = random.new(seed)
+  page_bytes = random_page_bytes(edit rng)
+  workload = Workload { ..random_workload(edit rng, page_bytes), devices: rng.between(1, lanes) }
+  compare(workload, page_bytes, random_policies(edit rng), Dice.new(seed), rng.between(1, 60))
+}
+
+// `stet test --for 2m` tries many more of these.
+test "a squad agrees with its devices in any small world" (seed: Int) {
+  _ = compare_in_small_world(seed)
+}
+
+test "a squad agrees with its devices in 400 small worlds, which have every kind of verdict" {
   var bugs = List<Outcomes>()
   for seed in 0..400 {
-    var rng = random.new(seed)
-    page_bytes = random_page_bytes(edit rng)
-    workload = Workload { ..random_workload(edit rng, page_bytes), devices: rng.between(1, lanes) }
-    policies = random_policies(edit rng)
-    for totals in compare(workload, page_bytes, policies, Dice.new(seed), rng.between(1, 60)) {
-      bugs.extend(totals.bugs)
-    }
+    for totals in compare_in_small_world(seed) { bugs.extend(totals.bugs) }
   }
 
   expect Miss.all.all(reason => bugs.any(bug => bug.missed_as(reason) > 0))
@@ -92,26 +99,11 @@ test "a squad agrees with its devices under policies that crash, alone or among 
 }
 
 test "a squad isn't run on to the end after every policy has crashed, even with no slot to give" {
-  access: Access = each(
-    Access.overflow(Amounts { low: 1, high: 1 }),
-    :use_after_free(Times { low: 100_000, high: 100_000 }),
-  )
-
-  endless = Site {
-    ..always_buggy.sites[0],
-    allocations: Amounts { low: 1 << 40, high: 1 << 40 },
-    bugs: [Bug { name: "bug", one_in: 1, access }],
-  }
-
+  bug = each(off_by_one, bug_of(:use_after_free(at(100_000))))
+  endless = Site { ..always_buggy.sites[0], allocations: exactly(1 << 40), bugs: [bug] }
   workload = Workload { ..always_buggy, duration: Time { micros: 1 << 47 }, sites: [endless] }
-  policy = Policy {
-    name: "eager",
-    slots: 16,
-    quarantine: Time { micros: each(200_000, 1 << 47) },
-    sampling: :one_in(1),
-    on_catch: :crash,
-  }
-
+  quarantine = Time { micros: each(200_000, 1 << 47) }
+  policy = Policy { ..eager, slots: 16, quarantine, on_catch: :crash }
   expect compare(workload, 4096, [policy], Dice.new(1), 50)[0].bugs[0].caught() == lanes
 }
 
@@ -179,20 +171,9 @@ test "a squad agrees with its devices when gaps and sizes are too large to estim
 }
 
 test "a squad agrees with its devices when it's refused for several leaps in a row" {
-  site = Site {
-    ..always_buggy.sites[0],
-    allocations: Amounts { low: 70_000, high: 70_000 },
-    lifetime: Times { low: 900, high: 900 },
-  }
-
-  policy = Policy { name: "eager", slots: 2, quarantine: Time { micros: 0 }, sampling: :one_in(1) }
-  _ = compare(
-    Workload { ..always_buggy, devices: 2, sites: [site] },
-    4096,
-    [policy],
-    Dice.new(1),
-    50,
-  )
+  site = Site { ..always_buggy.sites[0], allocations: exactly(70_000), lifetime: at(900) }
+  workload = Workload { ..always_buggy, devices: 2, sites: [site] }
+  _ = compare(workload, 4096, [Policy { ..eager, slots: 2 }], Dice.new(1), 50)
 }
 
 test "a squad agrees with its devices when it uses up a larger budget, and reuses it" {
@@ -228,12 +209,4 @@ test "policies share samples if they sample alike, and a trial if only their edg
   groups = groups_of(policies, random_workload(edit rng))
   expect groups.map(group => group.setups.map(setup => setup.numbers))
     == [[[0, 3], [2]], [[1]], [[5, 7]], [[6]]]
-}
-
-// `stet test --for 2m` tries many more of these.
-test "a squad agrees with its devices in any small world" (seed: Int) {
-  var rng = random.new(seed)
-  page_bytes = random_page_bytes(edit rng)
-  workload = Workload { ..random_workload(edit rng, page_bytes), devices: rng.between(1, lanes) }
-  _ = compare(workload, page_bytes, random_policies(edit rng), Dice.new(seed), rng.between(1, 60))
 }

@@ -1,29 +1,22 @@
 import sim
 import tasks
 import ./dice { Dice }
-import ./ranges { Time }
+import ./fixtures { always_buggy, eager, hog_after }
 import ./samplers { Samplers }
 import ./squad { Model }
 import ./window { Openings }
-import ./worlds { always_buggy }
 
 type Slip = nothing_wrong | skips_a_window | stops_early
 
 // Runs a trial as a group does, but for a slip in its third window.
 fn run_with(slip: Slip, unseen_boost: Int) -> Outcomes {
-  policy = Policy {
-    name: "half",
-    slots: 4,
-    quarantine: Time { micros: 0 },
-    sampling: :one_in(2),
-    unseen_boost,
-  }
-
+  policy = Policy { ..eager, slots: 4, sampling: :one_in(2), unseen_boost }
   model = Model.new(always_buggy, 4096)
   squad = Squad.new(model, Dice.new(1), 0)
   samplers = [Samplers.new(policy.sampling, unseen_boost, always_buggy.sites[0])]
   edges = [policy.edge]
-  var schedule = Schedule.new(squad, samplers, 8), trial = Trial.new(squad, policy, edges, 20)
+  var schedule = Schedule.new(squad, samplers, 8)
+  var trial = Trial.new(squad, policy, edges, hog_after)
   var windows = 0
   while schedule.next_window(Openings { boosted: [0; lanes], others: [0; lanes] }) {
     windows += 1

@@ -1,5 +1,6 @@
 // Random workloads and policies, for the tests that compare one version of the code with another.
 import random
+import ./fixtures { plain_site, workload_of }
 import ./policy { EdgeChoice, Policy }
 import ./pool { Budget, PageBytes }
 import ./ranges { Amounts, Time, Times }
@@ -13,7 +14,7 @@ pub fn random_workload(edit rng: random.Rng, page_bytes: PageBytes = 4096) -> Wo
   sites = List.filled_by(rng.between(1, 4), _ => {
     start = rng.below(duration)
     Site {
-      name: "site",
+      ..plain_site,
       copies: rng.between(1, 3),
       allocations: Amounts { low: 0, high: rng.below(25) },
       during: if rng.chance(0.5) {
@@ -32,7 +33,7 @@ pub fn random_workload(edit rng: random.Rng, page_bytes: PageBytes = 4096) -> Wo
     }
   })
 
-  Workload { name: "app", devices: 1, duration: Time { micros: duration }, sites }
+  workload_of(sites, micros: duration)
 }
 
 fn random_bug(edit rng: random.Rng, page_bytes: PageBytes) -> Bug {
@@ -78,21 +79,4 @@ pub fn workload_to_fill(edit rng: random.Rng, page_bytes: PageBytes, slots: Budg
   }
 
   Workload { ..small, duration: Time { micros: 60 }, sites: small.sites + [busy] }
-}
-
-// Each of a device's 100 allocations overflows.
-pub const always_buggy = Workload {
-  name: "app",
-  devices: 8,
-  duration: Time { micros: 1000 },
-  sites: [
-    Site {
-      name: "site",
-      allocations: Amounts { low: 100, high: 100 },
-      during: none,
-      size: Amounts { low: 16, high: 16 },
-      lifetime: Times { low: 1, high: 100 },
-      bugs: [Bug { name: "bug", one_in: 1, access: :overflow(Amounts { low: 1, high: 1 }) }],
-    },
-  ],
 }
