@@ -1,24 +1,22 @@
 import random
 import ./dice { Dice }
+import ./fixtures { off_by_one, site_of, workload_of }
 import ./policy { Sampling }
-import ./ranges { Amounts, Time, Times }
+import ./ranges { Amounts }
 import ./squad { Model, Squad }
-import ./workload { Bug, Site, Workload }
+import ./workload { Bug, Site }
 
 test "a leap counts what a sampler finds, and leaves every bug to the exact code" {
   for seed in 0..60 {
     var rng = random.new(seed)
-    bug = Bug { name: "bug", one_in: 50, access: :overflow(Amounts { low: 1, high: 1 }) }
+    bug = Bug { ..off_by_one, one_in: 50 }
     site = Site {
-      name: "site",
-      allocations: Amounts { low: 30_000, high: 30_000 },
-      during: none,
+      ..site_of(30_000),
       size: Amounts { low: 1, high: [100, 6000][rng.below(2)] },
-      lifetime: Times { low: 1, high: 1 },
       bugs: if rng.chance(0.5) { [bug] } else { [] },
     }
 
-    workload = Workload { name: "app", devices: 1, duration: Time { micros: 99 }, sites: [site] }
+    workload = workload_of([site], micros: 99)
     model = Model.new(workload, 4096)
     squad = Squad.new(model, Dice.new(seed), 0)
     rarity = rng.between(1, 6)

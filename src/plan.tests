@@ -1,6 +1,7 @@
 import random
+import ./fixtures { off_by_one }
 import ./policy { OnCatch }
-import ./ranges { Amounts, Time, Times }
+import ./ranges { Time, Times }
 import ./workload { Bug }
 
 const one_site = """
@@ -39,8 +40,7 @@ test "a plan is read, with its defaults" {
   parser = plan.workloads[0].sites[0]
   expect parser.copies == 1 and parser.alignment == 16 and parser.during is none
   expect parser.lifetime == Times { low: 1000, high: 2_000_000 }
-  expect parser.bugs
-    == [Bug { name: "off by one", one_in: 5, access: :overflow(Amounts { low: 1, high: 1 }) }]
+  expect parser.bugs == [Bug { ..off_by_one, name: "off by one", one_in: 5 }]
 }
 
 test "a value that's out of range is reported with its place" {

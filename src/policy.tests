@@ -1,14 +1,5 @@
-import ./ranges { Amounts, Times }
-
-fn site_of(allocations: Amount, size: Amounts) -> Site {
-  Site {
-    name: "site",
-    allocations: Amounts { low: allocations, high: allocations },
-    during: none,
-    size,
-    lifetime: Times { low: 1, high: 1 },
-  }
-}
+import ./fixtures { plain_site, site_of }
+import ./ranges { Amounts }
 
 fn stream_of(site: read Site) -> Stream { Stream.new(site, Time { micros: 1000 }, Dice.new(1)) }
 
@@ -27,27 +18,27 @@ fn samples(sampling: Sampling, site: Site, boost: Positive = 1) -> List<Int> {
 // A count of rare events is almost always within four standard deviations of its mean.
 fn is_about(count: Int, mean: F64) -> Bool { (F64(count) - mean).abs() <= 4.0 * mean.sqrt() }
 
-const small = Amounts { low: 8, high: 8 }
+const block_bytes = plain_site.size.low
 
 test "a chance of 1 or more samples everything" {
-  sampling = each(Sampling.one_in(1), Sampling.per_bytes(8), Sampling.per_bytes(1))
-  expect samples(sampling, site_of(5, small)) == [0, 1, 2, 3, 4]
+  sampling = each(Sampling.one_in(1), Sampling.per_bytes(block_bytes), Sampling.per_bytes(1))
+  expect samples(sampling, site_of(5)) == [0, 1, 2, 3, 4]
 }
 
 test "one in n are sampled" {
   n = each(2, 10, 5000, 1_000_000_000_000)
-  expect is_about(samples(:one_in(n), site_of(10_000 * n, small)).size, 10_000.0)
+  expect is_about(samples(:one_in(n), site_of(10_000 * n)).size, 10_000.0)
 }
 
 test "a sample doesn't change the chance of the allocations after it" {
-  found = samples(:one_in(4), site_of(40_000, small))
+  found = samples(:one_in(4), site_of(40_000))
   sampled = Set.of(found)
   distance = each(1, 2, 4)
   expect is_about(found.count(index => sampled.has(index + distance)), 2500.0)
 }
 
 test "by bytes, each block's chance is in proportion to its size" {
-  site = site_of(400_000, Amounts { low: 1, high: 4 })
+  site = Site { ..site_of(400_000), size: Amounts { low: 1, high: 4 } }
   stream = stream_of(site)
   found = samples(:per_bytes(100), site)
   for size in 1..=4 {
@@ -56,14 +47,14 @@ test "by bytes, each block's chance is in proportion to its size" {
 }
 
 test "a boost multiplies the chance, up to certainty" {
-  sampling = each(Sampling.one_in(1000), Sampling.per_bytes(8000))
-  expect is_about(samples(sampling, site_of(100_000, small), boost: 50).size, 5000.0)
-  expect samples(sampling, site_of(100, small), boost: each(1000, 1 << 60)).size == 100
+  sampling = each(Sampling.one_in(1000), Sampling.per_bytes(1000 * block_bytes))
+  expect is_about(samples(sampling, site_of(100_000), boost: 50).size, 5000.0)
+  expect samples(sampling, site_of(100), boost: each(1000, 1 << 60)).size == 100
 }
 
 test "the rarest sampling, and a site that never allocates, give no samples" {
-  expect samples(:one_in(1 << 60), site_of(1000, small)).is_empty()
-  expect samples(:one_in(1), site_of(0, small)).is_empty()
+  expect samples(:one_in(1 << 60), site_of(1000)).is_empty()
+  expect samples(:one_in(1), site_of(0)).is_empty()
 }
 
 test "each choice of edge" {
@@ -77,7 +68,7 @@ test "each choice of edge" {
 }
 
 test "the quick test for no more candidates is never wrong, and usually knows" {
-  sampler = Sampler.new(:one_in(each(1, 2, 1000, 1 << 60)), 1, site_of(0, small))
+  sampler = Sampler.new(:one_in(each(1, 2, 1000, 1 << 60)), 1, site_of(0))
   var known = 0
   for seed in 0..2000 {
     (count, dice) = (seed % 50, Dice.new(seed))

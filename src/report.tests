@@ -1,33 +1,24 @@
 import random
 import sim
 import tasks
+import ./fixtures { at, eager, site_of, workload_of }
 import ./policy { Policy }
-import ./ranges { Amounts, Time, Times }
+import ./ranges { Time }
 import ./tally { Hogs }
 import ./workload { Site }
 
 // A site whose blocks are allocated at the start, and outlive any run.
 fn lasting_site(blocks: Int) -> Site {
-  Site {
-    name: "site",
-    allocations: Amounts { low: blocks, high: blocks },
-    during: Times { low: 0, high: 0 },
-    size: Amounts { low: 8, high: 8 },
-    lifetime: Times { low: 1 << 60, high: 1 << 60 },
-  }
-}
-
-fn eager(slots: Int) -> Policy {
-  Policy { name: "eager", slots, quarantine: Time { micros: 0 }, sampling: :one_in(1) }
+  Site { ..site_of(blocks), during: at(0), lifetime: at(1 << 60) }
 }
 
 fn report_on(workloads: List<Workload>, slots: Int) -> PolicyReport {
-  Report.of(Plan { workloads, policies: [eager(slots)] }).policies[0]
+  Report.of(Plan { workloads, policies: [Policy { ..eager, slots }] }).policies[0]
 }
 
 test "nine sites that each hog one of nine slots hold all of the budget's time, and no more" {
   sites = List.filled(9, lasting_site(1))
-  app = Workload { name: "app", devices: 1, duration: Time { micros: 1h.micros() }, sites }
+  app = workload_of(sites, 1h.micros())
   expect report_on([app], 9).hogged_share == 1.0
 }
 
@@ -56,8 +47,8 @@ test "hogs that fill every slot have all of the budget's time, in a fleet of any
 test "hogs that held more than all of the budget's time stop the program" {
   sim.allow_panics(1)
   sites = List.filled(2, lasting_site(1))
-  app = Workload { name: "app", devices: 3, duration: Time { micros: 10 }, sites }
-  var totals = Totals.new(app, eager(2).limits(4096))
+  app = workload_of(sites, micros: 10, devices: 3)
+  var totals = Totals.new(app, Policy { ..eager, slots: 2 }.limits(4096))
   totals.hogs[0] = Hogs { blocks: 3, slot_micros: 30 }
   totals.hogs[1] = Hogs { blocks: 3, slot_micros: 31 }
   expect tasks.isolated(() => {

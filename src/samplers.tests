@@ -1,5 +1,6 @@
 import random
-import ./ranges { Amounts, Time, Times }
+import ./fixtures { site_of }
+import ./ranges { Amounts, Time }
 import ./rigged { close_calls, rigged }
 import ./rows { for_each_lane }
 import ./workload { Stream }
@@ -17,14 +18,7 @@ test "each lane finds the samples that a sampler does, at any rate" {
     rarity = 1 + rng.below(1 << rng.between(0, 60))
     sampling: Sampling = if rng.chance(0.5) { :one_in(rarity) } else { :per_bytes(rarity) }
     count = rng.below(1 << 48)
-    site = Site {
-      name: "site",
-      allocations: Amounts { low: count, high: count },
-      during: none,
-      size: Amounts { low: 1, high: rng.between(1, 6000) },
-      lifetime: Times { low: 1, high: 1 },
-    }
-
+    site = Site { ..site_of(count), size: Amounts { low: 1, high: rng.between(1, 6000) } }
     stream = Stream.new(site, Time { micros: 1000 }, Dice.new(seed))
     samplers = Samplers.new(sampling, rng.between(1, 2000), site)
     boosted = u64(rng.below(1 << lanes))
@@ -65,13 +59,7 @@ test "the quick logarithm is within its error all along its range, for fractions
 
 const most = (1 << 48) - 1
 
-const endless = Site {
-  name: "site",
-  allocations: Amounts { low: most, high: most },
-  during: none,
-  size: Amounts { low: 1, high: 5000 },
-  lifetime: Times { low: 1, high: 1 },
-}
+const endless = Site { ..site_of(most), size: Amounts { low: 1, high: 5000 } }
 
 test "a gap that's a close call is right, or else doubtful" {
   for seed in 0..3000 {

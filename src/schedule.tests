@@ -1,6 +1,6 @@
 import random
 import ./dice { Dice }
-import ./ranges { Amounts, Time, Times }
+import ./fixtures { at, site_of, workload_of }
 import ./rows { for_each_lane }
 import ./window { Unsuited }
 import ./workload { Site, Workload }
@@ -60,15 +60,8 @@ test "the windows have every sample that could get a slot, in order, and the res
 }
 
 test "a burst that's too large for a window is refused" {
-  site = Site {
-    name: "burst",
-    allocations: Amounts { low: 1 << 40, high: 1 << 40 },
-    during: Times { low: 0, high: 0 },
-    size: Amounts { low: 8, high: 8 },
-    lifetime: Times { low: 1, high: 1 },
-  }
-
-  workload = Workload { name: "app", devices: 1, duration: Time { micros: 9 }, sites: [site] }
+  site = Site { ..site_of(1 << 40), during: at(0) }
+  workload = workload_of([site], micros: 9)
   model = Model.new(workload, 4096)
   squad = Squad.new(model, Dice.new(1), 0)
   samplers = [Samplers.new(:one_in(1), 1, site)]

@@ -1,22 +1,10 @@
-import ./ranges { Amounts, Time, Times }
+import ./fixtures { off_by_one, site_of, workload_of }
+import ./ranges { Times }
 import ./workload { Bug, Site }
 
-const site = Site {
-  name: "site",
-  copies: 2,
-  allocations: Amounts { low: 10, high: 10 },
-  during: none,
-  size: Amounts { low: 1, high: 64 },
-  lifetime: Times { low: 1, high: 1000 },
-  bugs: [Bug { name: "bug", one_in: 5, access: :overflow(Amounts { low: 1, high: 1 }) }],
-}
-
-const app = Workload {
-  name: "app",
-  devices: 11,
-  duration: Time { micros: 100 },
-  sites: [site, Site { ..site, copies: 1, during: Times { low: 5, high: 20 } }, site],
-}
+const site = Site { ..site_of(10), copies: 2, bugs: [Bug { ..off_by_one, one_in: 5 }] }
+const early = Site { ..site, copies: 1, during: Times { low: 5, high: 20 } }
+const app = workload_of([site, early, site], micros: 100, devices: 11)
 
 test "sites that allocate at the same times share a period, and each has its own bugs" {
   model = Model.new(app, 4096)

@@ -1,4 +1,5 @@
 import random
+import ./fixtures { at, bug_of, plain_site, site_of }
 import ./ranges { Amounts }
 import ./rigged { close_calls, first_where, rigged }
 import ./workload { Bug }
@@ -20,12 +21,12 @@ test "each sure lane gives what a stream does, for numbers of any size" {
     (shortest, longest) = random_range(edit rng, 60)
     one_in = 1 + up_to_bits(edit rng, if seed % 2 == 0 { 4 } else { 59 })
     site = Site {
-      name: "site",
+      ..plain_site,
       allocations: Amounts { low: fewest, high: most },
       during: Times { low: start, high: stop },
       size: Amounts { low: smallest, high: largest },
       lifetime: Times { low: shortest, high: longest },
-      bugs: [Bug { name: "bug", one_in, access: :use_after_free(Times { low: 0, high: 0 }) }],
+      bugs: [Bug { ..bug_of(:use_after_free(at(0))), one_in }],
     }
 
     shape = Shape.new(site, Time { micros: stop + 1 })
@@ -63,8 +64,7 @@ fn random_site(edit rng: random.Rng) -> Site {
   (smallest, largest) = random_range(edit rng, 54)
   (shortest, longest) = random_range(edit rng, 54)
   Site {
-    name: "site",
-    allocations: Amounts { low: count, high: count },
+    ..site_of(count),
     during: Times { low: if rng.chance(0.5) { start } else { 0 }, high: stop },
     size: Amounts { low: smallest, high: largest },
     lifetime: Times { low: shortest, high: longest },

@@ -1,10 +1,9 @@
 import random
+import ./fixtures { exactly, off_by_one }
 import ./plan { Plan }
 import ./ranges { Amounts }
 import ./workload { Bug, Site, Workload }
 import ./worlds { random_policy, random_workload }
-
-const constant_bug = Bug { name: "bug", one_in: 1, access: :overflow(Amounts { low: 1, high: 1 }) }
 
 // A small, crowded fleet, under a policy for each engine.
 fn random_plan(edit rng: random.Rng) -> Plan {
@@ -24,7 +23,7 @@ fn summary_lines(report: Report) -> List<Text> {
 test "no slot is the refused share of the samples that fit, in any small fleet" (seed: Int) {
   var rng = random.new(seed)
   plan = random_plan(edit rng)
-  sites = plan.workloads[0].sites.map(site => Site { ..site, bugs: [constant_bug] })
+  sites = plan.workloads[0].sites.map(site => Site { ..site, bugs: [off_by_one] })
   report = Report.of(Plan { ..plan, workloads: [Workload { ..plan.workloads[0], sites }] })
   for number, policy in report.policies {
     refused = policy.bugs.sum(bug => bug.missed_as(:no_slot))
@@ -51,9 +50,9 @@ fn with_sure_bugs(edit rng: random.Rng, workload: Workload) -> Workload {
 // It goes at the end of its list, so that nothing else is redrawn.
 fn add_absent_bug(edit rng: random.Rng, edit sites: List<Site>) {
   if rng.chance(0.5) {
-    sites[rng.below(sites.size)].bugs.push(Bug { ..constant_bug, one_in: 1 << 60 })
+    sites[rng.below(sites.size)].bugs.push(Bug { ..off_by_one, one_in: 1 << 60 })
   } else {
-    sites.push(Site { ..sites[0], allocations: Amounts { low: 0, high: 0 }, bugs: [constant_bug] })
+    sites.push(Site { ..sites[0], allocations: exactly(0), bugs: [off_by_one] })
   }
 }
 

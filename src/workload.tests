@@ -1,20 +1,10 @@
 import random
-
-fn site_of(allocations: Amount, during: Times? = none, bugs: List<Bug> = []) -> Site {
-  Site {
-    name: "site",
-    allocations: Amounts { low: allocations, high: allocations },
-    during,
-    size: Amounts { low: 24, high: 24 },
-    lifetime: Times { low: 1, high: 9 },
-    bugs,
-  }
-}
+import ./fixtures { at, bug_of, exactly, off_by_one, plain_site, site_of }
 
 const second = Time { micros: 1_000_000 }
 
 test "allocations come in order, within their site's time" (count: u8, during: Times, seed: Int) {
-  site = site_of(count, during)
+  site = Site { ..site_of(count), during }
   stream = Stream.new(site, Time { micros: 1 << 60 }, Dice.new(seed))
   times = List.filled_by(count, index => stream.time(index))
   expect times.is_sorted()
@@ -46,8 +36,7 @@ test "each allocation is in its own share of the time, for numbers of any size" 
 }
 
 test "a bug occurs once in each run of allocations" (seed: Int) {
-  bug = Bug { name: "bug", one_in: 7, access: :overflow(Amounts { low: 1, high: 1 }) }
-  site = site_of(70, bugs: [bug])
+  site = Site { ..site_of(70), bugs: [Bug { ..off_by_one, one_in: 7 }] }
   stream = Stream.new(site, second, Dice.new(seed))
   var found = 0
   for index in 0..70 {
@@ -58,13 +47,8 @@ test "a bug occurs once in each run of allocations" (seed: Int) {
 }
 
 test "an access of 1 is to the byte next to the block" {
-  one = Amounts { low: 1, high: 1 }
-  accesses: List<Access> = [
-    :overflow(one),
-    :underflow(one),
-    :use_after_free(Times { low: 5, high: 5 }),
-  ]
-  site = site_of(1, bugs: accesses.map(access => Bug { name: "bug", one_in: 1, access }))
+  bugs = [off_by_one, bug_of(:underflow(exactly(1))), bug_of(:use_after_free(at(5)))]
+  site = Site { ..plain_site, size: exactly(24), bugs }
   stream = Stream.new(site, second, Dice.new(1))
   expect stream.occurrence(0, 0) == :stray(24)
   expect stream.occurrence(1, 0) == :stray(-1)
