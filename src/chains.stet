@@ -10,7 +10,7 @@ import ./outcomes { Total }
 import ./rows { Lane, Mask, Row, Small, every_lane, for_each_lane, has_lane, lanes, lanes_where }
 import ./samplers { Samplers }
 import ./squad { Squad }
-import ./window { Unsuited, Window, no_key, note }
+import ./window { Overcrowded, Window, no_key, note }
 import ./workload { Stream }
 
 // The samples that were refused without going into a window.
@@ -205,7 +205,7 @@ inline fn Chains.drop_finished(edit self, count: Size, end: Small) -> Size {
 
 inline fn Chains.make_room(edit self, more: Size, window: Window) {
   if @found + more <= @finds.size { return }
-  if @found + more > window.most_finds() { fail Unsuited {} }
+  if @found + more > window.most_finds() { fail Overcrowded {} }
   @finds.grow_to(@found + more, no_finds)
 }
 

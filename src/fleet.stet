@@ -1,15 +1,14 @@
-// Runs every device under every policy, on all cores.
+// Runs every device under every policy, on all cores, with the engines that engines.stet chooses.
 import parallel
 import ./device { Device }
-import ./dice { Dice }
-import ./group { Group, can_run_in_squads, groups_of }
+import ./engines { SquadWork, choose_squad_work }
+import ./group { Group }
 import ./plan { Plan }
 import ./rows { lanes }
 import ./schedule { usual_window }
-import ./squad { Model, Squad }
-import ./streams { fits_in_rows }
+import ./squad { Squad }
 import ./totals { Totals }
-import ./window { Unsuited }
+import ./window { Overcrowded }
 import ./workload { Workload }
 
 // Each batch has its own totals. They hold only sums, minimums and maximums of integers, so this
@@ -21,8 +20,12 @@ pub fn simulate(plan: Plan, workload: Size) -> List<Totals> {
   claim result.size == plan.policies.size
   claim every number, totals in result { totals.keep_to(plan.policies[number], plan.page_bytes) }
 
-  var found = simulate_squads(plan, workload)
-  rest = List.filled_by(found.size, number => Size(number)).filter(number => found[number] is none)
+  var found = match choose_squad_work(plan, workload) {
+    some(work) => simulate_squads(plan, workload, work)
+    none => empty_sums(plan, plan.workloads[workload], [])
+  }
+
+  rest = plan.policy_numbers().filter(number => found[number] is none)
   others = simulate_devices(plan, workload, rest)
   for number in rest {
     invariant keep_to(found, plan)
@@ -50,19 +53,14 @@ spec fn keep_to(sums: [Totals?], plan: Plan) -> Bool {
   }
 }
 
-// This is the quick way. It returns none for a policy that it can't run on every squad, or that
-// crashes too often to gain by it.
-fn simulate_squads(plan: Plan, workload: Size) -> Sums {
+// Returns none for a policy that isn't in the work, or whose group was overcrowded in any squad.
+fn simulate_squads(plan: Plan, workload: Size, work: SquadWork) -> Sums {
+  proved require work.is_from(plan)
   claim keep_to(result, plan)
 
-  own = plan.workloads[workload]
-  if not fits_in_rows(own) { return empty_sums(plan, own, []) }
-  model = Model.new(own, plan.page_bytes)
-  dice = Dice.new(plan.seed).at(workload)
-  squads = own.devices.ceil_div(lanes)
-  var groups = groups_of(plan.policies, own, mostly_crashing(plan, own, dice, squads))
-  groups.retain(group => group.suits(model))
-  empty = empty_sums(plan, own, groups.flat_map(group => group.numbers()))
+  SquadWork { model, groups } = work
+  (dice, squads) = (plan.dice(workload), model.squads())
+  empty = empty_sums(plan, model.workload, groups.flat_map(group => group.numbers()))
   if groups.is_empty() { return empty }
 
   parts = parallel.filled_by(min(batches, squads), batch => {
@@ -79,28 +77,6 @@ fn simulate_squads(plan: Plan, workload: Size) -> Sums {
   join(plan, empty, parts)
 }
 
-// A squad only notices a crash between windows, and may by then have done far more than its devices
-// did. If most devices run to the end, that's little beside their work. So this tries a few by
-// themselves, and returns the numbers of the policies that crash at least half of those.
-//
-// The more squads there are, the more a wrong guess could cost, so each doubling adds a scout. A
-// single squad isn't worth one, so all the policies that could crash it are returned.
-fn mostly_crashing(plan: Plan, workload: Workload, dice: Dice, squads: Size) -> Set<Size> {
-  numbers = List.filled_by(plan.policies.size, number => Size(number)).filter(number => {
-    plan.policies[number].on_catch is :crash and can_run_in_squads(plan.policies[number])
-  })
-
-  if numbers.is_empty() { return Set() }
-  scouts = parallel.filled_by((squads - 1).bit_width(), scout => {
-    device = Device.new(workload, plan.page_bytes, dice.at(scout))
-    Set.of(numbers.filter(number => {
-      device.run(plan.policies[number], plan.hog_after.micros).has_catch()
-    }))
-  })
-
-  Set.of(numbers.filter(number => 2 * scouts.count(crashes => crashes.has(number)) >= scouts.size))
-}
-
 fn add_squad(edit sums: Sums, plan: Plan, groups: [Group], squad: Squad) {
   proved require squad.model.page_bytes == plan.page_bytes
   proved require every group in groups { identical(group.policies, plan.policies[..]) }
@@ -113,7 +89,7 @@ fn add_squad(edit sums: Sums, plan: Plan, groups: [Group], squad: Squad) {
       squad,
       plan.hog_after.micros,
       usual_window(squad.callers.size),
-    ) catch Unsuited(_) {
+    ) catch Overcrowded(_) {
       for number in numbers { sums[number] = none }
       continue
     }
@@ -130,7 +106,7 @@ fn simulate_devices(plan: Plan, workload: Size, policies: [Size]) -> Sums {
   empty = empty_sums(plan, own, policies)
   if policies.is_empty() { return empty }
 
-  dice = Dice.new(plan.seed).at(workload)
+  dice = plan.dice(workload)
   parts = parallel.filled_by(min(batches, own.devices), batch => {
     var sums = copy empty
     for number in batch..own.devices by batches {

@@ -2,6 +2,7 @@ import random
 import sim
 import tasks
 import ./device { caller_dice }
+import ./dice { Dice }
 import ./fixtures { at, eager, exactly, off_by_one, plain_site, workload_of }
 import ./outcomes { Outcomes }
 import ./policy { Policy }
@@ -71,13 +72,23 @@ test "with slots to spare, catches are as common as probability says" {
   expect (F64(bug.caught()) - expected).abs() < 4.0 * expected.sqrt()
 }
 
+// Returns the totals of the policies that squads run, and none for the others.
+fn in_squads(plan: Plan, workload: Size = 0) -> Sums {
+  work = choose_squad_work(plan, workload) else return List.filled(plan.policies.size, none)
+  simulate_squads(plan, workload, work)
+}
+
+fn one_at_a_time(plan: Plan, workload: Size = 0) -> Sums {
+  simulate_devices(plan, workload, plan.policy_numbers())
+}
+
 test "each workload has devices of its own, which are the same in both engines" {
   app = app_on(19)
   plan = Plan { ..plan_of([tight], seed: 5), workloads: [app, Workload { ..app, name: "twin" }] }
   expect simulate(plan, 0) != simulate(plan, 1)
 
   workload = each(0, 1)
-  expect simulate_squads(plan, workload) == simulate_devices(plan, workload, [0])
+  expect in_squads(plan, workload) == one_at_a_time(plan, workload)
 }
 
 // Visits each block of a site that has one copy, in a plan that guards them all.
@@ -124,7 +135,7 @@ test "in both engines, its lifetime alone makes a block a hog, for times of any 
     ],
   }
 
-  for sums in [simulate_squads(plan, 0), simulate_devices(plan, 0, [0])] {
+  for sums in [in_squads(plan), one_at_a_time(plan)] {
     totals = sums[0] else panic("both engines can run it")
     for number in 0..sites.size {
       expect totals.hogs.get(number) == hogs_by_lifetime(plan, number)
@@ -135,14 +146,16 @@ test "in both engines, its lifetime alone makes a block a hog, for times of any 
 // Checks the results against those of one device at a time, and says which policies ran in squads.
 fn ran_in_squads(workload: Workload, policies: List<Policy>) -> List<Bool> {
   plan = Plan { ..plan_of(policies), workloads: [workload] }
-  numbers = List.filled_by(policies.size, number => Size(number))
-  expect simulate(plan, 0) == simulate_devices(plan, 0, numbers).filter_map(totals => totals)
-  simulate_squads(plan, 0).map(totals => totals is not none)
+  expect simulate(plan, 0) == one_at_a_time(plan).filter_map(totals => totals)
+  in_squads(plan).map(totals => totals is not none)
 }
 
 test "what squads can't run is run a device at a time" {
   app = app_on(19)
   expect ran_in_squads(app, [tight, roomy]) == [true, false]
+
+  near_limit = [256, 257].map(slots => Policy { ..tight, name: "{slots}", slots })
+  expect ran_in_squads(app, near_limit) == [true, false]
   expect ran_in_squads(Workload { ..app, duration: Time { micros: 1 << 48 } }, [tight]) == [false]
 
   busy = Site { ..site, allocations: exactly(1 << 48) }

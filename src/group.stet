@@ -3,19 +3,19 @@
 // A trial never crashes. That gives the right totals if none of the squad's devices has a catch.
 // If one does, a policy that crashes is run again on that squad, one device at a time.
 import ./policy { EdgeChoice, Policy, Sampling }
-import ./pool { Micros, most_slots_in_rows }
+import ./pool { Micros }
 import ./rows { Small, lanes }
 import ./samplers { Samplers }
-import ./schedule { Schedule, suits_squads }
-import ./squad { Model, Squad }
+import ./schedule { Schedule }
+import ./squad { Squad }
 import ./totals { Totals }
 import ./trial { Trial }
 import ./window { Openings }
 import ./workload { Workload }
 
 pub type Group {
-  pub readonly policies: [Policy],  // all of the plan's
-  samplers: List<Samplers>,
+  pub readonly policies: [Policy],        // all of the plan's
+  pub readonly samplers: List<Samplers>,  // for each site
   setups: List<Setup>,
 }
   claim every setup in @setups { setup.stands_for(@policies) }
@@ -33,19 +33,10 @@ spec fn Setup.stands_for(self, policies: [Policy]) -> Bool {
   }
 }
 
-pub fn can_run_in_squads(policy: Policy) -> Bool { policy.slots <= most_slots_in_rows }
-
-// Leaves out the policies that squads can't run, and those whose numbers are `left_out`.
-pub fn groups_of(
-  policies: [Policy],
-  workload: Workload,
-  left_out: Set<Size> = Set(),
-) -> List<Group> {
+// Groups the policies that have these numbers.
+pub fn groups_of(policies: [Policy], numbers: [Size], workload: Workload) -> List<Group> {
   claim every group in result { identical(group.policies, policies) }
 
-  numbers = List
-    .filled_by(policies.size, number => Size(number))
-    .filter(number => can_run_in_squads(policies[number]) and not left_out.has(number))
   var groups = List<Group>()
   for _, members in numbers.group_by(number => sample_settings(policies[number])) {
     first = policies[members[0]]
@@ -79,8 +70,6 @@ fn sample_settings(policy: Policy) -> (Sampling, Int, (Int, Int, Int)?) {
 fn pool_settings(policy: Policy) -> (Int, Int, Int) {
   (policy.slots, policy.quarantine.micros, policy.unseen_reserve)
 }
-
-pub fn Group.suits(self, model: Model) -> Bool { suits_squads(model, @samplers) }
 
 // Returns the numbers of the group's policies.
 pub fn Group.numbers(self) -> List<Size> { @setups.flat_map(setup => copy setup.numbers) }

@@ -5,6 +5,7 @@ import ./fixtures { always_buggy, at, bug_of, eager, exactly, hog_after, off_by_
 import ./outcomes { Miss, Outcomes }
 import ./pool { PageBytes }
 import ./ranges { Amounts, Time, Times }
+import ./squad { Model }
 import ./workload { Bug, Site }
 import ./worlds {
   larger_budgets, random_page_bytes, random_policy, random_workload, workload_to_fill,
@@ -27,6 +28,10 @@ fn random_policies(edit rng: random.Rng) -> List<Policy> {
   policies
 }
 
+fn all_in_groups(policies: [Policy], workload: Workload) -> List<Group> {
+  groups_of(policies, List.filled_by(policies.size, number => Size(number)), workload)
+}
+
 // Returns the totals that both ways agree on.
 fn compare(
   workload: Workload,
@@ -38,7 +43,7 @@ fn compare(
   model = Model.new(workload, page_bytes)
   squad = Squad.new(model, dice, 0)
   var agreed = List<Totals>()
-  for group in groups_of(policies, workload) {
+  for group in all_in_groups(policies, workload) {
     for (number, totals) in group.run(squad, hog_after, window) {
       policy = policies[number]
       var expected = Totals.new(workload, policy.limits(page_bytes))
@@ -201,12 +206,12 @@ test "policies share samples if they sample alike, and a trial if only their edg
     Policy { ..first, sampling: :per_bytes(5) },
     Policy { ..first, slots: first.slots + 1 },
     Policy { ..first, edge: :alternate },
-    Policy { ..first, slots: most_slots_in_rows + 1 },
+    first,  // This one is left out.
     Policy { ..first, unseen_boost: 2 },
     Policy { ..first, unseen_boost: 2, slots: first.slots + 1 },
     Policy { ..first, unseen_boost: 2, edge: :alternate },
   ]
-  groups = groups_of(policies, random_workload(edit rng))
+  groups = groups_of(policies, [0, 1, 2, 3, 5, 6, 7], random_workload(edit rng))
   expect groups.map(group => group.setups.map(setup => setup.numbers))
     == [[[0, 3], [2]], [[1]], [[5, 7]], [[6]]]
 }

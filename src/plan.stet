@@ -1,5 +1,6 @@
 // The command's input: a fleet, and the policies to compare on it.
 import json { Json }
+import ./dice { Dice }
 import ./policy { Policy }
 import ./pool { Budget, PageBytes }
 import ./ranges { Time }
@@ -30,6 +31,13 @@ pub fn read(text: [u8]) -> Plan { json.decode_strict<Plan>(text) }
 pub data TooLarge {}
 
 pub fn Plan.devices(self) -> Int { @workloads.sum(workload => Int(workload.devices)) }
+
+pub fn Plan.policy_numbers(self) -> List<Size> {
+  List.filled_by(@policies.size, number => Size(number))
+}
+
+// Returns the dice that a workload's devices are drawn from, in either engine.
+pub fn Plan.dice(self, workload: Size) -> Dice { Dice.new(@seed).at(workload) }
 
 // Gives each workload this many devices.
 pub fn Plan.set_devices(edit self, devices: Count) {

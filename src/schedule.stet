@@ -8,53 +8,13 @@ import ./forecast { Forecast }
 import ./gaps { Gaps }
 import ./rows { Lane, Mask, Row, Small, lanes, lanes_where }
 import ./samplers { Samplers }
-import ./squad { Model, SiteModel, Squad }
+import ./squad { Squad }
 import ./window {
   KeyLayout, Openings, Window, boosted_flag, lifetime_in, no_key, suspect_flag, too_large_flag,
 }
 
 // Returns how many samples a window should have. Each one costs a look at every caller.
 pub fn usual_window(callers: Size) -> Size { max(224, callers / 4) }
-
-// Whether a schedule can be expected to beat running one device at a time.
-pub fn suits_squads(model: Model, samplers: [Samplers]) -> Bool {
-  window = usual_window(model.callers)
-  if KeyLayout.new(model.callers, window, model.end) is none { return false }
-  if samplers.all(own => own.unseen.boost == 1) { return true }
-
-  // Each time that boosted sites start up, a whole window may turn out to be void. These costs are
-  // in steps along a row of chains, as measured.
-  periods = F64(model.periods.size)
-  waste = periods * (F64(window) + F64(model.callers) / 16.0 + periods)
-  var samples = 0.0
-  for index, site in model.workload.sites {
-    samples += F64(site.copies) * F64(site.allocations.high) * samplers[index].seen.top_chance
-  }
-
-  waste + burst_waste(model, samplers) < 4096.0 + 16.0 * (F64(model.callers) + samples)
-}
-
-// A window lasts at least a microsecond, however many samples that has. When a caller's boost ends
-// in it, the rest of its samples there are void, and if it has new ones, all are sorted again.
-fn burst_waste(model: Model, samplers: [Samplers]) -> F64 {
-  var void = 0.0, sorts = 0.0, changes = List<(Int, F64)>()
-  for index, SiteModel { shape, .. } in model.sites {
-    (copies, span) = (F64(shape.site.copies), max(shape.span, 1))
-    per_micro = F64(shape.site.allocations.high) / F64(span)
-    boosted = copies * per_micro * samplers[index].unseen.top_chance
-    void += boosted
-    sorts += copies * min(per_micro * samplers[index].seen.top_chance, 1.0)
-    changes.extend([(shape.start, boosted), (shape.start + span, -boosted)])
-  }
-
-  var crowd = 0.0, largest_crowd = 0.0
-  for (_, change) in changes.sorted_by(change => change) {
-    crowd += change
-    largest_crowd = max(largest_crowd, crowd)
-  }
-
-  4.0 * void + sorts * largest_crowd
-}
 
 pub type Schedule {
   squad: read Squad,

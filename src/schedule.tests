@@ -2,7 +2,8 @@ import random
 import ./dice { Dice }
 import ./fixtures { at, site_of, workload_of }
 import ./rows { for_each_lane }
-import ./window { Unsuited }
+import ./squad { Model }
+import ./window { Overcrowded }
 import ./workload { Site, Workload }
 import ./worlds { random_policy, random_workload }
 
@@ -69,5 +70,5 @@ test "a burst that's too large for a window is refused" {
   expect schedule.next_window(Openings {
     boosted: [0; lanes],
     others: [0; lanes],
-  }) fails Unsuited {}
+  }) fails Overcrowded {}
 }

@@ -72,6 +72,8 @@ pub fn Model.new(workload: read Workload, page_bytes: PageBytes) -> Model {
   }
 }
 
+pub fn Model.squads(self) -> Size { @workload.devices.ceil_div(lanes) }
+
 // A squad is drawn once, before any policy is known, and its runs can only read it.
 pub type Squad {
   pub readonly model: read Model,

@@ -3,7 +3,7 @@ import ./pool { Micros }
 import ./rows { Lane, Row, Small }
 
 // A window has too many samples to sort.
-pub data Unsuited {}
+pub data Overcrowded {}
 
 // The earliest times at which a boosted sample, and any other, could be given a slot.
 pub data Openings { boosted: Row, others: Row }
