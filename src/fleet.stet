@@ -59,22 +59,11 @@ fn simulate_squads(plan: Plan, workload: Size, work: SquadWork) -> Sums {
   claim keep_to(result, plan)
 
   SquadWork { model, groups } = work
-  (dice, squads) = (plan.dice(workload), model.squads())
-  empty = empty_sums(plan, model.workload, groups.flat_map(group => group.numbers()))
-  if groups.is_empty() { return empty }
-
-  parts = parallel.filled_by(min(batches, squads), batch => {
-    var sums = copy empty
-    for number in batch..squads by batches {
-      invariant keep_to(sums, plan)
-
-      add_squad(edit sums, plan, groups, Squad.new(model, dice, number * lanes))
-    }
-
-    sums
+  dice = plan.dice(workload)
+  policies = groups.flat_map(group => group.numbers())
+  sum_in_batches(plan, model.workload, policies, model.squads(), (edit sums, number) => {
+    add_squad(edit sums, plan, groups, Squad.new(model, dice, number * lanes))
   })
-
-  join(plan, empty, parts)
 }
 
 fn add_squad(edit sums: Sums, plan: Plan, groups: [Group], squad: Squad) {
@@ -90,6 +79,7 @@ fn add_squad(edit sums: Sums, plan: Plan, groups: [Group], squad: Squad) {
       plan.hog_after.micros,
       usual_window(squad.callers.size),
     ) catch Overcrowded(_) {
+      // Giving up on these policies leaves them to be run one device at a time.
       for number in numbers { sums[number] = none }
       continue
     }
@@ -103,22 +93,10 @@ fn simulate_devices(plan: Plan, workload: Size, policies: [Size]) -> Sums {
   claim keep_to(result, plan)
 
   own = plan.workloads[workload]
-  empty = empty_sums(plan, own, policies)
-  if policies.is_empty() { return empty }
-
   dice = plan.dice(workload)
-  parts = parallel.filled_by(min(batches, own.devices), batch => {
-    var sums = copy empty
-    for number in batch..own.devices by batches {
-      invariant keep_to(sums, plan)
-
-      add_device(edit sums, plan, Device.new(own, plan.page_bytes, dice.at(number)))
-    }
-
-    sums
+  sum_in_batches(plan, own, policies, own.devices, (edit sums, number) => {
+    add_device(edit sums, plan, Device.new(own, plan.page_bytes, dice.at(number)))
   })
-
-  join(plan, empty, parts)
 }
 
 fn add_device(edit sums: Sums, plan: Plan, device: Device) {
@@ -130,6 +108,26 @@ fn add_device(edit sums: Sums, plan: Plan, device: Device) {
       so_far.add(Totals.of(device.run(plan.policies[number], plan.hog_after.micros)))
     }
   }
+}
+
+// Sums the policies that have these numbers over `count` squads or devices, on all cores.
+inline fn sum_in_batches(
+  plan: Plan,
+  workload: Workload,
+  policies: [Size],
+  count: Size,
+  add_one: pure fn(edit Sums, Size),
+) -> Sums {
+  empty = empty_sums(plan, workload, policies)
+  if policies.is_empty() { return empty }
+
+  parts = parallel.filled_by(min(batches, count), batch => {
+    var sums = copy empty
+    for number in batch..count by batches { add_one(edit sums, number) }
+    sums
+  })
+
+  join(plan, empty, parts)
 }
 
 fn empty_sums(plan: Plan, workload: Workload, policies: [Size]) -> Sums {
@@ -149,17 +147,19 @@ fn join(plan: Plan, take empty: Sums, parts: [Sums]) -> Sums {
 
   var sums = empty
   for batch in parts {
-    for number in 0..plan.policies.size { add(edit sums[number], batch[number]) }
+    for number in 0..plan.policies.size {
+      match batch[number] {
+        some(totals) => add(edit sums[number], totals)
+        // This batch gave up on the policy, so its sum would lack some devices.
+        none => sums[number] = none
+      }
+    }
   }
 
   sums
 }
 
-fn add(edit sum: Totals?, more: read Totals?) {
-  totals = more else {
-    sum = none
-    return
-  }
-
-  if edit sum is some(so_far) { so_far.add(totals) }
+// A sum that has been given up stays none.
+fn add(edit sum: Totals?, more: Totals) {
+  if edit sum is some(so_far) { so_far.add(more) }
 }
