@@ -25,25 +25,31 @@ fn meets(row: PolicyRow, goal: Goal) -> Bool {
   // A budget that was never on time isn't recommended, however low the goal.
   claim if result { row.timing.value.on_time > 0 }
 
-  timing = row.timing.value
-  timing.counted > 0 and 100 * timing.on_time >= goal * timing.counted
+  row.timing.value.counted > 0 and not falls_short(row.timing.value, goal)
 }
+
+// Whether too few of the counted fleets were on time. That's false if none was counted.
+fn falls_short(timing: Timing, goal: Goal) -> Bool { 100 * timing.on_time < goal * timing.counted }
 
 // A budget's slots, and then its samples.
 type Cost = (Budget, Int)
 
-// Returns the least cost at which the policy meets the goal.
-fn Tried.least_cost(self, goal: Goal) -> Cost? {
-  claim if result is some(cost) { @is_good_at(cost, goal) }
+fn cost_of(row: PolicyRow) -> Cost { (row.slots, row.sampled) }
+
+// Returns the number of the row that meets the goal at the least cost.
+fn Tried.cheapest_row(self, goal: Goal) -> Size? {
+  claim if result is some(number) { number < @rows.size and is_good(@rows[number], goal) }
   claim every row in @rows {
-    if is_good(row, goal) { result is some(cost) and cost <= (row.slots, row.sampled) }
+    if is_good(row, goal) {
+      result is some(number)
+        and (@rows[number].slots, @rows[number].sampled) <= (row.slots, row.sampled)
+    }
   }
 
-  @rows.filter(row => meets(row, goal)).map(row => (row.slots, row.sampled)).min()
-}
-
-spec fn Tried.is_good_at(self, cost: Cost, goal: Int) -> Bool {
-  any row in @rows { is_good(row, goal) and (row.slots, row.sampled) == cost }
+  List
+    .filled_by(@rows.size, number => Size(number))
+    .filter(number => meets(@rows[number], goal))
+    .min_by(number => cost_of(@rows[number]))
 }
 
 pub fn Tried.advice(self, goal: Goal) -> Advice {
@@ -66,37 +72,40 @@ pub fn Tried.advice(self, goal: Goal) -> Advice {
         and any row in @rows { row.slots == slots and not is_good(row, goal) })
   }
 
-  (smallest, _) = @least_cost(goal)
+  cheapest = @cheapest_row(goal)
     else return Advice { policy: @policy, smallest: none, larger_that_fail: [] }
 
+  smallest = @rows[cheapest].slots
   failures = @rows.filter(row => row.slots > smallest and not meets(row, goal))
   Advice { policy: @policy, smallest, larger_that_fail: failures.map(row => row.slots).sorted() }
 }
 
-// Returns the number of the policy that meets the goal at the least cost. A tie goes to the
-// earlier.
-pub fn best(policies: [Tried], goal: Goal) -> Size? {
-  claim match result {
-    some(number) => number < policies.size and any cost: Cost {
-      policies[number].is_good_at(cost, goal) and is_unbeaten((cost, number), policies, goal)
+// The number of a policy, and of one of its rows.
+pub data Winner { policy: Size, row: Size }
+
+// Finds the row that meets the goal at the least cost. A tie goes to the earlier policy.
+pub fn best(policies: [Tried], goal: Goal) -> Winner? {
+  claim is_best(result, policies, goal)
+
+  var leader: Winner? = none
+  for policy, tried in policies {
+    invariant is_best(leader, policies[..policy], goal)
+
+    row = tried.cheapest_row(goal) else continue
+    if leader is not some(rival)
+        or cost_of(tried.rows[row]) < cost_of(policies[rival.policy].rows[rival.row]) {
+      leader = Winner { policy, row }
     }
-    none => is_unbeaten(none, policies, goal)
   }
 
-  var leader: (Cost, Size)? = none
-  for number, tried in policies {
-    invariant if leader is some((least, first)) {
-      first < number and policies[first].is_good_at(least, goal)
-    }
+  leader
+}
 
-    invariant is_unbeaten(leader, policies[..number], goal)
-
-    cost = tried.least_cost(goal) else continue
-    if leader is not some((least, _)) or cost < least { leader = (cost, number) }
-  }
-
-  (_, number) = try leader
-  number
+spec fn is_best(found: Winner?, policies: [Tried], goal: Int) -> Bool {
+  winner = found else return is_unbeaten(none, policies, goal)
+  policies.get(winner.policy)?.rows.get(winner.row) is some(row)
+    and is_good(row, goal)
+    and is_unbeaten(((row.slots, row.sampled), winner.policy), policies, goal)
 }
 
 // No row that meets the goal comes before the leader. With no leader, no row meets it.
@@ -119,7 +128,7 @@ pub fn shortfalls(bugs: [BugRow], goal: Goal) -> List<BugRow> {
     if bug.timing.value.counted > 0 and bug.timing.value.on_time == 0 { result.has(bug) }
   }
 
-  bugs.filter(bug => 100 * bug.timing.value.on_time < goal * bug.timing.value.counted)
+  bugs.filter(bug => falls_short(bug.timing.value, goal))
 }
 
 spec fn is_short(timing: Timing, goal: Int) -> Bool {

@@ -41,16 +41,17 @@ test "if no budget meets the goal, none is listed as larger" {
     == Advice { policy: "plain", smallest: none, larger_that_fail: [] }
 }
 
-fn better_of(first: [PolicyRow], second: [PolicyRow]) -> Size? {
+fn better_of(first: [PolicyRow], second: [PolicyRow]) -> Winner? {
   best([Tried { policy: "z", rows: first }, Tried { policy: "a", rows: second }], 90)
 }
 
 test "the best policy has the fewest slots, then the fewest samples there, then comes first" {
-  expect better_of([row(2, 8), row(8, 10)], [row(8, 0), row(4, 9, sampled: 99)]) == 1
+  expect better_of([row(2, 8), row(8, 10)], [row(8, 0), row(4, 9, sampled: 99)])
+    == Winner { policy: 1, row: 1 }
   expect better_of(
     [row(8, 9), row(4, 10, sampled: 6)],
     [row(8, 9, sampled: 9), row(4, 9, sampled: 5)],
-  ) == 1
-  expect better_of([row(4, 9)], [row(4, 10)]) == 0
+  ) == Winner { policy: 1, row: 1 }
+  expect better_of([row(4, 9)], [row(4, 10)]) == Winner { policy: 0, row: 0 }
   expect better_of([row(4, 8)], [row(4, 0, counted: 0)]) is none
 }

@@ -226,7 +226,7 @@ test "the best policy has its name from the plan, even one with an @" with scena
     expect run_command("- --fleets 2 --slots 0 --slots 1", input: input).stdout
       .ends_with("Best: plain@9, with 1 slot.\n")
     results = json.decode<Study>(run_command("- --fleets 2 --slots 1 --json", input: input).stdout)
-    expect results.best == "plain@9" and results.deadline_us is none
+    expect results.best_name == "plain@9" and results.deadline_us is none
   })
 }
 

@@ -18,9 +18,13 @@ pub data Study {
   deadline_us: Micros?,
   goal_percent: Goal,
   policies: List<PolicyRow>,
-  budgets: List<Advice>,  // for each of the plan's policies
-  best: Text?,            // as it's named in the plan
+  advice: List<Advice>,  // for each of the plan's policies
+  best: Best? = none,
+  best_name: Text?,  // all that the JSON has of `best`
 }
+
+// The best policy, as it's named in the plan, and its row at the recommended budget.
+pub data Best { name: Text, row: PolicyRow }
 
 // One policy with one budget. The counts are sums over all the fleets.
 pub data PolicyRow {
@@ -45,7 +49,12 @@ pub data BugRow {
   missed: Int,
 }
 
-pub Study is Json { writes_null = true }
+pub Study is Json {
+  writes_null = true
+  advice as "budgets"
+  best_name as "best"
+  skip best
+}
 
 // Tries each of the plan's policies with each of the budgets, or with its own if there are none.
 pub fn Study.of(
@@ -59,10 +68,16 @@ pub fn Study.of(
   swept.sweep(budgets)
   rows = run_fleets(swept, fleets, deadline)
 
+  // Each policy's rows are together, in the plan's order.
   width = max(budgets.size, 1)
   tried = List.filled_by(plan.policies.size, number => Tried {
     policy: plan.policies[number].name,
     rows: rows[number * width..(number + 1) * width],
+  })
+
+  winner = best(tried, goal).map(found => Best {
+    name: tried[found.policy].policy,
+    row: tried[found.policy].rows[found.row],
   })
 
   Study {
@@ -71,18 +86,11 @@ pub fn Study.of(
     devices: plan.devices(),
     deadline_us: deadline,
     goal_percent: goal,
-    budgets: tried.map(own => own.advice(goal)),
-    best: best(tried, goal).map(number => copy plan.policies[number].name),
+    advice: tried.map(own => own.advice(goal)),
+    best: winner,
+    best_name: winner?.name,
     policies: rows,
   }
-}
-
-// Returns the row for one of the plan's policies at its recommended budget, if it has one.
-pub fn Study.recommended_row(self, policy: Str) -> read PolicyRow? {
-  number = try @budgets.find_where(advice => advice.policy == policy)
-  slots = try @budgets[number].smallest
-  width = @policies.size / @budgets.size
-  @policies[number * width..(number + 1) * width].first_where(row => row.slots == slots)
 }
 
 pub fn Study.json(self) -> Text { json.pretty(json.encode(self)) + "\n" }

@@ -99,10 +99,12 @@ test "each policy is advised from its own rows, as if it had been run alone with
       }
     }
 
-    expect study.budgets[number] == Advice { policy: policy.name, smallest, larger_that_fail }
+    expect study.advice[number] == Advice { policy: policy.name, smallest, larger_that_fail }
   }
 
-  expect study.best == winners.min().map(((_, _, number)) => "policy {number}")
+  expect study.best_name == winners.min().map(((_, _, number)) => "policy {number}")
+  expect study.best.map(own => (own.row.slots, own.row.sampled, copy own.name))
+    == winners.min().map(((slots, sampled, number)) => (Budget(slots), sampled, "policy {number}"))
 }
 
 // Each bug has its own name, and some have characters that a table doesn't show. One policy is

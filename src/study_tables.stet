@@ -3,7 +3,7 @@ import printf
 import ./advice { shortfalls }
 import ./pool { Micros }
 import ./ranges { Time }
-import ./study { BugRow, Study }
+import ./study { Best, BugRow, Study }
 import ./tables { aligned, counted, moment, no_slot_share, percent }
 import ./timing { Timing }
 
@@ -78,7 +78,7 @@ fn ranked_time(time: Micros?, fleets: Int) -> Text {
 
 fn recommendation(study: Study) -> Text {
   var rows: List<List<Text>> = [["policy", "smallest budget", "larger that fail"]]
-  for advice in study.budgets {
+  for advice in study.advice {
     failures = advice.larger_that_fail.map(slots => "{slots}")
     rows.push([
       advice.policy,
@@ -93,9 +93,8 @@ fn recommendation(study: Study) -> Text {
 }
 
 fn verdict(study: Study) -> Text {
-  best = study.best else return "No policy meets the goal.\n"
-  row = study.recommended_row(best) else panic("the best policy has a budget that meets the goal")
-  var lines = "Best: {printf.replace_control_chars(best)}, with {counted(row.slots, "slot")}.\n"
+  Best { name, row } = study.best else return "No policy meets the goal.\n"
+  var lines = "Best: {printf.replace_control_chars(name)}, with {counted(row.slots, "slot")}.\n"
   for bug in shortfalls(row.bugs, study.goal_percent) {
     fleets = on_time(bug.timing.value)
     lines.add("Short of the goal: {bug_name(bug)}, on time in {fleets} fleets.\n")
