@@ -12,9 +12,9 @@ import ./plan
 import ./pool { Budget }
 import ./ranges { Time }
 import ./report { Report }
+import ./report_tables
 import ./study { Fleets, Study }
 import ./study_tables
-import ./tables
 import ./trial
 import ./workload { Count }
 
@@ -66,7 +66,7 @@ fn main() -> u8 {
   } else {
     chosen.sweep(budgets)
     results = Report.of(chosen)
-    if options.json { results.json() } else { tables.render(results) }
+    if options.json { results.json() } else { report_tables.render(results) }
   }
 
   io.write_stdout(output) catch e {

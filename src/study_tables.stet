@@ -1,10 +1,10 @@
 // Prints a study of many fleets for people to read.
 import printf
 import ./advice { shortfalls }
+import ./cells { aligned, bug_name, counted, moment, no_slot_share, percent }
 import ./pool { Micros }
 import ./ranges { Time }
 import ./study { Best, BugRow, Study }
-import ./tables { aligned, counted, moment, no_slot_share, percent }
 import ./timing { Timing }
 
 const first_headings: List<Text> = ["policy", "on time", "median", "90th", "caught", "missed"]
@@ -52,12 +52,10 @@ fn bug_section(study: Study, index: Size) -> Text {
 
   bug = study.policies[0].bugs[index]
   fleets = counted(bug.timing.value.counted, "fleet")
-  "Bug: {bug_name(bug)}, in {fleets}\n{aligned(rows)}"
+  "Bug: {name_of(bug)}, in {fleets}\n{aligned(rows)}"
 }
 
-fn bug_name(bug: BugRow) -> Text {
-  printf.replace_control_chars("{bug.name}, at {bug.workload}/{bug.site}")
-}
+fn name_of(bug: BugRow) -> Text { bug_name(bug.name, bug.workload, bug.site) }
 
 fn on_time(timing: Timing) -> Text { "{timing.on_time}/{timing.counted}" }
 
@@ -97,7 +95,7 @@ fn verdict(study: Study) -> Text {
   var lines = "Best: {printf.replace_control_chars(name)}, with {counted(row.slots, "slot")}.\n"
   for bug in shortfalls(row.bugs, study.goal_percent) {
     fleets = on_time(bug.timing.value)
-    lines.add("Short of the goal: {bug_name(bug)}, on time in {fleets} fleets.\n")
+    lines.add("Short of the goal: {name_of(bug)}, on time in {fleets} fleets.\n")
   }
 
   lines
