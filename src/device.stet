@@ -9,6 +9,7 @@
 // that their blocks were allocated, and then allocations, in order of call site. One block's bugs
 // go in the plan's order.
 import ./dice { Dice }
+import ./hog_clock { HogClock }
 import ./outcomes { Ledger, Miss, Total }
 import ./policy { Policy, Sampler }
 import ./pool { Block, Micros, PageBytes, Pool }
@@ -140,11 +141,13 @@ fn Point.allocations_made(self, caller: Size, stream: Stream) -> Amount {
 // Something that the program will do to a guarded block. `turn` orders those of one kind that are
 // due together.
 type Event { time: Micros, turn: Total, block: Block, action: Action }
-type Action = free | use_after_free(site: Size, bug: Size)
+type Action = free(site: Size, is_hog: Bool) | use_after_free(site: Size, bug: Size)
 
 fn Event.is_before(self, other: Event) -> Bool {
-  (@time, @action is not :free, @turn) < (other.time, other.action is not :free, other.turn)
+  (@time, @is_use(), @turn) < (other.time, other.is_use(), other.turn)
 }
+
+fn Event.is_use(self) -> Bool { @action is :use_after_free(_, _) }
 
 fn put_off(edit events: Heap<Event>, event: Event) {
   claim is_permutation(events.items(), (old events).items() + [event])
@@ -161,8 +164,7 @@ type Run {
   events: Heap<Event> = Heap(),
   guarded: List<Total>,  // for each caller
   sites: List<SiteRun>,
-  late_uses: Total = 0,                 // how many have been put off
-  latest_hogs: Map<Size, Hog> = Map(),  // by slot, if the device may crash
+  late_uses: Total = 0,  // how many have been put off
   crash: Point? = none,
 }
   // The pool's own claims then hold a run to its policy and its plan, and not just to some limits.
@@ -178,12 +180,13 @@ spec fn catches_in(sites: [SiteRun]) -> Int {
   sites.sum(site => site.bugs.sum(ledger => ledger.catches()))
 }
 
-type Hog { site: Size, freed: Int }
-
 type SiteRun {
   seen_sampler: Sampler,
   unseen_sampler: Sampler,
-  tally: SiteTally = SiteTally {},
+  sampled: Total = 0,
+  guarded: Total = 0,
+  no_slot: Total = 0,
+  hogs: HogClock = HogClock.new(),
   bugs: List<Ledger>,
 }
 
@@ -223,7 +226,7 @@ fn Run.advance(edit self, time: Micros) {
   // Each access is one that was put off, and is made at its own time.
   claim before judge(_, pool, block, offset, _) {
     offset == 0 and pool.now <= time and any event in (old @events).items() {
-      event.action is not :free and event.block == block and event.time == pool.now
+      event.action is not :free(_, _) and event.block == block and event.time == pool.now
     }
   }
 
@@ -234,7 +237,10 @@ fn Run.advance(edit self, time: Micros) {
     @events.pop(Event.is_before)
     @pool.advance(event.time)
     match event.action {
-      :free => @pool.free(event.block.slot)
+      :free(site, is_hog) => {
+        @pool.free(event.block.slot)
+        if is_hog { @sites[site].hogs.free(event.time) }
+      }
       :use_after_free(site, bug) =>
         @access(site, bug, event.block, 0, :slot_reused, Point { time: event.time })
     }
@@ -255,36 +261,35 @@ fn Run.place(edit self, sample: Sample) {
 
   // If the block is guarded, its own lifetime decides whether it's a hog.
   spec caller = (old @device).callers[sample.caller]
-  spec earlier = (old @sites)[caller.site].tally
-  claim @sites[caller.site].tally.hogs.blocks - earlier.hogs.blocks
+  spec earlier = (old @sites)[caller.site]
+  claim @sites[caller.site].hogs.blocks - earlier.hogs.blocks
     == if caller.stream.lifetime(sample.index) >= old @hog_after {
-      @sites[caller.site].tally.guarded - earlier.guarded
+      @sites[caller.site].guarded - earlier.guarded
     } else {
       0
     }
 
   Caller { site, stream, .. } = @device.callers[sample.caller]
-  @sites[site].tally.sampled += 1
+  @sites[site].sampled += 1
   size = stream.size(sample.index)
   if size > @pool.page_bytes { return @refuse(sample, :too_large) }
 
   block = @guard(sample, size) else return @refuse(sample, :no_slot)
   @guarded[sample.caller] += 1
-  @sites[site].tally.guarded += 1
+  @sites[site].guarded += 1
 
-  end = @device.workload.duration.micros
   lifetime = stream.lifetime(sample.index)
-  freed = sample.time + lifetime
-  if freed < end {
-    put_off(edit @events, Event { time: freed, turn: block.slot, block, action: :free })
-  }
+  is_hog = lifetime >= @hog_after
+  if is_hog { @sites[site].hogs.allocate(sample.time) }
 
-  if lifetime >= @hog_after {
-    edit hogs = @sites[site].tally.hogs
-    hogs.blocks += 1
-    hogs.live_at_end += Int(freed >= end)
-    hogs.slot_micros += min(freed, end) - sample.time
-    if @policy.on_catch is :crash { @latest_hogs[block.slot] = Hog { site, freed } }
+  freed = sample.time + lifetime
+  if freed < @device.workload.duration.micros {
+    put_off(edit @events, Event {
+      time: freed,
+      turn: block.slot,
+      block,
+      action: :free(site, is_hog),
+    })
   }
 
   @play_bugs(sample, block, freed)
@@ -347,7 +352,7 @@ fn Run.guard(edit self, sample: Sample, size: Int) -> Block? {
 // The block goes to the ordinary heap, where no bug is noticed.
 fn Run.refuse(edit self, sample: Sample, reason: Miss) {
   Caller { site, stream, .. } = @device.callers[sample.caller]
-  if reason is :no_slot { @sites[site].tally.no_slot += 1 }
+  if reason is :no_slot { @sites[site].no_slot += 1 }
   for bug, edit ledger in @sites[site].bugs {
     if stream.occurrence(bug, sample.index) is not none { ledger.record_misses(reason, 1) }
   }
@@ -380,17 +385,8 @@ fn judge(edit ledger: Ledger, pool: Pool, block: Block, offset: Int, in_own_slot
   touch is :faults(_)
 }
 
-// Settles what a crash left undone. Hogs lose the rest of their time, and every occurrence that was
-// still to come is missed.
+// Settles what a crash left undone. Every occurrence that was still to come is missed.
 fn Run.cut_short(edit self, crash: Point) {
-  end = @device.workload.duration.micros
-  for _, hog in @latest_hogs {
-    if hog.freed <= crash.time { continue }
-    edit hogs = @sites[hog.site].tally.hogs
-    hogs.live_at_end -= Int(hog.freed >= end)
-    hogs.slot_micros -= min(hog.freed, end) - crash.time
-  }
-
   for event in @events.unordered() {
     :use_after_free(site, bug) = event.action else continue
     @sites[site].bugs[bug].record_misses(:run_ended, 1)
@@ -420,10 +416,13 @@ fn Run.finish(self) -> Tally {
     }
   }
 
+  stop = @crash?.time else @device.workload.duration.micros
   var tally = Tally { limits: @pool.limits(), most_slots_used: @pool.slots_used(), sites: [] }
   for site, state in @sites {
     bugs = List.filled_by(state.bugs.size, bug => state.bugs[bug].close(planted[site][bug]))
-    tally.sites.push(SiteTally { ..state.tally, bugs })
+    hogs = state.hogs.close(stop, has_crashed: @crash is not none)
+    SiteRun { sampled, guarded, no_slot, .. } = state
+    tally.sites.push(SiteTally { sampled, guarded, no_slot, hogs, bugs })
   }
 
   tally
