@@ -8,6 +8,9 @@
 // Within one microsecond, frees come first, in order of slot, then uses after free, in the order
 // that their blocks were allocated, and then allocations, in order of call site. One block's bugs
 // go in the plan's order.
+//
+// Under a policy that crashes, the run stops at its first catch, which may be partway through a
+// microsecond. Every occurrence that was still to come is then missed, as "run ended".
 import ./dice { Dice }
 import ./hog_clock { HogClock }
 import ./outcomes { Ledger, Miss, Total }
@@ -110,7 +113,11 @@ pub fn Device.run(self, policy: Policy, hog_after: Micros) -> Tally {
   }
 
   run.advance(@workload.duration.micros)
-  if run.crash is some(crash) { run.cut_short(crash) }
+  if run.crash is some(crash) {
+    run.miss_unmade_allocations(crash)
+    run.miss_unmade_uses()
+  }
+
   run.finish()
 }
 
@@ -165,7 +172,7 @@ type Run {
   guarded: List<Total>,  // for each caller
   sites: List<SiteRun>,
   late_uses: Total = 0,  // how many have been put off
-  crash: Point? = none,
+  crash: Point? = none,  // where a catch stopped the device
 }
   // The pool's own claims then hold a run to its policy and its plan, and not just to some limits.
   claim @policy.asks_for(@pool.limits(), @device.page_bytes)
@@ -208,7 +215,9 @@ fn Run.new(device: read Device, policy: read Policy, hog_after: Micros) -> Run {
 // This changes only at one of the caller's own samples, so its next one can be drawn in advance.
 fn Run.is_seen(self, caller: Size) -> Bool { @guarded[caller] > 0 }
 
-// Finds a caller's first sample from `start` on. The occurrences that it passes over are missed.
+// Finds a caller's first sample from `start` on. The occurrences that it passes over are missed as
+// not sampled right away, ahead of their time. A crash may yet come first, and the next function
+// then takes those misses back.
 fn Run.next_sample(edit self, caller: Size, start: Amount) -> Sample? {
   Caller { site, stream, sampling_dice, .. } = @device.callers[caller]
   sampler = if @is_seen(caller) { @sites[site].seen_sampler } else { @sites[site].unseen_sampler }
@@ -219,6 +228,22 @@ fn Run.next_sample(edit self, caller: Size, start: Amount) -> Sample? {
   }
 
   if index < stream.count { Sample { time: stream.time(index), caller, index } } else { none }
+}
+
+// Misses the occurrences in the allocations that a crash cut off. Those before each caller's next
+// sample were already missed as not sampled, so they only change their reason.
+fn Run.miss_unmade_allocations(edit self, crash: Point) {
+  var counted = @device.callers.map(caller => caller.stream.count)
+  for sample in @samples.unordered() { counted[sample.caller] = sample.index }
+  for caller, Caller { site, stream, .. } in @device.callers {
+    if stream.site.bugs.is_empty() { continue }
+    made = crash.allocations_made(caller, stream)
+    for bug, edit ledger in @sites[site].bugs {
+      past = stream.occurrences_before(bug, made)
+      ledger.withdraw_misses(:not_sampled, stream.occurrences_before(bug, counted[caller]) - past)
+      ledger.record_misses(:run_ended, stream.occurrences_before(bug, stream.count) - past)
+    }
+  }
 }
 
 // Does all that's due by this time, as far as any crash.
@@ -247,6 +272,14 @@ fn Run.advance(edit self, time: Micros) {
   }
 
   if @crash is none { @pool.advance(time) }
+}
+
+// Misses the uses after free that `advance` didn't reach before a crash.
+fn Run.miss_unmade_uses(edit self) {
+  for event in @events.unordered() {
+    :use_after_free(site, bug) = event.action else continue
+    @sites[site].bugs[bug].record_misses(:run_ended, 1)
+  }
 }
 
 // Tries to guard a sampled allocation, and plays out its bugs.
@@ -383,27 +416,6 @@ fn judge(edit ledger: Ledger, pool: Pool, block: Block, offset: Int, in_own_slot
   touch = pool.touch(block.address + offset)
   ledger.record_touch(touch, block.slot, in_own_slot, pool.now)
   touch is :faults(_)
-}
-
-// Settles what a crash left undone. Every occurrence that was still to come is missed.
-fn Run.cut_short(edit self, crash: Point) {
-  for event in @events.unordered() {
-    :use_after_free(site, bug) = event.action else continue
-    @sites[site].bugs[bug].record_misses(:run_ended, 1)
-  }
-
-  // Each caller's occurrences were counted as not sampled, as far ahead as its next sample.
-  var counted = @device.callers.map(caller => caller.stream.count)
-  for sample in @samples.unordered() { counted[sample.caller] = sample.index }
-  for caller, Caller { site, stream, .. } in @device.callers {
-    if stream.site.bugs.is_empty() { continue }
-    made = crash.allocations_made(caller, stream)
-    for bug, edit ledger in @sites[site].bugs {
-      past = stream.occurrences_before(bug, made)
-      ledger.withdraw_misses(:not_sampled, stream.occurrences_before(bug, counted[caller]) - past)
-      ledger.record_misses(:run_ended, stream.occurrences_before(bug, stream.count) - past)
-    }
-  }
 }
 
 fn Run.finish(self) -> Tally {
