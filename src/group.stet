@@ -63,7 +63,7 @@ fn setups_of(policies: [Policy], members: [Size]) -> List<Setup> {
 
 // A boost ends when a block is guarded, so the samples then depend on the pool too.
 fn sample_settings(policy: Policy) -> (Sampling, Int, (Int, Int, Int)?) {
-  pool = if policy.unseen_boost > 1 { pool_settings(policy) } else { none }
+  pool = if policy.has_boost() { pool_settings(policy) } else { none }
   (policy.sampling, policy.unseen_boost, pool)
 }
 
@@ -161,7 +161,7 @@ pub spec fn Group.are_kept(self, found: [(Size, Totals)], squad: Squad) -> Bool 
 // A trial makes a use after free when it gets a later sample. So if that use could be a crash, the
 // samples after it are needed too, or it would wait until a slot opened.
 fn Group.openings(self, trials: [Trial], end: Small) -> Openings {
-  is_boosted = @setups[0].first.unseen_boost > 1
+  is_boosted = @setups[0].first.has_boost()
   var openings = Openings { boosted: [end; lanes], others: [end; lanes] }
   for place, trial in trials {
     may_crash = @setups[place].numbers.any(number => @policies[number].on_catch is :crash)

@@ -19,6 +19,8 @@ pub data Policy {
 // A device that crashes stops at its first catch, and doesn't restart.
 pub type OnCatch = continue | crash
 
+pub fn Policy.has_boost(self) -> Bool { @unseen_boost > 1 }
+
 pub fn Policy.limits(self, page_bytes: PageBytes) -> Limits {
   Limits { page_bytes, budget: @slots, quarantine: @quarantine.micros }
 }

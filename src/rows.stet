@@ -28,6 +28,8 @@ pub inline fn lanes_where(holds: fn(Lane) -> Bool) -> Mask {
 
 pub inline fn has_lane(mask: Mask, lane: Lane) -> Bool { mask & (u64(1) << lane) != 0 }
 
+pub inline fn only_lane(lane: Lane) -> Mask { u64(1) << lane }
+
 pub inline fn for_each_lane<E>(mask: Mask, visit: fn(Lane) fails E) {
   var rest = mask
   while rest != 0 {

@@ -4,8 +4,10 @@ import ./chains { Refusals }
 import ./gaps { Gaps }
 import ./outcomes { Ledger, Miss, Outcomes }
 import ./policy { EdgeChoice, Policy }
-import ./pool { Block, Edge, Micros, Pools }
-import ./rows { Lane, Mask, Row, Small, every_lane, for_each_lane, has_lane, lanes, lanes_where }
+import ./pool { Block, Edge, Grants, Micros, Pools }
+import ./rows {
+  Lane, Mask, Row, Small, every_lane, for_each_lane, has_lane, lanes, lanes_where, only_lane,
+}
 import ./schedule { Samples, Schedule }
 import ./squad { Squad }
 import ./tally { Hogs }
@@ -17,6 +19,7 @@ pub type Trial {
   pub readonly policy: read Policy,
   pub readonly edges: [EdgeChoice],
   hog_after: Micros,
+  has_boost: Bool,
   has_reserve_alone: Bool,  // with no boost
   alternates: Bool,
   pub readonly pools: Pools,
@@ -59,7 +62,8 @@ pub fn Trial.new(
     policy,
     edges,
     hog_after,
-    has_reserve_alone: policy.unseen_reserve > 0 and policy.unseen_boost == 1,
+    has_boost: policy.has_boost(),
+    has_reserve_alone: policy.unseen_reserve > 0 and not policy.has_boost(),
     alternates,
     totals: Totals { limits: pools.limits() },
     pools,
@@ -74,7 +78,11 @@ pub fn Trial.new(
   }
 }
 
-// Offers the pools each sample in the schedule's window.
+// Offers the pools each sample in the schedule's window. A step has up to one for each lane.
+//
+// This is the hot loop. It keeps sets of lanes as masks, where `a & ~b` is the lanes of a that
+// aren't in b, so that a step needs no branch for each lane. Its helpers are inline, so that they
+// get its vector instructions and cost no call.
 pub simd fn Trial.play(edit self, edit schedule: Schedule) {
   // A bug's block is in the slot that the allocator has just given it, or else was refused one.
   claim before Trial.play_bugs(_, lane, _, fate) {
@@ -84,61 +92,66 @@ pub simd fn Trial.play(edit self, edit schedule: Schedule) {
     }
   }
 
+  // Ending a boost can add steps to the window, so their count is read each time.
   var step = 0
   while step < schedule.step_count {
-    Samples { present, suspects, boosted, too_large, time, lifetime, freed } =
-      schedule.samples(step)
-    for_each_lane(present & lanes_where(lane => @next_late_use[lane] <= time[lane]), lane => {
-      @use_after_free(lane, time[lane])
-    })
+    samples = schedule.samples(step)
+    @make_due_uses(samples)
 
-    // Under a boost, only a boosted sample's caller can be unseen.
-    var unseen: Mask = 0
-    if boosted != 0 or @has_reserve_alone {
-      for lane in 0..lanes {
-        unseen |= u64(@unseen[schedule.caller(step, lane)]) & (u64(1) << lane)
-      }
-    }
+    // A boosted sample is void if its caller has been seen since it was found.
+    unseen = @unseen_lanes(schedule, step, samples.boosted)
+    void = samples.boosted & ~unseen
+    sampled = samples.present & ~void
+    offered = sampled & ~samples.too_large
 
-    sampled = present & (unseen | ~boosted)
-    grants = @pools.allocate(time, freed, sampled & ~too_large, ~unseen)
+    // Only an unseen caller may dip into the reserve.
+    grants = @pools.allocate(samples.time, samples.freed, wanted: offered, sparing: ~unseen)
     @totals.sampled += sampled.count_ones()
     @totals.guarded += grants.granted.count_ones()
-    @totals.no_slot += (sampled & ~too_large & ~grants.granted).count_ones()
+    @totals.no_slot += (offered & ~grants.granted).count_ones()
 
-    hogs = grants.granted & lanes_where(lane => lifetime[lane] >= @hog_after)
-    for_each_lane(hogs, lane => @add_hog(schedule.caller(step, lane), time[lane], freed[lane]))
-    for_each_lane(sampled & suspects, lane => {
-      refusal: Miss = if has_lane(too_large, lane) { :too_large } else { :no_slot }
-      fate: Fate = if has_lane(grants.granted, lane) {
-        :guarded(grants.slots[lane])
-      } else {
-        :refused(refusal)
-      }
+    @add_hogs(schedule, step, samples, grants.granted)
+    @play_suspects(schedule, step, samples, sampled, grants)
 
-      (caller, index) = (schedule.caller(step, lane), schedule.index(step, lane))
-      @play_bugs(lane, Allocation { caller, index, time: time[lane], freed: freed[lane] }, fate)
-    })
-
-    if @alternates {
-      for lane in 0..lanes {
-        @odd[schedule.caller(step, lane)][lane] ^= u8((grants.granted >> lane) & 1)
-      }
-    }
-
-    for_each_lane(grants.granted & unseen, lane => {
-      @unseen[schedule.caller(step, lane)] &= ~(u8(1) << lane)
-      if not @has_reserve_alone { schedule.end_boost(step, lane) }
-    })
-
+    // This comes after the bugs, which need the edge that each block has just been given.
+    if @alternates { @switch_edges(schedule, step, grants.granted) }
+    @mark_seen(edit schedule, step, grants.granted & unseen)
     step += 1
   }
 }
 
-// A block that outlives the run is `freed` at its end.
-data Allocation { caller: Size, index: Small, time: Small, freed: Small }
+// In each lane that has a sample, makes the uses after free that come before it.
+inline fn Trial.make_due_uses(edit self, samples: Samples) {
+  due = samples.present & lanes_where(lane => @next_late_use[lane] <= samples.time[lane])
+  for_each_lane(due, lane => @use_after_free(lane, samples.time[lane]))
+}
 
-type Fate = guarded(slot: Small) | refused(Miss)
+// Returns the lanes whose callers are unseen, if the policy has a boost or a reserve to care.
+inline fn Trial.unseen_lanes(self, schedule: Schedule, step: Size, boosted: Mask) -> Mask {
+  // Looking takes a load for each lane, so it's skipped where it can be. Under a boost, only a
+  // boosted sample's caller can be unseen.
+  var unseen: Mask = 0
+  if boosted != 0 or @has_reserve_alone {
+    for lane in 0..lanes {
+      unseen |= u64(@unseen[schedule.caller(step, lane)]) & only_lane(lane)
+    }
+  }
+
+  unseen
+}
+
+inline fn Trial.add_hogs(
+  edit self,
+  schedule: Schedule,
+  step: Size,
+  samples: Samples,
+  guarded: Mask,
+) {
+  hogs = guarded & lanes_where(lane => samples.lifetime[lane] >= @hog_after)
+  for_each_lane(hogs, lane => {
+    @add_hog(schedule.caller(step, lane), samples.time[lane], samples.freed[lane])
+  })
+}
 
 // In a short run, every guarded block may be a hog, so a Map would be too slow here.
 fn Trial.add_hog(edit self, caller: Size, time: Small, freed: Small) {
@@ -151,6 +164,50 @@ fn Trial.add_hog(edit self, caller: Size, time: Small, freed: Small) {
 
   @hogs[@hog_places[site] - 1].1.add(hog)
 }
+
+// Few samples may have a bug, so those are played one lane at a time.
+inline fn Trial.play_suspects(
+  edit self,
+  schedule: Schedule,
+  step: Size,
+  samples: Samples,
+  sampled: Mask,
+  grants: Grants,
+) {
+  Samples { suspects, too_large, time, freed, .. } = samples
+  for_each_lane(sampled & suspects, lane => {
+    refusal: Miss = if has_lane(too_large, lane) { :too_large } else { :no_slot }
+    fate: Fate = if has_lane(grants.granted, lane) {
+      :guarded(grants.slots[lane])
+    } else {
+      :refused(refusal)
+    }
+
+    (caller, index) = (schedule.caller(step, lane), schedule.index(step, lane))
+    @play_bugs(lane, Allocation { caller, index, time: time[lane], freed: freed[lane] }, fate)
+  })
+}
+
+// Flips `odd` for each caller whose block was guarded. Any lane may have one, so this writes to
+// them all in place of branching.
+inline fn Trial.switch_edges(edit self, schedule: Schedule, step: Size, guarded: Mask) {
+  for lane in 0..lanes {
+    @odd[schedule.caller(step, lane)][lane] ^= u8(has_lane(guarded, lane))
+  }
+}
+
+// The callers in these lanes have just had their first block guarded, which ends any boost.
+inline fn Trial.mark_seen(edit self, edit schedule: Schedule, step: Size, newly_seen: Mask) {
+  for_each_lane(newly_seen, lane => {
+    @unseen[schedule.caller(step, lane)] &= ~u8(only_lane(lane))
+    if @has_boost { schedule.end_boost(step, lane) }
+  })
+}
+
+// A block that outlives the run is `freed` at its end.
+data Allocation { caller: Size, index: Small, time: Small, freed: Small }
+
+type Fate = guarded(slot: Small) | refused(Miss)
 
 // Plays out the bugs of a sample that has just been given a slot, or refused one.
 fn Trial.play_bugs(edit self, lane: Lane, allocation: Allocation, fate: Fate) {
