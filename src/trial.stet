@@ -1,5 +1,8 @@
 // Runs a squad's samples through the slot allocator, for policies that differ at most in their
 // edge. That decides where a block goes in its slot, and not which slot it gets.
+//
+// Throughout, `bug` is a bug's number among all of the workload's, and `choice` is an edge's place
+// in the trial's `edges`.
 import ./chains { Refusals }
 import ./gaps { Gaps }
 import ./outcomes { Ledger, Miss, Outcomes }
@@ -28,7 +31,7 @@ pub type Trial {
   totals: Totals,  // without the hogs, the bugs, or the schedule's refusals
   hogs: List<(Size, Hogs)> = [],  // each site that has had any, with its hogs
   hog_places: List<u32>,  // for each site, its place in `hogs` counting from 1, or else 0
-  bugs: List<BugTrial>,  // for each of the workload's bugs, in each lane
+  bugs: List<[BugTrial; lanes]>,  // for each of the workload's bugs
   late_uses: List<Heap<LateUse>>,  // for each lane
   pub readonly next_late_use: Row,  // or the end of the run
 }
@@ -37,10 +40,14 @@ pub type Trial {
   claim @policy.asks_for(@pools.limits(), @squad.model.page_bytes)
   claim @pools.reserve == min(@policy.unseen_reserve, @policy.slots)
   claim @totals.limits == @pools.limits() and @totals.most_slots_used <= @policy.slots
-  claim @late_uses.size == lanes and every bug in @bugs { bug.ledgers.size == @edges.size }
+  claim @late_uses.size == lanes and every row in @bugs {
+    every lane in 0..lanes { row[lane].ledgers.size == @edges.size }
+  }
 
 // One bug on one device. Each edge has its own verdicts.
 type BugTrial { ledgers: List<Ledger> }
+
+fn BugTrial.new(edges: Size) -> BugTrial { BugTrial { ledgers: List.filled(edges, Ledger.new()) } }
 
 // A use after free that's still to come. It touches its block's own slot, whatever the edge.
 data LateUse { time: Small, block: Block, bug: Size }
@@ -70,9 +77,7 @@ pub fn Trial.new(
     hog_places: List.filled(model.sites.size, 0),
     unseen: List.filled(squad.callers.size, u8(every_lane)),
     odd: List.filled(if alternates { squad.callers.size } else { 0 }, [0; lanes]),
-    bugs: List.filled(model.bugs * lanes, BugTrial {
-      ledgers: List.filled(edges.size, Ledger.new()),
-    }),
+    bugs: List.filled_by(model.bugs, _ => [BugTrial.new(edges.size); lanes]),
     late_uses: List.filled_by(lanes, _ => Heap()),
     next_late_use: [model.end; lanes],
   }
@@ -247,7 +252,7 @@ fn Trial.play_bugs(edit self, lane: Lane, allocation: Allocation, fate: Fate) {
 
   for number in 0..stream.site.bugs.size {
     occurrence = stream.occurrence(number, index) else continue
-    @play_bug(lane, (site.first_bug + number) * lanes + lane, stream, allocation, fate, occurrence)
+    @play_bug(lane, site.first_bug + number, stream, allocation, fate, occurrence)
   }
 }
 
@@ -266,7 +271,7 @@ fn Trial.play_bug(
   claim @has_counted(old self, lane, bug, @edges.size)
 
   Allocation { index, time, freed, .. } = allocation
-  if fate is :refused(reason) { @bugs[bug].miss(reason) }
+  if fate is :refused(reason) { @bugs[bug][lane].miss(reason) }
   :guarded(slot) = fate else return
 
   match occurrence {
@@ -274,9 +279,17 @@ fn Trial.play_bug(
       invariant @has_counted(old self, lane, bug, choice)
 
       block = @block(stream, index, slot, @edge(choice, lane, allocation))
-      judge(edit @bugs[bug].ledgers[choice], @pools, lane, block, offset, time, :short_of_guard)
+      judge(
+        edit @bugs[bug][lane].ledgers[choice],
+        @pools,
+        lane,
+        block,
+        offset,
+        time,
+        :short_of_guard,
+      )
     }
-    :late(delay) if freed + delay >= @squad.model.end => @bugs[bug].miss(:run_ended)
+    :late(delay) if freed + delay >= @squad.model.end => @bugs[bug][lane].miss(:run_ended)
     :late(delay) => @put_off(lane, LateUse {
       time: freed + delay,
       block: @block(stream, index, slot, :left),
@@ -285,15 +298,18 @@ fn Trial.play_bug(
   }
 }
 
-// Each of a lane's bugs has as many verdicts, given or to come, as it had before. But this one has
+// Each bug has as many verdicts, given or to come, as it had before. But in this lane, this one has
 // one more at each of its first few edges.
 spec fn Trial.has_counted(self, before: Trial, lane: Lane, bug: Int, edges: Int) -> Bool {
-  @bugs.size == before.bugs.size and @late_uses.size == lanes and every number, own in @bugs {
-    own.ledgers.size == before.bugs[number].ledgers.size and every choice, ledger in own.ledgers {
-      ledger.verdicts() + @to_come(lane, number)
-        == before.bugs[number].ledgers[choice].verdicts()
-          + before.to_come(lane, number)
-          + Int(number == bug and choice < edges)
+  @bugs.size == before.bugs.size and @late_uses.size == lanes and every number, row in @bugs {
+    every own_lane in 0..lanes {
+      (ledgers, earlier) = (row[own_lane].ledgers, before.bugs[number][own_lane].ledgers)
+      ledgers.size == earlier.size and every choice, ledger in ledgers {
+        ledger.verdicts() + @to_come(own_lane, number)
+          == earlier[choice].verdicts()
+            + before.to_come(own_lane, number)
+            + Int(number == bug and own_lane == lane and choice < edges)
+      }
     }
   }
 }
@@ -344,7 +360,7 @@ fn Trial.use_after_free(edit self, lane: Lane, now: Small) {
   while @late_uses[lane].peek() is some(first) and first.time <= now {
     LateUse { time, block, bug } = copy first
     @late_uses[lane].pop(LateUse.is_before)
-    @bugs[bug].use_after_free(@pools, lane, block, time)
+    @bugs[bug][lane].use_after_free(@pools, lane, block, time)
   }
 
   @next_late_use[lane] = @late_uses[lane].peek()?.time else @squad.model.end
@@ -382,7 +398,7 @@ fn judge(
 
 // Whether any device has had a catch so far, at this one of the edges.
 pub fn Trial.has_catch(self, choice: Size) -> Bool {
-  @bugs.any(bug => bug.ledgers[choice].caught() > 0)
+  @bugs.any(row => row.any(own => own.ledgers[choice].caught() > 0))
 }
 
 // Returns the squad's totals for each edge.
@@ -415,7 +431,7 @@ fn Trial.outcomes(self, bug: Size, choice: Size, refusals: Refusals, gaps: Gaps)
     invariant outcomes.caught() == range_list(0, lane).sum(done => @catches(bug, choice, done))
 
     refused = refusals.bugs[bug][lane]
-    var ledger = copy @bugs[bug * lanes + lane].ledgers[choice]
+    var ledger = copy @bugs[bug][lane].ledgers[choice]
     ledger.record_misses(:too_large, refused.too_large)
     ledger.record_misses(:no_slot, refused.no_slot)
     ledger.record_misses(:not_sampled, gaps.occurrences[bug][lane])
@@ -426,5 +442,5 @@ fn Trial.outcomes(self, bug: Size, choice: Size, refusals: Refusals, gaps: Gaps)
 }
 
 spec fn Trial.catches(self, bug: Size, choice: Size, lane: Int) -> Int {
-  @bugs.get(bug * lanes + lane)?.ledgers.get(choice)?.catches() else 0
+  @bugs.get(bug)?.get(lane)?.ledgers.get(choice)?.catches() else 0
 }
