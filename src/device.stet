@@ -420,6 +420,8 @@ fn judge(edit ledger: Ledger, pool: Pool, block: Block, offset: Int, in_own_slot
 
 fn Run.finish(self) -> Tally {
   claim result.catches() == catches_in(@sites)
+  claim @policy.asks_for(result.limits, @device.page_bytes)
+  claim result.most_slots_used <= @policy.slots
 
   var planted = @sites.map(site => List.filled(site.bugs.size, 0))
   for caller in @device.callers {
