@@ -7,7 +7,7 @@ import ./tally { Hogs }
 // back. The hogs' time is the sum of their ends less the sum of their starts, so it needs no list.
 pub type HogClock {
   pub readonly blocks: Total = 0,
-  live: Total = 0,
+  frees: Total = 0,
   ends_less_starts: i128 = 0,  // which lacks the ends of those that are live
 }
 
@@ -15,21 +15,21 @@ pub fn HogClock.new() -> HogClock { HogClock {} }
 
 pub fn HogClock.allocate(edit self, now: Micros) {
   @blocks += 1
-  @live += 1
   @ends_less_starts -= now
 }
 
 pub fn HogClock.free(edit self, now: Micros) {
-  @live -= 1
+  @frees += 1
   @ends_less_starts += now
 }
 
 // The live hogs hold their slots until the device stops. After a crash, none is live at the end.
 pub fn HogClock.close(self, stop: Micros, has_crashed: Bool) -> Hogs {
+  live = @blocks - @frees
   Hogs {
     blocks: @blocks,
-    live_at_end: if has_crashed { 0 } else { @live },
-    slot_micros: @ends_less_starts + i128(@live) * stop,
+    live_at_end: if has_crashed { 0 } else { live },
+    slot_micros: @ends_less_starts + i128(live) * stop,
   }
 }
 
