@@ -31,7 +31,7 @@ pub type Trial {
   totals: Totals,  // without the hogs, the bugs, or the schedule's refusals
   hogs: List<(Size, Hogs)> = [],  // each site that has had any, with its hogs
   hog_places: List<u32>,  // for each site, its place in `hogs` counting from 1, or else 0
-  bugs: List<[BugTrial; lanes]>,  // for each of the workload's bugs
+  bugs: List<BugTrial>,  // for each bug in each lane, at `place_of`
   late_uses: List<Heap<LateUse>>,  // for each lane
   pub readonly next_late_use: Row,  // or the end of the run
 }
@@ -40,14 +40,17 @@ pub type Trial {
   claim @policy.asks_for(@pools.limits(), @squad.model.page_bytes)
   claim @pools.reserve == min(@policy.unseen_reserve, @policy.slots)
   claim @totals.limits == @pools.limits() and @totals.most_slots_used <= @policy.slots
-  claim @late_uses.size == lanes and every row in @bugs {
-    every lane in 0..lanes { row[lane].ledgers.size == @edges.size }
-  }
+  claim @late_uses.size == lanes and every own in @bugs { own.ledgers.size == @edges.size }
 
 // One bug on one device. Each edge has its own verdicts.
 type BugTrial { ledgers: List<Ledger> }
 
-fn BugTrial.new(edges: Size) -> BugTrial { BugTrial { ledgers: List.filled(edges, Ledger.new()) } }
+// A trial's bugs are in one flat list, since a list of rows is slower when most samples have a bug.
+inline fn place_of(bug: Size, lane: Lane) -> Int {
+  claim result / lanes == bug and result % lanes == lane
+
+  bug * lanes + lane
+}
 
 // A use after free that's still to come. It touches its block's own slot, whatever the edge.
 data LateUse { time: Small, block: Block, bug: Size }
@@ -64,6 +67,7 @@ pub fn Trial.new(
   model = squad.model
   alternates = edges.has(:alternate) and model.bugs > 0
   pools = Pools.new(model.page_bytes, policy.slots, policy.quarantine.micros, policy.unseen_reserve)
+  no_verdicts = BugTrial { ledgers: List.filled(edges.size, Ledger.new()) }
   Trial {
     squad,
     policy,
@@ -77,7 +81,7 @@ pub fn Trial.new(
     hog_places: List.filled(model.sites.size, 0),
     unseen: List.filled(squad.callers.size, u8(every_lane)),
     odd: List.filled(if alternates { squad.callers.size } else { 0 }, [0; lanes]),
-    bugs: List.filled_by(model.bugs, _ => [BugTrial.new(edges.size); lanes]),
+    bugs: List.filled(model.bugs * lanes, no_verdicts),
     late_uses: List.filled_by(lanes, _ => Heap()),
     next_late_use: [model.end; lanes],
   }
@@ -131,7 +135,8 @@ inline fn Trial.make_due_uses(edit self, samples: Samples) {
   for_each_lane(due, lane => @use_after_free(lane, samples.time[lane]))
 }
 
-// Returns the lanes whose callers are unseen, if the policy has a boost or a reserve to care.
+// Returns the lanes whose callers are unseen. With no boost or reserve, that makes no difference,
+// and it returns no lanes.
 inline fn Trial.unseen_lanes(self, schedule: Schedule, step: Size, boosted: Mask) -> Mask {
   // Looking takes a load for each lane, so it's skipped where it can be. Under a boost, only a
   // boosted sample's caller can be unseen.
@@ -170,7 +175,7 @@ fn Trial.add_hog(edit self, caller: Size, time: Small, freed: Small) {
   @hogs[@hog_places[site] - 1].1.add(hog)
 }
 
-// Few samples may have a bug, so those are played one lane at a time.
+// Usually few samples have a bug, so those that might are played one lane at a time.
 inline fn Trial.play_suspects(
   edit self,
   schedule: Schedule,
@@ -194,7 +199,7 @@ inline fn Trial.play_suspects(
 }
 
 // Flips `odd` for each caller whose block was guarded. Any lane may have one, so this writes to
-// them all in place of branching.
+// them all, which needs no branch.
 inline fn Trial.switch_edges(edit self, schedule: Schedule, step: Size, guarded: Mask) {
   for lane in 0..lanes {
     @odd[schedule.caller(step, lane)][lane] ^= u8(has_lane(guarded, lane))
@@ -265,13 +270,13 @@ fn Trial.play_bug(
   fate: Fate,
   occurrence: Occurrence,
 ) {
-  require bug < @bugs.size
+  require place_of(bug, lane) < @bugs.size
 
   // At each edge, the occurrence gets one verdict or is put off once. No other bug is affected.
   claim @has_counted(old self, lane, bug, @edges.size)
 
   Allocation { index, time, freed, .. } = allocation
-  if fate is :refused(reason) { @bugs[bug][lane].miss(reason) }
+  if fate is :refused(reason) { @bugs[place_of(bug, lane)].miss(reason) }
   :guarded(slot) = fate else return
 
   match occurrence {
@@ -280,7 +285,7 @@ fn Trial.play_bug(
 
       block = @block(stream, index, slot, @edge(choice, lane, allocation))
       judge(
-        edit @bugs[bug][lane].ledgers[choice],
+        edit @bugs[place_of(bug, lane)].ledgers[choice],
         @pools,
         lane,
         block,
@@ -289,7 +294,7 @@ fn Trial.play_bug(
         :short_of_guard,
       )
     }
-    :late(delay) if freed + delay >= @squad.model.end => @bugs[bug][lane].miss(:run_ended)
+    :late(delay) if freed + delay >= @squad.model.end => @bugs[place_of(bug, lane)].miss(:run_ended)
     :late(delay) => @put_off(lane, LateUse {
       time: freed + delay,
       block: @block(stream, index, slot, :left),
@@ -298,24 +303,21 @@ fn Trial.play_bug(
   }
 }
 
-// Each bug has as many verdicts, given or to come, as it had before. But in this lane, this one has
+// Each of a lane's bugs has as many verdicts, given or to come, as it had before. But this one has
 // one more at each of its first few edges.
-spec fn Trial.has_counted(self, before: Trial, lane: Lane, bug: Int, edges: Int) -> Bool {
-  @bugs.size == before.bugs.size and @late_uses.size == lanes and every number, row in @bugs {
-    every own_lane in 0..lanes {
-      (ledgers, earlier) = (row[own_lane].ledgers, before.bugs[number][own_lane].ledgers)
-      ledgers.size == earlier.size and every choice, ledger in ledgers {
-        ledger.verdicts() + @to_come(own_lane, number)
-          == earlier[choice].verdicts()
-            + before.to_come(own_lane, number)
-            + Int(number == bug and own_lane == lane and choice < edges)
-      }
+spec fn Trial.has_counted(self, before: Trial, lane: Lane, bug: Size, edges: Int) -> Bool {
+  @bugs.size == before.bugs.size and @late_uses.size == lanes and every place, own in @bugs {
+    own.ledgers.size == before.bugs[place].ledgers.size and every choice, ledger in own.ledgers {
+      ledger.verdicts() + @to_come(lane, place)
+        == before.bugs[place].ledgers[choice].verdicts()
+          + before.to_come(lane, place)
+          + Int(place == place_of(bug, lane) and choice < edges)
     }
   }
 }
 
-spec fn Trial.to_come(self, lane: Lane, bug: Int) -> Int {
-  @late_uses[lane].items().count(late => late.bug == bug)
+spec fn Trial.to_come(self, lane: Lane, place: Int) -> Int {
+  @late_uses[lane].items().count(late => place_of(late.bug, lane) == place)
 }
 
 fn Trial.edge(self, choice: Size, lane: Lane, allocation: Allocation) -> Edge {
@@ -360,7 +362,7 @@ fn Trial.use_after_free(edit self, lane: Lane, now: Small) {
   while @late_uses[lane].peek() is some(first) and first.time <= now {
     LateUse { time, block, bug } = copy first
     @late_uses[lane].pop(LateUse.is_before)
-    @bugs[bug][lane].use_after_free(@pools, lane, block, time)
+    @bugs[place_of(bug, lane)].use_after_free(@pools, lane, block, time)
   }
 
   @next_late_use[lane] = @late_uses[lane].peek()?.time else @squad.model.end
@@ -398,7 +400,7 @@ fn judge(
 
 // Whether any device has had a catch so far, at this one of the edges.
 pub fn Trial.has_catch(self, choice: Size) -> Bool {
-  @bugs.any(row => row.any(own => own.ledgers[choice].caught() > 0))
+  @bugs.any(own => own.ledgers[choice].caught() > 0)
 }
 
 // Returns the squad's totals for each edge.
@@ -431,7 +433,7 @@ fn Trial.outcomes(self, bug: Size, choice: Size, refusals: Refusals, gaps: Gaps)
     invariant outcomes.caught() == range_list(0, lane).sum(done => @catches(bug, choice, done))
 
     refused = refusals.bugs[bug][lane]
-    var ledger = copy @bugs[bug][lane].ledgers[choice]
+    var ledger = copy @bugs[place_of(bug, lane)].ledgers[choice]
     ledger.record_misses(:too_large, refused.too_large)
     ledger.record_misses(:no_slot, refused.no_slot)
     ledger.record_misses(:not_sampled, gaps.occurrences[bug][lane])
@@ -442,5 +444,5 @@ fn Trial.outcomes(self, bug: Size, choice: Size, refusals: Refusals, gaps: Gaps)
 }
 
 spec fn Trial.catches(self, bug: Size, choice: Size, lane: Int) -> Int {
-  @bugs.get(bug)?.get(lane)?.ledgers.get(choice)?.catches() else 0
+  @bugs.get(bug * lanes + lane)?.ledgers.get(choice)?.catches() else 0
 }
