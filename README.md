@@ -1,9 +1,27 @@
 # guardplan
 
-Compares policies for putting a few sampled allocations against guard pages. You describe a fleet's
-workloads and plant bugs in them. It runs a slot allocator on every device under every policy, and
-reports how soon each bug was caught, why it was missed, and which long-lived blocks hogged slots.
-With `--fleets`, it runs many fleets and recommends a budget.
+guardplan helps a team decide how much memory to set aside for catching rare memory bugs on its
+customers' devices, and how best to use it. You describe what your program allocates, and plant bugs
+in that description. guardplan simulates a fleet of thousands of devices, and reports how soon each
+bug was caught and why it was missed.
+
+The bugs are caught by **guard pages**, which are pages of memory that trap any access. Each device
+has a few **slots**, and each slot is a page between two guards. Their number is the device's
+**budget**. The allocator **samples** a few allocations at random, and puts each of those blocks in
+a slot, against one of its guards, so that an overflow or an underflow on that side can trap. A
+freed slot traps too, which catches a use after free, and it isn't reused until it has waited out a
+**quarantine**.
+
+Slots are scarce. A **hog** is a long-lived block that keeps one from everything else. Busy call
+sites also get nearly all of the samples, so it can pay to favor a site that's **unseen**, which
+means that it hasn't yet had a block guarded on that device.
+
+A **policy** is one choice of budget, quarantine, sampling, side and preference for unseen sites. A
+**workload** lists a program's call sites and their bugs, and says how many devices run it. You
+write both in a [plan](#a-plan).
+
+## Comparing policies
+Build the program, and run the example plan, which has six policies and three bugs:
 
     stet build -o guardplan
     ./guardplan examples/phones.json
@@ -20,20 +38,121 @@ by-bytes           16/16         2/3             -     469  1,788,266   1,705,67
 unseen-first       16/16         3/3         1m27s     160  1,788,575   4,164,513    31.9%   63.6%
 ```
 
-A table for each bug follows, and then the worst hogs. In this fleet, sampling five times as often
-(`eager`) mostly fills the slots with hogs, `right-only` never sees the underflow, and only
-`unseen-first` finds the bug at a call site that's seldom used.
+"No slot" is the share of samples that were turned away for lack of one, and "hogged" is the share
+of the slots' time that hogs held. [The report](#the-report) goes on with a table for each bug, and
+then the worst hogs.
 
-That's 5,000 devices and about 17 billion allocations under each of six policies, and takes under a
-tenth of a second on four cores.
+In this fleet, sampling five times as often as `baseline` (`eager`) mostly fills the slots with
+hogs. `right-only` never sees the underflow, and only `unseen-first` finds the bug at a call site
+that's seldom used.
 
-    ./guardplan examples/phones.json --slots 4 --slots 16 --slots 64   # compare budgets
-    ./guardplan examples/phones.json --devices 100 --seed 2 --json     # 100 for each workload
+## Choosing a budget
+One fleet is one lucky draw. With 64 slots and seed 1, `baseline` finds every bug and `eager`
+doesn't, but over seeds 1 to 100, `baseline` does so 6 times and `eager` 14. So run many fleets, with
+each budget that you could afford, and say how soon and how surely you need the bugs found. This
+example can take a minute or so:
+
+    ./guardplan examples/phones.json --fleets 100 --deadline 10m --slots 4 --slots 8 --slots 16
+
+```text
+100 fleets of 5,000 devices, seeds 1 to 100
+
+policy           on time  median    90th  caught       missed         sampled  no slot  hogged
+...
+unseen-first@4    60/100   5m51s  52m05s   7,538  180,315,510  21,821,024,977    99.7%   66.1%
+unseen-first@8    98/100   1m38s   5m28s  11,415  180,311,633     938,387,432    86.3%   63.2%
+unseen-first@16  100/100   54.4s   2m29s  17,608  180,305,440     416,469,939    31.6%   63.5%
+...
+
+Goal: every bug found by 10m0s, in 90% of fleets
+policy        smallest budget  larger that fail
+...
+by-bytes                 none                 -
+unseen-first                8                 -
+Best: unseen-first, with 8 slots.
+```
+
+A row such as `unseen-first@8` is one policy with one budget. That one found every bug within ten
+minutes in 98 of the 100 fleets, and 4 slots did so in only 60. So 8 is the smallest budget tried
+that meets the goal. [The report on many fleets](#the-report-on-many-fleets) explains each column.
+
+- **Only the budgets tried are compared:** those of `--slots`, or else each policy's own. Here 6
+  slots might do too, so try the budgets in between.
+- **Few fleets give a rough answer.** A budget that's on time in only 80% of all fleets still meets
+  a goal of 90% more than a third of the time, if you run just 10. Run more when a row is near the
+  goal.
+- **A recommendation rests only on the fleets counted,** which may be few of those run. If bugs
+  occurred in just 2 of 100, then being on time in those two meets any goal.
+
+## What's proved, checked and tested
+Devices are simulated in two ways, which have to give the same report. Most plans are run in
+[squads](#speed) of eight devices, and the rest one device at a time. A proof covers both ways
+unless it names one. No proof shows that the program finishes.
+
+### Proved for every plan
+- **No policy exceeds its budget,** counting the slots in quarantine. Its results come only from
+  allocators that have its budget, its quarantine and the plan's page size.
+- **A slot is never handed out while it's live or in quarantine.** A block that's offered to the
+  allocator gets one exactly when more are available than it has to leave in reserve.
+- **An access counts as a catch exactly when it touches a guard or a freed slot.** Nothing else
+  counts as one. A bug's block is aligned, in its own slot, and as near to a guard as that allows.
+  Any access that's made has a time and a place that the plan allows.
+- **No policy can change a device's allocations or bugs.** They depend only on its workload and its
+  random numbers.
+- **Skipping allocations loses no occurrence of a bug,** since counting them by arithmetic gives
+  what visiting each would. One that a squad simulates gets a single verdict, at once or when its
+  use after free is made.
+- **When devices are run one at a time,** a block is counted as a hog exactly when it's guarded and
+  its lifetime reaches the run's threshold. Under `crash`, a device crashes exactly when it has a
+  catch, and then catches and guards nothing more. Under `continue`, it never crashes.
+- **`--fleets N` makes exactly N plain runs,** with consecutive seeds. A fleet in which a bug
+  occurred and was never caught always counts against the policy in the summary.
+- **The recommendation follows [its rules](#the-report-on-many-fleets), if each step is given the
+  right figures.** The steps are a fleet's time, "on time", the median and the 90th, the smallest
+  budget, the larger ones that fail, the best policy, and the bugs that fall short.
+
+### Checked on every run
+The program stops if any of these is false.
+- On each device, each bug's catches and misses add up to the occurrences that were planted. Given
+  that, it's proved that the report's add up too.
+- All policies get the same number of each bug's occurrences.
+- The allocator is offered blocks in order of time, and no access is made in its past. In a squad, a
+  block whose bugs are simulated has the times that its workload gives it.
+- A workload's hogs hold no more than all of the budget's time.
+
+### Only tested
+- **The rest of what a device does** is compared with a plain version that visits every microsecond
+  and every allocation. That covers making each free and access that's due, in order, which sites
+  are unseen, the reasons for misses, how long hogs hold their slots, and what a crash cuts off. It
+  also covers the time of the first catch, on which "all found by" and the times of `--fleets` rest.
+- **Squads** are compared with their devices run one at a time, on hundreds of random fleets and the
+  two plans under "Speed". Only tests show that they get the same random numbers, and the same
+  samples, refusals, hogs and crashes.
+- **The random choices** are tested to spread allocations evenly, and to sample and pick guards as
+  the policy says.
+- **A crash** is tested to change nothing before it, on another device or under another policy, and
+  not to make a run much slower than one device at a time.
+- **Reading plans, adding up results and printing them** are only tested. That includes refusing too
+  many call sites, giving each proved step the right settings and figures, and getting the same
+  report on one core as on several.
+
+## Options
+| Option | Meaning | Default |
+|-|-|-|
+| `--json` | print JSON in place of tables | |
+| `--seed N` | picks another fleet | the plan's |
+| `--devices N` | how many devices run each workload | the plan's |
+| `--slots N` | a budget to try with every policy. Repeat it to compare budgets | each policy's own |
+| `--fleets N` | 1 to 10,000 fleets, with consecutive seeds from `--seed` or the plan's | |
+| `--deadline TIME` | a catch at or before this time is on time | any catch is |
+| `--goal PERCENT` | how many in 100 of the counted fleets have to be on time, 1 to 100 | 90 |
+
+The last two need `--fleets`. `--devices` and `--slots` apply to each fleet.
 
 `--slots` leaves `unseen_reserve` alone. If that's the whole budget or more, only unseen sites get
 slots.
 
-It exits with 2 for a bad plan or option, and with 1 if it can't write its output.
+The program exits with 2 for a bad plan or option, and with 1 if it can't write its output.
 
 ## A plan
 A plan is JSON, in a file or, with `-`, on standard input:
@@ -54,6 +173,9 @@ A plan is JSON, in a file or, with `-`, on standard input:
 A range is in quotes, and is one value or `low..high`. Values are drawn evenly from it. So **a
 `during` of `"5s"` is one instant,** and the first five seconds are `"0s..5s"`. Within an instant,
 sites get slots in the plan's order, so the first can take them all.
+
+An overflow or an underflow happens as soon as its block is allocated. A use after free touches the
+block's first byte, and its delay counts from the free.
 
 Within one microsecond, frees come first. Uses after free come next, in the order that their blocks
 were allocated. Allocations come last, in the plan's order of sites and of each site's copies. One
@@ -113,64 +235,7 @@ An access to a slot that has never been used is a miss. So **a larger budget can
 accesses that jump a guard: on a quiet device, an overflow of `4097..8192` at the right edge may
 often be caught with 4 slots, and never with 64.
 
-## When a catch crashes the device
-If a caught bug kills your program, give the policy `"on_catch": "crash"`. A device then stops at its
-first catch of any bug, and doesn't restart. A miss never stops it. A plan may mix both kinds of
-policy.
-- **Nothing happens after the access,** even in the same microsecond.
-- **The misused block** counts as sampled and guarded.
-- **A hog** that's live at the crash holds its slot until then. It's still a hog, but isn't counted
-  "at the end".
-- **hogged**, **mean slots** and **device-h/catch** go by every device's whole planned duration, so
-  that rows can be compared.
-- **The occurrences that a crash cuts off are missed,** as "run ended", with no reason of their own.
-  So every policy still has the same ones. A bug that's caught early can hide a later one, which
-  then counts as not found, with `--fleets` too.
-- **An early bug can make a weaker policy look best,** since its devices live to meet the later
-  bugs, and device-h/catch is the same for all policies that crash every device. To judge a later
-  bug, run the plan without the earlier one.
-
-## Choosing a budget
-One fleet is one lucky draw. With 64 slots and seed 1, `baseline` finds every bug and `eager`
-doesn't, but over seeds 1 to 100, `baseline` does so 6 times and `eager` 14. So run many fleets, with
-each budget that you could afford, and say how soon and how surely you need the bugs found:
-
-    ./guardplan examples/phones.json --fleets 100 --deadline 10m --slots 4 --slots 8 --slots 16
-
-```text
-100 fleets of 5,000 devices, seeds 1 to 100
-
-policy           on time  median    90th  caught       missed         sampled  no slot  hogged
-...
-unseen-first@4    60/100   5m51s  52m05s   7,538  180,315,510  21,821,024,977    99.7%   66.1%
-unseen-first@8    98/100   1m38s   5m28s  11,415  180,311,633     938,387,432    86.3%   63.2%
-unseen-first@16  100/100   54.4s   2m29s  17,608  180,305,440     416,469,939    31.6%   63.5%
-...
-
-Goal: every bug found by 10m0s, in 90% of fleets
-policy        smallest budget  larger that fail
-...
-by-bytes                 none                 -
-unseen-first                8                 -
-Best: unseen-first, with 8 slots.
-```
-
-- **Only the budgets tried are compared:** those of `--slots`, or else each policy's own. Here 6
-  slots might do too, so try the budgets in between.
-- **Few fleets give a rough answer.** A budget that's on time in only 80% of all fleets still meets
-  a goal of 90% more than a third of the time, if you run just 10. Run more when a row is near the
-  goal.
-- **A recommendation rests only on the fleets counted,** which may be few of those run. If bugs
-  occurred in just 2 of 100, then being on time in those two meets any goal.
-
-| Option | Meaning | Default |
-|-|-|-|
-| `--fleets N` | 1 to 10,000 fleets, with consecutive seeds from `--seed` or the plan's | |
-| `--deadline TIME` | a catch at or before this time is on time | any catch is |
-| `--goal PERCENT` | how many in 100 of the counted fleets have to be on time, 1 to 100 | 90 |
-
-The last two need `--fleets`. `--devices` and `--slots` apply to each fleet.
-
+## The report on many fleets
 A fleet's time for a bug is its first catch, or `never`. In the summary, it's the latest among the
 bugs that occurred in that fleet. A row counts only the fleets in which one of its bugs occurred.
 - **on time** is the fleets that made the deadline, over those counted. `never` isn't on time.
@@ -199,15 +264,34 @@ line.
 With `--json`, `never`, `none`, an absent time or deadline, and no best are all `null`. It has each
 bug's figures, but doesn't list those that fall short.
 
+## When a catch crashes the device
+If a caught bug kills your program, give the policy `"on_catch": "crash"`. A device then stops at its
+first catch of any bug, and doesn't restart. A miss never stops it. A plan may mix both kinds of
+policy.
+- **Nothing happens after the access,** even in the same microsecond.
+- **The misused block** counts as sampled and guarded.
+- **A hog** that's live at the crash holds its slot until then. It's still a hog, but isn't counted
+  "at the end".
+- **hogged**, **mean slots** and **device-h/catch** go by every device's whole planned duration, so
+  that rows can be compared.
+- **The occurrences that a crash cuts off are missed,** as "run ended", with no reason of their own.
+  So every policy still has the same ones. A bug that's caught early can hide a later one, which
+  then counts as not found, with `--fleets` too.
+- **An early bug can make a weaker policy look best,** since its devices live to meet the later
+  bugs, and device-h/catch is the same for all policies that crash every device. To judge a later
+  bug, run the plan without the earlier one.
+
 ## Speed
 The time goes by the number of samples and call sites, since allocations that aren't sampled are
-never visited. So a policy that samples nearly everything is slow.
+never visited. So a policy that samples nearly everything is slow. The phones example has about 17
+billion allocations under each of six policies, and takes well under a second on four cores.
 
 `--fleets` runs its fleets in turn. So N of them take about N times as long as one, and need little
 more memory, apart from a time for each fleet in each row of the report.
 
 Devices are run in **squads** of eight, one in each lane of the processor's vectors. Policies that
-sample alike share that work, unless they have a boost and different pools. On four cores:
+sample alike share that work, unless they have a boost and differ in budget, quarantine or reserve.
+These times were measured on four cores:
 
 | Plan | With AVX-512 | With AVX2 | Memory |
 |-|-|-|-|
@@ -248,100 +332,3 @@ So a plan within the limits can still need gigabytes. These were measured on fou
 | 1,000,000 call sites, 100 devices for an hour, which are run one at a time | 0.4 GB |
 | the same for 10 seconds, which are run in squads | 2.7 GB |
 | 10,000 sites that all have hogs, 1,000 devices, 12 policies with 8 budgets each | 3.2 GB |
-
-## What's proved
-Most plans are run in [squads](#speed), and the rest one device at a time. A proof covers both ways
-unless it names one. None shows that the program finishes. What's **checked** is tested on every
-run, and stops the program if it's false.
-
-### No policy exceeds its budget
-- **Proved:** each policy's results come only from pools that have its budget and its quarantine,
-  and the plan's page size. No pool uses more slots than its budget, counting those in quarantine,
-  and the report never says that one did.
-- **Proved:** the allocator never hands out a slot that's live or in quarantine. A block that it's
-  offered gets one exactly when more are available than the block has to leave in reserve.
-- **Checked:** the allocator is offered blocks in order of time, and no access is made in its past.
-- **Only tested:** that it's told the right time for each free, and which call sites are still
-  unseen, and so may use the reserve.
-- **Only tested:** that a squad refuses a sample only if no slot was available to it. While the
-  slots are full, a squad counts samples as "no slot" without offering them to the allocator.
-
-### A catch is an access to a guard or a freed slot
-- **Proved:** an access is counted as a catch exactly when its address is in a guard or a freed slot
-  at that time. Nothing else counts a catch.
-- **Proved:** a bug's block is aligned, inside the slot that it was given, and as near to a guard as
-  its alignment allows.
-- **Proved:** an overflow or an underflow is made as its block is allocated, at a distance in the
-  plan's range. A use after free is made at the block's first byte, after a delay in the plan's
-  range.
-- **Only tested:** which guard a policy picks, the order of things within one microsecond, that every
-  access that's due is made, and the reason that's given for a miss.
-- **Only tested:** that "first catch" is the time of the earliest catch. "All found by" and the times
-  of `--fleets` rest on that.
-
-### Each occurrence is counted once
-- **Checked:** on each device, each bug's catches and misses add up to the occurrences that were
-  planted. "Not sampled" is counted from the gaps between samples, so losing an occurrence after it
-  was sampled stops the program. Given that check, it's proved that the report's catches and misses
-  add up too.
-- **Proved:** counting a bug's occurrences by arithmetic gives what visiting each allocation would.
-- **Proved** of squads: the vector code flags every allocation that it looks at and that has a bug,
-  and leaves it to the exact code. Each occurrence that's played gets one verdict, at once or when
-  its use after free is made.
-- **Only tested:** finding the samples, which includes handing the flagged ones to the exact code.
-
-### Every policy gets identical workloads
-- **Proved:** a device's allocations and bugs depend only on its workload and its random numbers, or
-  "dice", and policies can only read them. A squad's exact code draws the same ones as a single
-  device that has those dice.
-- **Checked:** all policies end up with the same number of each bug's occurrences. In a squad, a
-  block's times are the workload's whenever its bugs are played.
-- **Only tested:** that a device gets the same dice in a squad as by itself.
-- **Only tested:** that a squad's vector code, which works in floats, finds the same samples, times,
-  sizes and lifetimes as its exact code. The tests rig dice to land on either side of the rolls at
-  which the exact answer changes, where an error bound that's too tight would show.
-
-### A hog is a guarded block with a long lifetime
-- **Proved** without squads: placing a sample adds a hog to its site's count exactly when the block
-  is counted as guarded and its lifetime is the run's `hog_after` or more.
-- **Checked:** a workload's hogs hold no more than all of the budget's time.
-- **Only tested:** that squads count the same hogs, how long each one holds its slot, that a run gets
-  the plan's `hog_after`, and the counts, shares and means in the report.
-
-### A catch crashes the device
-- **Proved** without squads: under `crash`, a device has at most one catch, and crashes exactly when
-  it has one. It guards no block after that. Under `continue`, no device crashes.
-- **Only tested:** that the same holds in squads, which are run again one device at a time if they
-  have a catch.
-- **Only tested:** that a device does what it would under `continue` until it crashes, and that no
-  other device or policy is affected. So are the hogs' times and the reasons for misses at a crash.
-- **Only tested:** that a plan whose devices crash early takes about as long as it does one device
-  at a time.
-
-### Many fleets, and the recommendation
-- **Proved:** `--fleets N` makes exactly N plain runs of one plan, with consecutive seeds.
-- **Proved:** each of those runs in which a bug occurred and was never caught counts against the
-  policy in its summary row. It's counted and isn't on time. If such runs are over half of those
-  counted, the median is `never`, and if they're over a tenth, so is the 90th.
-- **Proved:** given a fleet's bugs, its time is the latest first catch among those that occurred.
-  Given the fleets' times and a deadline, "on time", the median and the 90th are as described above.
-- **Proved:** given each policy's rows, its recommended budget meets the goal, no smaller one does,
-  and `none` means that none does. Exactly the larger ones that fail are listed, ascending. The best
-  policy is as described above, and there is one if any meets the goal.
-- **Proved:** given a row's figures for each bug, exactly the bugs that fall short are picked, in
-  order. They include any that occurred and was never on time.
-- **Only tested:** that those steps are given the right bugs, rows and options, the sums and the
-  mean, and printing them. Random plans are compared with a plain version that keeps every report,
-  and their "Short of the goal" lines with the printed tables.
-
-### Also only tested
-- Each occurrence gets the right verdict. A thousand small, crowded devices are compared with a
-  plain version that visits every microsecond and every allocation.
-- A squad gets exactly the totals of its devices, run one at a time. Hundreds of random fleets are
-  compared, with every page size and with budgets up to 256. The two plans under "Speed" have to
-  match saved reports, which came from one device at a time.
-- A fleet's totals have each of its devices once, and each catch or miss is reported under the right
-  bug and policy.
-- A site's allocations are spread evenly, and samples are as frequent as their policy says.
-- The report is the same on one core as on several.
-- Reading plans, which includes refusing too many call sites, and printing reports.
