@@ -48,8 +48,8 @@ that's seldom used.
 
 ## Choosing a budget
 One fleet is one lucky draw. With 64 slots and seed 1, `baseline` finds every bug and `eager`
-doesn't, but over seeds 1 to 100, `baseline` does so 6 times and `eager` 14. So run many fleets, with
-each budget that you could afford, and say how soon and how surely you need the bugs found. This
+doesn't, but over seeds 1 to 100, `baseline` does so 6 times and `eager` 14. So run many fleets,
+with each budget that you could afford, and say how soon and how surely you need the bugs found. This
 example can take a minute or so:
 
     ./guardplan examples/phones.json --fleets 100 --deadline 10m --slots 4 --slots 8 --slots 16
@@ -95,8 +95,8 @@ unless it names one. No proof shows that the program finishes.
 - **A slot is never handed out while it's live or in quarantine.** A block that's offered to the
   allocator gets one exactly when more are available than it has to leave in reserve.
 - **An access counts as a catch exactly when it touches a guard or a freed slot.** Nothing else
-  counts as one. A bug's block is aligned, in its own slot, and as near to a guard as that allows.
-  Any access that's made has a time and a place that the plan allows.
+  counts as one. A bug's block is aligned, in its own slot, and as near to a guard as its
+  alignment allows. Any access that's made has a time and a place that the plan allows.
 - **No policy can change a device's allocations or bugs.** They depend only on its workload and its
   random numbers.
 - **Skipping allocations loses no occurrence of a bug,** since counting them by arithmetic gives
